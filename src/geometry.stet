@@ -1,0 +1,93 @@
+// Points and segments, and the one test of distance that the program uses. All of it is exact.
+part proofs/geometry
+
+import big { Integer }
+import ./length
+
+// Also serves as a vector.
+pub data Point { x: Integer, y: Integer }
+
+// Includes both of its ends, which may be the same point.
+pub data Segment { start: Point, end: Point }
+
+pub fn Point.text(self) -> Text { "({length.text(@x)} {length.text(@y)})" }
+
+pub fn Point.minus(self, other: Point) -> Point { Point { x: @x.sub(other.x), y: @y.sub(other.y) } }
+
+pub fn Point.dot(self, other: Point) -> Integer { @x.mul(other.x).add(@y.mul(other.y)) }
+
+pub fn Segment.direction(self) -> Point { @end.minus(@start) }
+
+fn Segment.normal(self) -> Point { Point { x: @start.y.sub(@end.y), y: @end.x.sub(@start.x) } }
+
+// A spot on each of two segments: `first / whole` of the way along one, and `second / whole` of the
+// way along the other. The closest spots of two segments are always such fractions.
+pub spec data Spots { first: Int, second: Int, whole: Int }
+
+// A coordinate `share / whole` of the way from `start` to `end`, multiplied by `whole`.
+pub spec fn between(start: Integer, end: Integer, share: Int, whole: Int) -> Int {
+  start.value() * (whole - share) + end.value() * share
+}
+
+// These are the distances between the two spots along each axis, multiplied by `at.whole`.
+pub spec fn x_gap(a: Segment, b: Segment, at: Spots) -> Int {
+  between(b.start.x, b.end.x, at.second, at.whole) - between(a.start.x, a.end.x, at.first, at.whole)
+}
+
+pub spec fn y_gap(a: Segment, b: Segment, at: Spots) -> Int {
+  between(b.start.y, b.end.y, at.second, at.whole) - between(a.start.y, a.end.y, at.first, at.whole)
+}
+
+pub spec fn is_close_at(a: Segment, b: Segment, reach: Int, at: Spots) -> Bool {
+  dx = x_gap(a, b, at)
+  dy = y_gap(a, b, at)
+  at.whole > 0
+    and 0 <= at.first <= at.whole
+    and 0 <= at.second <= at.whole
+    and dx * dx + dy * dy <= (reach * at.whole) * (reach * at.whole)
+}
+
+// Some spot on `a` is no further than `reach` from some spot on `b`.
+pub spec fn come_within(a: Segment, b: Segment, reach: Int) -> Bool {
+  any at: Spots { is_close_at(a, b, reach, at) }
+}
+
+// Returns whether the segments come within `reach` of each other. With a reach of 0, that's whether
+// they touch or cross.
+pub fn are_near(a: Segment, b: Segment, reach: Integer) -> Bool {
+  claim if come_within(a, b, reach.value()) { result }
+
+  // If there's a gap, the shortest line across it is square to one segment or joins two ends.
+  not (has_gap_along(a.normal(), a, b, reach)
+    or has_gap_along(b.normal(), a, b, reach)
+    or has_gap_along(b.start.minus(a.start), a, b, reach)
+    or has_gap_along(b.start.minus(a.end), a, b, reach)
+    or has_gap_along(b.end.minus(a.start), a, b, reach)
+    or has_gap_along(b.end.minus(a.end), a, b, reach))
+}
+
+// Returns whether the segments' shadows on a line that runs along `axis` are more than `reach`
+// apart. Shadows are never further apart than what casts them, so any axis is safe to try.
+fn has_gap_along(axis: Point, a: Segment, b: Segment, reach: Integer) -> Bool {
+  claim if result { not come_within(a, b, reach.value()) }
+
+  (a_low, a_high) = shadow(axis, a)
+  (b_low, b_high) = shadow(axis, b)
+  gap = if a_high.compare(b_low) < 0 { b_low.sub(a_high) } else { a_low.sub(b_high) }
+  if gap.sign() <= 0 { return false }
+
+  // The gap is scaled by the axis's length. Comparing squares avoids a square root.
+  is_wide = gap.mul(gap).compare(reach.mul(reach).mul(axis.dot(axis))) > 0
+  if is_wide {
+    proof wide_gap_keeps_apart(axis.x.value(), axis.y.value(), a, b, reach.value(), gap.value())
+  }
+
+  is_wide
+}
+
+// Returns the low and high ends of a segment's shadow, multiplied by the axis's length.
+fn shadow(axis: Point, segment: Segment) -> (Integer, Integer) {
+  start = axis.dot(segment.start)
+  end = axis.dot(segment.end)
+  if start.compare(end) <= 0 { (start, end) } else { (end, start) }
+}
