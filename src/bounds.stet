@@ -1,0 +1,91 @@
+// Coarse boxes in plain Ints, which rule out far-off things before any exact test. A box counts in
+// cells of about a thousandth of a map unit, and includes every cell that its contents touch.
+part proofs/bounds
+
+import big { Integer }
+import ./geometry { Point, Segment }
+
+const cell_bits = 123  // 2^123 is about 10^37, and a map unit is 10^40.
+
+pub data Bounds { left: Int, right: Int, bottom: Int, top: Int }
+
+// The cells from `low` to `high` include all that's within `reach` of a coordinate.
+pub spec fn cells_hold(low: Int, high: Int, coordinate: Integer, reach: Int) -> Bool {
+  low * (1 << cell_bits) <= coordinate.value() - reach
+    and coordinate.value() + reach < (high + 1) * (1 << cell_bits)
+}
+
+pub spec fn Bounds.holds_point(self, point: Point, reach: Int) -> Bool {
+  cells_hold(@left, @right, point.x, reach) and cells_hold(@bottom, @top, point.y, reach)
+}
+
+pub spec fn Bounds.holds(self, segment: Segment, reach: Int) -> Bool {
+  @holds_point(segment.start, reach) and @holds_point(segment.end, reach)
+}
+
+pub fn cell(coordinate: Integer) -> Int {
+  claim cells_hold(result, result, coordinate, 0)
+
+  coordinate.shr(cell_bits).to_int() else panic("length.parse limits a number's size")
+}
+
+pub fn Bounds.of_point(point: Point) -> Bounds {
+  (x, y) = (cell(point.x), cell(point.y))
+  Bounds { left: x, right: x, bottom: y, top: y }
+}
+
+// The box around all that lies within `reach` of a segment.
+pub fn Bounds.around(segment: Segment, reach: Integer) -> Bounds {
+  claim result.holds(segment, reach.value())
+
+  Bounds { left, right, bottom, top } = Bounds.of_segment(segment)
+  margin = cell(reach) + 1  // Rounds up.
+  Bounds { left: left - margin, right: right + margin, bottom: bottom - margin, top: top + margin }
+}
+
+pub fn Bounds.of_segment(segment: Segment) -> Bounds {
+  claim result.holds(segment, 0)
+
+  Bounds.of_point(segment.start).union(Bounds.of_point(segment.end))
+}
+
+// With no boxes, the result is inside out, and adds nothing to a union.
+pub fn Bounds.of_all(boxes: [Bounds]) -> Bounds {
+  claim every box in boxes { result.contains(box) }
+
+  (low, high) = (Int.min_value(), Int.max_value())
+  var all = Bounds { left: high, right: low, bottom: high, top: low }
+  for box in boxes { all = all.union(box) }
+  all
+}
+
+fn Bounds.union(self, other: Bounds) -> Bounds {
+  Bounds {
+    left: min(@left, other.left),
+    right: max(@right, other.right),
+    bottom: min(@bottom, other.bottom),
+    top: max(@top, other.top),
+  }
+}
+
+pub spec fn Bounds.contains(self, other: Bounds) -> Bool {
+  @left <= other.left and other.right <= @right and @bottom <= other.bottom and other.top <= @top
+}
+
+pub fn Bounds.overlaps(self, other: Bounds) -> Bool {
+  @left <= other.right and other.left <= @right and @bottom <= other.top and other.bottom <= @top
+}
+
+// Rounding to cells never hides two segments from each other.
+pub proof fn near_segments_overlap(
+  a: Segment,
+  a_box: Bounds,
+  b: Segment,
+  b_box: Bounds,
+  reach: Int,
+) {
+  require reach >= 0, a_box.holds(a, 0), b_box.holds(b, reach)
+  claim if geometry.come_within(a, b, reach) { a_box.overlaps(b_box) }
+
+  if geometry.come_within(a, b, reach) { near_on_each_axis(a, b, reach) }
+}
