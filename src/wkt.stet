@@ -1,0 +1,73 @@
+// Reads shapes in well-known text (WKT), which mapping programs export. It checks only the syntax.
+import big { Integer }
+import scan { Scanner }
+import ./geometry { Point }
+import ./length
+
+// The first ring is the outer one, and any others are holes.
+pub data Drawing { rings: List<List<Point>> }
+
+pub data Unreadable { why: Text }
+
+const letters = ascii_set_where(c => c is 'a'..='z' | 'A'..='Z')
+const ends_of_numbers = ascii_set(" \t,()")
+
+// Reads a POLYGON or a MULTIPOLYGON.
+pub fn polygons(text: Str) -> List<Drawing> {
+  one_or_many(text, "POLYGON", input => Drawing {
+    rings: list(edit input, inner => points(edit inner)),
+  })
+}
+
+// Reads a LINESTRING or a MULTILINESTRING.
+pub fn lines(text: Str) -> List<List<Point>> {
+  one_or_many(text, "LINESTRING", input => points(edit input))
+}
+
+fn one_or_many<T: Owned>(
+  text: Str,
+  kind: Str,
+  shape: fn(edit Scanner) -> T fails Unreadable,
+) -> List<T> {
+  var input = scan.new(text)
+  word = input.eat_word(letters).upper_ascii()
+  shapes: List<T> = if word == kind {
+    [shape(edit input)]
+  } else if word == "MULTI{kind}" {
+    list(edit input, shape)
+  } else {
+    fail Unreadable { why: "expected {kind} or MULTI{kind}" }
+  }
+
+  if input.skip_to_token() is not none { fail expected(input, "nothing more") }
+  shapes
+}
+
+// Reads one or more items, in parentheses and separated by commas.
+fn list<T: Owned>(edit input: Scanner, item: fn(edit Scanner) -> T fails Unreadable) -> List<T> {
+  if not input.eat_token("(") { fail expected(input, "'('") }
+  var items: List<T> = [item(edit input)]
+  while input.eat_token(",") { items.push(item(edit input)) }
+  if not input.eat_token(")") { fail expected(input, "',' or ')'") }
+  items
+}
+
+fn points(edit input: Scanner) -> List<Point> {
+  list(edit input, inner => {
+    x = coordinate(edit inner)
+    y = coordinate(edit inner)
+    Point { x, y }
+  })
+}
+
+fn coordinate(edit input: Scanner) -> Integer {
+  _ = input.skip_to_token()
+  word = input.eat_until_one_of(ends_of_numbers)
+  if word.is_empty() { fail expected(input, "a coordinate") }
+  length.parse(word) catch misfit { fail Unreadable { why: "'{word}' {misfit.message}" } }
+}
+
+fn expected(input: Scanner, wanted: Str) -> Unreadable {
+  place = if input.is_at_end() { "at the end" } else { "at '{input.rest.first_bytes(20)}'" }
+  Unreadable { why: "expected {wanted} {place}" }
+}
