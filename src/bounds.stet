@@ -29,6 +29,12 @@ pub fn cell(coordinate: Integer) -> Int {
   coordinate.shr(cell_bits).to_int() else panic("length.parse limits a number's size")
 }
 
+// The box around the whole vertical line at `x`.
+pub fn Bounds.column(x: Integer) -> Bounds {
+  at = cell(x)
+  Bounds { left: at, right: at, bottom: Int.min_value(), top: Int.max_value() }
+}
+
 pub fn Bounds.of_point(point: Point) -> Bounds {
   (x, y) = (cell(point.x), cell(point.y))
   Bounds { left: x, right: x, bottom: y, top: y }

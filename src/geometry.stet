@@ -16,6 +16,32 @@ pub fn Point.minus(self, other: Point) -> Point { Point { x: @x.sub(other.x), y:
 
 pub fn Point.dot(self, other: Point) -> Integer { @x.mul(other.x).add(@y.mul(other.y)) }
 
+// Positive if `other` points to the left of this vector, and zero if they're parallel.
+pub fn Point.cross(self, other: Point) -> Integer { @x.mul(other.y).sub(@y.mul(other.x)) }
+
+// Returns the segments that join each point to the next.
+pub fn segments_through(points: [Point]) -> List<Segment> {
+  require points.size > 0
+  claim result.size == points.size - 1
+  claim every at, segment in result {
+    segment.start == points[at] and segment.end == points[at + 1]
+  }
+
+  List.filled_by(points.size - 1, at => Segment { start: points[at], end: points[at + 1] })
+}
+
+// Returns whether the vertical line at `x` crosses the segment. Only the left end counts, so a ring
+// is crossed an even number of times even if the line goes through a corner.
+pub fn Segment.straddles(self, x: Integer) -> Bool {
+  (@start.x.compare(x) <= 0) != (@end.x.compare(x) <= 0)
+}
+
+pub fn Segment.passes_below(self, point: Point) -> Bool {
+  @straddles(point.x) and @direction().cross(point.minus(@start)).sign() == @end.x.compare(@start.x)
+}
+
+pub fn Segment.text(self) -> Text { "{@start.text()}-{@end.text()}" }
+
 pub fn Segment.direction(self) -> Point { @end.minus(@start) }
 
 fn Segment.normal(self) -> Point { Point { x: @start.y.sub(@end.y), y: @end.x.sub(@start.x) } }

@@ -1,5 +1,7 @@
 // A slow and plain account of the spec's geometry, on small whole numbers. It calls nothing of the
 // program's, and uses other methods.
+import random
+
 pub type Small = Int where 0 <= it <= 8
 pub data Corner { x: Small, y: Small }
 pub data Line { a: Corner, b: Corner }
@@ -24,4 +26,62 @@ pub fn are_within(one: Line, other: Line, reach: Int) -> Bool {
   do_cross
     or [one.a, one.b].any(end => is_point_within(end, other, reach))
     or [other.a, other.b].any(end => is_point_within(end, one, reach))
+}
+
+pub fn path_lines(corners: [Corner]) -> List<Line> {
+  List.filled_by(corners.size - 1, at => Line { a: corners[at], b: corners[at + 1] })
+}
+
+// A ring lists each corner once, and its last side leads back to the first.
+pub fn ring_lines(ring: [Corner]) -> List<Line> { path_lines(ring + [ring[0]]) }
+
+pub fn is_simple(ring: [Corner]) -> Bool {
+  sides = ring_lines(ring).filter(side => side.a != side.b)
+  for i, one in sides {
+    for step in 1..sides.size {
+      other = sides[(i + step) % sides.size]
+      if step == 1 {
+        if is_point_within(one.a, other, 0) or is_point_within(other.b, one, 0) { return false }
+      } else if step < sides.size - 1 and are_within(one, other, 0) {
+        return false
+      }
+    }
+  }
+
+  sides.size >= 3
+}
+
+// Whether a ring winds around the point (x / scale, y / scale), which isn't on its border.
+pub fn winds_around(ring: [Corner], x: Int, y: Int, scale: Int) -> Bool {
+  var winding = 0
+  for line in ring_lines(ring) {
+    Line { a, b } = line
+    side = (b.x - a.x) * (y - a.y * scale) - (b.y - a.y) * (x - a.x * scale)
+    if a.y * scale <= y < b.y * scale and side > 0 { winding += 1 }
+    if b.y * scale <= y < a.y * scale and side < 0 { winding -= 1 }
+  }
+
+  winding != 0
+}
+
+pub fn random_corners(edit rng: random.Rng, count: Int) -> List<Corner> {
+  var corners = List<Corner>()
+  for _ in 0..count { corners.push(Corner { x: rng.below(9), y: rng.below(9) }) }
+  corners
+}
+
+pub fn random_simple_ring(edit rng: random.Rng) -> List<Corner> {
+  count = 3 + rng.below(4)
+  loop {
+    ring = random_corners(edit rng, count)
+    if is_simple(ring) { return ring }
+  }
+}
+
+pub fn path_text(corners: [Corner]) -> Text {
+  "({corners.map(corner => "{corner.x} {corner.y}").join(", ")})"
+}
+
+pub fn polygon_text(rings: [List<Corner>]) -> Text {
+  "POLYGON ({rings.map(ring => path_text(ring + [ring[0]])).join(", ")})"
 }

@@ -1,0 +1,102 @@
+// Well-formed polygons, which serve both as outlines and as mapped areas.
+import big { Integer }
+import ./bounds { Bounds }
+import ./geometry { Point, Segment }
+import ./index { Index }
+
+// Includes its border. `sides` has those of the outer ring and of every hole.
+pub type Polygon { pub readonly sides: List<Segment>, pub readonly index: Index }
+  claim @index.boxes.size == @sides.size
+  claim every at, side in @sides { @index.boxes[at].holds(side, 0) }
+
+pub type Flaw =
+  | not_closed(Point)
+  | too_few_corners(Point)
+  | touches_itself(Segment, Segment)
+  | misplaced_hole(Point)
+
+pub fn Flaw.message(self) -> Text {
+  match self {
+    :not_closed(start) => "the ring from {start.text()} doesn't end where it starts"
+    :too_few_corners(start) => "the ring from {start.text()} has fewer than three corners"
+    :touches_itself(a, b) => "the sides {a.text()} and {b.text()} cross, touch or overlap"
+    :misplaced_hole(start) => "the hole at {start.text()} is outside the area"
+  }
+}
+
+// Which ring a side is part of, and the position of the side that follows it there.
+data Link { ring: Size, next: Size }
+
+// Takes the outer ring and then any holes, each with at least one point. Fails with a Flaw.
+pub fn Polygon.new(rings: [List<Point>]) -> Polygon {
+  var sides = List<Segment>(), links = List<Link>()
+  for ring, points in rings {
+    around = ring_sides(points)
+    for at in 0..around.size {
+      links.push(Link { ring, next: sides.size + (at + 1) % around.size })
+    }
+
+    sides.append(around)
+  }
+
+  polygon = with_sides(sides)
+  polygon.check_contacts(links)
+  for hole in 1..rings.size { polygon.check_hole(hole, rings[hole][0], links) }
+  polygon
+}
+
+// The answer for a point on the border may go either way.
+pub fn Polygon.encloses(self, point: Point) -> Bool {
+  claim if result { @index.extent.holds_point(point, 0) }
+
+  Bounds.of_point(point).overlaps(@index.extent) and @sides_below(point).size % 2 == 1
+}
+
+fn Polygon.sides_below(self, point: Point) -> List<Size> {
+  @index.find(Bounds.column(point.x)).filter(at => @sides[at].passes_below(point))
+}
+
+fn with_sides(take sides: List<Segment>) -> Polygon {
+  Polygon { index: Index(sides.map(side => Bounds.of_segment(side))), sides }
+}
+
+// A point that's repeated at once adds no side.
+fn ring_sides(points: [Point]) -> List<Segment> {
+  start = points[0]
+  if points[points.size - 1] != start { fail Flaw.not_closed(start) }
+  sides = geometry.segments_through(points).filter(side => side.start != side.end)
+  if sides.size < 3 { fail Flaw.too_few_corners(start) }
+  sides
+}
+
+// Sides may meet only where one ends and the next begins.
+fn Polygon.check_contacts(self, links: [Link]) {
+  zero = Integer.from_int(0)
+  for at, side in @sides {
+    next = @sides[links[at].next]
+    if doubles_back(side.direction(), next.direction()) { fail Flaw.touches_itself(side, next) }
+
+    for other in @index.find(@index.boxes[at]) {
+      are_neighbors = links[at].next == other or links[other].next == at
+      if other > at and not are_neighbors and geometry.are_near(side, @sides[other], zero) {
+        fail Flaw.touches_itself(side, @sides[other])
+      }
+    }
+  }
+}
+
+fn doubles_back(first: Point, second: Point) -> Bool {
+  first.cross(second).is_zero() and first.dot(second).sign() < 0
+}
+
+// A hole has to be inside the outer ring and no other. Rings don't touch, so one corner tells.
+fn Polygon.check_hole(self, hole: Size, corner: Point, links: [Link]) {
+  var enclosing = Set<Size>()
+  for at in @sides_below(corner) {
+    ring = links[at].ring
+    if ring == hole { continue }
+    if enclosing.has(ring) { _ = enclosing.swap_remove(ring) } else { enclosing.add(ring) }
+  }
+
+  if enclosing.keys() != [0] { fail Flaw.misplaced_hole(corner) }
+}

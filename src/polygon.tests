@@ -1,0 +1,71 @@
+import random
+import ./length
+import ./model { Corner }
+import ./wkt
+
+const square = "(0 0, 10 0, 10 10, 0 10, 0 0)"
+
+fn parse(text: Str) -> Polygon { Polygon(wkt.polygons(text)[0].rings) }
+
+fn from_rings(rings: Str) -> Polygon { parse("POLYGON ({rings})") }
+
+fn point(x: Int, y: Int) -> Point { Point { x: length.parse("{x}"), y: length.parse("{y}") } }
+
+fn is_accepted(rings: [List<Corner>]) -> Bool {
+  _ = parse(model.polygon_text(rings)) catch Flaw(_) { return false }
+  true
+}
+
+test "either direction, repeated points and straight corners are well formed" {
+  expect from_rings("(0 0, 0 10, 10 10, 10 0, 0 0)").sides.size == 4
+  expect from_rings("(0 0, 0 0, 5 0, 10 0, 10 0, 0 10, 0 0, 0.0 -0)").sides.size == 4
+}
+
+test "a ring has to be closed and have three corners" {
+  expect from_rings("(0 0, 10 0, 10 10, 0 {each("10", "1e-40")})") fails Flaw.not_closed(_)
+  expect from_rings(
+    each("(1 1)", "(1 1, 1 1, 1 1, 1 1)", "(0 0, 5 5, 0 0)")
+  ) fails Flaw.too_few_corners(_)
+}
+
+test "a ring may not meet itself" {
+  bow_tie = "(0 0, 10 10, 10 0, 0 10, 0 0)"
+  flat = "(0 0, 5 5, 10 10, 0 0)"
+  spike = "(0 0, 10 0, 15 0, 10 0, 0 10, 0 0)"
+  pinched = "(0 0, 10 0, 10 10, 5 0, 0 10, 0 0)"
+  twice_around = "(0 0, 10 0, 0 10, 0 0, 10 0, 0 10, 0 0)"
+  expect from_rings(each(bow_tie, flat, spike, pinched, twice_around)) fails Flaw.touches_itself(
+    _, _,
+  )
+}
+
+test "a hole has to be strictly inside the area" {
+  hole = "(2 2, 8 2, 8 8, 2 8, 2 2)"
+  expect from_rings("{square}, {hole}, (3 9, 4 9, 4 9.5, 3 9)").sides.size == 11
+  expect from_rings("{square}, (20 0, 30 0, 20 5, 20 0)") fails Flaw.misplaced_hole(_)
+  expect from_rings("{hole}, {square}") fails Flaw.misplaced_hole(_)
+  expect from_rings("{square}, {hole}, (4 4, 6 4, 4 6, 4 4)") fails Flaw.misplaced_hole(_)
+  expect from_rings("{square}, (0 5, 5 4, 5 6, 0 5)") fails Flaw.touches_itself(_, _)
+}
+
+test "a hole isn't enclosed" {
+  frame = from_rings("{square}, (2 2, 8 2, 8 8, 2 8, 2 2)")
+  expect frame.encloses(point(each(1, 2, 8), each(1, 9)))
+  expect not frame.encloses(point(5, 5))
+}
+
+test "the model agrees on which rings are well formed" (seed: u64) {
+  var rng = random.new(seed)
+  ring = model.random_corners(edit rng, each(1..8))
+  expect is_accepted([ring]) == model.is_simple(ring)
+}
+
+test "the model agrees on which points are enclosed" (seed: u64) {
+  var rng = random.new(seed)
+  ring = model.random_simple_ring(edit rng)
+  polygon = parse(model.polygon_text([ring]))
+  for spot in model.random_corners(edit rng, 30) {
+    if model.ring_lines(ring).any(side => model.is_point_within(spot, side, 0)) { continue }
+    expect polygon.encloses(point(spot.x, spot.y)) == model.winds_around(ring, spot.x, spot.y, 1)
+  }
+}
