@@ -37,7 +37,20 @@ pub fn Segment.straddles(self, x: Integer) -> Bool {
 }
 
 pub fn Segment.passes_below(self, point: Point) -> Bool {
-  @straddles(point.x) and @direction().cross(point.minus(@start)).sign() == @end.x.compare(@start.x)
+  claim result == (@offset_from(point) < 0)
+
+  if not @straddles(point.x) { return false }
+  (left, right) = if @start.x.compare(@end.x) <= 0 { (@start, @end) } else { (@end, @start) }
+  turn(left, right, point).sign() > 0
+}
+
+// Positive if `point` is to the left of the line from `start` through `end`.
+fn turn(start: Point, end: Point, point: Point) -> Integer {
+  spec whole = end.x.value() - start.x.value()
+  claim result.value()
+    == point.y.value() * whole - between(start.y, end.y, point.x.value() - start.x.value(), whole)
+
+  end.minus(start).cross(point.minus(start))
 }
 
 pub fn Segment.text(self) -> Text { "{@start.text()}-{@end.text()}" }
@@ -76,6 +89,18 @@ pub spec fn is_close_at(a: Segment, b: Segment, reach: Int, at: Spots) -> Bool {
 // Some spot on `a` is no further than `reach` from some spot on `b`.
 pub spec fn come_within(a: Segment, b: Segment, reach: Int) -> Bool {
   any at: Spots { is_close_at(a, b, reach, at) }
+}
+
+// Negative if the segment passes straight below the point, positive if above, and otherwise 0.
+pub spec fn Segment.offset_from(self, point: Point) -> Int {
+  (left, right) = if @start.x.value() <= @end.x.value() { (@start, @end) } else { (@end, @start) }
+  share = point.x.value() - left.x.value()
+  whole = right.x.value() - left.x.value()
+  if 0 <= share < whole {
+    between(left.y, right.y, share, whole) - point.y.value() * whole
+  } else {
+    0
+  }
 }
 
 // Returns whether the segments come within `reach` of each other. With a reach of 0, that's whether

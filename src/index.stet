@@ -3,6 +3,18 @@ import ./bounds { Bounds }
 
 const group_size = 8
 
+spec fn is_rising(positions: [Int]) -> Bool {
+  every later in 0..positions.size {
+    every earlier in 0..later { positions[earlier] < positions[later] }
+  }
+}
+
+pub spec fn has_no_repeats(positions: [Int]) -> Bool {
+  every later in 0..positions.size {
+    every earlier in 0..later { positions[earlier] != positions[later] }
+  }
+}
+
 // Each box of the coarser layer surrounds one group of this layer's boxes.
 type Layer { boxes: List<Bounds>, coarser: Box<Layer>? }
   claim if @coarser is some(above) {
@@ -29,6 +41,8 @@ fn Layer.find(self, query: Bounds) -> List<Size> {
     if box.overlaps(query) { result.has(at) }
   }
 
+  claim is_rising(result)
+
   groups: List<Size> = if @coarser is some(above) { above.find(query) } else { [0] }
   var found = List<Size>()
   for done, group in groups {
@@ -36,8 +50,12 @@ fn Layer.find(self, query: Bounds) -> List<Size> {
       if box.overlaps(query) and groups[..done].has(at / group_size) { found.has(at) }
     }
 
+    invariant is_rising(found)
+    invariant every at in found { done > 0 and at / group_size <= groups[done - 1] }
+
     spec earlier = found
     for at in group * group_size..min((group + 1) * group_size, @boxes.size) {
+      invariant is_rising(found) and every seen in found { seen < at }
       invariant every seen in earlier { found.has(seen) }
       invariant every seen in group * group_size..at {
         if @boxes[seen].overlaps(query) { found.has(seen) }
@@ -60,6 +78,7 @@ pub type Index {
   claim @order.size == @finest.boxes.size
   claim every slot, at in @order { at < @boxes.size and @finest.boxes[slot] == @boxes[at] }
   claim every at in 0..@boxes.size { @order.has(at) }
+  claim has_no_repeats(@order)
 
 pub fn Index.new(take boxes: List<Bounds>) -> Index {
   claim result.boxes == old boxes
@@ -76,6 +95,8 @@ pub fn Index.find(self, query: Bounds) -> List<Size> {
   claim every at, box in @boxes {
     if box.overlaps(query) { result.has(at) }
   }
+
+  claim has_no_repeats(result)
 
   @finest.find(query).map(slot => @order[slot])
 }

@@ -1,4 +1,6 @@
 // Well-formed polygons, which serve both as outlines and as mapped areas.
+part proofs/polygon
+
 import big { Integer }
 import ./bounds { Bounds }
 import ./geometry { Point, Segment }
@@ -45,15 +47,25 @@ pub fn Polygon.new(rings: [List<Point>]) -> Polygon {
   polygon
 }
 
+// A ray from the point crosses the border an odd number of times, whether it goes down or up.
+pub spec fn Polygon.has_inside(self, point: Point) -> Bool {
+  @sides.count(side => side.offset_from(point) < 0) % 2 == 1
+    and @sides.count(side => side.offset_from(point) > 0) % 2 == 1
+}
+
 // The answer for a point on the border may go either way.
 pub fn Polygon.encloses(self, point: Point) -> Bool {
-  claim if result { @index.extent.holds_point(point, 0) }
+  claim if @has_inside(point) { result }
 
-  Bounds.of_point(point).overlaps(@index.extent) and @sides_below(point).size % 2 == 1
+  @sides_below(point).size % 2 == 1
 }
 
 fn Polygon.sides_below(self, point: Point) -> List<Size> {
-  @index.find(Bounds.column(point.x)).filter(at => @sides[at].passes_below(point))
+  claim result.size == @sides.count(side => side.offset_from(point) < 0)
+
+  candidates = @index.find(Bounds.column(point.x))
+  proof candidates_suffice(@sides, candidates, point)
+  candidates.filter(at => @sides[at].passes_below(point))
 }
 
 fn with_sides(take sides: List<Segment>) -> Polygon {

@@ -88,3 +88,27 @@ proof fn square_grows(small: Int, large: Int) {
   require 0 <= small <= large.abs()
   claim small * small <= large * large
 }
+
+// A segment that passes below a point has an end below it, and likewise above.
+pub proof fn offset_follows_an_end(segment: Segment, point: Point) {
+  claim if segment.offset_from(point) < 0 {
+    min(segment.start.y.value(), segment.end.y.value()) < point.y.value()
+  }
+
+  claim if segment.offset_from(point) > 0 {
+    max(segment.start.y.value(), segment.end.y.value()) > point.y.value()
+  }
+
+  Segment { start, end } = segment
+  (left, right) = if start.x.value() <= end.x.value() { (start, end) } else { (end, start) }
+  share = point.x.value() - left.x.value()
+  whole = right.x.value() - left.x.value()
+  if 0 <= share < whole {
+    average_is_between(
+      left.y.value() - point.y.value(),
+      right.y.value() - point.y.value(),
+      share,
+      whole,
+    )
+  }
+}
