@@ -85,3 +85,8 @@ pub fn path_text(corners: [Corner]) -> Text {
 pub fn polygon_text(rings: [List<Corner>]) -> Text {
   "POLYGON ({rings.map(ring => path_text(ring + [ring[0]])).join(", ")})"
 }
+
+pub fn needs_locate(ring: [Corner], route: [Corner], uncertainty: Int) -> Bool {
+  ring_lines(ring).any(side => path_lines(route).any(line => are_within(side, line, uncertainty)))
+    or route.all(corner => winds_around(ring, corner.x, corner.y, 1))
+}

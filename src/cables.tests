@@ -1,0 +1,65 @@
+import random
+import ./length
+import ./model
+import ./wkt
+
+const square = "POLYGON ((0 0, 10 0, 10 10, 0 10, 0 0))"
+
+fn route(cable: Str, uncertainty: Str, points: Str) -> Route {
+  Route(cable, length.parse(uncertainty), wkt.lines("LINESTRING {points}")[0])
+}
+
+fn listed(outline: Str, routes: List<Route>) -> List<Text> {
+  CableMap(routes).cables_touching(wkt.polygons(outline).map(drawing => Polygon(drawing.rings)))
+}
+
+fn is_listed(outline: Str, uncertainty: Str, points: Str) -> Bool {
+  listed(outline, [route("a", uncertainty, points)]) == ["a"]
+}
+
+test "a cable that crosses, grazes or lies inside the outline is listed" {
+  expect is_listed(square, "0", each("(-5 5, 15 5)", "(10 10, 20 20)", "(0 -5, 0 15)"))
+  expect is_listed(square, "0", each("(4 4, 6 6)", "(5 5, 5 5)"))
+}
+
+test "an outline that lies inside the widened route is listed" {
+  expect is_listed(square, "100", "(-500 50, 500 50)")
+}
+
+test "touching the widened route is enough, and its ends are round" {
+  expect is_listed(square, "0.3", "(10.3 -5, 10.3 15)")
+  expect not is_listed(square, "0.2{"9".repeat(39)}", "(10.3 -5, 10.3 15)")
+  expect is_listed(square, "5", "(13 14, 30 14)")
+  expect not is_listed(square, "4.999", "(13 14, 30 14)")
+}
+
+test "a cable in a hole is listed only if it may reach the dig" {
+  frame = "POLYGON ((0 0, 10 0, 10 10, 0 10, 0 0), (2 2, 8 2, 8 8, 2 8, 2 2))"
+  expect not is_listed(frame, "1.9", "(4 5, 6 5)")
+  expect is_listed(frame, "2", "(4 5, 6 5)")
+}
+
+test "every part of an outline counts, and a cable is named once" {
+  parts = "MULTIPOLYGON (((0 0, 9 0, 0 9, 0 0)), ((20 0, 29 0, 20 9, 20 0)))"
+  routes: List<Route> = [
+    route("b", "0", "(1 1, 21 1)"),
+    route("between", "1", "(15 0, 15 9)"),
+    route("a", "0", "(21 2, 22 2)"),
+    route("b", "0", "(1 2, 2 2)"),
+  ]
+  expect listed(parts, routes) == ["a", "b"]
+}
+
+test "the model lists the same cables" (seed: u64) {
+  var rng = random.new(seed), routes = List<Route>(), expected = List<Text>()
+  ring = model.random_simple_ring(edit rng)
+  for number in 10..30 {
+    count = 2 + rng.below(2)
+    corners = model.random_corners(edit rng, count)
+    uncertainty = rng.below(3)
+    routes.push(route("{number}", "{uncertainty}", model.path_text(corners)))
+    if model.needs_locate(ring, corners, uncertainty) { expected.push("{number}") }
+  }
+
+  expect listed(model.polygon_text([ring]), routes) == expected
+}
