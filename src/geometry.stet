@@ -45,7 +45,7 @@ pub fn Segment.passes_below(self, point: Point) -> Bool {
 }
 
 // Positive if `point` is to the left of the line from `start` through `end`.
-fn turn(start: Point, end: Point, point: Point) -> Integer {
+pub fn turn(start: Point, end: Point, point: Point) -> Integer {
   spec whole = end.x.value() - start.x.value()
   claim result.value()
     == point.y.value() * whole - between(start.y, end.y, point.x.value() - start.x.value(), whole)

@@ -90,3 +90,49 @@ pub fn needs_locate(ring: [Corner], route: [Corner], uncertainty: Int) -> Bool {
   ring_lines(ring).any(side => path_lines(route).any(line => are_within(side, line, uncertainty)))
     or route.all(corner => winds_around(ring, corner.x, corner.y, 1))
 }
+
+// The fraction `part / whole` of the way along a line.
+data Share { part: Int, whole: Int }
+
+// Cuts every side wherever the line of another crosses it, and probes a hair's breadth to each side
+// of each piece's middle. Any unmapped patch has such a piece on its border. An area is its outer
+// ring followed by its holes.
+pub fn is_covered(ring: [Corner], areas: [List<List<Corner>>]) -> Bool {
+  hair = 1_000_000
+  lines = ring_lines(ring) + areas.flat_map(area => area.flat_map(each => ring_lines(each)))
+  for line in lines {
+    Line { a, b } = line
+    cuts = cuts_along(line, lines)
+    for at in 1..cuts.size {
+      (before, after) = (cuts[at - 1], cuts[at])
+      if a == b or before.part * after.whole == after.part * before.whole { continue }
+      part = (before.part * after.whole + after.part * before.whole) * hair
+      scale = 2 * before.whole * after.whole * hair
+      for side in [-1, 1] {
+        x = a.x * scale + (b.x - a.x) * part - (b.y - a.y) * side
+        y = a.y * scale + (b.y - a.y) * part + (b.x - a.x) * side
+        is_mapped = areas.any(area => {
+          winds_around(area[0], x, y, scale)
+            and not area[1..].any(hole => winds_around(hole, x, y, scale))
+        })
+
+        if winds_around(ring, x, y, scale) and not is_mapped { return false }
+      }
+    }
+  }
+
+  true
+}
+
+fn cuts_along(line: Line, others: [Line]) -> List<Share> {
+  var cuts: List<Share> = [Share { part: 0, whole: 1 }, Share { part: 1, whole: 1 }]
+  for other in others {
+    (start, end) = (turn(other.a, other.b, line.a), turn(other.a, other.b, line.b))
+    if start * end < 0 {
+      cuts.push(Share { part: start.abs(), whole: (end - start).abs() })
+    }
+  }
+
+  cuts.sort_with((p, q) => p.part * q.whole < q.part * p.whole)
+  cuts
+}

@@ -1,0 +1,77 @@
+import random
+import ./model { Corner }
+import ./wkt
+
+fn parse(text: Str) -> Polygon { Polygon(wkt.polygons(text)[0].rings) }
+
+fn box(left: Str, bottom: Str, right: Str, top: Str) -> Text {
+  "({left} {bottom}, {right} {bottom}, {right} {top}, {left} {top}, {left} {bottom})"
+}
+
+// Returns the unmapped spot, or "covered".
+fn check(dig: Str, areas: [Text]) -> Text {
+  coverage = Coverage(areas.map(rings => parse("POLYGON ({rings})")))
+  coverage.unmapped_spot(parse("POLYGON ({dig})")).map(spot => spot.text()) else "covered"
+}
+
+test "an area covers what's inside it, up to its border" {
+  area = box("0", "0", "10", "10")
+  expect check(each(area, box("2", "2", "8", "8")), [area]) == "covered"
+  expect check(box("0", "0", "10", "12"), [area]) == "(5 11)"
+  expect check(box("10", "0", "12", "10"), [area]) == "(11 5)"
+  expect check(area, []) == "(5 5)"
+}
+
+test "covered corners aren't enough where the map has a notch" {
+  notched = "(0 0, 10 0, 10 10, 6 10, 6 3, 4 3, 4 10, 0 10, 0 0)"
+  expect check(box("1", "5", "9", "7"), [notched]) == "(5 6)"
+}
+
+test "a covered border isn't enough where there's a hole" {
+  dig = box("1", "1", "9", "9")
+  expect check(dig, ["{box("0", "0", "10", "10")}, {box("4", "4", "6", "6")}"]) == "(5 5)"
+
+  frame = [
+    box("0", "0", "10", "4"),
+    box("0", "6", "10", "10"),
+    box("0", "0", "4", "10"),
+    box("6", "0", "10", "10"),
+  ]
+  expect check(dig, frame) == "(5 5)"
+  expect check(dig, frame + [box("4", "4", "6", "6")]) == "covered"
+  expect check("{dig}, {box("3", "3", "7", "7")}", frame) == "covered"
+}
+
+test "a dig may cross a seam, but not the thinnest gap" {
+  dig = box("1", "1", "9", "9")
+  expect check(dig, [box("0", "0", "5", "10"), box("5", "0", "10", "10")]) == "covered"
+  expect check(dig, [box("0", "0", "10", "5"), box("0", "5", "10", "10")]) == "covered"
+  expect check(dig, ["(0 0, 10 0, 10 10, 0 0)", "(0 0, 3.3 3.3, 10 10, 0 10, 0 0)"]) == "covered"
+
+  beyond_five = "5.{"0".repeat(39)}1"
+  expect check(dig, [box("0", "0", "5", "10"), box(beyond_five, "0", "10", "10")]) == "(5 5)"
+  expect check(dig, [box("0", "0", "10", "5"), box("0", beyond_five, "10", "10")]) == "(5 5)"
+}
+
+test "a gap is found even where only crossings bound it" {
+  areas: List<Text> = [
+    "(-99 -99, 99 -99, 99 0, -99 0, -99 -99)",
+    "(-99 -98, 99 100, -99 100, -99 -98)",
+    "(-99 106, 99 -92, 99 106, -99 106)",
+  ]
+  expect check(box("-9", "-9", "50", "9"), areas) == "(1 1)"
+}
+
+// Adds random areas one at a time until the dig is covered, so that many of the cases are close.
+test "the model agrees on what's covered" (seed: u64) {
+  var rng = random.new(seed), areas = List<List<List<Corner>>>()
+  ring = model.random_simple_ring(edit rng)
+  dig = parse(model.polygon_text([ring]))
+  for _ in 0..12 {
+    areas.push([model.random_simple_ring(edit rng)])
+    coverage = Coverage(areas.map(rings => parse(model.polygon_text(rings))))
+    is_covered = model.is_covered(ring, areas)
+    expect (coverage.unmapped_spot(dig) is none) == is_covered
+    if is_covered { break }
+  }
+}
