@@ -1,0 +1,65 @@
+// Decides what each ticket needs.
+import ./cables { CableMap }
+import ./coverage { Coverage }
+import ./geometry { Point }
+import ./polygon { Polygon }
+import ./wkt
+
+pub type Outline = well_formed(parts: List<Polygon>) | malformed(why: Text)
+
+pub fn Outline.parse(text: Str) -> Outline {
+  drawings = wkt.polygons(text) catch e { return :malformed(e.why) }
+  parts = drawings.map(drawing => Polygon(drawing.rings)) catch flaw {
+    return :malformed(flaw.message())
+  }
+
+  :well_formed(parts)
+}
+
+// `line` is where the ticket is in its file.
+pub data Ticket { id: Text, line: Int, outline: Outline }
+
+pub type Reason = malformed_outline(why: Text) | beyond_coverage(spot: Point)
+
+pub data Finding { reasons_for_review: List<Reason>, cables: List<Text> }
+
+pub type Verdict = clear | locate | review
+
+pub fn Finding.verdict(self) -> Verdict {
+  if not @reasons_for_review.is_empty() {
+    :review
+  } else if not @cables.is_empty() {
+    :locate
+  } else {
+    :clear
+  }
+}
+
+pub fn screen(ticket: Ticket, map: CableMap, coverage: Coverage) -> Finding {
+  // Every cable that needs a locate is listed, even on a ticket that goes to review.
+  claim if ticket.outline is :well_formed(parts) {
+    every dig in parts {
+      every route in map.routes {
+        if route.needs_locate(dig) {
+          result.cables.has(route.cable) and result.verdict() != :clear
+        }
+      }
+    }
+  }
+
+  claim if ticket.outline is :well_formed(parts) and result.verdict() != :review {
+    every dig in parts { coverage.unmapped_spot(dig) is none }
+  }
+
+  claim if ticket.outline is not :well_formed(_) { result.verdict() == :review }
+
+  match ticket.outline {
+    :well_formed(parts) => Finding {
+      reasons_for_review: parts
+        .filter_map(dig => coverage.unmapped_spot(dig))
+        .map(spot => Reason.beyond_coverage(spot)),
+      cables: map.cables_touching(parts),
+    }
+    :malformed(why) => Finding { reasons_for_review: [:malformed_outline(why)], cables: [] }
+  }
+}

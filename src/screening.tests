@@ -1,0 +1,37 @@
+import ./cables { Route }
+import ./length
+
+// The map covers x and y from 0 to 100, and has one cable, which may lie at any y from 48 to 52.
+fn screened(outline: Str) -> Finding {
+  route = Route("main", length.parse("2"), wkt.lines("LINESTRING (0 50, 200 50)")[0])
+  area = Polygon(wkt.polygons("POLYGON ((0 0, 100 0, 100 100, 0 100, 0 0))")[0].rings)
+  ticket = Ticket { id: "T", line: 2, outline: Outline.parse(outline) }
+  screen(ticket, CableMap([route]), Coverage([area]))
+}
+
+fn outcome(outline: Str) -> (Verdict, List<Text>) {
+  finding = screened(outline)
+  (finding.verdict(), finding.cables)
+}
+
+test "a covered ticket is clear unless it touches a widened route" {
+  expect outcome("POLYGON ((10 10, 20 10, 15 47.9, 10 10))") == (:clear, [])
+  expect outcome("POLYGON ((10 10, 20 10, 15 48, 10 10))") == (:locate, ["main"])
+}
+
+test "a ticket beyond coverage goes to review, with its known cables" {
+  expect outcome("POLYGON ((90 10, 101 10, 95 20, 90 10))") == (:review, [])
+  expect outcome("POLYGON ((90 10, 101 10, 95 60, 90 10))") == (:review, ["main"])
+  expect outcome("POLYGON ((150 10, 160 10, 155 60, 150 10))") == (:review, ["main"])
+}
+
+test "one bad part sends the whole ticket to review" {
+  second = each("((90 10, 101 10, 95 20, 90 10))", "((1 1, 2 2, 1 1))")
+  expect screened("MULTIPOLYGON (((1 1, 9 1, 1 9, 1 1)), {second})").verdict() == :review
+}
+
+test "a malformed outline goes to review, even far from any cable" {
+  outline =
+    each("", "by the gate", "POLYGON ((1 1, 9 1, 1 9))", "POLYGON ((1 1, 9 9, 9 1, 1 9, 1 1))")
+  expect screened(outline).reasons_for_review is [:malformed_outline(_)]
+}
