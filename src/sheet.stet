@@ -1,0 +1,57 @@
+// Reads CSV with a header, one row to a line. Each line is parsed by itself, so that a stray quote
+// spoils only its own row and can't swallow the next.
+import csv
+
+const padding = ascii_set(" \"")
+
+// `cells` has one for each column that was asked for. If the row has a `fault`, they're guesses.
+pub data Row { line: Int, cells: List<Text>, fault: Text? }
+
+pub data BadLine { line: Int, why: Text }
+
+// Returns a row for each line after the header that isn't blank. Other columns are ignored.
+pub fn rows(text: Str, columns: [Str]) -> List<Row> {
+  lines = text.lines()
+  start = lines.find_where(line => not line.is_blank())
+    else fail BadLine { line: 1, why: "expected a header with {columns.join(", ")}" }
+  header = split_cells(lines[start]) catch e {
+    fail BadLine { line: start + 1, why: "{e.kind.message()}" }
+  }
+
+  positions = columns.map(column => position_of(column, header, start + 1))
+
+  var all = List<Row>()
+  for at in start + 1..lines.size {
+    if lines[at].is_blank() { continue }
+    (cells, fault) = checked_cells(lines[at], header.size)
+    all.push(Row { line: at + 1, cells: positions.map(column => cells.get(column) else ""), fault })
+  }
+
+  all
+}
+
+fn position_of(column: Str, header: [Text], line: Int) -> Size {
+  names = header.map(name => name.lower_ascii())
+  position = names.find(column)
+    else fail BadLine { line, why: "the header has no '{column}' column" }
+  if names[position + 1..].has(column) {
+    fail BadLine { line, why: "the header has '{column}' twice" }
+  }
+
+  position
+}
+
+// Returns the line's cells, or a best guess at them and what's wrong.
+fn checked_cells(line: Str, expected: Size) -> (List<Text>, Text?) {
+  cells = split_cells(line) catch e {
+    return (line.split(',').map(cell => copy cell.trim_chars(padding)), "{e.kind.message()}")
+  }
+
+  if cells.size == expected { return (cells, none) }
+  fault = "the row has {cells.size.with_noun("cell", "cells")}, but the header has {expected}"
+  (cells, fault)
+}
+
+fn split_cells(line: Str) -> List<Text> {
+  csv.rows(line, ',').flat_map(row => row.map(cell => copy cell.trim()))
+}
