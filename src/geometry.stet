@@ -12,6 +12,8 @@ pub data Segment { start: Point, end: Point }
 
 pub fn Point.text(self) -> Text { "({length.text(@x)} {length.text(@y)})" }
 
+pub fn Point.rough_text(self) -> Text { Point { x: length.rough(@x), y: length.rough(@y) }.text() }
+
 pub fn Point.minus(self, other: Point) -> Point { Point { x: @x.sub(other.x), y: @y.sub(other.y) } }
 
 pub fn Point.dot(self, other: Point) -> Integer { @x.mul(other.x).add(@y.mul(other.y)) }

@@ -35,6 +35,12 @@ pub fn parse(text: Str) -> Integer {
   if is_negative { units.neg() } else { units }
 }
 
+// Rounds to a thousandth of a map unit. This is only for showing a place to a person.
+pub fn rough(length: Integer) -> Integer {
+  step = Integer.from_int(10).pow(places - 3)
+  (length.div_rounded(step, :half_even) else panic("the step isn't zero")).mul(step)
+}
+
 // Writes a length in map units, with no exponent and no needless zeros.
 pub fn text(length: Integer) -> Text {
   digits = length.abs().decimal().pad_start(places + 1, '0')

@@ -1,0 +1,41 @@
+// Words the findings for the clerk.
+import printf
+import ./screening { Finding, Reason, Ticket, Verdict }
+
+table label(verdict: Verdict) -> Str {
+  :clear  => "CLEAR "
+  :locate => "LOCATE"
+  :review => "REVIEW"
+}
+
+// Takes one finding for each ticket.
+pub fn text(tickets: [Ticket], findings: [Finding]) -> Text {
+  require tickets.size == findings.size
+
+  var lines = List<Text>()
+  for at, ticket in tickets { lines.append(entry(ticket, findings[at])) }
+  lines.push(summary(findings))
+
+  // Names come from other people's files, and mustn't be able to redraw a verdict on the screen.
+  lines.map(line => "{printf.replace_control_chars(line)}\n").join("")
+}
+
+fn entry(ticket: Ticket, finding: Finding) -> List<Text> {
+  var lines: List<Text> = ["{label(finding.verdict())}  {ticket.id}"]
+  for reason in finding.reasons_for_review { lines.push("        why: {explain(reason, ticket)}") }
+  for cable in finding.cables { lines.push("        cable: {cable}") }
+  lines
+}
+
+fn explain(reason: Reason, ticket: Ticket) -> Text {
+  match reason {
+    :malformed_outline(why) => "malformed outline on line {ticket.line}: {why}"
+    :beyond_coverage(spot) => "reaches beyond mapped coverage near {spot.rough_text()}"
+  }
+}
+
+fn summary(findings: [Finding]) -> Text {
+  counts =
+    Verdict.all.map(verdict => "{findings.count(each => each.verdict() == verdict)} {verdict.name}")
+  "{findings.size.with_noun("ticket", "tickets")}: {counts.join(", ")}"
+}
