@@ -9,8 +9,13 @@ import ./sheet { BadLine, Row }
 import ./wkt
 
 pub fn tickets(text: Str) -> List<Ticket> {
-  sheet.rows(text, ["ticket", "outline"]).map(row => Ticket {
+  rows = sheet.rows(text, ["ticket", "outline"])
+  var uses_of_id = Map<Text, Int>()
+  for row in rows { uses_of_id.increment(row.cells[0]) }
+
+  rows.map(row => Ticket {
     id: row.cells[0],
+    is_id_shared: uses_of_id.get(row.cells[0]) != 1,
     line: row.line,
     outline: if row.fault is some(why) { :malformed(why) } else { Outline.parse(row.cells[1]) },
   })

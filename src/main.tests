@@ -41,6 +41,32 @@ test "the example has each verdict" with scenarios {
   })
 }
 
+test "tickets that can't be told apart go to review, with their cables" with scenarios {
+  tickets = """
+    ticket,outline
+    A,"POLYGON ((1 1, 9 1, 1 9, 1 1))"
+    ,"POLYGON ((1 1, 9 1, 1 9, 1 1))"
+    B,"POLYGON ((1 1, 9 1, 1 9, 1 1))"
+    A ,"POLYGON ((1 1, 9 1, 1 60, 1 1))"
+    """
+  expected = """
+    REVIEW  A
+            why: the ticket on line 2 has the same id as another
+    REVIEW  (no id)
+            why: the ticket on line 3 has no id
+    CLEAR   B
+    REVIEW  A
+            why: the ticket on line 5 has the same id as another
+            cable: Main Street fiber
+    4 tickets: 1 clear, 0 locate, 3 review
+
+    """
+  with_tool(() => {
+    write_file("tickets", tickets)
+    expect run_command(all_files) == CommandResult { stdout: expected }
+  })
+}
+
 test "a file may have no rows" with scenarios {
   with_tool(() => {
     write_file("cables", "cable,uncertainty,route\n")

@@ -21,7 +21,8 @@ pub fn text(tickets: [Ticket], findings: [Finding]) -> Text {
 }
 
 fn entry(ticket: Ticket, finding: Finding) -> List<Text> {
-  var lines: List<Text> = ["{label(finding.verdict())}  {ticket.id}"]
+  id = if ticket.id.is_empty() { "(no id)" } else { ticket.id }
+  var lines: List<Text> = ["{label(finding.verdict())}  {id}"]
   for reason in finding.reasons_for_review { lines.push("        why: {explain(reason, ticket)}") }
   for cable in finding.cables { lines.push("        cable: {cable}") }
   lines
@@ -29,6 +30,8 @@ fn entry(ticket: Ticket, finding: Finding) -> List<Text> {
 
 fn explain(reason: Reason, ticket: Ticket) -> Text {
   match reason {
+    :no_id => "the ticket on line {ticket.line} has no id"
+    :shared_id => "the ticket on line {ticket.line} has the same id as another"
     :malformed_outline(why) => "malformed outline on line {ticket.line}: {why}"
     :beyond_coverage(spot) => "reaches beyond mapped coverage near {spot.rough_text()}"
   }

@@ -17,9 +17,9 @@ pub fn Outline.parse(text: Str) -> Outline {
 }
 
 // `line` is where the ticket is in its file.
-pub data Ticket { id: Text, line: Int, outline: Outline }
+pub data Ticket { id: Text, line: Int, outline: Outline, is_id_shared: Bool = false }
 
-pub type Reason = malformed_outline(why: Text) | beyond_coverage(spot: Point)
+pub type Reason = no_id | shared_id | malformed_outline(why: Text) | beyond_coverage(spot: Point)
 
 pub data Finding { reasons_for_review: List<Reason>, cables: List<Text> }
 
@@ -52,8 +52,22 @@ pub fn screen(ticket: Ticket, map: CableMap, coverage: Coverage) -> Finding {
   }
 
   claim if ticket.outline is not :well_formed(_) { result.verdict() == :review }
+  claim if ticket.id.is_empty() or ticket.is_id_shared { result.verdict() == :review }
 
-  match ticket.outline {
+  var finding = screen_outline(ticket.outline, map, coverage)
+
+  // A verdict that can't be matched to one dig might be applied to the wrong one.
+  if ticket.id.is_empty() {
+    finding.reasons_for_review.push(:no_id)
+  } else if ticket.is_id_shared {
+    finding.reasons_for_review.push(:shared_id)
+  }
+
+  finding
+}
+
+fn screen_outline(outline: Outline, map: CableMap, coverage: Coverage) -> Finding {
+  match outline {
     :well_formed(parts) => Finding {
       reasons_for_review: parts
         .filter_map(dig => coverage.unmapped_spot(dig))
