@@ -17,7 +17,7 @@ pub fn tickets(text: Str) -> List<Ticket> {
     id: row.cells[0],
     is_id_shared: uses_of_id.get(row.cells[0]) != 1,
     line: row.line,
-    outline: if row.fault is some(why) { :malformed(why) } else { Outline.parse(row.cells[1]) },
+    outline: if row.fault is some(why) { :unreadable(why) } else { Outline.parse(row.cells[1]) },
   })
 }
 

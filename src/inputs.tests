@@ -37,7 +37,7 @@ test "one bad area fails the whole coverage" {
 test "a damaged row makes a malformed ticket, even if its outline can be read" {
   outline = `"POLYGON ((0 0, 1 0, 0 1, 0 0))"`
   expect tickets("ticket,outline\nA,{outline},{outline}\nB,{outline}") is [
-    Ticket { id: "A", line: 2, outline: :malformed(_), .. },
+    Ticket { id: "A", line: 2, outline: :unreadable(_), .. },
     Ticket { id: "B", line: 3, outline: :well_formed(_), .. },
   ]
 }

@@ -33,6 +33,7 @@ test "the example has each verdict" with scenarios {
             cable: Mill Lane copper
     REVIEW  pond
             why: malformed outline on line 6: the sides (10 60)-(20 80) and (20 60)-(10 80) cross, touch or overlap
+            note: cables were checked against a rectangle around its points
     5 tickets: 1 clear, 2 locate, 2 review
 
     """
@@ -59,6 +60,26 @@ test "tickets that can't be told apart go to review, with their cables" with sce
             why: the ticket on line 5 has the same id as another
             cable: Main Street fiber
     4 tickets: 1 clear, 0 locate, 3 review
+
+    """
+  with_tool(() => {
+    write_file("tickets", tickets)
+    expect run_command(all_files) == CommandResult { stdout: expected }
+  })
+}
+
+test "an unreadable outline is reported as unchecked, and holds up no other ticket" with scenarios {
+  tickets = """
+    ticket,outline
+    A,"POLYGON ((1 1, 9 1, 1 60
+    B,"POLYGON ((1 1, 9 1, 1 9, 1 1))"
+    """
+  expected = """
+    REVIEW  A
+            why: malformed outline on line 2: a quote isn't closed
+            note: no cables could be checked
+    CLEAR   B
+    2 tickets: 1 clear, 0 locate, 1 review
 
     """
   with_tool(() => {

@@ -47,6 +47,20 @@ pub fn Polygon.new(rings: [List<Point>]) -> Polygon {
   polygon
 }
 
+// The smallest upright rectangle that holds the points, of which there's at least one. Unlike any
+// other polygon, it may have no width or no height.
+pub fn Polygon.rectangle_around(points: [Point]) -> Polygon {
+  (left, right) = extremes(points.map(point => point.x))
+  (bottom, top) = extremes(points.map(point => point.y))
+  corners = [(left, bottom), (right, bottom), (right, top), (left, top), (left, bottom)]
+  with_sides(geometry.segments_through(corners.map(((x, y)) => Point { x, y })))
+}
+
+fn extremes(take values: List<Integer>) -> (Integer, Integer) {
+  values.sort_with((a, b) => a.compare(b) < 0)
+  (values[0], values[values.size - 1])
+}
+
 // A ray from the point crosses the border an odd number of times, whether it goes down or up.
 pub spec fn Polygon.has_inside(self, point: Point) -> Bool {
   @sides.count(side => side.offset_from(point) < 0) % 2 == 1

@@ -1,6 +1,6 @@
 // Words the findings for the clerk.
 import printf
-import ./screening { Finding, Reason, Ticket, Verdict }
+import ./screening { Finding, Outline, Reason, Ticket, Verdict }
 
 table label(verdict: Verdict) -> Str {
   :clear  => "CLEAR "
@@ -24,6 +24,7 @@ fn entry(ticket: Ticket, finding: Finding) -> List<Text> {
   id = if ticket.id.is_empty() { "(no id)" } else { ticket.id }
   var lines: List<Text> = ["{label(finding.verdict())}  {id}"]
   for reason in finding.reasons_for_review { lines.push("        why: {explain(reason, ticket)}") }
+  if caveat(ticket.outline) is some(note) { lines.push("        note: {note}") }
   for cable in finding.cables { lines.push("        cable: {cable}") }
   lines
 }
@@ -32,8 +33,18 @@ fn explain(reason: Reason, ticket: Ticket) -> Text {
   match reason {
     :no_id => "the ticket on line {ticket.line} has no id"
     :shared_id => "the ticket on line {ticket.line} has the same id as another"
-    :malformed_outline(why) => "malformed outline on line {ticket.line}: {why}"
+    :misshapen_outline(why) | :unreadable_outline(why) =>
+      "malformed outline on line {ticket.line}: {why}"
     :beyond_coverage(spot) => "reaches beyond mapped coverage near {spot.rough_text()}"
+  }
+}
+
+// Says so when the list of cables can't be relied on.
+fn caveat(outline: Outline) -> Text? {
+  match outline {
+    :well_formed(_) => none
+    :misshapen(_, _) => "cables were checked against a rectangle around its points"
+    :unreadable(_) => "no cables could be checked"
   }
 }
 

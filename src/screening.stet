@@ -5,12 +5,18 @@ import ./geometry { Point }
 import ./polygon { Polygon }
 import ./wkt
 
-pub type Outline = well_formed(parts: List<Polygon>) | malformed(why: Text)
+pub type Outline =
+  | well_formed(parts: List<Polygon>)
+  // Nobody can tell just what was meant, so a rectangle around each part's points stands in for it.
+  | misshapen(why: Text, rectangles: List<Polygon>)
+  | unreadable(why: Text)
 
 pub fn Outline.parse(text: Str) -> Outline {
-  drawings = wkt.polygons(text) catch e { return :malformed(e.why) }
+  drawings = wkt.polygons(text) catch e { return :unreadable(e.why) }
   parts = drawings.map(drawing => Polygon(drawing.rings)) catch flaw {
-    return :malformed(flaw.message())
+    rectangles =
+      drawings.map(drawing => Polygon.rectangle_around(drawing.rings.flat_map(ring => ring)))
+    return :misshapen(flaw.message(), rectangles)
   }
 
   :well_formed(parts)
@@ -19,7 +25,12 @@ pub fn Outline.parse(text: Str) -> Outline {
 // `line` is where the ticket is in its file.
 pub data Ticket { id: Text, line: Int, outline: Outline, is_id_shared: Bool = false }
 
-pub type Reason = no_id | shared_id | malformed_outline(why: Text) | beyond_coverage(spot: Point)
+pub type Reason =
+  | no_id
+  | shared_id
+  | misshapen_outline(why: Text)
+  | unreadable_outline(why: Text)
+  | beyond_coverage(spot: Point)
 
 pub data Finding { reasons_for_review: List<Reason>, cables: List<Text> }
 
@@ -74,6 +85,10 @@ fn screen_outline(outline: Outline, map: CableMap, coverage: Coverage) -> Findin
         .map(spot => Reason.beyond_coverage(spot)),
       cables: map.cables_touching(parts),
     }
-    :malformed(why) => Finding { reasons_for_review: [:malformed_outline(why)], cables: [] }
+    :misshapen(why, rectangles) => Finding {
+      reasons_for_review: [:misshapen_outline(why)],
+      cables: map.cables_touching(rectangles),
+    }
+    :unreadable(why) => Finding { reasons_for_review: [:unreadable_outline(why)], cables: [] }
   }
 }

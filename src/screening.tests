@@ -31,7 +31,15 @@ test "one bad part sends the whole ticket to review" {
 }
 
 test "a malformed outline goes to review, even far from any cable" {
-  outline =
-    each("", "by the gate", "POLYGON ((1 1, 9 1, 1 9))", "POLYGON ((1 1, 9 9, 9 1, 1 9, 1 1))")
-  expect screened(outline).reasons_for_review is [:malformed_outline(_)]
+  expect screened(each("", "by the gate")).reasons_for_review is [:unreadable_outline(_)]
+
+  outline = each("POLYGON ((1 1, 9 1, 1 9))", "POLYGON ((1 1, 9 9, 9 1, 1 9, 1 1))")
+  expect screened(outline).reasons_for_review is [:misshapen_outline(_)]
+}
+
+test "a misshapen outline lists the cables that touch the rectangle around it" {
+  bow_tie = "POLYGON ((1 40, 9 60, 9 40, 1 60, 1 40))"
+  around_the_cable = "POLYGON ((-9 0, 300 0, 300 99))"
+  expect outcome(each(bow_tie, around_the_cable, "POLYGON ((5 48))")) == (:review, ["main"])
+  expect outcome("POLYGON ((1 1, 9 47))") == (:review, [])
 }
