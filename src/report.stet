@@ -49,7 +49,8 @@ fn caveat(outline: Outline) -> Text? {
 }
 
 fn summary(findings: [Finding]) -> Text {
-  counts =
-    Verdict.all.map(verdict => "{findings.count(each => each.verdict() == verdict)} {verdict.name}")
+  counts = Verdict.all.map(
+    verdict => "{findings.count(each => each.verdict() == verdict).with_commas()} {verdict.name}"
+  )
   "{findings.size.with_noun("ticket", "tickets")}: {counts.join(", ")}"
 }
