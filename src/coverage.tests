@@ -1,4 +1,5 @@
 import random
+import ./length
 import ./model { Corner }
 import ./wkt
 
@@ -62,14 +63,32 @@ test "a gap is found even where only crossings bound it" {
   expect check(box("-9", "-9", "50", "9"), areas) == "(1 1)"
 }
 
+// Moves the model's grid to lie around the origin, and scales it. Neither changes what's covered.
+fn placed(rings: [List<Corner>], exponent: Int) -> Polygon {
+  Polygon(rings.map(ring => (ring + [ring[0]]).map(corner => Point {
+    x: length.parse("{corner.x - 4}e{exponent}"),
+    y: length.parse("{corner.y - 4}e{exponent}"),
+  })))
+}
+
+fn whole_grid_with_a_hole(edit rng: random.Rng) -> List<List<Corner>> {
+  border: List<Corner> = [(0, 0), (8, 0), (8, 8), (0, 8)].map(((x, y)) => Corner { x, y })
+  loop {
+    hole = model.random_simple_ring(edit rng)
+    if hole.all(corner => 0 < corner.x < 8 and 0 < corner.y < 8) { return [border, hole] }
+  }
+}
+
 // Adds random areas one at a time until the dig is covered, so that many of the cases are close.
-test "the model agrees on what's covered" (seed: u64) {
+test "the model agrees on what's covered, at any scale" (seed: u64, starts_with_hole: Bool) {
   var rng = random.new(seed), areas = List<List<List<Corner>>>()
+  if starts_with_hole { areas.push(whole_grid_with_a_hole(edit rng)) }
   ring = model.random_simple_ring(edit rng)
-  dig = parse(model.polygon_text([ring]))
+  exponent = each(-40, 0, 14)
+  dig = placed([ring], exponent)
   for _ in 0..12 {
     areas.push([model.random_simple_ring(edit rng)])
-    coverage = Coverage(areas.map(rings => parse(model.polygon_text(rings))))
+    coverage = Coverage(areas.map(rings => placed(rings, exponent)))
     is_covered = model.is_covered(ring, areas)
     expect (coverage.unmapped_spot(dig) is none) == is_covered
     if is_covered { break }
