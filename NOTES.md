@@ -12,3 +12,15 @@
 4. A malformed outline always goes to review, and doesn't hold up the other tickets.
 5. Rounding never clears a ticket or drops a cable.
 6. No ticket is left out of the report, and none is cleared against a map that couldn't be read in full.
+
+## Other rules that a user would notice
+- Tickets are reported in the file's order. Each one's cables are sorted by name, and named once.
+- A ticket whose id is blank, or the same as another's, goes to review. Ids and cable names are compared exactly, apart from spaces around them.
+- A malformed outline whose points can be read lists the cables that touch an upright rectangle around each of its parts. One that can't be read lists none, and says so. Neither is checked for coverage.
+- A ticket's row with a stray quote or the wrong number of cells counts as an unreadable outline.
+- Several rows may name the same cable, each with its own uncertainty. An uncertainty may be 0, but not blank or negative.
+- A route needs two points, which may be the same. Its widened ends and bends are round.
+- The parts of a MULTIPOLYGON may overlap, and so may mapped areas. A hole in an outline isn't dug, and a hole in an area isn't mapped, unless another area covers it.
+- Any gap between areas, however thin, is beyond coverage. The spot that the report gives for it is rounded to three places.
+- A file with a header and no rows is valid: there are no cables, or nothing is mapped, or there's nothing to screen.
+- An option that's given twice is refused, so that a second map can't silently replace the first.
