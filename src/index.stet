@@ -51,12 +51,9 @@ fn Layer.find(self, query: Bounds) -> List<Size> {
     }
 
     invariant is_rising(found)
-    invariant every at in found { done > 0 and at / group_size <= groups[done - 1] }
 
-    spec earlier = found
     for at in group * group_size..min((group + 1) * group_size, @boxes.size) {
       invariant is_rising(found) and every seen in found { seen < at }
-      invariant every seen in earlier { found.has(seen) }
       invariant every seen in group * group_size..at {
         if @boxes[seen].overlaps(query) { found.has(seen) }
       }

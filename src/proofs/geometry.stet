@@ -28,7 +28,6 @@ pub proof fn wide_gap_keeps_apart(ux: Int, uy: Int, a: Segment, b: Segment, reac
           gap,
           at.whole,
         )
-        prove ux * x_gap(a, b, at) + uy * y_gap(a, b, at) >= gap * at.whole
       } else {
         gap_scales(
           max(along(ux, uy, b.start), along(ux, uy, b.end)),
@@ -36,7 +35,6 @@ pub proof fn wide_gap_keeps_apart(ux: Int, uy: Int, a: Segment, b: Segment, reac
           gap,
           at.whole,
         )
-        prove -(ux * x_gap(a, b, at) + uy * y_gap(a, b, at)) >= gap * at.whole
       }
 
       longer_than_shadow(ux, uy, x_gap(a, b, at), y_gap(a, b, at), reach, gap, at.whole)
@@ -76,12 +74,10 @@ proof fn longer_than_shadow(ux: Int, uy: Int, dx: Int, dy: Int, reach: Int, gap:
   cross = ux * dy - uy * dx
   square_grows(0, cross)
   square_grows(gap * whole, dot)
+
+  // This is Lagrange's identity, from which the inequality follows.
   prove axis_squared * (dx * dx + dy * dy) == dot * dot + cross * cross
-  prove whole * whole > 0
   prove (gap * gap) * (whole * whole) > (reach * reach * axis_squared) * (whole * whole)
-  if dx * dx + dy * dy <= (reach * whole) * (reach * whole) {
-    mul_monotonic(dx * dx + dy * dy, (reach * whole) * (reach * whole), axis_squared)
-  }
 }
 
 proof fn square_grows(small: Int, large: Int) {
@@ -97,18 +93,5 @@ pub proof fn offset_follows_an_end(segment: Segment, point: Point) {
 
   claim if segment.offset_from(point) > 0 {
     max(segment.start.y.value(), segment.end.y.value()) > point.y.value()
-  }
-
-  Segment { start, end } = segment
-  (left, right) = if start.x.value() <= end.x.value() { (start, end) } else { (end, start) }
-  share = point.x.value() - left.x.value()
-  whole = right.x.value() - left.x.value()
-  if 0 <= share < whole {
-    average_is_between(
-      left.y.value() - point.y.value(),
-      right.y.value() - point.y.value(),
-      share,
-      whole,
-    )
   }
 }

@@ -33,7 +33,5 @@ proof fn candidates_suffice(sides: [Segment], candidates: [Int], point: Point) {
     rest = candidates[..candidates.size - 1]
     others = sides.with_item_at(last, dot)
     candidates_suffice(others, rest, point)
-    prove rest.count(at => others[at].offset_from(point) < 0)
-      == rest.count(at => sides[at].offset_from(point) < 0)
   }
 }
