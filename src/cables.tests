@@ -52,14 +52,15 @@ test "every part of an outline counts, and a cable is named once" {
 
 test "the model lists the same cables" (seed: u64) {
   var rng = random.new(seed), routes = List<Route>(), expected = List<Text>()
-  ring = model.random_simple_ring(edit rng)
-  for number in 10..30 {
+  dig = model.random_shape(edit rng)
+  for number in 10..50 {
     count = 2 + rng.below(2)
-    corners = model.random_corners(edit rng, count)
+    size = if number % 2 == 0 { 8 } else { 1 }  // A short route may fit in a hole.
+    corners = model.random_huddle(edit rng, count, size)
     uncertainty = rng.below(3)
     routes.push(route("{number}", "{uncertainty}", model.path_text(corners)))
-    if model.needs_locate(ring, corners, uncertainty) { expected.push("{number}") }
+    if model.needs_locate(dig, corners, uncertainty) { expected.push("{number}") }
   }
 
-  expect listed(model.polygon_text([ring]), routes) == expected
+  expect listed(model.polygon_text(dig), routes) == expected
 }

@@ -1,6 +1,7 @@
+import big { Integer }
 import random
 import ./length
-import ./model { Corner }
+import ./model { Shape }
 import ./wkt
 
 fn parse(text: Str) -> Polygon { Polygon(wkt.polygons(text)[0].rings) }
@@ -64,33 +65,62 @@ test "a gap is found even where only crossings bound it" {
 }
 
 // Moves the model's grid to lie around the origin, and scales it. Neither changes what's covered.
-fn placed(rings: [List<Corner>], exponent: Int) -> Polygon {
+fn placed(rings: Shape, exponent: Int) -> Polygon {
   Polygon(rings.map(ring => (ring + [ring[0]]).map(corner => Point {
     x: length.parse("{corner.x - 4}e{exponent}"),
     y: length.parse("{corner.y - 4}e{exponent}"),
   })))
 }
 
-fn whole_grid_with_a_hole(edit rng: random.Rng) -> List<List<Corner>> {
-  border: List<Corner> = [(0, 0), (8, 0), (8, 8), (0, 8)].map(((x, y)) => Corner { x, y })
+fn whole_grid_with_a_hole(edit rng: random.Rng) -> Shape {
   loop {
-    hole = model.random_simple_ring(edit rng)
-    if hole.all(corner => 0 < corner.x < 8 and 0 < corner.y < 8) { return [border, hole] }
+    shape: Shape = [model.square(0, 8), model.random_simple_ring(edit rng)]
+    if model.is_well_formed(shape) { return shape }
   }
+}
+
+const fine_scale = 1_000_000_000_000
+
+// Undoes `placed`, and gives a coordinate in steps far finer than any sliver that the grid can
+// make.
+fn on_fine_grid(coordinate: Integer, exponent: Int) -> Int {
+  steps = coordinate.mul_int(fine_scale).div_rounded(length.parse("1e{exponent}"), :half_even)
+  (steps?.to_int() else panic("the spot is near the grid")) + 4 * fine_scale
+}
+
+// Returns whether the dig is covered.
+fn compare_with_model(dig: Shape, areas: [Shape], exponent: Int) -> Bool {
+  coverage = Coverage(areas.map(area => placed(area, exponent)))
+  found = coverage.unmapped_spot(placed(dig, exponent))
+  expect (found is none) == model.is_covered(dig, areas)
+
+  // At the smallest scale, a spot can only be given as a corner of the grid.
+  if found is some(spot) and exponent > -40 {
+    (x, y) = (on_fine_grid(spot.x, exponent), on_fine_grid(spot.y, exponent))
+    expect model.is_dug_and_unmapped(dig, areas, x, y, fine_scale)
+  }
+
+  found is none
 }
 
 // Adds random areas one at a time until the dig is covered, so that many of the cases are close.
 test "the model agrees on what's covered, at any scale" (seed: u64, starts_with_hole: Bool) {
-  var rng = random.new(seed), areas = List<List<List<Corner>>>()
+  var rng = random.new(seed), areas = List<Shape>()
   if starts_with_hole { areas.push(whole_grid_with_a_hole(edit rng)) }
-  ring = model.random_simple_ring(edit rng)
+  dig = model.random_shape(edit rng)
   exponent = each(-40, 0, 14)
-  dig = placed([ring], exponent)
   for _ in 0..12 {
-    areas.push([model.random_simple_ring(edit rng)])
-    coverage = Coverage(areas.map(rings => placed(rings, exponent)))
-    is_covered = model.is_covered(ring, areas)
-    expect (coverage.unmapped_spot(dig) is none) == is_covered
-    if is_covered { break }
+    ring = model.random_simple_ring(edit rng)
+    areas.push(model.with_random_holes(edit rng, ring))
+    if compare_with_model(dig, areas, exponent) { break }
   }
+}
+
+test "a hole in the map matters only where the dig has no hole of its own" (seed: u64) {
+  var rng = random.new(seed)
+  ring = model.random_roomy_ring(edit rng)
+  dig = model.with_random_holes(edit rng, ring)
+  expect compare_with_model(dig, [[model.square(0, 8)] + dig[1..]], 0)
+  expect compare_with_model([ring], [dig], 0) == (dig.size == 1)
+  _ = compare_with_model(dig, [model.with_random_holes(edit rng, model.square(0, 8))], 0)
 }

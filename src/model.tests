@@ -6,6 +6,9 @@ pub type Small = Int where 0 <= it <= 8
 pub data Corner { x: Small, y: Small }
 pub data Line { a: Corner, b: Corner }
 
+// An outer ring, followed by any holes.
+pub type Shape = List<List<Corner>>
+
 fn turn(a: Corner, b: Corner, p: Corner) -> Int {
   (b.x - a.x) * (p.y - a.y) - (b.y - a.y) * (p.x - a.x)
 }
@@ -52,7 +55,7 @@ pub fn is_simple(ring: [Corner]) -> Bool {
 }
 
 // Whether a ring winds around the point (x / scale, y / scale), which isn't on its border.
-pub fn winds_around(ring: [Corner], x: Int, y: Int, scale: Int) -> Bool {
+fn winds_around(ring: [Corner], x: Int, y: Int, scale: Int) -> Bool {
   var winding = 0
   for line in ring_lines(ring) {
     Line { a, b } = line
@@ -64,9 +67,46 @@ pub fn winds_around(ring: [Corner], x: Int, y: Int, scale: Int) -> Bool {
   winding != 0
 }
 
+// Whether a shape has the point (x / scale, y / scale), which isn't on its border.
+pub fn is_inside(shape: Shape, x: Int, y: Int, scale: Int) -> Bool {
+  winds_around(shape[0], x, y, scale)
+    and not shape[1..].any(hole => winds_around(hole, x, y, scale))
+}
+
+pub fn border(shape: Shape) -> List<Line> { shape.flat_map(ring => ring_lines(ring)) }
+
+pub fn is_well_formed(shape: Shape) -> Bool {
+  for i, ring in shape {
+    if not is_simple(ring) { return false }
+    others = shape[..i] + shape[i + 1..]
+    if ring_lines(ring).any(side => border(others).any(other => are_within(side, other, 0))) {
+      return false
+    }
+
+    if i > 0 and not ring.all(corner => is_inside(others, corner.x, corner.y, 1)) { return false }
+  }
+
+  true
+}
+
+pub fn square(low: Int, high: Int) -> List<Corner> {
+  [(low, low), (high, low), (high, high), (low, high)].map(((x, y)) => Corner { x, y })
+}
+
 pub fn random_corners(edit rng: random.Rng, count: Int) -> List<Corner> {
   var corners = List<Corner>()
   for _ in 0..count { corners.push(Corner { x: rng.below(9), y: rng.below(9) }) }
+  corners
+}
+
+// Corners that are all in one square of this size.
+pub fn random_huddle(edit rng: random.Rng, count: Int, size: Int) -> List<Corner> {
+  (left, bottom) = (rng.below(9 - size), rng.below(9 - size))
+  var corners = List<Corner>()
+  for _ in 0..count {
+    corners.push(Corner { x: left + rng.below(size + 1), y: bottom + rng.below(size + 1) })
+  }
+
   corners
 }
 
@@ -78,28 +118,55 @@ pub fn random_simple_ring(edit rng: random.Rng) -> List<Corner> {
   }
 }
 
+// A ring that takes up most of the grid, and so has room for holes.
+pub fn random_roomy_ring(edit rng: random.Rng) -> List<Corner> {
+  var ring = List<Corner>()
+  for (x, y) in [(0, 0), (7, 0), (7, 7), (0, 7)] {
+    ring.push(Corner { x: x + rng.below(2), y: y + rng.below(2) })
+  }
+
+  ring
+}
+
+// Adds up to two holes to a ring, if it finds room for them.
+pub fn with_random_holes(edit rng: random.Rng, ring: List<Corner>) -> Shape {
+  var shape: Shape = [ring]
+  for _ in 0..10 {
+    size = 2 + rng.below(4)
+    holed = shape + [random_huddle(edit rng, 3, size)]
+    if holed.size <= 3 and is_well_formed(holed) { shape = holed }
+  }
+
+  shape
+}
+
+// A well-formed shape. About half of them have holes.
+pub fn random_shape(edit rng: random.Rng) -> Shape {
+  ring = if rng.below(2) == 0 { random_roomy_ring(edit rng) } else { random_simple_ring(edit rng) }
+  with_random_holes(edit rng, ring)
+}
+
 pub fn path_text(corners: [Corner]) -> Text {
   "({corners.map(corner => "{corner.x} {corner.y}").join(", ")})"
 }
 
-pub fn polygon_text(rings: [List<Corner>]) -> Text {
+pub fn polygon_text(rings: Shape) -> Text {
   "POLYGON ({rings.map(ring => path_text(ring + [ring[0]])).join(", ")})"
 }
 
-pub fn needs_locate(ring: [Corner], route: [Corner], uncertainty: Int) -> Bool {
-  ring_lines(ring).any(side => path_lines(route).any(line => are_within(side, line, uncertainty)))
-    or route.all(corner => winds_around(ring, corner.x, corner.y, 1))
+pub fn needs_locate(dig: Shape, route: [Corner], uncertainty: Int) -> Bool {
+  border(dig).any(side => path_lines(route).any(line => are_within(side, line, uncertainty)))
+    or route.all(corner => is_inside(dig, corner.x, corner.y, 1))
 }
 
 // The fraction `part / whole` of the way along a line.
 data Share { part: Int, whole: Int }
 
 // Cuts every side wherever the line of another crosses it, and probes a hair's breadth to each side
-// of each piece's middle. Any unmapped patch has such a piece on its border. An area is its outer
-// ring followed by its holes.
-pub fn is_covered(ring: [Corner], areas: [List<List<Corner>>]) -> Bool {
+// of each piece's middle. Any unmapped patch has such a piece on its border.
+pub fn is_covered(dig: Shape, areas: [Shape]) -> Bool {
   hair = 1_000_000
-  lines = ring_lines(ring) + areas.flat_map(area => area.flat_map(each => ring_lines(each)))
+  lines = border(dig) + areas.flat_map(area => border(area))
   for line in lines {
     Line { a, b } = line
     cuts = cuts_along(line, lines)
@@ -111,17 +178,16 @@ pub fn is_covered(ring: [Corner], areas: [List<List<Corner>>]) -> Bool {
       for side in [-1, 1] {
         x = a.x * scale + (b.x - a.x) * part - (b.y - a.y) * side
         y = a.y * scale + (b.y - a.y) * part + (b.x - a.x) * side
-        is_mapped = areas.any(area => {
-          winds_around(area[0], x, y, scale)
-            and not area[1..].any(hole => winds_around(hole, x, y, scale))
-        })
-
-        if winds_around(ring, x, y, scale) and not is_mapped { return false }
+        if is_dug_and_unmapped(dig, areas, x, y, scale) { return false }
       }
     }
   }
 
   true
+}
+
+pub fn is_dug_and_unmapped(dig: Shape, areas: [Shape], x: Int, y: Int, scale: Int) -> Bool {
+  is_inside(dig, x, y, scale) and not areas.any(area => is_inside(area, x, y, scale))
 }
 
 fn cuts_along(line: Line, others: [Line]) -> List<Share> {

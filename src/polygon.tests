@@ -1,6 +1,6 @@
 import random
 import ./length
-import ./model { Corner }
+import ./model { Shape }
 import ./wkt
 
 const square = "(0 0, 10 0, 10 10, 0 10, 0 0)"
@@ -11,7 +11,7 @@ fn from_rings(rings: Str) -> Polygon { parse("POLYGON ({rings})") }
 
 fn point(x: Int, y: Int) -> Point { Point { x: length.parse("{x}"), y: length.parse("{y}") } }
 
-fn is_accepted(rings: [List<Corner>]) -> Bool {
+fn is_accepted(rings: Shape) -> Bool {
   _ = parse(model.polygon_text(rings)) catch Flaw(_) { return false }
   true
 }
@@ -60,12 +60,33 @@ test "the model agrees on which rings are well formed" (seed: u64) {
   expect is_accepted([ring]) == model.is_simple(ring)
 }
 
+// Keeps each hole that fits, so that the later ones may land inside or around the earlier ones.
+test "the model agrees on which holes are misplaced" (seed: u64) {
+  var rng = random.new(seed), shape = model.random_shape(edit rng)
+  for _ in 0..40 {
+    size = 1 + rng.below(6)
+    hole = model.random_huddle(edit rng, 3, size)
+    for rings in [[hole] + shape, shape + [hole]] {
+      expect is_accepted(rings) == model.is_well_formed(rings)
+    }
+
+    if model.is_well_formed(shape + [hole]) { shape.push(hole) }
+  }
+}
+
+// Rings nest too rarely at random, so this tries every order of some that do.
+test "the model agrees on every arrangement of nested rings" {
+  squares = [(0, 8), (1, 7), (2, 5), (3, 4), (5, 6)].map(((low, high)) => model.square(low, high))
+  shape = List.filled_by(each(2..5), _ => squares[each(0..5)])
+  expect is_accepted(shape) == model.is_well_formed(shape)
+}
+
 test "the model agrees on which points are enclosed" (seed: u64) {
   var rng = random.new(seed)
-  ring = model.random_simple_ring(edit rng)
-  polygon = parse(model.polygon_text([ring]))
+  shape = model.random_shape(edit rng)
+  polygon = parse(model.polygon_text(shape))
   for spot in model.random_corners(edit rng, 30) {
-    if model.ring_lines(ring).any(side => model.is_point_within(spot, side, 0)) { continue }
-    expect polygon.encloses(point(spot.x, spot.y)) == model.winds_around(ring, spot.x, spot.y, 1)
+    if model.border(shape).any(side => model.is_point_within(spot, side, 0)) { continue }
+    expect polygon.encloses(point(spot.x, spot.y)) == model.is_inside(shape, spot.x, spot.y, 1)
   }
 }
