@@ -1,6 +1,7 @@
 // These tests run the real main on a simulated machine that has the example's files.
 import tasks
 import server/scenarios { CommandResult, run_command, start_command, write_file }
+import ./job { Job }
 
 const example_tickets: [u8] = embed "../example/tickets.csv"
 const example_cables: [u8] = embed "../example/cables.csv"
@@ -133,6 +134,48 @@ test "a reader that goes away ends the tool with 141" with scenarios {
     process = start_command(all_files)
     process.close_output()
     expect process.wait_for_exit(1m) == 141
+  })
+}
+
+fn write_job(work: Job) {
+  write_file("tickets", work.tickets_file())
+  write_file("cables", work.cables_file())
+  write_file("coverage", work.coverage_file())
+}
+
+test "the model gives the same report for the same files" (seed: u64) with scenarios {
+  work = job.random_job(seed)
+  with_tool(() => {
+    write_job(work)
+    result = run_command(all_files)
+    expect CommandResult { ..result, stdout: job.without_details(result.stdout) }
+      == CommandResult { stdout: work.report_without_details() }
+  })
+}
+
+test "the model's jobs often have each kind of line" {
+  reports = List.filled_by(100, seed => job.random_job(u64(seed)).report_without_details()).join("")
+  phrase = each("CLEAR", "LOCATE", "beyond", "rectangle", "no cables", "has no id", "same id")
+  expect reports.count(phrase) >= 15
+}
+
+// A row that ends after its shape may be valid, as it is if only a remark was lost.
+test "a map is refused if any row ends before its shape does" (seed: u64, row: u8, cut: u16)
+    with scenarios {
+  work = job.random_job(seed)
+  name = each("cables", "coverage")
+  var lines = (if name == "cables" { work.cables_file() } else { work.coverage_file() }).lines()
+    .map(line => copy line)
+  at = Int(row) % lines.size
+  if at == 0 or lines[at].is_empty() { return }
+  shape_end = lines[at].find_last(')') else panic("each row has a shape")
+  lines[at] = lines[at].first_bytes(1 + Int(cut) % shape_end)
+  with_tool(() => {
+    write_job(work)
+    write_file(name, lines.join("\n"))
+    result = run_command(all_files)
+    expect (result.exit_code, result.stdout) == (2, "")
+    expect result.stderr.starts_with("digscreen: {name}: line {at + 1}: ")
   })
 }
 

@@ -93,6 +93,12 @@ pub fn square(low: Int, high: Int) -> List<Corner> {
   [(low, low), (high, low), (high, high), (low, high)].map(((x, y)) => Corner { x, y })
 }
 
+pub fn rectangle_around(corners: [Corner]) -> List<Corner> {
+  (xs, ys) = (corners.map(corner => corner.x).sorted(), corners.map(corner => corner.y).sorted())
+  last = corners.size - 1
+  [(0, 0), (last, 0), (last, last), (0, last)].map(((i, j)) => Corner { x: xs[i], y: ys[j] })
+}
+
 pub fn random_corners(edit rng: random.Rng, count: Int) -> List<Corner> {
   var corners = List<Corner>()
   for _ in 0..count { corners.push(Corner { x: rng.below(9), y: rng.below(9) }) }

@@ -1,0 +1,203 @@
+// A whole job on the model's grid: the three files that a clerk would have, and the report that
+// README.md and NOTES.md promise for them. Like the model, it calls nothing of the program's.
+import random
+import ./model { Corner, Shape }
+
+// How an outline was spoiled, if it was. One that's `as_drawn` may still be misshapen.
+type Damage = as_drawn | left_open | cut_short
+
+data Ticket { id: Text, parts: List<Shape>, damage: Damage }
+data CableRow { name: Text, uncertainty: Int, routes: List<List<Corner>> }
+
+// Ways to write the same job. The grid's 0 is written as `origin`, and `exponent` scales it.
+data Style { origin: Int, exponent: Int, rotation: Int, line_end: Text, gap: Int, mark: Text }
+
+pub type Job {
+  tickets: List<Ticket>,
+  cables: List<CableRow>,
+  area_rows: List<List<Shape>>,
+  style: Style,
+}
+
+pub fn random_job(seed: u64) -> Job {
+  var rng = random.new(seed), tickets = List<Ticket>(), cables = List<CableRow>()
+  for _ in 0..rng.below(13) { tickets.push(random_ticket(edit rng)) }
+  for _ in 0..rng.below(6) { cables.push(random_cable(edit rng)) }
+
+  var area_rows = List<List<Shape>>()
+  for _ in 0..rng.below(4) {
+    var areas = List<Shape>()
+    for _ in 0..=rng.below(2) { areas.push(model.random_shape(edit rng)) }
+    area_rows.push(areas)
+  }
+
+  Job { tickets, cables, area_rows, style: random_style(edit rng) }
+}
+
+fn one_of<T: Copy + Owned>(edit rng: random.Rng, choices: [T]) -> T {
+  choices[rng.below(choices.size)]
+}
+
+fn random_ticket(edit rng: random.Rng) -> Ticket {
+  id = if rng.below(20) == 0 { "" } else { "T-{rng.below(60)}" }
+  var parts = List<Shape>()
+  for _ in 0..one_of(edit rng, [1, 1, 2, 3]) { parts.push(random_part(edit rng)) }
+  damage = if rng.below(4) == 0 { one_of(edit rng, Damage.all) } else { :as_drawn }
+  Ticket { id, parts, damage }
+}
+
+// Most parts are small, since a large one is seldom clear.
+fn random_part(edit rng: random.Rng) -> Shape {
+  match rng.below(10) {
+    0 | 1 => model.random_shape(edit rng)
+    2 => [model.random_huddle(edit rng, 4, 4)]
+    3 => [model.random_simple_ring(edit rng), model.random_huddle(edit rng, 3, 2)]
+    else => loop {
+      ring = model.random_huddle(edit rng, 3, 2)
+      if model.is_simple(ring) { return [ring] }
+    }
+  }
+}
+
+fn random_cable(edit rng: random.Rng) -> CableRow {
+  var routes = List<List<Corner>>()
+  for _ in 0..=rng.below(2) {
+    count = 2 + rng.below(2)
+    routes.push(model.random_huddle(edit rng, count, 2))
+  }
+
+  name = one_of<Text>(edit rng, ["Mill Lane", "Main, north", "Rue Étroite", `6" duct`, "a", "A"])
+  CableRow { name, uncertainty: one_of(edit rng, [0, 0, 1, 2]), routes }
+}
+
+fn random_style(edit rng: random.Rng) -> Style {
+  Style {
+    origin: one_of(edit rng, [0, -4, 4_000_000]),
+    exponent: one_of(edit rng, [0, -3, -40, 8]),
+    rotation: rng.below(4),
+    line_end: one_of<Text>(edit rng, ["\n", "\r\n"]),
+    gap: 1 + rng.below(2),
+    mark: one_of<Text>(edit rng, ["", "\u{feff}"]),
+  }
+}
+
+// The files
+
+pub fn Job.tickets_file(self) -> Text {
+  @style.file(["ticket", "outline"], @tickets.map(ticket => @style.ticket_cells(ticket)))
+}
+
+pub fn Job.cables_file(self) -> Text {
+  @style.file(["cable", "uncertainty", "route"], @cables.map(row => @style.cable_cells(row)))
+}
+
+pub fn Job.coverage_file(self) -> Text {
+  @style.file(["area"], @area_rows.map(areas => [@style.polygons(areas, is_closed: true)]))
+}
+
+fn Style.file(self, header: List<Text>, rows: [List<Text>]) -> Text {
+  lines = ([header + ["remark"]] + rows.map(row => row + ["see map, p. 2"])).map(cells => {
+    split = @rotation % cells.size
+    (cells[split..] + cells[..split]).map(cell => `"` + cell.replace(`"`, `""`) + `"`).join(",")
+  })
+
+  // A file's last line needn't be ended.
+  @mark + lines.join(@line_end.repeat(@gap)) + @line_end.repeat(@rotation % 2)
+}
+
+fn Style.ticket_cells(self, ticket: Ticket) -> List<Text> {
+  outline = @polygons(ticket.parts, is_closed: ticket.damage != :left_open)
+  [ticket.id, if ticket.damage == :cut_short { outline[..outline.size - 1] } else { outline }]
+}
+
+fn Style.cable_cells(self, row: CableRow) -> List<Text> {
+  route = one_or_many("LINESTRING", row.routes.map(corners => @path(corners)))
+  [row.name, "{row.uncertainty}e{@exponent}", route]
+}
+
+fn Style.polygons(self, shapes: [Shape], is_closed: Bool) -> Text {
+  one_or_many("POLYGON", shapes.map(shape => {
+    rings = shape.map(ring => @path(if is_closed { ring + [ring[0]] } else { ring }))
+    "({rings.join(", ")})"
+  }))
+}
+
+fn Style.path(self, corners: [Corner]) -> Text {
+  points = corners.map(at => "{at.x + @origin}e{@exponent} {at.y + @origin}e{@exponent}")
+  "({points.join(", ")})"
+}
+
+fn one_or_many(kind: Str, shapes: [Text]) -> Text {
+  if shapes.size == 1 { "{kind} {shapes[0]}" } else { "MULTI{kind} ({shapes.join(", ")})" }
+}
+
+// The report
+
+// Leaves out where an unmapped spot is, and what's wrong with a malformed outline.
+pub fn without_details(report: Str) -> Text {
+  report.lines()
+    .map(line => {
+      (head, spot) = line.cut_text("mapped coverage near (")
+      if spot is not none { return "{head}mapped coverage\n" }
+      rest = line.strip_prefix("        why: malformed outline") else return "{line}\n"
+      "        why: malformed outline{rest.cut(':').0}\n"
+    })
+    .join("")
+}
+
+pub fn Job.report_without_details(self) -> Text {
+  entries = List.filled_by(@tickets.size, at => @entry(at))
+  counts = ["clear", "locate", "review"].map(
+    verdict => "{entries.count(entry => entry.starts_with(verdict.upper_ascii()))} {verdict}"
+  )
+  noun = if entries.size == 1 { "ticket" } else { "tickets" }
+  "{entries.join("")}{entries.size} {noun}: {counts.join(", ")}\n"
+}
+
+fn Job.entry(self, at: Int) -> Text {
+  Ticket { id, parts, damage } = @tickets[at]
+  line = 1 + (at + 1) * @style.gap
+  var reasons = List<Text>(), notes = List<Text>(), digs = List<Shape>()
+  if damage == :cut_short {
+    reasons.push("malformed outline on line {line}")
+    notes.push("no cables could be checked")
+  } else if parts.all(shape => is_well_formed(shape, damage)) {
+    areas = @area_rows.flat_map(row => row)
+    for dig in parts {
+      if not model.is_covered(dig, areas) { reasons.push("reaches beyond mapped coverage") }
+    }
+
+    digs = parts
+  } else {
+    reasons.push("malformed outline on line {line}")
+    notes.push("cables were checked against a rectangle around its points")
+    digs = parts.map(shape => [model.rectangle_around(shape.flat_map(ring => ring))])
+  }
+
+  if id == "" {
+    reasons.push("the ticket on line {line} has no id")
+  } else if @tickets.count(other => other.id == id) > 1 {
+    reasons.push("the ticket on line {line} has the same id as another")
+  }
+
+  cables = @cables_to_locate(digs)
+  verdict = if reasons.size > 0 { "REVIEW" } else if cables.size > 0 { "LOCATE" } else { "CLEAR " }
+  details = reasons.map(why => "why: {why}")
+    + notes.map(note => "note: {note}")
+    + cables.map(name => "cable: {name}")
+  "{verdict}  {if id == "" { "(no id)" } else { id }}\n"
+    + details.map(detail => "        {detail}\n").join("")
+}
+
+// A ring that's left open may happen to end on its first corner.
+fn is_well_formed(shape: Shape, damage: Damage) -> Bool {
+  model.is_well_formed(shape)
+    and (damage != :left_open or shape.all(ring => ring[0] == ring[ring.size - 1]))
+}
+
+fn Job.cables_to_locate(self, digs: [Shape]) -> List<Text> {
+  touched = @cables.filter(
+    row => row.routes.any(route => digs.any(dig => model.needs_locate(dig, route, row.uncertainty)))
+  )
+  Set.of(touched.map(row => row.name)).keys().sorted()
+}
