@@ -20,10 +20,7 @@ pub type Route {
 pub fn Route.new(cable: Str, uncertainty: Integer, points: [Point]) -> Route {
   require uncertainty.sign() >= 0, points.size >= 2
   claim result.cable == cable and result.uncertainty == uncertainty
-  claim result.segments.size == points.size - 1
-  claim every at, segment in result.segments {
-    segment.start == points[at] and segment.end == points[at + 1]
-  }
+  claim result.segments == geometry.path_through(points)
 
   segments = geometry.segments_through(points)
   boxes = segments.map(segment => Bounds.around(segment, uncertainty))

@@ -21,13 +21,14 @@ pub fn Point.dot(self, other: Point) -> Integer { @x.mul(other.x).add(@y.mul(oth
 // Positive if `other` points to the left of this vector, and zero if they're parallel.
 pub fn Point.cross(self, other: Point) -> Integer { @x.mul(other.y).sub(@y.mul(other.x)) }
 
-// Returns the segments that join each point to the next.
+// The segments that join each point to the next.
+pub spec fn path_through(points: [Point]) -> [Segment] {
+  range_list(0, points.size - 1).map(at => Segment { start: points[at], end: points[at + 1] })
+}
+
 pub fn segments_through(points: [Point]) -> List<Segment> {
   require points.size > 0
-  claim result.size == points.size - 1
-  claim every at, segment in result {
-    segment.start == points[at] and segment.end == points[at + 1]
-  }
+  claim result == path_through(points)
 
   List.filled_by(points.size - 1, at => Segment { start: points[at], end: points[at + 1] })
 }
@@ -57,7 +58,15 @@ pub fn turn(start: Point, end: Point, point: Point) -> Integer {
 
 pub fn Segment.text(self) -> Text { "{@start.text()}-{@end.text()}" }
 
-pub fn Segment.direction(self) -> Point { @end.minus(@start) }
+pub spec fn Segment.run(self) -> Int { @end.x.value() - @start.x.value() }
+
+pub spec fn Segment.rise(self) -> Int { @end.y.value() - @start.y.value() }
+
+pub fn Segment.direction(self) -> Point {
+  claim result.x.value() == @run() and result.y.value() == @rise()
+
+  @end.minus(@start)
+}
 
 fn Segment.normal(self) -> Point { Point { x: @start.y.sub(@end.y), y: @end.x.sub(@start.x) } }
 

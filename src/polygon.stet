@@ -29,15 +29,53 @@ pub fn Flaw.message(self) -> Text {
 // Which ring a side is part of, and the position of the side that follows it there.
 data Link { ring: Size, next: Size }
 
+// A side joins each point to the next, unless they're the same point.
+pub spec fn sides_of(ring: [Point]) -> [Segment] {
+  geometry.path_through(ring).filter(side => side.start != side.end)
+}
+
+pub spec fn is_ring(points: [Point]) -> Bool {
+  points.size > 0 and points[0] == points[points.size - 1] and sides_of(points).size >= 3
+}
+
+// It has every side of these rings, and no others.
+pub spec fn Polygon.is_drawn_by(self, rings: [List<Point>]) -> Bool {
+  (every ring in rings { is_ring(ring) }) and @sides == rings.flat_map(ring => sides_of(ring))
+}
+
+// `next` goes on from where `side` ends, and doesn't fold back along it.
+pub spec fn leads_to(side: Segment, next: Segment) -> Bool {
+  is_parallel = side.run() * next.rise() == side.rise() * next.run()
+  goes_back = side.run() * next.run() + side.rise() * next.rise() < 0
+  side.end == next.start and not (is_parallel and goes_back)
+}
+
+pub spec fn keep_apart(a: Segment, b: Segment) -> Bool {
+  a.start != b.start and (leads_to(a, b) or leads_to(b, a) or not geometry.come_within(a, b, 0))
+}
+
+// No corner is used twice, and two sides meet only if one leads to the other.
+pub spec fn Polygon.never_meets_itself(self) -> Bool {
+  every earlier in 0..@sides.size {
+    every later in earlier + 1..@sides.size { keep_apart(@sides[earlier], @sides[later]) }
+  }
+}
+
 // Takes the outer ring and then any holes, each with at least one point. Fails with a Flaw.
 pub fn Polygon.new(rings: [List<Point>]) -> Polygon {
+  claim if succeeds { result.is_drawn_by(rings) and result.never_meets_itself() }
+
   var sides = List<Segment>(), links = List<Link>()
   for ring, points in rings {
-    around = ring_sides(points)
-    for at in 0..around.size {
-      links.push(Link { ring, next: sides.size + (at + 1) % around.size })
-    }
+    invariant every done in rings[..ring] { is_ring(done) }
+    invariant sides == rings[..ring].flat_map(done => sides_of(done))
+    invariant are_linked(sides, links)
 
+    around = ring_sides(points)
+    first = sides.size
+    added = List.filled_by(around.size, at => Link { ring, next: first + (at + 1) % around.size })
+    proof ring_adds_links(sides, links, around, added)
+    links.append(added)
     sides.append(around)
   }
 
@@ -83,35 +121,60 @@ fn Polygon.sides_below(self, point: Point) -> List<Size> {
 }
 
 fn with_sides(take sides: List<Segment>) -> Polygon {
+  claim result.sides == old sides
+
   Polygon { index: Index(sides.map(side => Bounds.of_segment(side))), sides }
 }
 
 // A point that's repeated at once adds no side.
 fn ring_sides(points: [Point]) -> List<Segment> {
+  claim if succeeds {
+    is_ring(points) and result == sides_of(points) and is_loop(result)
+  }
+
   start = points[0]
   if points[points.size - 1] != start { fail Flaw.not_closed(start) }
   sides = geometry.segments_through(points).filter(side => side.start != side.end)
   if sides.size < 3 { fail Flaw.too_few_corners(start) }
+  proof sides_join_up(points)
   sides
 }
 
 // Sides may meet only where one ends and the next begins.
 fn Polygon.check_contacts(self, links: [Link]) {
+  proved require are_linked(@sides, links)
+  claim if succeeds { @never_meets_itself() }
+
   zero = Integer.from_int(0)
   for at, side in @sides {
-    next = @sides[links[at].next]
-    if doubles_back(side.direction(), next.direction()) { fail Flaw.touches_itself(side, next) }
+    invariant every done in 0..at { leads_to(@sides[done], @sides[links[done].next]) }
+    invariant every done in 0..at { meets_only_neighbors(@sides, links, done) }
 
-    for other in @index.find(@index.boxes[at]) {
+    next = @sides[links[at].next]
+    if doubles_back(side, next) { fail Flaw.touches_itself(side, next) }
+
+    nearby = @index.find(@index.boxes[at])
+    for seen, other in nearby {
+      invariant every earlier in nearby[..seen] { is_fair_pair(@sides, links, at, earlier) }
+
       are_neighbors = links[at].next == other or links[other].next == at
       if other > at and not are_neighbors and geometry.are_near(side, @sides[other], zero) {
         fail Flaw.touches_itself(side, @sides[other])
       }
     }
+
+    prove every other in 0..@sides.size { is_fair_pair(@sides, links, at, other) } by {
+      bounds.near_segments_overlap(side, @index.boxes[at], @sides[other], @index.boxes[other], 0)
+    }
   }
+
+  proof neighbors_keep_apart(self, links)
 }
 
-fn doubles_back(first: Point, second: Point) -> Bool {
+fn doubles_back(side: Segment, next: Segment) -> Bool {
+  claim if side.end == next.start and not result { leads_to(side, next) }
+
+  (first, second) = (side.direction(), next.direction())
   first.cross(second).is_zero() and first.dot(second).sign() < 0
 }
 

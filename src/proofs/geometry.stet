@@ -95,3 +95,11 @@ pub proof fn offset_follows_an_end(segment: Segment, point: Point) {
     max(segment.start.y.value(), segment.end.y.value()) > point.y.value()
   }
 }
+
+pub proof fn same_start_touches(a: Segment, b: Segment) {
+  claim if a.start == b.start { come_within(a, b, 0) }
+
+  prove if a.start == b.start {
+    is_close_at(a, b, 0, Spots { first: 0, second: 0, whole: 1 })
+  }
+}

@@ -35,3 +35,85 @@ proof fn candidates_suffice(sides: [Segment], candidates: [Int], point: Point) {
     candidates_suffice(others, rest, point)
   }
 }
+
+// Each side ends where the next begins, and the last where the first does.
+spec fn is_loop(sides: [Segment]) -> Bool {
+  sides.size > 0 and is_chain(sides) and sides[sides.size - 1].end == sides[0].start
+}
+
+spec fn is_chain(sides: [Segment]) -> Bool {
+  (every side in sides { side.start != side.end })
+    and every at in 1..sides.size { sides[at - 1].end == sides[at].start }
+}
+
+// Dropping the sides of no length leaves no break in a path.
+proof fn sides_join_up(points: [Point]) {
+  require points.size > 0
+
+  spec sides = sides_of(points)
+  claim is_chain(sides)
+  claim if sides.size == 0 {
+    points[0] == points[points.size - 1]
+  } else {
+    sides[0].start == points[0] and sides[sides.size - 1].end == points[points.size - 1]
+  }
+
+  decreases points.size
+
+  if points.size > 1 {
+    rest = points[..points.size - 1]
+    last = Segment { start: rest[rest.size - 1], end: points[points.size - 1] }
+    sides_join_up(rest)
+    prove geometry.path_through(points) == geometry.path_through(rest) + [last]
+    prove sides == if last.start == last.end { sides_of(rest) } else { sides_of(rest) + [last] }
+  }
+}
+
+spec fn are_linked(sides: [Segment], links: [Link]) -> Bool {
+  links.size == sides.size and every at, side in sides {
+    side.start != side.end
+      and links[at].next < sides.size
+      and sides[links[at].next].start == side.end
+  }
+}
+
+proof fn ring_adds_links(sides: [Segment], links: [Link], ring: [Segment], added: [Link]) {
+  require are_linked(sides, links), is_loop(ring), added.size == ring.size
+  require every at, link in added { link.next == sides.size + (at + 1) % ring.size }
+  claim are_linked(sides + ring, links + added)
+
+  prove every at, link in added {
+    link.next == sides.size + if at + 1 == ring.size { 0 } else { at + 1 }
+  }
+}
+
+spec fn is_fair_pair(sides: [Segment], links: [Link], at: Int, other: Int) -> Bool {
+  if 0 <= at < other < min(sides.size, links.size) {
+    links[at].next == other
+      or links[other].next == at
+      or not geometry.come_within(sides[at], sides[other], 0)
+  } else {
+    true
+  }
+}
+
+spec fn meets_only_neighbors(sides: [Segment], links: [Link], at: Int) -> Bool {
+  every other in 0..sides.size { is_fair_pair(sides, links, at, other) }
+}
+
+proof fn neighbors_keep_apart(polygon: Polygon, links: [Link]) {
+  spec sides = polygon.sides
+
+  require are_linked(sides, links)
+  require every at in 0..sides.size { leads_to(sides[at], sides[links[at].next]) }
+  require every at in 0..sides.size { meets_only_neighbors(sides, links, at) }
+
+  claim polygon.never_meets_itself()
+
+  prove every earlier in 0..sides.size {
+    every later in earlier + 1..sides.size { keep_apart(sides[earlier], sides[later]) }
+  } by {
+    prove is_fair_pair(sides, links, earlier, later)
+    geometry.same_start_touches(sides[earlier], sides[later])
+  }
+}
