@@ -58,7 +58,7 @@ fn cuts_for(sides: [Segment]) -> List<Ratio> {
     }
   }
 
-  all.sort_with((a, b) => a.is_below(b))
+  ratio.sort(edit all)
   var cuts = List<Ratio>()
   for x in take all {
     if cuts.is_empty() or cuts[cuts.size - 1].is_below(x) { cuts.push(x) }
@@ -90,7 +90,7 @@ fn spans(polygon: Polygon, x: Ratio) -> List<Span> {
     if side.straddles(floor) { heights.push(height_at(side, x)) }
   }
 
-  heights.sort_with((a, b) => a.is_below(b))
+  ratio.sort(edit heights)
   heights.chunks(2).map(pair => Span { low: pair[0], high: pair[1] })
 }
 

@@ -10,6 +10,8 @@ fn box(left: Str, bottom: Str, right: Str, top: Str) -> Text {
   "({left} {bottom}, {right} {bottom}, {right} {top}, {left} {top}, {left} {bottom})"
 }
 
+fn longest(digit: Str) -> Text { "{digit.repeat(15)}.{digit.repeat(39)}1" }
+
 // Returns the unmapped spot, or "covered".
 fn check(dig: Str, areas: [Text]) -> Text {
   coverage = Coverage(areas.map(rings => parse("POLYGON ({rings})")))
@@ -62,6 +64,13 @@ test "a gap is found even where only crossings bound it" {
     "(-99 106, 99 -92, 99 106, -99 106)",
   ]
   expect check(box("-9", "-9", "50", "9"), areas) == "(1 1)"
+}
+
+test "the longest coordinates don't outgrow a fraction" {
+  (a, b, c) = (longest("9"), longest("7"), longest("3"))
+  dig = "(-{a} -{b}, {b} -{c}, {c} {a}, -{a} -{b})"
+  expect check(dig, ["(-{b} {c}, -{c} -{a}, {a} {b}, -{b} {c})"]) != "covered"
+  expect check(dig, ["(-{b} {c}, -{c} -{a}, {a} {b}, -{b} {c})", dig]) == "covered"
 }
 
 // Moves the model's grid to lie around the origin, and scales it. Neither changes what's covered.

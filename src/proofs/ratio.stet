@@ -1,0 +1,48 @@
+// Why fractions are ordered as other numbers are.
+part of ratio
+
+pub proof fn less_goes_one_way(a: Fraction, b: Fraction) {
+  about less(a, b)
+  claim not (less(a, b) and less(b, a))
+}
+
+// Every chain of `less` and `at_most` follows from this one.
+pub proof fn order_chains(a: Fraction, b: Fraction, c: Fraction) {
+  about less(a, b), less(b, c)
+  claim if less(a, c) { less(a, b) or less(b, c) }
+  claim if less(a, b) and less(b, c) { less(a, c) }
+  claim if less(a, b) and at_most(b, c) { less(a, c) }
+  claim if at_most(a, b) and less(b, c) { less(a, c) }
+
+  on_common_bottom(a, b, c.bottom)
+  on_common_bottom(b, c, a.bottom)
+  on_common_bottom(a, c, b.bottom)
+}
+
+pub proof fn on_common_bottom(a: Fraction, b: Fraction, scale: Int) {
+  require scale > 0
+  claim less(a, b) == (a.top * b.bottom * scale < b.top * a.bottom * scale)
+  claim less(b, a) == (a.top * b.bottom * scale > b.top * a.bottom * scale)
+}
+
+proof fn middle_is_between(a: Fraction, b: Fraction) {
+  spec middle = fraction(a.top * b.bottom + b.top * a.bottom, a.bottom * b.bottom * 2)
+  claim if less(a, b) { less(a, middle) and less(middle, b) }
+
+  on_common_bottom(a, b, a.bottom)
+  on_common_bottom(a, b, b.bottom)
+}
+
+pub proof fn can_be_sorted<T: Exact>(items: [T], key: fn(T) -> Fraction) {
+  claim is_strict_weak_order(items, (a, b) => less(key(a), key(b)))
+
+  prove every a in items {
+    every b in items {
+      every c in items {
+        not less(key(a), key(c)) or less(key(a), key(b)) or less(key(b), key(c))
+      }
+    }
+  } by {
+    order_chains(key(a), key(b), key(c))
+  }
+}
