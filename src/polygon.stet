@@ -10,6 +10,13 @@ import ./index { Index }
 pub type Polygon { pub readonly sides: List<Segment>, pub readonly index: Index }
   claim @index.boxes.size == @sides.size
   claim every at, side in @sides { @index.boxes[at].holds(side, 0) }
+  claim is_closed(@sides)
+
+// As many sides start at each point as end there.
+pub spec fn is_closed(sides: [Segment]) -> Bool {
+  opaque
+  is_permutation(sides.map(side => side.start), sides.map(side => side.end))
+}
 
 pub type Flaw =
   | not_closed(Point)
@@ -69,12 +76,13 @@ pub fn Polygon.new(rings: [List<Point>]) -> Polygon {
   for ring, points in rings {
     invariant every done in rings[..ring] { is_ring(done) }
     invariant sides == rings[..ring].flat_map(done => sides_of(done))
-    invariant are_linked(sides, links)
+    invariant are_linked(sides, links) and is_closed(sides)
 
     around = ring_sides(points)
     first = sides.size
     added = List.filled_by(around.size, at => Link { ring, next: first + (at + 1) % around.size })
     proof ring_adds_links(sides, links, around, added)
+    proof loop_keeps_closed(sides, around)
     links.append(added)
     sides.append(around)
   }
@@ -85,16 +93,39 @@ pub fn Polygon.new(rings: [List<Point>]) -> Polygon {
   polygon
 }
 
+// Its sides go round an upright rectangle from the bottom left, and no point is outside that.
+pub spec fn Polygon.is_rectangle_around(self, points: [Point]) -> Bool {
+  if @sides.size != 4 { return false }
+  (low, high) = (@sides[0].start, @sides[2].start)
+  corners = [low, Point { x: high.x, y: low.y }, high, Point { x: low.x, y: high.y }, low]
+  @sides == geometry.path_through(corners) and every point in points {
+    low.x.value() <= point.x.value() <= high.x.value()
+      and low.y.value() <= point.y.value() <= high.y.value()
+  }
+}
+
 // The smallest upright rectangle that holds the points, of which there's at least one. Unlike any
 // other polygon, it may have no width or no height.
 pub fn Polygon.rectangle_around(points: [Point]) -> Polygon {
+  claim result.is_rectangle_around(points)
+
   (left, right) = extremes(points.map(point => point.x))
   (bottom, top) = extremes(points.map(point => point.y))
-  corners = [(left, bottom), (right, bottom), (right, top), (left, top), (left, bottom)]
-  with_sides(geometry.segments_through(corners.map(((x, y)) => Point { x, y })))
+  corners = [
+    Point { x: left, y: bottom },
+    Point { x: right, y: bottom },
+    Point { x: right, y: top },
+    Point { x: left, y: top },
+    Point { x: left, y: bottom },
+  ]
+  sides = geometry.segments_through(corners)
+  proof loop_keeps_closed([], sides)
+  with_sides(sides)
 }
 
 fn extremes(take values: List<Integer>) -> (Integer, Integer) {
+  claim every each in old values { result.0.value() <= each.value() <= result.1.value() }
+
   values.sort_with((a, b) => a.compare(b) < 0)
   (values[0], values[values.size - 1])
 }
@@ -121,6 +152,7 @@ fn Polygon.sides_below(self, point: Point) -> List<Size> {
 }
 
 fn with_sides(take sides: List<Segment>) -> Polygon {
+  proved require is_closed(sides)
   claim result.sides == old sides
 
   Polygon { index: Index(sides.map(side => Bounds.of_segment(side))), sides }

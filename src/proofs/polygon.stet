@@ -42,8 +42,7 @@ spec fn is_loop(sides: [Segment]) -> Bool {
 }
 
 spec fn is_chain(sides: [Segment]) -> Bool {
-  (every side in sides { side.start != side.end })
-    and every at in 1..sides.size { sides[at - 1].end == sides[at].start }
+  every at in 1..sides.size { sides[at - 1].end == sides[at].start }
 }
 
 // Dropping the sides of no length leaves no break in a path.
@@ -79,6 +78,7 @@ spec fn are_linked(sides: [Segment], links: [Link]) -> Bool {
 
 proof fn ring_adds_links(sides: [Segment], links: [Link], ring: [Segment], added: [Link]) {
   require are_linked(sides, links), is_loop(ring), added.size == ring.size
+  require every side in ring { side.start != side.end }
   require every at, link in added { link.next == sides.size + (at + 1) % ring.size }
   claim are_linked(sides + ring, links + added)
 
@@ -116,4 +116,28 @@ proof fn neighbors_keep_apart(polygon: Polygon, links: [Link]) {
     prove is_fair_pair(sides, links, earlier, later)
     geometry.same_start_touches(sides[earlier], sides[later])
   }
+}
+
+proof fn loop_keeps_closed(sides: [Segment], ring: [Segment]) {
+  require sides.size == 0 or is_closed(sides), is_loop(ring)
+  claim is_closed(sides + ring)
+
+  starts = ring.map(side => side.start)
+  ends = ring.map(side => side.end)
+  prove ends == starts[1..] + starts[..1]
+  prove starts == starts[..1] + starts[1..]
+  prove is_permutation(starts, ends)
+  prove (sides + ring).map(side => side.start) == sides.map(side => side.start) + starts
+  prove (sides + ring).map(side => side.end) == sides.map(side => side.end) + ends
+}
+
+// A border that's closed enters any set of points as often as it leaves it.
+pub proof fn starts_match_ends(polygon: Polygon, is_in_set: fn(Point) -> Bool) {
+  claim polygon.sides.count(side => is_in_set(side.start))
+    == polygon.sides.count(side => is_in_set(side.end))
+
+  starts = polygon.sides.map(side => side.start)
+  ends = polygon.sides.map(side => side.end)
+  prove is_permutation(starts, ends)
+  prove starts.count(is_in_set) == ends.count(is_in_set)
 }
