@@ -3,6 +3,7 @@ part proofs/geometry
 
 import big { Integer }
 import ./length
+import ./ratio { Fraction }
 
 // Also serves as a vector.
 pub data Point { x: Integer, y: Integer }
@@ -37,6 +38,23 @@ pub fn segments_through(points: [Point]) -> List<Segment> {
 // is crossed an even number of times even if the line goes through a corner.
 pub fn Segment.straddles(self, x: Integer) -> Bool {
   (@start.x.compare(x) <= 0) != (@end.x.compare(x) <= 0)
+}
+
+// The same as `straddles`, for any x.
+pub spec fn Segment.reaches(self, x: Fraction) -> Bool {
+  ratio.less(x, ratio.whole(@start.x.value())) != ratio.less(x, ratio.whole(@end.x.value()))
+}
+
+// The y at which the segment's line passes x.
+pub spec fn Segment.height(self, x: Fraction) -> Fraction {
+  opaque
+  climb = @rise() * (x.top - @start.x.value() * x.bottom)
+  ratio.fraction(@start.y.value() * @run() * x.bottom + climb, @run() * x.bottom)
+}
+
+// The segment passes through the point (x, y), or straight below it.
+pub spec fn Segment.is_under(self, x: Fraction, y: Fraction) -> Bool {
+  @reaches(x) and ratio.at_most(@height(x), y)
 }
 
 pub fn Segment.passes_below(self, point: Point) -> Bool {

@@ -1,4 +1,6 @@
 // Finds the boxes that overlap a given one, without looking at them all.
+part proofs/index
+
 import ./bounds { Bounds }
 
 const group_size = 8

@@ -5,6 +5,7 @@ import big { Integer }
 import ./bounds { Bounds }
 import ./geometry { Point, Segment }
 import ./index { Index }
+import ./ratio { Fraction }
 
 // Includes its border. `sides` has those of the outer ring and of every hole.
 pub type Polygon { pub readonly sides: List<Segment>, pub readonly index: Index }
@@ -136,6 +137,13 @@ pub spec fn Polygon.has_inside(self, point: Point) -> Bool {
     and @sides.count(side => side.offset_from(point) > 0) % 2 == 1
 }
 
+// A ray down from (x, y) crosses the border an odd number of times. A point on the border goes with
+// the ground just above it and to its right, so polygons that meet at a seam leave no point out.
+pub spec fn Polygon.has_point(self, x: Fraction, y: Fraction) -> Bool {
+  opaque
+  @sides.count(side => side.is_under(x, y)) % 2 == 1
+}
+
 // The answer for a point on the border may go either way.
 pub fn Polygon.encloses(self, point: Point) -> Bool {
   claim if @has_inside(point) { result }
@@ -147,7 +155,7 @@ fn Polygon.sides_below(self, point: Point) -> List<Size> {
   claim result.size == @sides.count(side => side.offset_from(point) < 0)
 
   candidates = @index.find(Bounds.column(point.x))
-  proof candidates_suffice(@sides, candidates, point)
+  proof index.candidates_suffice(@sides, candidates, side => side.offset_from(point) < 0)
   candidates.filter(at => @sides[at].passes_below(point))
 }
 

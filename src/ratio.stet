@@ -71,11 +71,26 @@ pub fn Ratio.is_below(self, other: Ratio) -> Bool {
   @compare(other) < 0
 }
 
-pub fn Ratio.plus(self, number: Integer) -> Ratio { Ratio(@top.add(number.mul(@bottom)), @bottom) }
+pub fn Ratio.plus(self, number: Integer) -> Ratio {
+  claim result.value().top == @value().top + number.value() * @value().bottom
+  claim result.value().bottom == @value().bottom
 
-pub fn Ratio.times(self, number: Integer) -> Ratio { Ratio(@top.mul(number), @bottom) }
+  Ratio(@top.add(number.mul(@bottom)), @bottom)
+}
 
-pub fn Ratio.over(self, number: Integer) -> Ratio { Ratio(@top, @bottom.mul(number)) }
+pub fn Ratio.times(self, number: Integer) -> Ratio {
+  claim result.value().top == @value().top * number.value()
+  claim result.value().bottom == @value().bottom
+
+  Ratio(@top.mul(number), @bottom)
+}
+
+pub fn Ratio.over(self, number: Integer) -> Ratio {
+  claim number.value() != 0
+  claim result.value() == fraction(@value().top, @value().bottom * number.value())
+
+  Ratio(@top, @bottom.mul(number))
+}
 
 pub fn Ratio.halfway_to(self, other: Ratio) -> Ratio {
   claim if less(@value(), other.value()) {

@@ -17,25 +17,6 @@ pub proof fn inside_is_in_extent(polygon: Polygon, point: Point) {
   }
 }
 
-// Counting among the candidates is as good as counting among all the sides.
-proof fn candidates_suffice(sides: [Segment], candidates: [Int], point: Point) {
-  require index.has_no_repeats(candidates), every at in candidates { 0 <= at < sides.size }
-  require every at, side in sides {
-    if side.offset_from(point) < 0 { candidates.has(at) }
-  }
-
-  claim candidates.count(at => sides[at].offset_from(point) < 0)
-    == sides.count(side => side.offset_from(point) < 0)
-  decreases candidates.size
-
-  if candidates.last() is some(last) {
-    dot = Segment { start: point, end: point }
-    rest = candidates[..candidates.size - 1]
-    others = sides.with_item_at(last, dot)
-    candidates_suffice(others, rest, point)
-  }
-}
-
 // Each side ends where the next begins, and the last where the first does.
 spec fn is_loop(sides: [Segment]) -> Bool {
   sides.size > 0 and is_chain(sides) and sides[sides.size - 1].end == sides[0].start
@@ -140,4 +121,20 @@ pub proof fn starts_match_ends(polygon: Polygon, is_in_set: fn(Point) -> Bool) {
   ends = polygon.sides.map(side => side.end)
   prove is_permutation(starts, ends)
   prove starts.count(is_in_set) == ends.count(is_in_set)
+}
+
+// A vertical line that goes into a polygon comes out again.
+pub proof fn lines_cross_evenly(polygon: Polygon, x: Fraction) {
+  claim polygon.sides.count(side => side.reaches(x)) % 2 == 0
+
+  starts_match_ends(polygon, point => ratio.less(x, ratio.whole(point.x.value())))
+  differences_add_up(
+    polygon.sides,
+    side => ratio.less(x, ratio.whole(side.start.x.value())),
+    side => ratio.less(x, ratio.whole(side.end.x.value())),
+  )
+}
+
+pub proof fn differences_add_up(sides: [Segment], f: fn(Segment) -> Bool, g: fn(Segment) -> Bool) {
+  claim sides.count(side => f(side) != g(side)) % 2 == (sides.count(f) + sides.count(g)) % 2
 }

@@ -46,3 +46,30 @@ pub proof fn can_be_sorted<T: Exact>(items: [T], key: fn(T) -> Fraction) {
     order_chains(key(a), key(b), key(c))
   }
 }
+
+pub proof fn floor_decides(x: Fraction, floor: Int, number: Int) {
+  require rounds_down_to(x, floor)
+  claim less(x, whole(number)) == (floor < number)
+
+  order_chains(whole(floor), x, whole(number))
+  order_chains(x, whole(floor + 1), whole(number))
+}
+
+// In a sorted list, the numbers that are at most `limit` come first.
+pub proof fn small_ones_lead(ratios: [Ratio], limit: Fraction) {
+  require is_in_order(ratios)
+  claim every at, each in ratios {
+    at_most(each.value(), limit) == (at < ratios.count(other => at_most(other.value(), limit)))
+  }
+
+  decreases ratios.size
+
+  if ratios.last() is some(last) {
+    rest = ratios[..ratios.size - 1]
+    small_ones_lead(rest, limit)
+    prove every each in rest { at_most(each.value(), last.value()) }
+    prove if at_most(last.value(), limit) {
+      every each in rest { at_most(each.value(), limit) }
+    }
+  }
+}
