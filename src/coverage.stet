@@ -7,8 +7,8 @@ import ./bounds { Bounds }
 import ./geometry { Point, Segment }
 import ./index { Index }
 import ./polygon { Polygon }
-import ./ratio { Ratio }
 import ./spans
+import ./strips
 
 // Areas may overlap or share borders.
 pub type Coverage { pub readonly areas: List<Polygon>, index: Index }
@@ -20,7 +20,7 @@ pub fn Coverage.new(take areas: List<Polygon>) -> Coverage {
 // Returns a spot in the dig that no area covers, or none if it's all covered.
 pub fn Coverage.unmapped_spot(self, dig: Polygon) -> Point? {
   extent = dig.index.extent
-  cuts = cuts_for(dig.sides + @sides_near(extent))
+  cuts = strips.cuts_for(dig.sides + @sides_near(extent))
   for at in 1..cuts.size {
     x = cuts[at - 1].halfway_to(cuts[at])
     dug = spans.inside(dig, x)
@@ -42,38 +42,4 @@ fn Coverage.sides_near(self, extent: Bounds) -> List<Segment> {
     area = @areas[at]
     area.index.find(extent).map(side => area.sides[side])
   })
-}
-
-// Returns the x of each corner and crossing, from left to right, each once.
-fn cuts_for(sides: [Segment]) -> List<Ratio> {
-  nearby = Index(sides.map(side => Bounds.of_segment(side)))
-  var all = List<Ratio>()
-  for at, side in sides {
-    all.push(Ratio.whole(side.start.x))
-    all.push(Ratio.whole(side.end.x))
-    for other in nearby.find(nearby.boxes[at]) {
-      if other > at and crossing_x(side, sides[other]) is some(x) { all.push(x) }
-    }
-  }
-
-  ratio.sort(edit all)
-  var cuts = List<Ratio>()
-  for x in take all {
-    if cuts.is_empty() or cuts[cuts.size - 1].is_below(x) { cuts.push(x) }
-  }
-
-  cuts
-}
-
-// Sides that meet in any other way than by crossing do so at a corner, which has its own cut.
-fn crossing_x(a: Segment, b: Segment) -> Ratio? {
-  if not (has_ends_on_both_sides(a, b) and has_ends_on_both_sides(b, a)) { return none }
-  share = Ratio(b.start.minus(a.start).cross(b.direction()), a.direction().cross(b.direction()))
-  share.times(a.direction().x).plus(a.start.x)
-}
-
-fn has_ends_on_both_sides(segment: Segment, line: Segment) -> Bool {
-  start_side = geometry.turn(line.start, line.end, segment.start).sign()
-  end_side = geometry.turn(line.start, line.end, segment.end).sign()
-  start_side * end_side < 0
 }
