@@ -9,10 +9,12 @@ const cell_bits = 123  // 2^123 is about 10^37, and a map unit is 10^40.
 
 pub data Bounds { left: Int, right: Int, bottom: Int, top: Int }
 
+// The least coordinate in a cell.
+pub spec fn edge(cell_number: Int) -> Int { cell_number * (1 << cell_bits) }
+
 // The cells from `low` to `high` include all that's within `reach` of a coordinate.
 pub spec fn cells_hold(low: Int, high: Int, coordinate: Integer, reach: Int) -> Bool {
-  low * (1 << cell_bits) <= coordinate.value() - reach
-    and coordinate.value() + reach < (high + 1) * (1 << cell_bits)
+  edge(low) <= coordinate.value() - reach and coordinate.value() + reach < edge(high + 1)
 }
 
 pub spec fn Bounds.holds_point(self, point: Point, reach: Int) -> Bool {

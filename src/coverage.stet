@@ -3,43 +3,130 @@
 // Vertical cuts at every corner and every crossing of sides divide the ground into strips. Inside a
 // strip no sides meet, so they keep their order from bottom to top. A strip is therefore covered
 // exactly if the vertical line down its middle is.
+part proofs/coverage
+
+import big { Integer }
 import ./bounds { Bounds }
 import ./geometry { Point, Segment }
 import ./index { Index }
 import ./polygon { Polygon }
-import ./spans
+import ./ratio { Fraction, Ratio, at_most, less, whole }
+import ./spans { Span }
 import ./strips
 
 // Areas may overlap or share borders.
 pub type Coverage { pub readonly areas: List<Polygon>, index: Index }
+  claim @index.boxes.size == @areas.size
+  claim every at, area in @areas { @index.boxes[at] == area.index.extent }
 
 pub fn Coverage.new(take areas: List<Polygon>) -> Coverage {
+  claim result.areas == old areas
+
   Coverage { index: Index(areas.map(area => area.index.extent)), areas }
+}
+
+// The point (x, y) is dug, and no area has it.
+pub spec fn Coverage.misses(self, dig: Polygon, x: Fraction, y: Fraction) -> Bool {
+  dig.has_point(x, y) and not any area in @areas { area.has_point(x, y) }
+}
+
+pub spec fn Coverage.covers(self, dig: Polygon) -> Bool {
+  every x: Fraction {
+    every y: Fraction { not @misses(dig, x, y) }
+  }
+}
+
+// Some point that's dug and unmapped rounds down to `spot`, which moves it by under 10^-40 units.
+pub spec fn Coverage.misses_near(self, dig: Polygon, spot: Point) -> Bool {
+  any x: Fraction {
+    any y: Fraction {
+      @misses(dig, x, y)
+        and ratio.rounds_down_to(x, spot.x.value())
+        and ratio.rounds_down_to(y, spot.y.value())
+    }
+  }
 }
 
 // Returns a spot in the dig that no area covers, or none if it's all covered.
 pub fn Coverage.unmapped_spot(self, dig: Polygon) -> Point? {
-  extent = dig.index.extent
-  cuts = strips.cuts_for(dig.sides + @sides_near(extent))
-  for at in 1..cuts.size {
-    x = cuts[at - 1].halfway_to(cuts[at])
-    dug = spans.inside(dig, x)
-    if dug.is_empty() { continue }
+  claim if result is some(spot) { @misses_near(dig, spot) } else { @covers(dig) }
 
-    line = Bounds { ..Bounds.column(x.floor()), bottom: extent.bottom, top: extent.top }
-    mapped = @index.find(line).flat_map(area => spans.inside(@areas[area], x))
-    if spans.first_gap(dug, spans.merged(mapped)) is some(gap) {
-      return Point { x: x.floor(), y: gap.low.halfway_to(gap.high).floor() }
+  sides = dig.sides + @sides_near(dig.index.extent)
+  cuts = strips.cuts_for(sides)
+  proof dig_lies_between_cuts(dig, sides, cuts)
+  for at in 1..cuts.size {
+    invariant cuts.size == 0 or covers_left_of(self, dig, cuts[at - 1].value())
+
+    x = cuts[at - 1].halfway_to(cuts[at])
+    if @gap_at(dig, x) is some(gap) {
+      y = gap.low.halfway_to(gap.high)
+      prove @misses(dig, x.value(), y.value())
+      return Point { x: x.floor(), y: y.floor() }
     }
+
+    proof strips.next_cuts_make_a_strip(cuts, sides, at)
+    proof middle_covers_strip(self, dig, sides, x.value(), cuts[at - 1].value(), cuts[at].value())
   }
 
   none
 }
 
+// Returns the lowest stretch of the vertical line at `x` that's dug but not mapped.
+fn Coverage.gap_at(self, dig: Polygon, x: Ratio) -> Span? {
+  claim if result is some(gap) {
+    less(gap.low.value(), gap.high.value()) and every y: Fraction {
+      if gap.has(y) { @misses(dig, x.value(), y) }
+    }
+  } else {
+    every y: Fraction { not @misses(dig, x.value(), y) }
+  }
+
+  dug = spans.inside(dig, x)
+  if dug.is_empty() { return none }
+
+  extent = dig.index.extent
+  floor = x.floor()
+  column = Bounds.column(floor)
+  line = Bounds { ..column, bottom: extent.bottom, top: extent.top }
+  nearby = @index.find(line)
+  var mapped = List<Span>()
+  for done, area in nearby {
+    invariant every y: Fraction {
+      spans.have(mapped, y) == any seen in nearby[..done] { @areas[seen].has_point(x.value(), y) }
+    }
+
+    mapped.append(spans.inside(@areas[area], x))
+  }
+
+  prove every y: Fraction {
+    every at, area in @areas {
+      if dig.has_point(x.value(), y) and area.has_point(x.value(), y) { nearby.has(at) }
+    }
+  } by {
+    shared_point_is_on_line(dig, area, x.value(), y, floor, line)
+  }
+
+  prove every y: Fraction {
+    @misses(dig, x.value(), y) == (spans.have(dug, y) and not spans.have(mapped, y))
+  }
+
+  spans.first_gap(dug, spans.merged(mapped))
+}
+
 // Other sides stay outside the extent, so they can't change what's covered within it.
 fn Coverage.sides_near(self, extent: Bounds) -> List<Segment> {
-  @index.find(extent).flat_map(at => {
+  claim every area in @areas { has_near_sides(result, area, extent) }
+
+  nearby = @index.find(extent)
+  var sides = List<Segment>()
+  for done, at in nearby {
+    invariant every seen in nearby[..done] { has_near_sides(sides, @areas[seen], extent) }
+
     area = @areas[at]
-    area.index.find(extent).map(side => area.sides[side])
-  })
+    found = area.index.find(extent).map(side => area.sides[side])
+    prove has_near_sides(found, area, extent)
+    sides.append(found)
+  }
+
+  sides
 }

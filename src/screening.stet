@@ -58,8 +58,16 @@ pub fn screen(ticket: Ticket, map: CableMap, coverage: Coverage) -> Finding {
     }
   }
 
+  // A ticket goes to review if even one point of it is off the maps.
   claim if ticket.outline is :well_formed(parts) and result.verdict() != :review {
-    every dig in parts { coverage.unmapped_spot(dig) is none }
+    every dig in parts { coverage.covers(dig) }
+  }
+
+  // A ticket that's sound and wholly on the maps doesn't.
+  claim if ticket.outline is :well_formed(parts)
+      and not ticket.id.is_empty()
+      and not ticket.is_id_shared {
+    if every dig in parts { coverage.covers(dig) } { result.verdict() != :review }
   }
 
   claim if ticket.outline is not :well_formed(_) { result.verdict() == :review }

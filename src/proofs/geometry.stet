@@ -103,3 +103,23 @@ pub proof fn same_start_touches(a: Segment, b: Segment) {
     is_close_at(a, b, 0, Spots { first: 0, second: 0, whole: 1 })
   }
 }
+
+pub proof fn height_is_between_ends(side: Segment, x: Fraction) {
+  require side.reaches(x)
+
+  spec y1 = side.start.y.value()
+  spec y2 = side.end.y.value()
+  claim ratio.at_most(ratio.whole(min(y1, y2)), side.height(x))
+  claim ratio.at_most(side.height(x), ratio.whole(max(y1, y2)))
+
+  ratio.on_common_bottom(x, ratio.whole(side.start.x.value()), 1)
+  ratio.on_common_bottom(x, ratio.whole(side.end.x.value()), 1)
+  height = side.height(x)
+  progress = x.top - side.start.x.value() * x.bottom
+  share = if side.run() > 0 { progress } else { -progress }
+  prove 0 <= share <= height.bottom
+  prove height.top == y1 * (height.bottom - share) + y2 * share
+  average_is_between(y1, y2, share, height.bottom)
+  ratio.on_common_bottom(height, ratio.whole(min(y1, y2)), 1)
+  ratio.on_common_bottom(height, ratio.whole(max(y1, y2)), 1)
+}

@@ -113,7 +113,7 @@ proof fn loop_keeps_closed(sides: [Segment], ring: [Segment]) {
 }
 
 // A border that's closed enters any set of points as often as it leaves it.
-pub proof fn starts_match_ends(polygon: Polygon, is_in_set: fn(Point) -> Bool) {
+proof fn starts_match_ends(polygon: Polygon, is_in_set: fn(Point) -> Bool) {
   claim polygon.sides.count(side => is_in_set(side.start))
     == polygon.sides.count(side => is_in_set(side.end))
 
@@ -135,6 +135,30 @@ pub proof fn lines_cross_evenly(polygon: Polygon, x: Fraction) {
   )
 }
 
-pub proof fn differences_add_up(sides: [Segment], f: fn(Segment) -> Bool, g: fn(Segment) -> Bool) {
+proof fn differences_add_up(sides: [Segment], f: fn(Segment) -> Bool, g: fn(Segment) -> Bool) {
   claim sides.count(side => f(side) != g(side)) % 2 == (sides.count(f) + sides.count(g)) % 2
+}
+
+// If two tests differ on just the sides that enter or leave a set, their counts are both odd or
+// both even.
+pub proof fn changes_cancel_out(
+  polygon: Polygon,
+  f: fn(Segment) -> Bool,
+  g: fn(Segment) -> Bool,
+  is_in_set: fn(Point) -> Bool,
+) {
+  require every side in polygon.sides {
+    (f(side) != g(side)) == (is_in_set(side.start) != is_in_set(side.end))
+  }
+
+  claim polygon.sides.count(f) % 2 == polygon.sides.count(g) % 2
+
+  starts_match_ends(polygon, is_in_set)
+  differences_add_up(polygon.sides, f, g)
+  differences_add_up(polygon.sides, side => is_in_set(side.start), side => is_in_set(side.end))
+  count_same(
+    polygon.sides,
+    side => f(side) != g(side),
+    side => is_in_set(side.start) != is_in_set(side.end),
+  )
 }

@@ -73,3 +73,15 @@ pub proof fn small_ones_lead(ratios: [Ratio], limit: Fraction) {
     }
   }
 }
+
+pub proof fn wholes_keep_order(a: Int, b: Int) {
+  claim less(whole(a), whole(b)) == (a < b) and less(whole(b), whole(a)) == (b < a)
+}
+
+pub proof fn wider_range_holds(x: Fraction, low: Int, high: Int, lower: Int, higher: Int) {
+  require at_most(whole(low), x), at_most(x, whole(high)), lower <= low, high < higher
+  claim at_most(whole(lower), x) and less(x, whole(higher))
+
+  wholes_keep_order(lower, low)
+  wholes_keep_order(high, higher)
+}

@@ -1,0 +1,284 @@
+// Why a dig is covered if the line down the middle of each strip is.
+part of coverage
+
+spec fn covers_left_of(coverage: Coverage, dig: Polygon, limit: Fraction) -> Bool {
+  every x: Fraction {
+    every y: Fraction { not (less(x, limit) and coverage.misses(dig, x, y)) }
+  }
+}
+
+spec fn has_near_sides(sides: [Segment], area: Polygon, extent: Bounds) -> Bool {
+  every at, side in area.sides {
+    if area.index.boxes[at].overlaps(extent) { sides.has(side) }
+  }
+}
+
+spec fn is_in_cells(x: Fraction, low: Int, high: Int) -> Bool {
+  at_most(whole(bounds.edge(low)), x) and less(x, whole(bounds.edge(high + 1)))
+}
+
+spec fn is_in_box(box: Bounds, x: Fraction, y: Fraction) -> Bool {
+  is_in_cells(x, box.left, box.right) and is_in_cells(y, box.bottom, box.top)
+}
+
+// Where a side reaches x, it's inside its box.
+proof fn side_stays_in_box(side: Segment, box: Bounds, x: Fraction) {
+  require box.holds(side, 0), side.reaches(x)
+  claim is_in_box(box, x, side.height(x))
+
+  geometry.height_is_between_ends(side, x)
+  (x1, x2, y1, y2) =
+    (side.start.x.value(), side.end.x.value(), side.start.y.value(), side.end.y.value())
+  ratio.wider_range_holds(
+    x,
+    min(x1, x2),
+    max(x1, x2),
+    bounds.edge(box.left),
+    bounds.edge(box.right + 1),
+  )
+  ratio.wider_range_holds(
+    side.height(x),
+    min(y1, y2),
+    max(y1, y2),
+    bounds.edge(box.bottom),
+    bounds.edge(box.top + 1),
+  )
+}
+
+// A point of a polygon has a side under it, and so it has one over it too.
+proof fn point_is_in_extent(shape: Polygon, x: Fraction, y: Fraction) {
+  require shape.has_point(x, y)
+  claim is_in_box(shape.index.extent, x, y)
+
+  polygon.lines_cross_evenly(shape, x)
+  under = shape.sides.find_where(side => side.is_under(x, y))
+  over = shape.sides.find_where(side => side.reaches(x) and not side.is_under(x, y))
+  if over is none {
+    count_same(shape.sides, side => side.reaches(x), side => side.is_under(x, y))
+  }
+
+  prove under is not none and over is not none
+  if under is some(low) and over is some(high) {
+    prove shape.index.extent.contains(shape.index.boxes[low])
+    prove shape.index.extent.contains(shape.index.boxes[high])
+    side_stays_in_box(shape.sides[low], shape.index.extent, x)
+    side_stays_in_box(shape.sides[high], shape.index.extent, x)
+  }
+}
+
+proof fn cells_meet(x: Fraction, low: Int, high: Int, other_low: Int, other_high: Int) {
+  require is_in_cells(x, low, high), is_in_cells(x, other_low, other_high)
+  claim low <= other_high and other_low <= high
+
+  prove less(whole(bounds.edge(low)), whole(bounds.edge(other_high + 1)))
+  prove less(whole(bounds.edge(other_low)), whole(bounds.edge(high + 1)))
+}
+
+proof fn shared_point_is_on_line(
+  dig: Polygon,
+  area: Polygon,
+  x: Fraction,
+  y: Fraction,
+  floor: Integer,
+  line: Bounds,
+) {
+  require dig.has_point(x, y), area.has_point(x, y), ratio.rounds_down_to(x, floor.value())
+  require bounds.cells_hold(line.left, line.right, floor, 0)
+  require line.bottom == dig.index.extent.bottom, line.top == dig.index.extent.top
+  claim area.index.extent.overlaps(line)
+
+  point_is_in_extent(dig, x, y)
+  point_is_in_extent(area, x, y)
+  ratio.floor_decides(x, floor.value(), bounds.edge(line.left))
+  ratio.floor_decides(x, floor.value(), bounds.edge(line.right + 1))
+  box = area.index.extent
+  cells_meet(x, box.left, box.right, line.left, line.right)
+  cells_meet(y, box.bottom, box.top, line.bottom, line.top)
+}
+
+proof fn dig_lies_between_cuts(dig: Polygon, sides: [Segment], cuts: [Ratio]) {
+  require strips.are_cuts_for(cuts, sides), every side in dig.sides { sides.has(side) }
+  claim every x: Fraction {
+    every y: Fraction {
+      if dig.has_point(x, y) {
+        cuts.size > 0 and at_most(cuts[0].value(), x) and less(x, cuts[cuts.size - 1].value())
+      }
+    }
+  } by {
+    under = dig.sides.first_where(side => side.is_under(x, y))
+    prove under is not none
+    if under is some(side) {
+      prove strips.has_both_ends(cuts, side)
+      strips.cut_is_in_range(cuts, whole(side.start.x.value()))
+      strips.cut_is_in_range(cuts, whole(side.end.x.value()))
+    }
+  }
+}
+
+// The corner is lower than the whole dig, and lies between `x` and `middle`.
+spec fn is_passed_beneath(corner: Point, extent: Bounds, x: Fraction, middle: Fraction) -> Bool {
+  corner.y.value() < bounds.edge(extent.bottom)
+    and less(x, whole(corner.x.value())) != less(middle, whole(corner.x.value()))
+}
+
+// A side that's clear of the extent has no cuts. Under a point that slides, it can only come or go
+// where that passes over one of its ends.
+proof fn far_side_changes_at_ends(
+  side: Segment,
+  box: Bounds,
+  extent: Bounds,
+  x: Fraction,
+  y: Fraction,
+  middle: Fraction,
+  level: Fraction,
+) {
+  require box.holds(side, 0), not box.overlaps(extent)
+  require is_in_box(extent, x, y), is_in_box(extent, middle, level)
+  claim (side.is_under(x, y) != side.is_under(middle, level))
+    == (is_passed_beneath(side.start, extent, x, middle)
+      != is_passed_beneath(side.end, extent, x, middle))
+
+  far_side_is_under_if_beneath(side, box, extent, x, y)
+  far_side_is_under_if_beneath(side, box, extent, middle, level)
+}
+
+proof fn far_side_is_under_if_beneath(
+  side: Segment,
+  box: Bounds,
+  extent: Bounds,
+  x: Fraction,
+  y: Fraction,
+) {
+  require box.holds(side, 0), not box.overlaps(extent), is_in_box(extent, x, y)
+  claim side.is_under(x, y) == (side.reaches(x) and box.top < extent.bottom)
+  claim if box.right < extent.left {
+    not less(x, whole(side.start.x.value())) and not less(x, whole(side.end.x.value()))
+  }
+
+  claim if extent.right < box.left {
+    less(x, whole(side.start.x.value())) and less(x, whole(side.end.x.value()))
+  }
+
+  ratio.wholes_keep_order(side.start.x.value(), bounds.edge(extent.left))
+  ratio.wholes_keep_order(side.end.x.value(), bounds.edge(extent.left))
+  ratio.wholes_keep_order(side.start.x.value(), bounds.edge(extent.right + 1))
+  ratio.wholes_keep_order(side.end.x.value(), bounds.edge(extent.right + 1))
+  ratio.wholes_keep_order(bounds.edge(extent.bottom), bounds.edge(box.top + 1))
+  ratio.wholes_keep_order(bounds.edge(box.bottom), bounds.edge(extent.top + 1))
+  if side.reaches(x) { side_stays_in_box(side, box, x) }
+}
+
+// Each corner ends as many sides as it starts, so the far sides' changes cancel out.
+proof fn area_keeps_point(
+  area: Polygon,
+  sides: [Segment],
+  extent: Bounds,
+  x: Fraction,
+  y: Fraction,
+  middle: Fraction,
+  level: Fraction,
+) {
+  require has_near_sides(sides, area, extent)
+  require is_in_box(extent, x, y), is_in_box(extent, middle, level)
+  require every side in sides {
+    side.is_under(x, y) == side.is_under(middle, level)
+      and not is_passed_beneath(side.start, extent, x, middle)
+      and not is_passed_beneath(side.end, extent, x, middle)
+  }
+
+  claim area.has_point(x, y) == area.has_point(middle, level)
+
+  prove every at, side in area.sides {
+    (side.is_under(x, y) != side.is_under(middle, level))
+      == (is_passed_beneath(side.start, extent, x, middle)
+        != is_passed_beneath(side.end, extent, x, middle))
+  } by {
+    if not area.index.boxes[at].overlaps(extent) {
+      far_side_changes_at_ends(side, area.index.boxes[at], extent, x, y, middle, level)
+    }
+  }
+
+  polygon.changes_cancel_out(
+    area,
+    side => side.is_under(x, y),
+    side => side.is_under(middle, level),
+    corner => is_passed_beneath(corner, extent, x, middle),
+  )
+}
+
+// An unmapped point would slide to an unmapped point on the middle line.
+proof fn point_is_mapped(
+  coverage: Coverage,
+  dig: Polygon,
+  sides: [Segment],
+  x: Fraction,
+  y: Fraction,
+  middle: Fraction,
+  left: Fraction,
+  right: Fraction,
+) {
+  require is_ready(coverage, dig, sides, middle, left, right)
+  require strips.are_in_strip(x, middle, left, right), dig.has_point(x, y)
+  claim not coverage.misses(dig, x, y)
+
+  prove any side in dig.sides { side.is_under(x, y) }
+
+  highest = strips.highest_under(sides, x, y, middle)
+  prove highest is not none
+  if highest is some(floor) {
+    level = floor.height(middle)
+    extent = dig.index.extent
+    strips.point_slides(sides, floor, x, y, middle, left, right)
+    count_same(dig.sides, side => side.is_under(x, y), side => side.is_under(middle, level))
+    prove dig.has_point(middle, level)
+    point_is_in_extent(dig, x, y)
+    point_is_in_extent(dig, middle, level)
+    prove every side in sides {
+      not is_passed_beneath(side.start, extent, x, middle)
+        and not is_passed_beneath(side.end, extent, x, middle)
+    } by {
+      prove strips.has_no_end_between(side, left, right)
+    }
+
+    prove not coverage.misses(dig, middle, level)
+    if coverage.areas.first_where(area => area.has_point(middle, level)) is some(area) {
+      area_keeps_point(area, sides, extent, x, y, middle, level)
+    }
+  }
+}
+
+// The strip was cut for all the sides that matter, and its middle line is covered.
+spec fn is_ready(
+  coverage: Coverage,
+  dig: Polygon,
+  sides: [Segment],
+  middle: Fraction,
+  left: Fraction,
+  right: Fraction,
+) -> Bool {
+  (every side in dig.sides { sides.has(side) })
+    and (every area in coverage.areas { has_near_sides(sides, area, dig.index.extent) })
+    and strips.is_strip(sides, left, right)
+    and strips.is_between(middle, left, right)
+    and every y: Fraction { not coverage.misses(dig, middle, y) }
+}
+
+proof fn middle_covers_strip(
+  coverage: Coverage,
+  dig: Polygon,
+  sides: [Segment],
+  middle: Fraction,
+  left: Fraction,
+  right: Fraction,
+) {
+  require is_ready(coverage, dig, sides, middle, left, right), covers_left_of(coverage, dig, left)
+  claim covers_left_of(coverage, dig, right)
+
+  prove every x: Fraction {
+    every y: Fraction { not (less(x, right) and coverage.misses(dig, x, y)) }
+  } by {
+    if at_most(left, x) and less(x, right) and dig.has_point(x, y) {
+      point_is_mapped(coverage, dig, sides, x, y, middle, left, right)
+    }
+  }
+}
