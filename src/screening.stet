@@ -11,7 +11,35 @@ pub type Outline =
   | misshapen(why: Text, rectangles: List<Polygon>)
   | unreadable(why: Text)
 
+// It has a polygon for each part in the text, and is only unreadable if the text is.
+pub spec fn Outline.is_read_from(self, text: Str) -> Bool {
+  match self {
+    :well_formed(parts) => wkt.polygons(text) returns drawings
+      and parts.size == drawings.size
+      and every at, dig in parts {
+        dig.is_drawn_by(drawings[at].rings) and dig.never_meets_itself()
+      }
+    :misshapen(_, rectangles) => wkt.polygons(text) returns drawings
+      and rectangles.size == drawings.size
+      and every at, rectangle in rectangles {
+        rectangle.is_rectangle_around(drawings[at].rings.flat_map(ring => ring))
+      }
+    :unreadable(_) => wkt.polygons(text) fails _
+  }
+}
+
+// The ground that's checked for cables.
+pub spec fn Outline.digs(self) -> [Polygon] {
+  match self {
+    :well_formed(parts) => parts
+    :misshapen(_, rectangles) => rectangles
+    :unreadable(_) => []
+  }
+}
+
 pub fn Outline.parse(text: Str) -> Outline {
+  claim result.is_read_from(text)
+
   drawings = wkt.polygons(text) catch e { return :unreadable(e.why) }
   parts = drawings.map(drawing => Polygon(drawing.rings)) catch flaw {
     rectangles =
@@ -48,12 +76,10 @@ pub fn Finding.verdict(self) -> Verdict {
 
 pub fn screen(ticket: Ticket, map: CableMap, coverage: Coverage) -> Finding {
   // Every cable that needs a locate is listed, even on a ticket that goes to review.
-  claim if ticket.outline is :well_formed(parts) {
-    every dig in parts {
-      every route in map.routes {
-        if route.needs_locate(dig) {
-          result.cables.has(route.cable) and result.verdict() != :clear
-        }
+  claim every dig in ticket.outline.digs() {
+    every route in map.routes {
+      if route.needs_locate(dig) {
+        result.cables.has(route.cable) and result.verdict() != :clear
       }
     }
   }
