@@ -1,35 +1,114 @@
 // Reads the three files. A bad row fails a whole map, since a map with a part missing could clear a
 // dig wrongly. A bad row among the tickets only sends that ticket to review.
+import big { Integer }
 import ./cables { CableMap, Route }
 import ./coverage { Coverage }
+import ./geometry { Point }
 import ./length
 import ./polygon { Polygon }
 import ./screening { Outline, Ticket }
 import ./sheet { BadLine, Row }
 import ./wkt
 
-pub fn tickets(text: Str) -> List<Ticket> {
-  rows = sheet.rows(text, ["ticket", "outline"])
-  var uses_of_id = Map<Text, Int>()
-  for row in rows { uses_of_id.increment(row.cells[0]) }
+spec fn is_ticket_of(ticket: Ticket, row: Row) -> Bool {
+  row.cells is [id, outline]
+    and ticket.id == id
+    and ticket.line == row.line
+    and if row.fault is none {
+      ticket.outline.is_read_from(outline)
+    } else {
+      ticket.outline is :unreadable(_)
+    }
+}
 
-  rows.map(row => Ticket {
-    id: row.cells[0],
-    is_id_shared: uses_of_id.get(row.cells[0]) != 1,
-    line: row.line,
-    outline: if row.fault is some(why) { :unreadable(why) } else { Outline.parse(row.cells[1]) },
-  })
+// The row is undamaged, and each line in it is a route with the row's name and uncertainty.
+spec fn has_routes_of(routes: [Route], row: Row) -> Bool {
+  row.fault is none
+    and row.cells is [cable, uncertainty_text, route_text]
+    and length.parse(uncertainty_text) returns uncertainty
+    and wkt.lines(route_text) returns lines
+    and every points in lines { has_route(routes, cable, uncertainty, points) }
+}
+
+spec fn has_route(routes: [Route], cable: Str, uncertainty: Integer, points: [Point]) -> Bool {
+  any route in routes {
+    route.cable == cable
+      and route.uncertainty == uncertainty
+      and route.segments == geometry.path_through(points)
+  }
+}
+
+// The row is undamaged, and these are the polygons in it.
+spec fn are_areas_of(areas: [Polygon], row: Row) -> Bool {
+  row.fault is none and row.cells is [text] and screening.are_drawn_in(areas, text)
+}
+
+pub fn tickets(text: Str) -> List<Ticket> {
+  // Each row is one ticket, whatever is wrong with it or with the others.
+  claim if sheet.rows(text, ["ticket", "outline"]) returns rows {
+    succeeds
+      and result.size == rows.size
+      and every at, row in rows { is_ticket_of(result[at], row) }
+  }
+
+  claim if succeeds {
+    every ticket in result {
+      ticket.is_id_shared == (result.count(other => other.id == ticket.id) > 1)
+    }
+  }
+
+  rows = sheet.rows(text, ["ticket", "outline"])
+  ids = rows.map(row => row.cells[0])
+  var uses_of_id = Map<Text, Int>()
+  for done, id in ids {
+    invariant every each: Text {
+      (uses_of_id.get(each) else 0) == ids[..done].count(other => other == each)
+    }
+
+    uses_of_id.increment(id)
+  }
+
+  all = rows.map(row => ticket_in(row, is_id_shared: uses_of_id.get(row.cells[0]) != 1))
+  prove all.map(ticket => ticket.id) == ids
+  all
 }
 
 pub fn cable_map(text: Str) -> CableMap {
+  // No cable is left out.
+  claim if succeeds {
+    every row in sheet.rows(text, ["cable", "uncertainty", "route"]) {
+      has_routes_of(result.routes, row)
+    }
+  }
+
   CableMap(sheet.rows(text, ["cable", "uncertainty", "route"]).flat_map(row => routes_in(row)))
 }
 
 pub fn mapped_areas(text: Str) -> Coverage {
-  Coverage(sheet.rows(text, ["area"]).flat_map(row => areas_in(row)))
+  // The areas are just those in the rows.
+  claim if succeeds {
+    sheet.rows(text, ["area"]) returns rows and any by_row: List<List<Polygon>> {
+      result.areas == by_row.flat_map(areas => areas)
+        and by_row.size == rows.size
+        and every at, row in rows { are_areas_of(by_row[at], row) }
+    }
+  }
+
+  by_row = sheet.rows(text, ["area"]).map(row => areas_in(row))
+  Coverage(by_row.flat_map(areas => areas))
+}
+
+fn ticket_in(row: Row, is_id_shared: Bool) -> Ticket {
+  claim is_ticket_of(result, row) and result.is_id_shared == is_id_shared
+
+  [id, text] = row.cells else panic("two columns were asked for")
+  outline: Outline = if row.fault is some(why) { :unreadable(why) } else { Outline.parse(text) }
+  Ticket { id, line: row.line, outline, is_id_shared }
 }
 
 fn routes_in(row: Row) -> List<Route> {
+  claim if succeeds { has_routes_of(result, row) }
+
   if row.fault is some(why) { fail bad(row, why) }
   [cable, uncertainty_text, route_text] = row.cells else panic("three columns were asked for")
   if cable.is_empty() { fail bad(row, "the cable has no name") }
@@ -42,12 +121,24 @@ fn routes_in(row: Row) -> List<Route> {
 
   lines = wkt.lines(route_text) catch e { fail bad(row, e.why) }
   if lines.any(points => points.size < 2) { fail bad(row, "a route needs at least two points") }
-  lines.map(points => Route(cable, uncertainty, points))
+
+  // The prover can't follow `map` here.
+  var routes = List<Route>()
+  for done, points in lines {
+    invariant every earlier in lines[..done] { has_route(routes, cable, uncertainty, earlier) }
+
+    routes.push(Route(cable, uncertainty, points))
+  }
+
+  routes
 }
 
 fn areas_in(row: Row) -> List<Polygon> {
+  claim if succeeds { are_areas_of(result, row) }
+
   if row.fault is some(why) { fail bad(row, why) }
-  drawings = wkt.polygons(row.cells[0]) catch e { fail bad(row, e.why) }
+  [text] = row.cells else panic("one column was asked for")
+  drawings = wkt.polygons(text) catch e { fail bad(row, e.why) }
   drawings.map(drawing => Polygon(drawing.rings)) catch flaw { fail bad(row, flaw.message()) }
 }
 

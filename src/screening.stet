@@ -11,14 +11,19 @@ pub type Outline =
   | misshapen(why: Text, rectangles: List<Polygon>)
   | unreadable(why: Text)
 
+// These are the polygons in the text, side for side.
+pub spec fn are_drawn_in(polygons: [Polygon], text: Str) -> Bool {
+  wkt.polygons(text) returns drawings
+    and polygons.size == drawings.size
+    and every at, each in polygons {
+      each.is_drawn_by(drawings[at].rings) and each.never_meets_itself()
+    }
+}
+
 // It has a polygon for each part in the text, and is only unreadable if the text is.
 pub spec fn Outline.is_read_from(self, text: Str) -> Bool {
   match self {
-    :well_formed(parts) => wkt.polygons(text) returns drawings
-      and parts.size == drawings.size
-      and every at, dig in parts {
-        dig.is_drawn_by(drawings[at].rings) and dig.never_meets_itself()
-      }
+    :well_formed(parts) => are_drawn_in(parts, text)
     :misshapen(_, rectangles) => wkt.polygons(text) returns drawings
       and rectangles.size == drawings.size
       and every at, rectangle in rectangles {

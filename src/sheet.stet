@@ -9,8 +9,23 @@ pub data Row { line: Int, cells: List<Text>, fault: Text? }
 
 pub data BadLine { line: Int, why: Text }
 
+// The numbers of the lines that aren't blank, counting from 1.
+pub spec fn filled_lines(lines: [Str]) -> [Int] {
+  last = lines.last() else return []
+  earlier = filled_lines(lines[..lines.size - 1])
+  if last.is_blank() { earlier } else { earlier + [lines.size] }
+}
+
 // Returns a row for each line after the header that isn't blank. Other columns are ignored.
 pub fn rows(text: Str, columns: [Str]) -> List<Row> {
+  claim if succeeds {
+    filled_lines(text.lines())[1..] == result.map(row => row.line)
+  }
+
+  claim if succeeds {
+    every row in result { row.cells.size == columns.size }
+  }
+
   lines = text.lines()
   start = lines.find_where(line => not line.is_blank())
     else fail BadLine { line: 1, why: "expected a header with {columns.join(", ")}" }
@@ -21,7 +36,11 @@ pub fn rows(text: Str, columns: [Str]) -> List<Row> {
   positions = columns.map(column => position_of(column, header, start + 1))
 
   var all = List<Row>()
+  prove every count in 0..start + 1 { filled_lines(lines[..count]).size == 0 }
   for at in start + 1..lines.size {
+    invariant filled_lines(lines[..at]) == [start + 1] + all.map(row => row.line)
+    invariant every row in all { row.cells.size == columns.size }
+
     if lines[at].is_blank() { continue }
     (cells, fault) = checked_cells(lines[at], header.size)
     all.push(Row { line: at + 1, cells: positions.map(column => cells.get(column) else ""), fault })
