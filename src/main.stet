@@ -5,9 +5,11 @@
 import cli
 import io
 import system
+import ./cables { CableMap }
+import ./coverage { Coverage }
 import ./inputs
 import ./report
-import ./screening
+import ./screening { Finding, Ticket }
 import ./sheet { BadLine }
 
 // Checks planned excavations against buried cable maps, and reports each ticket as CLEAR, as
@@ -30,20 +32,63 @@ fn load<T: Owned>(file: cli.File, parse: fn(Str) -> T fails BadLine) -> T {
   parse(text) catch e { fail BadFile { message: "{path}: line {e.line}: {e.why}" } }
 }
 
+// Each ticket is reported with its own finding.
+spec fn is_screening(text: Str, tickets: [Ticket], map: CableMap, coverage: Coverage) -> Bool {
+  any findings: List<Finding> {
+    findings.size == tickets.size
+      and report.is_report(text, tickets, findings)
+      and every at, ticket in tickets { findings[at] == screening.screen(ticket, map, coverage) }
+  }
+}
+
 fn screen_files(options: Options) -> Text {
+  // Each of the three is what was read from the whole of its own file.
+  claim if succeeds {
+    any io.read_text(tickets_path, _) returned tickets_text {
+      any io.read_text(cables_path, _) returned cables_text {
+        any io.read_text(coverage_path, _) returned coverage_text {
+          tickets_path == options.tickets.path()
+            and cables_path == options.cables.path()
+            and coverage_path == options.coverage.path()
+            and inputs.tickets(tickets_text) returns tickets
+            and inputs.cable_map(cables_text) returns map
+            and inputs.mapped_areas(coverage_text) returns coverage
+            and is_screening(result, tickets, map, coverage)
+        }
+      }
+    }
+  }
+
   tickets = load(options.tickets, text => inputs.tickets(text))
   map = load(options.cables, text => inputs.cable_map(text))
   coverage = load(options.coverage, text => inputs.mapped_areas(text))
-  report.text(tickets, tickets.map(ticket => screening.screen(ticket, map, coverage)))
+  findings = tickets.map(ticket => screening.screen(ticket, map, coverage))
+  report.text(tickets, findings)
+}
+
+fn print_report(text: Str) {
+  claim if succeeds { io.printed() == text.bytes }
+
+  io.with_stdout(add => add(text))
 }
 
 fn main() -> u8 {
+  // Nothing is reported unless all three files were read, and 0 means that it's all been printed.
+  claim before print_report(text) { last screen_files returned screened and screened == text }
+  claim print_report.calls.size <= 1
+  claim if result == 0 {
+    after screen_files(_) returned _ { print_report returned _ }
+  }
+
+  claim if screen_files failed _ { result == 2 }
+  claim never uses Stdout except [print_report, cli.read, cli.report]
+
   options = cli.read<Options>("digscreen", reject_repeats: true) catch e { return cli.report(e) }
   text = screen_files(options) catch e {
     return io.report(2, "digscreen: {system.unquoted_line(e.message)}")
   }
 
-  io.with_stdout(add => add(text)) catch e {
+  print_report(text) catch e {
     return io.report(3, "digscreen: the report is incomplete: {e}")
   }
 

@@ -8,25 +8,71 @@ table label(verdict: Verdict) -> Str {
   :review => "REVIEW"
 }
 
+// This spells out the verdicts again, so that a slip in `label` or `verdict` can't go unnoticed.
+spec fn heading(ticket: Ticket, finding: Finding) -> [u8] {
+  id = if ticket.id == "" { "(no id)".bytes } else { ticket.id.bytes }
+  if finding.reasons_for_review.size > 0 { return "REVIEW  ".bytes + id }
+  if finding.cables.size > 0 { return "LOCATE  ".bytes + id }
+  "CLEAR   ".bytes + id
+}
+
+spec fn is_remark(line: Text) -> Bool {
+  line.starts_with("        why: ") or line.starts_with("        note: ")
+}
+
+// The ticket's verdict and id, then any remarks, and then a line for each of its cables.
+spec fn is_entry(lines: [Text], ticket: Ticket, finding: Finding) -> Bool {
+  first_cable = lines.size - finding.cables.size
+  first_cable > finding.reasons_for_review.size
+    and lines[0] == heading(ticket, finding)
+    and (every at in 1..first_cable { is_remark(lines[at]) })
+    and every at, cable in finding.cables { lines[first_cable + at] == "        cable: {cable}" }
+}
+
+// One entry for each ticket, in order, and then one more line.
+spec fn has_entries(lines: [Text], tickets: [Ticket], findings: [Finding]) -> Bool {
+  lines.size > 0 and any entries: List<List<Text>> {
+    entries.size == tickets.size
+      and entries.size == findings.size
+      and (every at, each in entries { is_entry(each, tickets[at], findings[at]) })
+      and lines[..lines.size - 1] == entries.flat_map(each => each)
+  }
+}
+
+pub spec fn is_report(report: Str, tickets: [Ticket], findings: [Finding]) -> Bool {
+  any lines: List<Text> {
+    has_entries(lines, tickets, findings) and report == lines.map(line => printable(line)).join("")
+  }
+}
+
 // Takes one finding for each ticket.
 pub fn text(tickets: [Ticket], findings: [Finding]) -> Text {
   require tickets.size == findings.size
+  claim is_report(result, tickets, findings)
 
-  var lines = List<Text>()
-  for at, ticket in tickets { lines.append(entry(ticket, findings[at])) }
-  lines.push(summary(findings))
+  entries = List.filled_by(tickets.size, at => entry(tickets[at], findings[at]))
+  lines = entries.flat_map(each => each) + [summary(findings)]
+  prove has_entries(lines, tickets, findings)
+  lines.map(line => printable(line)).join("")
+}
 
-  // Names come from other people's files, and mustn't be able to redraw a verdict on the screen.
-  lines.map(line => "{printf.replace_control_chars(line)}\n").join("")
+// Names come from other people's files, and mustn't be able to redraw a verdict on the screen.
+fn printable(line: Str) -> Text {
+  claim result.ends_with("\n") and every byte in result.bytes[..result.size - 1] { byte >= ' ' }
+  claim result == "{line}\n" or line.chars.remaining().any(each => each.is_unsafe_to_print())
+
+  "{printf.replace_control_chars(line)}\n"
 }
 
 fn entry(ticket: Ticket, finding: Finding) -> List<Text> {
+  claim is_entry(result, ticket, finding)
+
   id = if ticket.id.is_empty() { "(no id)" } else { ticket.id }
-  var lines: List<Text> = ["{label(finding.verdict())}  {id}"]
-  for reason in finding.reasons_for_review { lines.push("        why: {explain(reason, ticket)}") }
-  if caveat(ticket.outline) is some(note) { lines.push("        note: {note}") }
-  for cable in finding.cables { lines.push("        cable: {cable}") }
-  lines
+  var remarks = finding.reasons_for_review.map(reason => "        why: {explain(reason, ticket)}")
+  if caveat(ticket.outline) is some(note) { remarks.push("        note: {note}") }
+  prove every line in remarks { is_remark(line) }
+  cables = finding.cables.map(cable => "        cable: {cable}")
+  ["{label(finding.verdict())}  {id}"] + remarks + cables
 }
 
 fn explain(reason: Reason, ticket: Ticket) -> Text {
