@@ -69,28 +69,53 @@ pub spec fn Polygon.never_meets_itself(self) -> Bool {
   }
 }
 
+pub spec fn is_inside_ring(point: Point, ring: [Point]) -> Bool {
+  sides_of(ring).count(side => side.offset_from(point) < 0) % 2 == 1
+}
+
+// The hole's first corner is inside the outer ring, and isn't inside another hole.
+pub spec fn is_well_placed(rings: [List<Point>], hole: Int) -> Bool {
+  rings.get(hole) is some(points)
+    and points.size > 0
+    and every at, ring in rings { at == hole or is_inside_ring(points[0], ring) == (at == 0) }
+}
+
+// The rings are well formed, and this is the polygon that they draw.
+pub spec fn Polygon.is_made_from(self, rings: [List<Point>]) -> Bool {
+  @is_drawn_by(rings)
+    and @never_meets_itself()
+    and every hole in 1..rings.size { is_well_placed(rings, hole) }
+}
+
 // Takes the outer ring and then any holes, each with at least one point. Fails with a Flaw.
 pub fn Polygon.new(rings: [List<Point>]) -> Polygon {
-  claim if succeeds { result.is_drawn_by(rings) and result.never_meets_itself() }
+  claim if succeeds { result.is_made_from(rings) }
 
   var sides = List<Segment>(), links = List<Link>()
   for ring, points in rings {
     invariant every done in rings[..ring] { is_ring(done) }
     invariant sides == rings[..ring].flat_map(done => sides_of(done))
     invariant are_linked(sides, links) and is_closed(sides)
+    invariant are_labeled(sides, links, rings[..ring])
 
     around = ring_sides(points)
     first = sides.size
     added = List.filled_by(around.size, at => Link { ring, next: first + (at + 1) % around.size })
     proof ring_adds_links(sides, links, around, added)
     proof loop_keeps_closed(sides, around)
+    proof ring_adds_labels(sides, links, rings[..ring + 1], added)
     links.append(added)
     sides.append(around)
   }
 
   polygon = with_sides(sides)
   polygon.check_contacts(links)
-  for hole in 1..rings.size { polygon.check_hole(hole, rings[hole][0], links) }
+  for hole in 1..rings.size {
+    invariant every done in 1..hole { is_well_placed(rings, done) }
+
+    polygon.check_hole(hole, rings, links)
+  }
+
   polygon
 }
 
@@ -153,6 +178,7 @@ pub fn Polygon.encloses(self, point: Point) -> Bool {
 
 fn Polygon.sides_below(self, point: Point) -> List<Size> {
   claim result.size == @sides.count(side => side.offset_from(point) < 0)
+  claim are_sides_below(result, @sides, point)
 
   candidates = @index.find(Bounds.column(point.x))
   proof index.candidates_suffice(@sides, candidates, side => side.offset_from(point) < 0)
@@ -219,13 +245,29 @@ fn doubles_back(side: Segment, next: Segment) -> Bool {
 }
 
 // A hole has to be inside the outer ring and no other. Rings don't touch, so one corner tells.
-fn Polygon.check_hole(self, hole: Size, corner: Point, links: [Link]) {
+fn Polygon.check_hole(self, hole: Size, rings: [List<Point>], links: [Link]) {
+  proved require 0 < hole < rings.size and are_labeled(@sides, links, rings)
+  claim if succeeds { is_well_placed(rings, hole) }
+
+  corner = rings[hole][0]
+  below = @sides_below(corner)
   var enclosing = Set<Size>()
-  for at in @sides_below(corner) {
+  for done, at in below {
+    invariant every each: Size {
+      enclosing.has(each)
+        == (each != hole and below[..done].count(side => links[side].ring == each) % 2 == 1)
+    }
+
     ring = links[at].ring
     if ring == hole { continue }
     if enclosing.has(ring) { _ = enclosing.swap_remove(ring) } else { enclosing.add(ring) }
   }
 
   if enclosing.keys() != [0] { fail Flaw.misplaced_hole(corner) }
+  prove every each: Size { enclosing.has(each) == (each == 0) }
+  prove every at, ring in rings { at == hole or is_inside_ring(corner, ring) == (at == 0) } by {
+    ring_has_its_sides_below(@sides, links, rings, below, corner, at)
+    prove enclosing.has(at) == (at == 0)
+    prove enclosing.has(at) == (at != hole and below.count(side => links[side].ring == at) % 2 == 1)
+  }
 }

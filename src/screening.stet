@@ -15,9 +15,7 @@ pub type Outline =
 pub spec fn are_drawn_in(polygons: [Polygon], text: Str) -> Bool {
   wkt.polygons(text) returns drawings
     and polygons.size == drawings.size
-    and every at, each in polygons {
-      each.is_drawn_by(drawings[at].rings) and each.never_meets_itself()
-    }
+    and every at, each in polygons { each.is_made_from(drawings[at].rings) }
 }
 
 // It has a polygon for each part in the text, and is only unreadable if the text is.

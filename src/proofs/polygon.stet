@@ -162,3 +162,96 @@ pub proof fn changes_cancel_out(
     side => is_in_set(side.start) != is_in_set(side.end),
   )
 }
+
+spec fn are_sides_below(positions: [Int], sides: [Segment], point: Point) -> Bool {
+  index.has_no_repeats(positions)
+    and (every at in positions { 0 <= at < sides.size and sides[at].offset_from(point) < 0 })
+    and every at, side in sides {
+      if side.offset_from(point) < 0 { positions.has(at) }
+    }
+}
+
+// For each side, whether its link names this ring and it passes below the point.
+spec fn below_flags(sides: [Segment], links: [Link], ring: Int, point: Point) -> [Bool] {
+  range_list(0, min(sides.size, links.size))
+    .map(at => links[at].ring == ring and sides[at].offset_from(point) < 0)
+}
+
+spec fn count_below(sides: [Segment], links: [Link], ring: Int, point: Point) -> Int {
+  below_flags(sides, links, ring, point).count(flag => flag)
+}
+
+spec fn are_labeled(sides: [Segment], links: [Link], rings: [List<Point>]) -> Bool {
+  links.size == sides.size
+    and (every link in links { link.ring < rings.size })
+    and every at, ring in rings {
+      every point: Point {
+        count_below(sides, links, at, point)
+          == sides_of(ring).count(side => side.offset_from(point) < 0)
+      }
+    }
+}
+
+proof fn ring_adds_labels(sides: [Segment], links: [Link], rings: [List<Point>], added: [Link]) {
+  require rings.size > 0, are_labeled(sides, links, rings[..rings.size - 1])
+
+  spec around = sides_of(rings[rings.size - 1])
+
+  require added.size == around.size, every link in added { link.ring == rings.size - 1 }
+
+  claim are_labeled(sides + around, links + added, rings)
+
+  prove every at, ring in rings {
+    every point: Point {
+      count_below(sides + around, links + added, at, point)
+        == sides_of(ring).count(side => side.offset_from(point) < 0)
+    }
+  } by {
+    counts_below_add(sides, links, around, added, at, point)
+    if at == rings.size - 1 {
+      prove count_below(sides, links, at, point) == 0
+      prove count_below(around, added, at, point)
+        == around.count(side => side.offset_from(point) < 0)
+    } else {
+      prove count_below(around, added, at, point) == 0
+      prove rings[..rings.size - 1][at] == ring
+    }
+  }
+}
+
+proof fn counts_below_add(
+  sides: [Segment],
+  links: [Link],
+  more: [Segment],
+  added: [Link],
+  ring: Int,
+  point: Point,
+) {
+  require links.size == sides.size, added.size == more.size
+  claim count_below(sides + more, links + added, ring, point)
+    == count_below(sides, links, ring, point) + count_below(more, added, ring, point)
+
+  (all, all_links) = (sides + more, links + added)
+  prove below_flags(all, all_links, ring, point)
+    == below_flags(sides, links, ring, point) + below_flags(more, added, ring, point)
+}
+
+proof fn ring_has_its_sides_below(
+  sides: [Segment],
+  links: [Link],
+  rings: [List<Point>],
+  below: [Int],
+  point: Point,
+  ring: Int,
+) {
+  require are_labeled(sides, links, rings),
+    are_sides_below(below, sides, point),
+    0 <= ring < rings.size
+  claim below.count(at => links[at].ring == ring)
+    == sides_of(rings[ring]).count(side => side.offset_from(point) < 0)
+
+  flags = below_flags(sides, links, ring, point)
+  index.candidates_suffice(flags, below, flag => flag)
+  count_same(below, at => links[at].ring == ring, at => flags[at])
+  prove flags.count(flag => flag) == count_below(sides, links, ring, point)
+}
