@@ -64,3 +64,22 @@ test "the model lists the same cables" (seed: u64) {
 
   expect listed(model.polygon_text(dig), routes) == expected
 }
+
+// The model and the claims both reason from the border. This asks only what a spade could hit.
+test "a cable that may lie at any spot that's dug is listed" (seed: u64) {
+  var rng = random.new(seed)
+  dig = model.random_shape(edit rng)
+  outline = model.polygon_text(dig)
+  for spot in model.random_corners(edit rng, 10) {
+    is_on_border = model.border(dig).any(side => model.is_point_within(spot, side, 0))
+    if not is_on_border and not model.is_inside(dig, spot.x, spot.y, 1) { continue }
+
+    ends = model.random_corners(edit rng, 2)
+    var uncertainty = 0
+    while not model.is_point_within(spot, model.path_lines(ends)[0], uncertainty) {
+      uncertainty += 1
+    }
+
+    expect is_listed(outline, "{uncertainty}", model.path_text(ends))
+  }
+}

@@ -59,7 +59,9 @@ pub fn text(tickets: [Ticket], findings: [Finding]) -> Text {
 // Names come from other people's files, and mustn't be able to redraw a verdict on the screen.
 fn printable(line: Str) -> Text {
   claim result.ends_with("\n") and every byte in result.bytes[..result.size - 1] { byte >= ' ' }
-  claim result == "{line}\n" or line.chars.remaining().any(each => each.is_unsafe_to_print())
+  claim result.chars.remaining()
+    == line.chars.remaining().map(each => if each.is_unsafe_to_print() { '\u{fffd}' } else { each })
+      + ['\n']
 
   "{printf.replace_control_chars(line)}\n"
 }
