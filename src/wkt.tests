@@ -1,3 +1,5 @@
+import random
+
 fn shown(chains: [List<Point>]) -> Text {
   chains.map(chain => chain.map(point => point.text()).join("")).join(" ")
 }
@@ -34,4 +36,38 @@ test "a mistake is named" {
 test "a shape that's cut short is never read as a smaller one" {
   whole = "MULTIPOLYGON (((0 0, 9 0, 0 9, 0 0)), ((20 0, 29 0, 20 9, 20 0)))"
   expect polygons(whole[..each(0..whole.size)]) fails Unreadable { .. }
+}
+
+fn listed(items: [Text]) -> Text { "({items.join(", ")})" }
+
+// Returns the points, and how they're written. Each number counts steps of 10^-40.
+fn random_chain(edit rng: random.Rng, most: Int) -> (List<Point>, Text) {
+  var chain = List<Point>(), words = List<Text>()
+  for _ in 0..=rng.below(most) {
+    (x, y) = (rng.below(2_000_001) - 1_000_000, rng.below(2_000_001) - 1_000_000)
+    chain.push(Point { x: Integer.from_int(x), y: Integer.from_int(y) })
+    words.push("{x}e-40 {y}e-40")
+  }
+
+  (chain, listed(words))
+}
+
+// The proofs take this reader's word for what a shape holds.
+test "every part, ring and point is read, however many there are" (seed: u64) {
+  var rng = random.new(seed), drawings = List<Drawing>(), parts = List<Text>()
+  (most_parts, most_rings, most_points) = each((6, 6, 6), (600, 1, 2), (1, 600, 2), (1, 1, 600))
+  for _ in 0..=rng.below(most_parts) {
+    var rings = List<List<Point>>(), texts = List<Text>()
+    for _ in 0..=rng.below(most_rings) {
+      (chain, text) = random_chain(edit rng, most_points)
+      rings.push(chain)
+      texts.push(text)
+    }
+
+    expect lines("MULTILINESTRING {listed(texts)}") == rings
+    drawings.push(Drawing { rings })
+    parts.push(listed(texts))
+  }
+
+  expect polygons("MULTIPOLYGON {listed(parts)}") == drawings
 }
