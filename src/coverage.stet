@@ -60,7 +60,6 @@ pub fn Coverage.unmapped_spot(self, dig: Polygon) -> Point? {
     x = cuts[at - 1].halfway_to(cuts[at])
     if @gap_at(dig, x) is some(gap) {
       y = gap.low.halfway_to(gap.high)
-      prove @misses(dig, x.value(), y.value())
       return Point { x: x.floor(), y: y.floor() }
     }
 
@@ -124,7 +123,6 @@ fn Coverage.sides_near(self, extent: Bounds) -> List<Segment> {
 
     area = @areas[at]
     found = area.index.find(extent).map(side => area.sides[side])
-    prove has_near_sides(found, area, extent)
     sides.append(found)
   }
 

@@ -52,8 +52,6 @@ fn Layer.find(self, query: Bounds) -> List<Size> {
       if box.overlaps(query) and groups[..done].has(at / group_size) { found.has(at) }
     }
 
-    invariant is_rising(found)
-
     for at in group * group_size..min((group + 1) * group_size, @boxes.size) {
       invariant is_rising(found) and every seen in found { seen < at }
       invariant every seen in group * group_size..at {

@@ -96,12 +96,10 @@ pub fn Polygon.new(rings: [List<Point>]) -> Polygon {
     invariant every done in rings[..ring] { is_ring(done) }
     invariant sides == rings[..ring].flat_map(done => sides_of(done))
     invariant are_linked(sides, links) and is_closed(sides)
-    invariant are_labeled(sides, links, rings[..ring])
 
     around = ring_sides(points)
     first = sides.size
     added = List.filled_by(around.size, at => Link { ring, next: first + (at + 1) % around.size })
-    proof ring_adds_links(sides, links, around, added)
     proof loop_keeps_closed(sides, around)
     proof ring_adds_labels(sides, links, rings[..ring + 1], added)
     links.append(added)

@@ -112,7 +112,6 @@ pub fn sort(edit ratios: List<Ratio>) {
   claim is_permutation(ratios, old ratios)
   claim is_in_order(ratios)
 
-  proof can_be_sorted(ratios, each => each.value())
   ratios.sort_with((a, b) => a.is_below(b))
 }
 

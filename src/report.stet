@@ -72,7 +72,6 @@ fn entry(ticket: Ticket, finding: Finding) -> List<Text> {
   id = if ticket.id.is_empty() { "(no id)" } else { ticket.id }
   var remarks = finding.reasons_for_review.map(reason => "        why: {explain(reason, ticket)}")
   if caveat(ticket.outline) is some(note) { remarks.push("        note: {note}") }
-  prove every line in remarks { is_remark(line) }
   cables = finding.cables.map(cable => "        cable: {cable}")
   ["{label(finding.verdict())}  {id}"] + remarks + cables
 }

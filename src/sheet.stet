@@ -39,7 +39,6 @@ pub fn rows(text: Str, columns: [Str]) -> List<Row> {
   prove every count in 0..start + 1 { filled_lines(lines[..count]).size == 0 }
   for at in start + 1..lines.size {
     invariant filled_lines(lines[..at]) == [start + 1] + all.map(row => row.line)
-    invariant every row in all { row.cells.size == columns.size }
 
     if lines[at].is_blank() { continue }
     (cells, fault) = checked_cells(lines[at], header.size)

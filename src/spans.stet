@@ -153,11 +153,7 @@ pub fn first_gap(dug: [Span], mapped: [Span]) -> Span? {
     }
   }
 
-  for done, span in dug {
-    invariant every y: Fraction {
-      if have(dug[..done], y) { have(mapped, y) }
-    }
-
+  for span in dug {
     if gap_in(span, mapped) is some(gap) { return gap }
   }
 

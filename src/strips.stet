@@ -37,8 +37,6 @@ pub fn cuts_for(sides: [Segment]) -> List<Ratio> {
   nearby = Index(sides.map(side => Bounds.of_segment(side)))
   var all = List<Ratio>()
   for at in 0..sides.size {
-    invariant every done in 0..at { has_cuts_at(all, sides, done) }
-
     found = cuts_at(sides, at, nearby)
     proof more_cuts_keep(all, found, sides, at)
     all.append(found)
@@ -60,7 +58,6 @@ fn cuts_at(sides: [Segment], at: Size, nearby: Index) -> List<Ratio> {
   var found: List<Ratio> = [Ratio.whole(side.start.x), Ratio.whole(side.end.x)]
   others = nearby.find(nearby.boxes[at])
   for done, other in others {
-    invariant has_both_ends(found, side)
     invariant every seen in others[..done] { seen <= at or has_crossing(found, side, sides[seen]) }
 
     if other > at and crossing_x(side, sides[other]) is some(x) { found.push(x) }
@@ -82,7 +79,6 @@ fn distinct(take all: List<Ratio>) -> List<Ratio> {
   spec in_order = all
   var cuts = List<Ratio>()
   for done, x in take all {
-    invariant is_rising(cuts)
     invariant every seen in in_order[..done] { is_cut(cuts, seen.value()) }
     invariant cuts.size == 0 or every later in done..in_order.size {
       at_most(cuts[cuts.size - 1].value(), in_order[later].value())

@@ -69,9 +69,6 @@ proof fn point_is_in_extent(shape: Polygon, x: Fraction, y: Fraction) {
 proof fn cells_meet(x: Fraction, low: Int, high: Int, other_low: Int, other_high: Int) {
   require is_in_cells(x, low, high), is_in_cells(x, other_low, other_high)
   claim low <= other_high and other_low <= high
-
-  prove less(whole(bounds.edge(low)), whole(bounds.edge(other_high + 1)))
-  prove less(whole(bounds.edge(other_low)), whole(bounds.edge(high + 1)))
 }
 
 proof fn shared_point_is_on_line(
@@ -89,8 +86,6 @@ proof fn shared_point_is_on_line(
 
   point_is_in_extent(dig, x, y)
   point_is_in_extent(area, x, y)
-  ratio.floor_decides(x, floor.value(), bounds.edge(line.left))
-  ratio.floor_decides(x, floor.value(), bounds.edge(line.right + 1))
   box = area.index.extent
   cells_meet(x, box.left, box.right, line.left, line.right)
   cells_meet(y, box.bottom, box.top, line.bottom, line.top)
@@ -106,7 +101,6 @@ proof fn dig_lies_between_cuts(dig: Polygon, sides: [Segment], cuts: [Ratio]) {
     }
   } by {
     under = dig.sides.first_where(side => side.is_under(x, y))
-    prove under is not none
     if under is some(side) {
       prove strips.has_both_ends(cuts, side)
       strips.cut_is_in_range(cuts, whole(side.start.x.value()))
@@ -221,18 +215,13 @@ proof fn point_is_mapped(
   require strips.are_in_strip(x, middle, left, right), dig.has_point(x, y)
   claim not coverage.misses(dig, x, y)
 
-  prove any side in dig.sides { side.is_under(x, y) }
-
   highest = strips.highest_under(sides, x, y, middle)
-  prove highest is not none
   if highest is some(floor) {
     level = floor.height(middle)
     extent = dig.index.extent
     strips.point_slides(sides, floor, x, y, middle, left, right)
     count_same(dig.sides, side => side.is_under(x, y), side => side.is_under(middle, level))
-    prove dig.has_point(middle, level)
     point_is_in_extent(dig, x, y)
-    point_is_in_extent(dig, middle, level)
     prove every side in sides {
       not is_passed_beneath(side.start, extent, x, middle)
         and not is_passed_beneath(side.end, extent, x, middle)
@@ -240,7 +229,8 @@ proof fn point_is_mapped(
       prove strips.has_no_end_between(side, left, right)
     }
 
-    prove not coverage.misses(dig, middle, level)
+    // The point slid to one that's dug and on the middle line, so some area has it there.
+    prove dig.has_point(middle, level) and not coverage.misses(dig, middle, level)
     if coverage.areas.first_where(area => area.has_point(middle, level)) is some(area) {
       area_keeps_point(area, sides, extent, x, y, middle, level)
     }

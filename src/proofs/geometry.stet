@@ -119,7 +119,4 @@ pub proof fn height_is_between_ends(side: Segment, x: Fraction) {
   share = if side.run() > 0 { progress } else { -progress }
   prove 0 <= share <= height.bottom
   prove height.top == y1 * (height.bottom - share) + y2 * share
-  average_is_between(y1, y2, share, height.bottom)
-  ratio.on_common_bottom(height, ratio.whole(min(y1, y2)), 1)
-  ratio.on_common_bottom(height, ratio.whole(max(y1, y2)), 1)
 }

@@ -45,7 +45,6 @@ proof fn sides_join_up(points: [Point]) {
     last = Segment { start: rest[rest.size - 1], end: points[points.size - 1] }
     sides_join_up(rest)
     prove geometry.path_through(points) == geometry.path_through(rest) + [last]
-    prove sides == if last.start == last.end { sides_of(rest) } else { sides_of(rest) + [last] }
   }
 }
 
@@ -54,17 +53,6 @@ spec fn are_linked(sides: [Segment], links: [Link]) -> Bool {
     side.start != side.end
       and links[at].next < sides.size
       and sides[links[at].next].start == side.end
-  }
-}
-
-proof fn ring_adds_links(sides: [Segment], links: [Link], ring: [Segment], added: [Link]) {
-  require are_linked(sides, links), is_loop(ring), added.size == ring.size
-  require every side in ring { side.start != side.end }
-  require every at, link in added { link.next == sides.size + (at + 1) % ring.size }
-  claim are_linked(sides + ring, links + added)
-
-  prove every at, link in added {
-    link.next == sides.size + if at + 1 == ring.size { 0 } else { at + 1 }
   }
 }
 
@@ -94,7 +82,6 @@ proof fn neighbors_keep_apart(polygon: Polygon, links: [Link]) {
   prove every earlier in 0..sides.size {
     every later in earlier + 1..sides.size { keep_apart(sides[earlier], sides[later]) }
   } by {
-    prove is_fair_pair(sides, links, earlier, later)
     geometry.same_start_touches(sides[earlier], sides[later])
   }
 }
@@ -106,8 +93,6 @@ proof fn loop_keeps_closed(sides: [Segment], ring: [Segment]) {
   starts = ring.map(side => side.start)
   ends = ring.map(side => side.end)
   prove ends == starts[1..] + starts[..1]
-  prove starts == starts[..1] + starts[1..]
-  prove is_permutation(starts, ends)
   prove (sides + ring).map(side => side.start) == sides.map(side => side.start) + starts
   prove (sides + ring).map(side => side.end) == sides.map(side => side.end) + ends
 }
@@ -213,7 +198,6 @@ proof fn ring_adds_labels(sides: [Segment], links: [Link], rings: [List<Point>],
       prove count_below(around, added, at, point)
         == around.count(side => side.offset_from(point) < 0)
     } else {
-      prove count_below(around, added, at, point) == 0
       prove rings[..rings.size - 1][at] == ring
     }
   }
@@ -252,6 +236,4 @@ proof fn ring_has_its_sides_below(
 
   flags = below_flags(sides, links, ring, point)
   index.candidates_suffice(flags, below, flag => flag)
-  count_same(below, at => links[at].ring == ring, at => flags[at])
-  prove flags.count(flag => flag) == count_below(sides, links, ring, point)
 }

@@ -13,10 +13,6 @@ pub proof fn order_chains(a: Fraction, b: Fraction, c: Fraction) {
   claim if less(a, b) and less(b, c) { less(a, c) }
   claim if less(a, b) and at_most(b, c) { less(a, c) }
   claim if at_most(a, b) and less(b, c) { less(a, c) }
-
-  on_common_bottom(a, b, c.bottom)
-  on_common_bottom(b, c, a.bottom)
-  on_common_bottom(a, c, b.bottom)
 }
 
 pub proof fn on_common_bottom(a: Fraction, b: Fraction, scale: Int) {
@@ -28,31 +24,15 @@ pub proof fn on_common_bottom(a: Fraction, b: Fraction, scale: Int) {
 proof fn middle_is_between(a: Fraction, b: Fraction) {
   spec middle = fraction(a.top * b.bottom + b.top * a.bottom, a.bottom * b.bottom * 2)
   claim if less(a, b) { less(a, middle) and less(middle, b) }
-
-  on_common_bottom(a, b, a.bottom)
-  on_common_bottom(a, b, b.bottom)
 }
 
 pub proof fn can_be_sorted<T: Exact>(items: [T], key: fn(T) -> Fraction) {
   claim is_strict_weak_order(items, (a, b) => less(key(a), key(b)))
-
-  prove every a in items {
-    every b in items {
-      every c in items {
-        not less(key(a), key(c)) or less(key(a), key(b)) or less(key(b), key(c))
-      }
-    }
-  } by {
-    order_chains(key(a), key(b), key(c))
-  }
 }
 
 pub proof fn floor_decides(x: Fraction, floor: Int, number: Int) {
   require rounds_down_to(x, floor)
   claim less(x, whole(number)) == (floor < number)
-
-  order_chains(whole(floor), x, whole(number))
-  order_chains(x, whole(floor + 1), whole(number))
 }
 
 // In a sorted list, the numbers that are at most `limit` come first.
@@ -67,10 +47,6 @@ pub proof fn small_ones_lead(ratios: [Ratio], limit: Fraction) {
   if ratios.last() is some(last) {
     rest = ratios[..ratios.size - 1]
     small_ones_lead(rest, limit)
-    prove every each in rest { at_most(each.value(), last.value()) }
-    prove if at_most(last.value(), limit) {
-      every each in rest { at_most(each.value(), limit) }
-    }
   }
 }
 
@@ -81,7 +57,4 @@ pub proof fn wholes_keep_order(a: Int, b: Int) {
 pub proof fn wider_range_holds(x: Fraction, low: Int, high: Int, lower: Int, higher: Int) {
   require at_most(whole(low), x), at_most(x, whole(high)), lower <= low, high < higher
   claim at_most(whole(lower), x) and less(x, whole(higher))
-
-  wholes_keep_order(lower, low)
-  wholes_keep_order(high, higher)
 }

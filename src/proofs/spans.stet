@@ -15,7 +15,6 @@ proof fn pairs_have_odd_counts(heights: [Ratio], pairs: [Span], y: Fraction) {
 
   below = count_up_to(heights, y)
   ratio.small_ones_lead(heights, y)
-  prove every at, pair in pairs { pair.has(y) == (below == 2 * at + 1) }
   prove if below % 2 == 1 { pairs[below / 2].has(y) }
 }
 

@@ -11,10 +11,6 @@ proof fn more_cuts_keep(all: [Ratio], found: [Ratio], sides: [Segment], at: Int)
   require every done in 0..at { has_cuts_at(all, sides, done) }
   require has_cuts_at(found, sides, at)
   claim every done in 0..at + 1 { has_cuts_at(all + found, sides, done) }
-
-  prove every x: Fraction {
-    if is_cut(all, x) or is_cut(found, x) { is_cut(all + found, x) }
-  }
 }
 
 proof fn cuts_serve_both_ways(found: [Ratio], cuts: [Ratio], sides: [Segment]) {
@@ -26,24 +22,17 @@ proof fn cuts_serve_both_ways(found: [Ratio], cuts: [Ratio], sides: [Segment]) {
     if is_cut(found, x) { is_cut(cuts, x) }
   }
 
-  prove every at, side in sides { has_both_ends(cuts, side) } by {
-    prove has_cuts_at(found, sides, at)
-  }
-
   prove every i, a in sides {
     every j, b in sides { has_crossing(cuts, a, b) }
   } by {
     crossing_is_mutual(a, b)
     prove has_cuts_at(found, sides, i) and has_cuts_at(found, sides, j)
-    prove has_crossing(found, a, b)
   }
 }
 
 proof fn crossing_is_mutual(a: Segment, b: Segment) {
   claim do_cross(a, b) == do_cross(b, a) and not do_cross(a, a)
   claim meeting_x(a, b) == meeting_x(b, a)
-
-  prove lead(a, b) == -lead(b, a) and gain(a, b) == -gain(b, a)
 }
 
 proof fn crossing_sides_touch(a: Segment, b: Segment) {
@@ -51,7 +40,6 @@ proof fn crossing_sides_touch(a: Segment, b: Segment) {
 
   if do_cross(a, b) {
     (first, second, total) = (side_of(b, a.start), -side_of(a, b.start), gain(a, b))
-    prove side_of(b, a.end) == first - total and side_of(a, b.end) == total - second
     at = if total > 0 {
       geometry.Spots { first, second, whole: total }
     } else {
@@ -60,7 +48,6 @@ proof fn crossing_sides_touch(a: Segment, b: Segment) {
 
     prove geometry.x_gap(a, b, at) == 0
     prove geometry.y_gap(a, b, at) == 0
-    prove geometry.is_close_at(a, b, 0, at)
   }
 }
 
@@ -95,7 +82,6 @@ pub proof fn next_cuts_make_a_strip(cuts: [Ratio], sides: [Segment], at: Int) {
   claim is_strip(sides, cuts[at - 1].value(), cuts[at].value())
 
   (left, right) = (cuts[at - 1].value(), cuts[at].value())
-  prove every i, cut in cuts { not is_between(cut.value(), left, right) } by { cases i < at }
   prove every x: Fraction {
     if is_cut(cuts, x) { not is_between(x, left, right) }
   }
@@ -130,15 +116,16 @@ proof fn order_is_kept(
       root_is_between(-lead(a, b), -gain(a, b), x, middle)
     }
 
+    // To change places, their lines would have to meet inside the strip.
     meeting = meeting_x(a, b)
-    prove meeting == ratio.fraction(-lead(a, b), gain(a, b))
     prove is_between(meeting, left, right)
-    crossing_is_mutual(a, b)
+
+    // Both sides span the whole strip, so they would cross there, and that would have been a cut.
     ends_flank_the_strip(a, x, meeting, left, right)
-    ends_flank_the_strip(b, x, meeting, left, right)
+    ends_flank_the_strip(b, x, meeting, left, right)  // The same goes for `b`.
     meeting_splits(a, b)
     meeting_splits(b, a)
-    prove do_cross(a, b)
+    prove do_cross(a, b)  // This contradicts the third `require`.
   }
 }
 
@@ -198,9 +185,6 @@ proof fn root_is_between(base: Int, slope: Int, above: Fraction, other: Fraction
   } else {
     less(above, root) and at_most(root, other)
   }
-
-  ratio.on_common_bottom(root, above, 1)
-  ratio.on_common_bottom(root, other, 1)
 }
 
 // If two lines meet between a side's ends, those ends are on both sides of the other line.
@@ -216,11 +200,6 @@ proof fn meeting_splits(side: Segment, line: Segment) {
   prove are_opposite(at_start, at_end)
   prove at_start == side.run() * side_of(line, side.start)
   prove at_end == side.run() * side_of(line, side.end)
-  factor_drops(side.run(), side_of(line, side.start), side_of(line, side.end))
-}
-
-proof fn factor_drops(factor: Int, p: Int, q: Int) {
-  claim if are_opposite(factor * p, factor * q) { are_opposite(p, q) }
 }
 
 // Of the sides that are under (x, y), the one that's highest at `middle`.
@@ -269,8 +248,4 @@ pub proof fn point_slides(
 pub proof fn cut_is_in_range(cuts: [Ratio], x: Fraction) {
   require is_rising(cuts), is_cut(cuts, x)
   claim cuts.size > 0 and at_most(cuts[0].value(), x) and at_most(x, cuts[cuts.size - 1].value())
-
-  prove every cut in cuts {
-    at_most(cuts[0].value(), cut.value()) and at_most(cut.value(), cuts[cuts.size - 1].value())
-  }
 }
