@@ -50,21 +50,48 @@ well-known text (WKT), in quotes, as mapping programs export them. See [example/
 
 ## What's proved
 
-These hold for all shapes, once they've been read:
+These hold for any files, on a run that finishes. They take the readers' word for what's in a row's
+cells, and for the points and numbers that a cell spells out.
 
-- If any point of a route is within its uncertainty of a well-formed outline's border, the cable is
-  listed and the ticket isn't cleared. The same goes for a route that lies inside the outline. This
-  covers the spatial index and its rounding, and tickets that go to review.
-- A ticket goes to review if its outline was found malformed, its id is blank or was found on another
-  ticket, or a part of it was found to be off the maps. Finding those is only tested.
+- **Nothing is left out.** Each line after a header that isn't blank is one row. Each ticket's row is
+  one ticket, with every part of its outline. Each line of each cable's row is a route, with that
+  row's name and uncertainty. The mapped areas are just those in the coverage file. A polygon has
+  just the sides that were drawn. If any row of a map can't be read, there's no report.
+- **Coverage.** A ticket goes to review if any point of it is in no mapped area, however thin the
+  gap. One that's wholly on the maps doesn't, if its outline was accepted and its id is sound. The
+  spot that's found is within 10^-40 each way of a point that's dug and unmapped. Here a point on a
+  border counts with the ground just above it and to its right.
+- **Cables.** If any point of a route is within its uncertainty of an outline's border, or any of its
+  segments starts inside the outline, the cable is listed and the ticket isn't cleared. This covers
+  the spatial index and its rounding, and tickets that go to review. It's left to geometry that a
+  widened route can't touch an outline in any other way.
+- **Malformed outlines.** A ticket goes to review if its outline can't be read, a ring is open or has
+  fewer than three sides, rings cross or touch themselves or each other, or a hole's first corner is
+  outside the outer ring or inside another hole. Such an area stops the run. If the outline's points
+  can be read, the rule for cables holds for a rectangle around each of its parts.
+- **Ids.** A ticket goes to review if its id is blank or is another ticket's too.
+- **The report.** It has one entry for each ticket, in the file's order, with that ticket's own id,
+  verdict and cables. No name can start a new line or print a control character. Apart from the
+  help, nothing else is printed to standard output, and exit code 0 means that all of it was.
+
+`stet prove --list-claims` shows the claims themselves.
 
 ## What's only tested
 
-- Against a separate, plain model, on generated shapes: that any unmapped part is found, that a
-  malformed ring is recognized, and that no cable is listed needlessly.
-- By examples: reading the files, misplaced holes, the cables near a malformed outline, the report's
-  text and the exit codes.
+- Against a separate, plain model, on generated shapes with holes: that a well-formed shape is
+  accepted, that no cable is listed needlessly, and that a cable that may lie at a dug spot is listed.
+- Against that model, from the text of three generated files to the printed report: that valid files
+  are accepted, that cells are taken from the right columns, that cables are sorted and named once,
+  that a malformed outline's rectangles are the smallest, which reasons and notes are given, and the
+  line of totals.
+- On generated text: that numbers and WKT are read exactly and in full, and that a map with a row
+  that ends before its shape does is refused.
+- By examples: the other ways in which a row can be damaged, the wording of mistakes, the spot as
+  it's printed, the options, and the exit codes for a bad option and for lost output.
 - At size: test/city.sh screens 20,000 tickets against 500,000 cable segments and 10,000 areas,
   which takes about a second and 300 MB.
 
-Overflow and indexes are checked at run time. A failed check ends the run with no report.
+## What's checked at run time
+
+Overflow, indexes and the sizes of numbers and fractions are checked as it runs. A failed check ends
+the run with no report. That none fails is only tested, on damaged files and the longest numbers.
