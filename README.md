@@ -71,8 +71,8 @@ cells, and for the points and numbers that a cell spells out.
   can be read, the rule for cables holds for a rectangle around each of its parts.
 - **Ids.** A ticket goes to review if its id is blank or is another ticket's too.
 - **The report.** It has one entry for each ticket, in the file's order, with that ticket's own id,
-  verdict and cables. No name can start a new line or print a control character. Apart from the
-  help, nothing else is printed to standard output, and exit code 0 means that all of it was.
+  verdict and cables. No name can start a new line or print a control character. Unless you ask
+  for help, it's all that goes to standard output, and exit code 0 means that it was printed in full.
 
 `stet prove --list-claims` shows the claims themselves.
 

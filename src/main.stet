@@ -81,6 +81,9 @@ fn main() -> u8 {
   }
 
   claim if screen_files failed _ { result == 2 }
+
+  // The files are screened unless the command line is refused, or asks for help.
+  claim cli.read failed _ or screen_files called
   claim never uses Stdout except [print_report, cli.read, cli.report]
 
   options = cli.read<Options>("digscreen", reject_repeats: true) catch e { return cli.report(e) }
