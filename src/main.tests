@@ -114,6 +114,18 @@ test "nothing is reported unless every file can be read" with scenarios {
   })
 }
 
+test "a map that's cut short in its last number clears nobody" with scenarios {
+  whole = "route,cable,uncertainty\n\"LINESTRING (0 15, 100 15)\",Trunk,12.5\n"
+  with_tool(() => {
+    write_file("tickets", "ticket,outline\nA,\"POLYGON ((1 1, 9 1, 1 9, 1 1))\"\n")
+    write_file("cables", whole)
+    expect run_command(all_files).stdout.starts_with("LOCATE  A\n")
+    write_file("cables", whole.trim_suffix("2.5\n"))
+    expect run_command(all_files)
+      == refusal("cables: line 2: the file may be cut short, since no line break ends it")
+  })
+}
+
 test "a second cable file is refused, and doesn't silently replace the first" with scenarios {
   with_tool(() => {
     write_file("more", "cable,uncertainty,route\n")
