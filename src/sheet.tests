@@ -1,3 +1,5 @@
+import random
+
 fn complaint(text: Str) -> Text {
   _ = rows(text, ["a", "b"]) catch e { return "{e.line}: {e.why}" }
   "none"
@@ -22,4 +24,31 @@ test "a file needs a header that names each column once" {
   expect complaint("\na,c\n") == "2: the header has no 'b' column"
   expect complaint("a,b,A\n") == "1: the header has 'a' twice"
   expect complaint("a,\"b\n") == "1: a quote isn't closed"
+}
+
+// A cell as a spreadsheet saves it, with quotes only if it needs them.
+fn random_cell(edit rng: random.Rng) -> Text {
+  choices = ["", "7", "12.5", "Mill Lane", `"Main, north"`, `"LINESTRING (0 0, 1 1)"`]
+  choices[rng.below(choices.size)]
+}
+
+test "a file that's cut anywhere gives no sound row that the whole one doesn't" (seed: u64) {
+  var rng = random.new(seed), text = each("a,b,c\n", "c,b,a\n", "a,c,b\r\n")
+  for _ in 0..3 {
+    var cells = List<Text>()
+    for _ in 0..3 { cells.push(random_cell(edit rng)) }
+    text.add("{cells.join(",")}\n")
+  }
+
+  whole = rows(text, ["a", "b"])
+  expect whole.size == 3 and whole.all(row => row.fault is none)
+  for size in 0..text.size {
+    part = text[..size]
+    found = rows(part, ["a", "b"]) catch BadLine(_) { continue }
+    sound = found.filter(row => row.fault is none)
+    expect sound == whole[..sound.size]
+
+    // Only a cut after a whole line or a closing quote can go unnoticed.
+    if sound == found { expect part.ends_with("\n") or part.ends_with(`"`) }
+  }
 }
