@@ -42,6 +42,8 @@ well-known text (WKT), in quotes, as mapping programs export them. See [example/
 | cables | `cable`, `uncertainty`, `route` | `LINESTRING` or `MULTILINESTRING` |
 | coverage | `area` | `POLYGON` or `MULTIPOLYGON` |
 
+- A file has to end with a line break or a closing quote. Otherwise it may have been cut short, so
+  its last row counts as damaged.
 - A point is a flat `x y`. All three files, and the uncertainties, have to use the same unit.
 - A number may have an exponent, and up to 15 digits before the point and 40 after it. The geometry
   is exact, so no verdict depends on rounding. A longer number is treated as unreadable.

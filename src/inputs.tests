@@ -1,5 +1,5 @@
 fn cable_complaint(row: Str) -> Text {
-  _ = cable_map("cable,uncertainty,route\nfine,1,\"LINESTRING (0 0, 1 1)\"\n{row}") catch e {
+  _ = cable_map("cable,uncertainty,route\nfine,1,\"LINESTRING (0 0, 1 1)\"\n{row}\n") catch e {
     return "{e.line}: {e.why}"
   }
 
@@ -8,7 +8,7 @@ fn cable_complaint(row: Str) -> Text {
 
 test "each line of a cable becomes a route with the row's uncertainty" {
   map = cable_map(
-    "route,uncertainty,cable\n\"MULTILINESTRING ((0 0, 1 1), (2 2, 3 3, 4 2))\",0.5,A"
+    "route,uncertainty,cable\n\"MULTILINESTRING ((0 0, 1 1), (2 2, 3 3, 4 2))\",0.5,A\n"
   )
   expect map.routes.map(
     route => "{route.cable} {length.text(route.uncertainty)} {route.segments.size}"
@@ -31,7 +31,7 @@ test "one bad area fails the whole coverage" {
   expect mapped_areas(good).areas.size == 2
 
   row = each(`"POLYGON ((0 0, 9 9, 9 0, 0 9, 0 0))"`, "north", `"POLYGON ((0 0, 1 0, 0 1, 0 0))",`)
-  expect mapped_areas(good + row) fails BadLine { line: 3, .. }
+  expect mapped_areas("{good}{row}\n") fails BadLine { line: 3, .. }
 }
 
 test "a damaged row makes a malformed ticket, even if its outline can be read" {

@@ -3,6 +3,7 @@
 import csv
 
 const padding = ascii_set(" \"")
+const cut_short = "the file may be cut short, since no line break ends it"
 
 // `cells` has one for each column that was asked for. If the row has a `fault`, they're guesses.
 pub data Row { line: Int, cells: List<Text>, fault: Text? }
@@ -34,6 +35,7 @@ pub fn rows(text: Str, columns: [Str]) -> List<Row> {
   }
 
   positions = columns.map(column => position_of(column, header, start + 1))
+  if may_be_cut(text, lines, start) { fail BadLine { line: start + 1, why: cut_short } }
 
   var all = List<Row>()
   prove every count in 0..start + 1 { filled_lines(lines[..count]).size == 0 }
@@ -41,11 +43,16 @@ pub fn rows(text: Str, columns: [Str]) -> List<Row> {
     invariant filled_lines(lines[..at]) == [start + 1] + all.map(row => row.line)
 
     if lines[at].is_blank() { continue }
-    (cells, fault) = checked_cells(lines[at], header.size)
+    (cells, fault) = checked_cells(lines[at], header.size, may_be_cut(text, lines, at))
     all.push(Row { line: at + 1, cells: positions.map(column => cells.get(column) else ""), fault })
   }
 
   all
+}
+
+// Only a line break or a closing quote shows that the last cell is all there. 1 may have been 12.5.
+fn may_be_cut(text: Str, lines: [Str], at: Int) -> Bool {
+  at == lines.size - 1 and not text.ends_with("\n") and not text.ends_with(`"`)
 }
 
 fn position_of(column: Str, header: [Text], line: Int) -> Size {
@@ -60,14 +67,17 @@ fn position_of(column: Str, header: [Text], line: Int) -> Size {
 }
 
 // Returns the line's cells, or a best guess at them and what's wrong.
-fn checked_cells(line: Str, expected: Size) -> (List<Text>, Text?) {
+fn checked_cells(line: Str, expected: Size, is_cut: Bool) -> (List<Text>, Text?) {
   cells = split_cells(line) catch e {
     return (line.split(',').map(cell => copy cell.trim_chars(padding)), "{e.kind.message()}")
   }
 
-  if cells.size == expected { return (cells, none) }
-  fault = "the row has {cells.size.with_noun("cell", "cells")}, but the header has {expected}"
-  (cells, fault)
+  if cells.size != expected {
+    fault = "the row has {cells.size.with_noun("cell", "cells")}, but the header has {expected}"
+    return (cells, fault)
+  }
+
+  if is_cut { (cells, cut_short) } else { (cells, none) }
 }
 
 fn split_cells(line: Str) -> List<Text> {
