@@ -69,6 +69,20 @@ test "tickets that can't be told apart go to review, with their cables" with sce
   })
 }
 
+test "a no-break space neither makes an id nor tells two apart" with scenarios {
+  tickets = """
+    ticket,outline
+    A,"POLYGON ((1 1, 9 1, 1 9, 1 1))"
+    \u{a0},"POLYGON ((1 1, 9 1, 1 9, 1 1))"
+    A\u{a0},"POLYGON ((1 1, 9 1, 1 60, 1 1))"
+    """
+  with_tool(() => {
+    write_file("tickets", tickets)
+    expect run_command(all_files).stdout.lines().filter(line => not line.starts_with(" "))
+      == ["REVIEW  A", "REVIEW  (no id)", "REVIEW  A", "3 tickets: 0 clear, 0 locate, 3 review"]
+  })
+}
+
 test "an unreadable outline is reported as unchecked, and holds up no other ticket" with scenarios {
   tickets = """
     ticket,outline
