@@ -94,13 +94,13 @@ pub fn screen(ticket: Ticket, map: CableMap, coverage: Coverage) -> Finding {
 
   // A ticket that's sound and wholly on the maps doesn't.
   claim if ticket.outline is :well_formed(parts)
-      and not ticket.id.is_empty()
+      and not ticket.id.is_blank()
       and not ticket.is_id_shared {
     if every dig in parts { coverage.covers(dig) } { result.verdict() != :review }
   }
 
   claim if ticket.outline is not :well_formed(_) { result.verdict() == :review }
-  claim if ticket.id.is_empty() or ticket.is_id_shared { result.verdict() == :review }
+  claim if ticket.id.is_blank() or ticket.is_id_shared { result.verdict() == :review }
 
   var finding = screen_outline(ticket.outline, map, coverage)
 

@@ -52,3 +52,18 @@ test "a file that's cut anywhere gives no sound row that the whole one doesn't" 
     if sound == found { expect part.ends_with("\n") or part.ends_with(`"`) }
   }
 }
+
+// Every character that shows as nothing, apart from the one that ends a row.
+fn blank_characters() -> List<Text> {
+  List
+    .filled_by(0x10000, code => Char.of(u32(code)).map(char => "{char}") else "?")
+    .filter(text => text.is_blank() and text != "\n")
+}
+
+test "no kind of space around a cell is part of it, and any inside it is" {
+  for space in blank_characters() {
+    (before, after) = (space, " {space}{space}")
+    expect rows("a,b\n\"{before}é{space}1{after}\",\"{before}{after}\"\n", ["a", "b"])
+      == [Row { line: 2, cells: ["é{space}1", ""], fault: none }]
+  }
+}
