@@ -15,7 +15,7 @@
 
 ## Other rules that a user would notice
 - Tickets are reported in the file's order. Each one's cables are sorted by name, and named once.
-- A ticket whose id is blank, or the same as another's, goes to review. Ids and cable names are compared exactly, apart from spaces around them.
+- A ticket whose id is blank, or the same as another's, goes to review. Ids and cable names are compared exactly, apart from spaces of any kind around them, such as no-break and zero-width ones.
 - A malformed outline whose points can be read lists the cables that touch an upright rectangle around each of its parts. One that can't be read lists none, and says so. Neither is checked for coverage.
 - A ticket's row with a stray quote or the wrong number of cells counts as an unreadable outline.
 - Several rows may name the same cable, each with its own uncertainty. An uncertainty may be 0, but not blank or negative.

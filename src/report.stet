@@ -10,7 +10,7 @@ table label(verdict: Verdict) -> Str {
 
 // This spells out the verdicts again, so that a slip in `label` or `verdict` can't go unnoticed.
 spec fn heading(ticket: Ticket, finding: Finding) -> [u8] {
-  id = if ticket.id == "" { "(no id)".bytes } else { ticket.id.bytes }
+  id = if ticket.id.is_blank() { "(no id)".bytes } else { ticket.id.bytes }
   if finding.reasons_for_review.size > 0 { return "REVIEW  ".bytes + id }
   if finding.cables.size > 0 { return "LOCATE  ".bytes + id }
   "CLEAR   ".bytes + id
@@ -69,7 +69,7 @@ fn printable(line: Str) -> Text {
 fn entry(ticket: Ticket, finding: Finding) -> List<Text> {
   claim is_entry(result, ticket, finding)
 
-  id = if ticket.id.is_empty() { "(no id)" } else { ticket.id }
+  id = if ticket.id.is_blank() { "(no id)" } else { ticket.id }
   var remarks = finding.reasons_for_review.map(reason => "        why: {explain(reason, ticket)}")
   if caveat(ticket.outline) is some(note) { remarks.push("        note: {note}") }
   cables = finding.cables.map(cable => "        cable: {cable}")

@@ -105,7 +105,7 @@ pub fn screen(ticket: Ticket, map: CableMap, coverage: Coverage) -> Finding {
   var finding = screen_outline(ticket.outline, map, coverage)
 
   // A verdict that can't be matched to one dig might be applied to the wrong one.
-  if ticket.id.is_empty() {
+  if ticket.id.is_blank() {
     finding.reasons_for_review.push(:no_id)
   } else if ticket.is_id_shared {
     finding.reasons_for_review.push(:shared_id)

@@ -69,7 +69,7 @@ fn position_of(column: Str, header: [Text], line: Int) -> Size {
 // Returns the line's cells, or a best guess at them and what's wrong.
 fn checked_cells(line: Str, expected: Size, is_cut: Bool) -> (List<Text>, Text?) {
   cells = split_cells(line) catch e {
-    return (line.split(',').map(cell => copy cell.trim_chars(padding)), "{e.kind.message()}")
+    return (line.split(',').map(cell => trimmed(cell.trim_chars(padding))), "{e.kind.message()}")
   }
 
   if cells.size != expected {
@@ -81,5 +81,18 @@ fn checked_cells(line: Str, expected: Size, is_cut: Bool) -> (List<Text>, Text?)
 }
 
 fn split_cells(line: Str) -> List<Text> {
-  csv.rows(line, ',').flat_map(row => row.map(cell => copy cell.trim()))
+  csv.rows(line, ',').flat_map(row => row.map(cell => trimmed(cell)))
+}
+
+// Unlike `trim`, this drops no-break and zero-width spaces too, which pasted text often has.
+fn trimmed(cell: Str) -> Text {
+  if cell.is_blank() { return "" }
+  var rest = cell
+  while rest.first_chars(1).is_blank() { _ = rest.next_char() }
+  loop {
+    var shorter = rest
+    _ = shorter.next_back()
+    if not rest[shorter.size..].is_blank() { return rest }
+    rest = shorter
+  }
 }
