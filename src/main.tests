@@ -103,6 +103,21 @@ test "an unreadable outline is reported as unchecked, and holds up no other tick
   })
 }
 
+test "a damaged row is reported under its own id, even if its outline comes first" with scenarios {
+  tickets = """
+    outline,ticket,remark
+    "POLYGON ((1 1, 9 1, 1 9, 1 1))",A,fence
+    "POLYGON ((1 1, 9 1, 1 60, 1 1))",A,6" pipe
+    POLYGON ((1 1, 9 1, 1 60, 1 1)),B,pond
+
+    """
+  with_tool(() => {
+    write_file("tickets", tickets)
+    expect run_command(all_files).stdout.lines().filter(line => not line.starts_with(" "))
+      == ["REVIEW  A", "REVIEW  A", "REVIEW  B", "3 tickets: 0 clear, 0 locate, 3 review"]
+  })
+}
+
 test "a file may have no rows" with scenarios {
   with_tool(() => {
     write_file("cables", "cable,uncertainty,route\n")
