@@ -1,3 +1,5 @@
+import random
+
 fn cable_complaint(row: Str) -> Text {
   _ = cable_map("cable,uncertainty,route\nfine,1,\"LINESTRING (0 0, 1 1)\"\n{row}\n") catch e {
     return "{e.line}: {e.why}"
@@ -39,5 +41,39 @@ test "a damaged row makes a malformed ticket, even if its outline can be read" {
   expect tickets("ticket,outline\nA,{outline},{outline}\nB,{outline}") is [
     Ticket { id: "A", line: 2, outline: :unreadable(_), .. },
     Ticket { id: "B", line: 3, outline: :well_formed(_), .. },
+  ]
+}
+
+// Spoils the quotes of a ticket's outline or remark, as a hand or a careless program might.
+fn with_slip(edit rng: random.Rng, outline: Str) -> (Text, Text) {
+  remark = "by the gate (north)"
+  at = rng.below(remark.size + 1)
+  intact = `"see ""map"" :(, p. 2"`
+  match rng.below(6) {
+    0 => ("\"{outline}\"", "{remark[..at]}\"{remark[at..]}")
+    1 => ("\"{outline}", intact)
+    2 => ("{outline}\"", intact)
+    3 => (outline, intact)
+    4 => (" \"{outline}\"", intact)
+    else => ("\"{outline}\" ", intact)
+  }
+}
+
+test "a slip in another cell's quotes never changes a ticket's id" (seed: u64) {
+  var rng = random.new(seed), order: List<Size> = [0, 1, 2]
+  rng.shuffle(edit order)
+  (id, id_cell) = each(("T-1", "T-1"), ("T-1", `"T-1"`), (`Main, 6"`, `"Main, 6"""`))
+  outline = "MULTIPOLYGON (((0 0, 9 0, 0 9, 0 0), (1 1, 2 1, 1 2, 1 1)), ((9 9, 8 9, 9 8, 9 9)))"
+  (spoiled, remark) = with_slip(edit rng, outline)
+  rows: List<List<Text>> = [
+    ["ticket", "outline", "remark"],
+    [id_cell, spoiled, remark],
+    [id_cell, "\"{outline}\"", ""],
+  ]
+  found = tickets(rows.map(cells => "{order.map(at => cells[at]).join(",")}\n").join(""))
+  expect found.map(ticket => ticket.id) == [id, id]
+  expect found is [
+    Ticket { outline: :unreadable(_), is_id_shared: true, .. },
+    Ticket { outline: :well_formed(_), is_id_shared: true, .. },
   ]
 }
