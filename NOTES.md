@@ -17,7 +17,7 @@
 - Tickets are reported in the file's order. Each one's cables are sorted by name, and named once.
 - A ticket whose id is blank, or the same as another's, goes to review. Ids and cable names are compared exactly, apart from spaces of any kind around them, such as no-break and zero-width ones.
 - A malformed outline whose points can be read lists the cables that touch an upright rectangle around each of its parts. One that can't be read lists none, and says so. Neither is checked for coverage.
-- A ticket's row with a stray quote or the wrong number of cells counts as an unreadable outline.
+- A ticket's row with a stray quote or the wrong number of cells counts as an unreadable outline. It keeps its id whatever the order of the columns, unless the damage hides which cell that is.
 - Several rows may name the same cable, each with its own uncertainty. An uncertainty may be 0, but not blank or negative.
 - A route needs two points, which may be the same. Its widened ends and bends are round.
 - The parts of a MULTIPOLYGON may overlap, and so may mapped areas. A hole in an outline isn't dug, and a hole in an area isn't mapped, unless another area covers it.

@@ -68,16 +68,47 @@ fn position_of(column: Str, header: [Text], line: Int) -> Size {
 
 // Returns the line's cells, or a best guess at them and what's wrong.
 fn checked_cells(line: Str, expected: Size, is_cut: Bool) -> (List<Text>, Text?) {
-  cells = split_cells(line) catch e {
-    return (line.split(',').map(cell => trimmed(cell.trim_chars(padding))), "{e.kind.message()}")
-  }
-
+  cells = split_cells(line) catch e { return (guessed_cells(line), "{e.kind.message()}") }
   if cells.size != expected {
     fault = "the row has {cells.size.with_noun("cell", "cells")}, but the header has {expected}"
-    return (cells, fault)
+    return (guessed_cells(line), fault)
   }
 
   if is_cut { (cells, cut_short) } else { (cells, none) }
+}
+
+// Keeps a damaged row's cells in their columns where it can, so that a ticket keeps its id.
+fn guessed_cells(line: Str) -> List<Text> {
+  var cells = List<Text>(), rest = line
+  loop {
+    size = quoted_size(rest) else unquoted_size(rest)
+    cell = rest[..size]
+    cells.push(split_cells(cell).join("") catch _ { trimmed(cell.trim_chars(padding)) })
+    if size == rest.size { return cells }
+    rest = rest[size + 1..]
+  }
+}
+
+// The size of the first cell, if it's properly quoted.
+fn quoted_size(text: Str) -> Int? {
+  var size = 0
+  while text[size..].starts_with(`"`) { size += 2 + (try text[size + 1..].find('"')) }
+  if size > 0 and (size == text.size or text[size] == ',') { size } else { none }
+}
+
+// A shape that has lost its quotes is still one cell, since its commas are all in parentheses.
+fn unquoted_size(text: Str) -> Int {
+  var depth = 0
+  for at, byte in text.bytes {
+    match byte {
+      '(' => depth += 1
+      ')' => depth -= 1
+      ',' if depth <= 0 => return at
+      else => {}
+    }
+  }
+
+  text.size
 }
 
 fn split_cells(line: Str) -> List<Text> {
