@@ -4,6 +4,7 @@ part proofs/bounds
 
 import big { Integer }
 import ./geometry { Point, Segment }
+import ./ratio { Fraction, at_most, less, whole }
 
 const cell_bits = 123  // 2^123 is about 10^37, and a map unit is 10^40.
 
@@ -23,6 +24,14 @@ pub spec fn Bounds.holds_point(self, point: Point, reach: Int) -> Bool {
 
 pub spec fn Bounds.holds(self, segment: Segment, reach: Int) -> Bool {
   @holds_point(segment.start, reach) and @holds_point(segment.end, reach)
+}
+
+pub spec fn is_in_cells(x: Fraction, low: Int, high: Int) -> Bool {
+  at_most(whole(edge(low)), x) and less(x, whole(edge(high + 1)))
+}
+
+pub spec fn Bounds.has(self, x: Fraction, y: Fraction) -> Bool {
+  is_in_cells(x, @left, @right) and is_in_cells(y, @bottom, @top)
 }
 
 pub fn cell(coordinate: Integer) -> Int {

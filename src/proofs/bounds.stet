@@ -1,4 +1,5 @@
-// Why segments that are near each other are also near along each axis.
+// What a box tells of the segments in it: which others they may be near, and which points they're
+// under.
 part of bounds
 
 spec fn ranges_are_near(a1: Integer, a2: Integer, b1: Integer, b2: Integer, reach: Int) -> Bool {
@@ -18,4 +19,53 @@ proof fn near_on_each_axis(a: Segment, b: Segment, reach: Int) {
   if not ranges_are_near(a.start.y, a.end.y, b.start.y, b.end.y, reach) {
     geometry.wide_gap_keeps_apart(0, 1, a, b, reach, reach + 1)
   }
+}
+
+// Where a side reaches x, it's inside its box.
+pub proof fn side_stays_in_box(side: Segment, box: Bounds, x: Fraction) {
+  require box.holds(side, 0), side.reaches(x)
+  claim box.has(x, side.height(x))
+
+  geometry.height_is_between_ends(side, x)
+  (x1, x2, y1, y2) =
+    (side.start.x.value(), side.end.x.value(), side.start.y.value(), side.end.y.value())
+  ratio.wider_range_holds(x, min(x1, x2), max(x1, x2), edge(box.left), edge(box.right + 1))
+  ratio.wider_range_holds(
+    side.height(x),
+    min(y1, y2),
+    max(y1, y2),
+    edge(box.bottom),
+    edge(box.top + 1),
+  )
+}
+
+pub proof fn cells_meet(x: Fraction, low: Int, high: Int, other_low: Int, other_high: Int) {
+  require is_in_cells(x, low, high), is_in_cells(x, other_low, other_high)
+  claim low <= other_high and other_low <= high
+}
+
+pub proof fn far_side_is_under_if_beneath(
+  side: Segment,
+  box: Bounds,
+  extent: Bounds,
+  x: Fraction,
+  y: Fraction,
+) {
+  require box.holds(side, 0), not box.overlaps(extent), extent.has(x, y)
+  claim side.is_under(x, y) == (side.reaches(x) and box.top < extent.bottom)
+  claim if box.right < extent.left {
+    not less(x, whole(side.start.x.value())) and not less(x, whole(side.end.x.value()))
+  }
+
+  claim if extent.right < box.left {
+    less(x, whole(side.start.x.value())) and less(x, whole(side.end.x.value()))
+  }
+
+  ratio.wholes_keep_order(side.start.x.value(), edge(extent.left))
+  ratio.wholes_keep_order(side.end.x.value(), edge(extent.left))
+  ratio.wholes_keep_order(side.start.x.value(), edge(extent.right + 1))
+  ratio.wholes_keep_order(side.end.x.value(), edge(extent.right + 1))
+  ratio.wholes_keep_order(edge(extent.bottom), edge(box.top + 1))
+  ratio.wholes_keep_order(edge(box.bottom), edge(extent.top + 1))
+  if side.reaches(x) { side_stays_in_box(side, box, x) }
 }

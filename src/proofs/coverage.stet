@@ -13,42 +13,10 @@ spec fn has_near_sides(sides: [Segment], area: Polygon, extent: Bounds) -> Bool 
   }
 }
 
-spec fn is_in_cells(x: Fraction, low: Int, high: Int) -> Bool {
-  at_most(whole(bounds.edge(low)), x) and less(x, whole(bounds.edge(high + 1)))
-}
-
-spec fn is_in_box(box: Bounds, x: Fraction, y: Fraction) -> Bool {
-  is_in_cells(x, box.left, box.right) and is_in_cells(y, box.bottom, box.top)
-}
-
-// Where a side reaches x, it's inside its box.
-proof fn side_stays_in_box(side: Segment, box: Bounds, x: Fraction) {
-  require box.holds(side, 0), side.reaches(x)
-  claim is_in_box(box, x, side.height(x))
-
-  geometry.height_is_between_ends(side, x)
-  (x1, x2, y1, y2) =
-    (side.start.x.value(), side.end.x.value(), side.start.y.value(), side.end.y.value())
-  ratio.wider_range_holds(
-    x,
-    min(x1, x2),
-    max(x1, x2),
-    bounds.edge(box.left),
-    bounds.edge(box.right + 1),
-  )
-  ratio.wider_range_holds(
-    side.height(x),
-    min(y1, y2),
-    max(y1, y2),
-    bounds.edge(box.bottom),
-    bounds.edge(box.top + 1),
-  )
-}
-
 // A point of a polygon has a side under it, and so it has one over it too.
 proof fn point_is_in_extent(shape: Polygon, x: Fraction, y: Fraction) {
   require shape.has_point(x, y)
-  claim is_in_box(shape.index.extent, x, y)
+  claim shape.index.extent.has(x, y)
 
   polygon.lines_cross_evenly(shape, x)
   under = shape.sides.find_where(side => side.is_under(x, y))
@@ -61,14 +29,9 @@ proof fn point_is_in_extent(shape: Polygon, x: Fraction, y: Fraction) {
   if under is some(low) and over is some(high) {
     prove shape.index.extent.contains(shape.index.boxes[low])
     prove shape.index.extent.contains(shape.index.boxes[high])
-    side_stays_in_box(shape.sides[low], shape.index.extent, x)
-    side_stays_in_box(shape.sides[high], shape.index.extent, x)
+    bounds.side_stays_in_box(shape.sides[low], shape.index.extent, x)
+    bounds.side_stays_in_box(shape.sides[high], shape.index.extent, x)
   }
-}
-
-proof fn cells_meet(x: Fraction, low: Int, high: Int, other_low: Int, other_high: Int) {
-  require is_in_cells(x, low, high), is_in_cells(x, other_low, other_high)
-  claim low <= other_high and other_low <= high
 }
 
 proof fn shared_point_is_on_line(
@@ -87,8 +50,8 @@ proof fn shared_point_is_on_line(
   point_is_in_extent(dig, x, y)
   point_is_in_extent(area, x, y)
   box = area.index.extent
-  cells_meet(x, box.left, box.right, line.left, line.right)
-  cells_meet(y, box.bottom, box.top, line.bottom, line.top)
+  bounds.cells_meet(x, box.left, box.right, line.left, line.right)
+  bounds.cells_meet(y, box.bottom, box.top, line.bottom, line.top)
 }
 
 proof fn dig_lies_between_cuts(dig: Polygon, sides: [Segment], cuts: [Ratio]) {
@@ -127,39 +90,13 @@ proof fn far_side_changes_at_ends(
   level: Fraction,
 ) {
   require box.holds(side, 0), not box.overlaps(extent)
-  require is_in_box(extent, x, y), is_in_box(extent, middle, level)
+  require extent.has(x, y), extent.has(middle, level)
   claim (side.is_under(x, y) != side.is_under(middle, level))
     == (is_passed_beneath(side.start, extent, x, middle)
       != is_passed_beneath(side.end, extent, x, middle))
 
-  far_side_is_under_if_beneath(side, box, extent, x, y)
-  far_side_is_under_if_beneath(side, box, extent, middle, level)
-}
-
-proof fn far_side_is_under_if_beneath(
-  side: Segment,
-  box: Bounds,
-  extent: Bounds,
-  x: Fraction,
-  y: Fraction,
-) {
-  require box.holds(side, 0), not box.overlaps(extent), is_in_box(extent, x, y)
-  claim side.is_under(x, y) == (side.reaches(x) and box.top < extent.bottom)
-  claim if box.right < extent.left {
-    not less(x, whole(side.start.x.value())) and not less(x, whole(side.end.x.value()))
-  }
-
-  claim if extent.right < box.left {
-    less(x, whole(side.start.x.value())) and less(x, whole(side.end.x.value()))
-  }
-
-  ratio.wholes_keep_order(side.start.x.value(), bounds.edge(extent.left))
-  ratio.wholes_keep_order(side.end.x.value(), bounds.edge(extent.left))
-  ratio.wholes_keep_order(side.start.x.value(), bounds.edge(extent.right + 1))
-  ratio.wholes_keep_order(side.end.x.value(), bounds.edge(extent.right + 1))
-  ratio.wholes_keep_order(bounds.edge(extent.bottom), bounds.edge(box.top + 1))
-  ratio.wholes_keep_order(bounds.edge(box.bottom), bounds.edge(extent.top + 1))
-  if side.reaches(x) { side_stays_in_box(side, box, x) }
+  bounds.far_side_is_under_if_beneath(side, box, extent, x, y)
+  bounds.far_side_is_under_if_beneath(side, box, extent, middle, level)
 }
 
 // Each corner ends as many sides as it starts, so the far sides' changes cancel out.
@@ -173,7 +110,7 @@ proof fn area_keeps_point(
   level: Fraction,
 ) {
   require has_near_sides(sides, area, extent)
-  require is_in_box(extent, x, y), is_in_box(extent, middle, level)
+  require extent.has(x, y), extent.has(middle, level)
   require every side in sides {
     side.is_under(x, y) == side.is_under(middle, level)
       and not is_passed_beneath(side.start, extent, x, middle)
