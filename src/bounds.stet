@@ -40,6 +40,12 @@ pub fn cell(coordinate: Integer) -> Int {
   coordinate.shr(cell_bits).to_int() else panic("length.parse limits a number's size")
 }
 
+pub fn start_of(cell_number: Int) -> Integer {
+  claim result.value() == edge(cell_number)
+
+  Integer.from_int(cell_number).shl(cell_bits)
+}
+
 // The box around the whole vertical line at `x`.
 pub fn Bounds.column(x: Integer) -> Bounds {
   at = cell(x)
@@ -76,7 +82,7 @@ pub fn Bounds.of_all(boxes: [Bounds]) -> Bounds {
   all
 }
 
-fn Bounds.union(self, other: Bounds) -> Bounds {
+pub fn Bounds.union(self, other: Bounds) -> Bounds {
   Bounds {
     left: min(@left, other.left),
     right: max(@right, other.right),

@@ -117,34 +117,38 @@ pub fn Polygon.new(rings: [List<Point>]) -> Polygon {
   polygon
 }
 
-// Its sides go round an upright rectangle from the bottom left, and no point is outside that.
+// Its sides go round an upright rectangle from the bottom left.
+pub spec fn Polygon.is_rectangle(self, low: Point, high: Point) -> Bool {
+  corners = [low, Point { x: high.x, y: low.y }, high, Point { x: low.x, y: high.y }, low]
+  @sides == geometry.path_through(corners)
+}
+
 pub spec fn Polygon.is_rectangle_around(self, points: [Point]) -> Bool {
   if @sides.size != 4 { return false }
   (low, high) = (@sides[0].start, @sides[2].start)
-  corners = [low, Point { x: high.x, y: low.y }, high, Point { x: low.x, y: high.y }, low]
-  @sides == geometry.path_through(corners) and every point in points {
+  @is_rectangle(low, high) and every point in points {
     low.x.value() <= point.x.value() <= high.x.value()
       and low.y.value() <= point.y.value() <= high.y.value()
   }
 }
 
-// The smallest upright rectangle that holds the points, of which there's at least one. Unlike any
-// other polygon, it may have no width or no height.
+pub fn Polygon.rectangle(low: Point, high: Point) -> Polygon {
+  claim result.is_rectangle(low, high)
+
+  corners = [low, Point { x: high.x, y: low.y }, high, Point { x: low.x, y: high.y }, low]
+  sides = geometry.segments_through(corners)
+  proof loop_keeps_closed([], sides)
+  with_sides(sides)
+}
+
+// The smallest upright rectangle that holds the points, of which there's at least one. It may have
+// no width or no height.
 pub fn Polygon.rectangle_around(points: [Point]) -> Polygon {
   claim result.is_rectangle_around(points)
 
   (left, right) = extremes(points.map(point => point.x))
   (bottom, top) = extremes(points.map(point => point.y))
-  corners = [
-    Point { x: left, y: bottom },
-    Point { x: right, y: bottom },
-    Point { x: right, y: top },
-    Point { x: left, y: top },
-    Point { x: left, y: bottom },
-  ]
-  sides = geometry.segments_through(corners)
-  proof loop_keeps_closed([], sides)
-  with_sides(sides)
+  Polygon.rectangle(Point { x: left, y: bottom }, Point { x: right, y: top })
 }
 
 fn extremes(take values: List<Integer>) -> (Integer, Integer) {
@@ -183,7 +187,8 @@ fn Polygon.sides_below(self, point: Point) -> List<Size> {
   candidates.filter(at => @sides[at].passes_below(point))
 }
 
-fn with_sides(take sides: List<Segment>) -> Polygon {
+// Unlike `new`, this lets the sides cross and touch.
+pub fn with_sides(take sides: List<Segment>) -> Polygon {
   proved require is_closed(sides)
   claim result.sides == old sides
 

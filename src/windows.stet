@@ -1,0 +1,82 @@
+// Narrows the view to one box, the window, so that what lies outside it costs next to nothing.
+part proofs/windows
+
+import ./bounds { Bounds }
+import ./geometry { Point, Segment }
+import ./polygon { Polygon }
+import ./ratio { Fraction, less, whole }
+
+// Replaces each run of sides that stays clear of the window by one straight side.
+pub fn simplified(shape: Polygon, window: Bounds) -> Polygon {
+  claim every x: Fraction {
+    every y: Fraction {
+      if window.has(x, y) { result.has_point(x, y) == shape.has_point(x, y) }
+    }
+  }
+
+  var kept = List<Segment>(), first: Size = 0
+  while first < shape.sides.size {
+    invariant first <= shape.sides.size and stand_for(kept, shape.sides[..first], window)
+
+    end = end_of_run(shape, first, window)
+    shortcut = Segment { start: shape.sides[first].start, end: shape.sides[end - 1].end }
+    proof shortcut_extends(kept, shape.sides, first, end, shortcut, window)
+    if shortcut.start != shortcut.end { kept.push(shortcut) }
+    first = end
+  }
+
+  proof stand_ins_are_closed(kept, shape.sides, window)
+  polygon.with_sides(kept)
+}
+
+// A run is one side, or several that join up and have a box that doesn't overlap the window.
+fn end_of_run(shape: Polygon, first: Size, window: Bounds) -> Size {
+  require first < shape.sides.size
+  claim first < result <= shape.sides.size and has_shortcut(shape.sides, first, result, window)
+
+  var end = first + 1, box = shape.index.boxes[first]
+  proof side_is_its_own_shortcut(shape.sides, first, window)
+  while end < shape.sides.size and shape.sides[end].start == shape.sides[end - 1].end {
+    invariant first < end <= shape.sides.size and has_shortcut(shape.sides, first, end, window)
+    invariant box.holds(shortcut_of(shape.sides, first, end), 0)
+
+    box = box.union(shape.index.boxes[end])
+    if box.overlaps(window) { return end }
+    proof shortcut_grows(shape.sides, first, end, box, window)
+    end += 1
+  }
+
+  end
+}
+
+// Rectangles that cover all of `extent` that's outside the window, and nothing inside it.
+pub fn blinds(extent: Bounds, window: Bounds) -> List<Polygon> {
+  claim every x: Fraction {
+    every y: Fraction {
+      if extent.has(x, y) {
+        (any blind in result { blind.has_point(x, y) }) != window.has(x, y)
+      }
+    }
+  }
+
+  filling(Bounds { ..extent, right: window.left - 1 })
+    + filling(Bounds { ..extent, left: window.right + 1 })
+    + filling(Bounds { ..extent, top: window.bottom - 1 })
+    + filling(Bounds { ..extent, bottom: window.top + 1 })
+}
+
+// One rectangle, or none if the box is inside out.
+fn filling(box: Bounds) -> List<Polygon> {
+  claim every x: Fraction {
+    every y: Fraction {
+      (any each in result { each.has_point(x, y) }) == box.has(x, y)
+    }
+  }
+
+  if box.right < box.left or box.top < box.bottom { return [] }
+  low = Point { x: bounds.start_of(box.left), y: bounds.start_of(box.bottom) }
+  high = Point { x: bounds.start_of(box.right + 1), y: bounds.start_of(box.top + 1) }
+  rectangle = Polygon.rectangle(low, high)
+  proof rectangle_has_its_points(rectangle, low, high)
+  [rectangle]
+}
