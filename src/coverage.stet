@@ -3,9 +3,13 @@
 // Vertical cuts at every corner and every crossing of sides divide the ground into strips. Inside a
 // strip no sides meet, so they keep their order from bottom to top. A strip is therefore covered
 // exactly if the vertical line down its middle is.
+//
+// A ragged border that runs north makes many strips, and crosses each of them many times. Such a
+// dig is first halved into bands, until each has few enough sides.
 part proofs/coverage
 
 import big { Integer }
+import ./bands
 import ./bounds { Bounds }
 import ./geometry { Point, Segment }
 import ./index { Index }
@@ -13,6 +17,7 @@ import ./polygon { Polygon }
 import ./ratio { Fraction, Ratio, at_most, less, whole }
 import ./spans { Span }
 import ./strips
+import ./windows
 
 // Areas may overlap or share borders.
 pub type Coverage { pub readonly areas: List<Polygon>, index: Index }
@@ -49,6 +54,50 @@ pub spec fn Coverage.misses_near(self, dig: Polygon, spot: Point) -> Bool {
 
 // Returns a spot in the dig that no area covers, or none if it's all covered.
 pub fn Coverage.unmapped_spot(self, dig: Polygon) -> Point? {
+  claim if result is some(spot) { @misses_near(dig, spot) } else { @covers(dig) }
+
+  extent = dig.index.extent
+  proof dig_is_in_extent(dig)
+  if @survey(dig, extent).is_crowded() {
+    @spot_in_window(dig, extent)
+  } else {
+    @spot_in_strips(dig)
+  }
+}
+
+fn Coverage.survey(self, dig: Polygon, window: Bounds) -> bands.Survey {
+  var survey = bands.Survey(window)
+  survey.add(dig)
+  for at in @index.find(window) { survey.add(@areas[at]) }
+  survey
+}
+
+fn Coverage.spot_in_window(self, dig: Polygon, window: Bounds) -> Point? {
+  claim if result is some(spot) { @misses_near(dig, spot) } else { @covers_within(dig, window) }
+
+  piece = windows.simplified(dig, window)
+  extent = piece.index.extent
+  local = @seen_through(window, extent)
+  proof view_has_the_same_gaps(self, dig, local, piece, window)
+
+  band = Bounds { ..window, left: extent.left, right: extent.right }
+  level = local.survey(piece, band).level_to_halve_at() else return local.spot_in_strips(piece)
+  (lower, upper) = (Bounds { ..band, top: level }, Bounds { ..band, bottom: level + 1 })
+  proof halves_suffice(local, piece, window, lower, upper)
+  local.spot_in_window(piece, lower) else local.spot_in_window(piece, upper)
+}
+
+// A smaller map that's the same inside the window, and that covers all the rest of `extent`.
+fn Coverage.seen_through(self, window: Bounds, extent: Bounds) -> Coverage {
+  claim is_view(result, self, window, extent)
+
+  nearby = @index.find(window)
+  areas = nearby.map(at => windows.simplified(@areas[at], window))
+  proof nearby_areas_suffice(self, nearby, areas, window)
+  Coverage(areas + windows.blinds(extent, window))
+}
+
+fn Coverage.spot_in_strips(self, dig: Polygon) -> Point? {
   claim if result is some(spot) { @misses_near(dig, spot) } else { @covers(dig) }
 
   sides = dig.sides + @sides_near(dig.index.extent)

@@ -133,3 +133,42 @@ test "a hole in the map matters only where the dig has no hole of its own" (seed
   expect compare_with_model([ring], [dig], 0) == (dig.size == 1)
   _ = compare_with_model(dig, [model.with_random_holes(edit rng, model.square(0, 8))], 0)
 }
+
+// The model's shapes are never crowded, so this picks the bands itself.
+test "the model agrees on what's covered when a dig is checked in bands" (seed: u64) {
+  var rng = random.new(seed), areas = List<Shape>()
+  dig = model.random_shape(edit rng)
+  for _ in 0..=rng.below(8) { areas.push(model.random_shape(edit rng)) }
+  (outline, coverage) = (placed(dig, 0), Coverage(areas.map(area => placed(area, 0))))
+  extent = outline.index.extent
+  level = extent.bottom + rng.below(extent.top - extent.bottom)
+  spots = [Bounds { ..extent, top: level }, Bounds { ..extent, bottom: level + 1 }].filter_map(
+    band => coverage.spot_in_window(outline, band)
+  )
+  expect spots.is_empty() == model.is_covered(dig, areas)
+  for spot in spots {
+    (x, y) = (on_fine_grid(spot.x, 0), on_fine_grid(spot.y, 0))
+    expect model.is_dug_and_unmapped(dig, areas, x, y, fine_scale)
+  }
+}
+
+// Runs north from y = 0 to 400, and no two of its corners have the same x.
+fn ragged_edge(x: Int) -> List<Text> {
+  List.filled_by(401, y => "{x + y % 2}.{(y * 37 % 401).zero_pad(3)} {y}")
+}
+
+test "the thinnest gap is found anywhere along a ragged trench" {
+  corners = ragged_edge(1) + ragged_edge(5).reversed()
+  dig = "({corners.join(", ")}, {corners[0]})"
+  y = each(1, 100, 200, 399)
+  south = box("0", "0", "9", "{y}")
+  outline = parse("POLYGON ({dig})")
+  expect Coverage([]).survey(outline, outline.index.extent).level_to_halve_at() is not none
+  expect check(dig, [south, box("0", "{y}", "9", "400")]) == "covered"
+  expect check(dig, [south, box("0", "{y}.{"0".repeat(39)}1", "9", "400")]).ends_with(" {y})")
+}
+
+test "a dig isn't halved for areas that would be in both halves" {
+  diamond = parse("POLYGON ((0 5, 3 1, 5 0, 7 1, 10 5, 7 9, 5 10, 3 9, 0 5))")
+  expect not Coverage(List.filled(100, diamond)).survey(diamond, diamond.index.extent).is_crowded()
+}

@@ -6,13 +6,17 @@ import ./geometry { Point, Segment }
 import ./polygon { Polygon }
 import ./ratio { Fraction, less, whole }
 
-// Replaces each run of sides that stays clear of the window by one straight side.
-pub fn simplified(shape: Polygon, window: Bounds) -> Polygon {
-  claim every x: Fraction {
+pub spec fn look_alike(a: Polygon, b: Polygon, window: Bounds) -> Bool {
+  every x: Fraction {
     every y: Fraction {
-      if window.has(x, y) { result.has_point(x, y) == shape.has_point(x, y) }
+      if window.has(x, y) { a.has_point(x, y) == b.has_point(x, y) }
     }
   }
+}
+
+// Replaces each run of sides that stays clear of the window by one straight side.
+pub fn simplified(shape: Polygon, window: Bounds) -> Polygon {
+  claim look_alike(result, shape, window)
 
   var kept = List<Segment>(), first: Size = 0
   while first < shape.sides.size {

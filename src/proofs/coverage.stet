@@ -209,3 +209,96 @@ proof fn middle_covers_strip(
     }
   }
 }
+
+spec fn Coverage.covers_within(self, dig: Polygon, window: Bounds) -> Bool {
+  every x: Fraction {
+    every y: Fraction { not (window.has(x, y) and @misses(dig, x, y)) }
+  }
+}
+
+spec fn is_view(local: Coverage, coverage: Coverage, window: Bounds, extent: Bounds) -> Bool {
+  every x: Fraction {
+    every y: Fraction {
+      if extent.has(x, y) {
+        (any area in local.areas { area.has_point(x, y) })
+          == (not window.has(x, y) or any area in coverage.areas { area.has_point(x, y) })
+      }
+    }
+  }
+}
+
+proof fn dig_is_in_extent(dig: Polygon) {
+  claim every x: Fraction {
+    every y: Fraction {
+      if dig.has_point(x, y) { dig.index.extent.has(x, y) }
+    }
+  } by {
+    if dig.has_point(x, y) { point_is_in_extent(dig, x, y) }
+  }
+}
+
+proof fn view_has_the_same_gaps(
+  coverage: Coverage,
+  dig: Polygon,
+  local: Coverage,
+  piece: Polygon,
+  window: Bounds,
+) {
+  require is_view(local, coverage, window, piece.index.extent)
+  require windows.look_alike(piece, dig, window)
+  claim every x: Fraction {
+    every y: Fraction {
+      local.misses(piece, x, y) == (window.has(x, y) and coverage.misses(dig, x, y))
+    }
+  }
+
+  dig_is_in_extent(piece)
+}
+
+proof fn halves_suffice(
+  local: Coverage,
+  piece: Polygon,
+  window: Bounds,
+  lower: Bounds,
+  upper: Bounds,
+) {
+  spec extent = piece.index.extent
+
+  require lower.left == extent.left == upper.left, lower.right == extent.right == upper.right
+  require lower.bottom == window.bottom, upper.bottom == lower.top + 1, upper.top == window.top
+
+  claim if local.covers_within(piece, lower) and local.covers_within(piece, upper) {
+    local.covers_within(piece, window)
+  }
+
+  dig_is_in_extent(piece)
+}
+
+proof fn nearby_areas_suffice(coverage: Coverage, nearby: [Int], areas: [Polygon], window: Bounds) {
+  require areas.size == nearby.size
+  require every at, area in coverage.areas {
+    if area.index.extent.overlaps(window) { nearby.has(at) }
+  }
+
+  require every slot, at in nearby {
+    0 <= at < coverage.areas.size and windows.look_alike(areas[slot], coverage.areas[at], window)
+  }
+
+  claim every x: Fraction {
+    every y: Fraction {
+      if window.has(x, y) {
+        (any area in areas { area.has_point(x, y) })
+          == any area in coverage.areas { area.has_point(x, y) }
+      }
+    }
+  } by {
+    if window.has(x, y) and coverage.areas.find_where(area => area.has_point(x, y)) is some(at) {
+      point_is_in_extent(coverage.areas[at], x, y)
+      box = coverage.areas[at].index.extent
+      bounds.cells_meet(x, box.left, box.right, window.left, window.right)
+      bounds.cells_meet(y, box.bottom, box.top, window.bottom, window.top)
+      prove nearby.has(at)
+      if nearby.find(at) is some(slot) { prove areas[slot].has_point(x, y) }
+    }
+  }
+}
