@@ -50,8 +50,11 @@ write_job() {
     print "ticket,outline" > "tickets.csv"
     if (ragged == "ticket") {
       strip("coverage.csv", "verge", 0, size, -4, 4)
-      ticket("trench", 1, size - 1, 0, 1, "CLEAR")
+      ticket("trench", 1, size - 1, 0, 1, "LOCATE")
       ticket("overrun", 1, size + 1, 0, 1, "REVIEW")
+      for (from = 0; from < size; from++) {
+        print "drop,0.5,\"LINESTRING (" at(from, 0) "," at(from, -4) ")\"" > "cables.csv"
+      }
     } else {
       strip("coverage.csv", "left", 0, size, -4, 0)
       strip("coverage.csv", "right", 0, size, 4, 0)
