@@ -53,8 +53,9 @@ fn Route.segment_touches(self, at: Size, dig: Polygon) -> Bool {
   proof near_sides_overlap(segment, box, @uncertainty.value(), dig)
 
   // A segment that stays clear of the border is wholly inside or wholly outside, so one end tells.
-  dig.encloses(segment.start)
-    or dig.index.find(box).any(side => geometry.are_near(dig.sides[side], segment, @uncertainty))
+  // That test comes last, since its ray may cross most of a ragged border.
+  dig.index.find(box).any(side => geometry.are_near(dig.sides[side], segment, @uncertainty))
+    or dig.encloses(segment.start)
 }
 
 pub type CableMap { pub readonly routes: List<Route>, index: Index }
