@@ -65,11 +65,22 @@ write_job() {
   }'
 }
 
-for ragged in ticket map; do
+screen_every_course() {
+  mkdir "$1"
+  cd "$1"
   for course in 0 45 89.9 90 bend; do
-    echo "a ragged $ragged on the course $course"
-    write_job $course $ragged
+    echo "a ragged $1 on the course $course"
+    write_job $course "$1"
     timeout 60 "$PROGRAM" --tickets tickets.csv --cables cables.csv --coverage coverage.csv > report
     grep -E '^(CLEAR|LOCATE|REVIEW) ' report | diff expected -
   done
-done
+}
+
+screen_every_course ticket &
+tickets=$!
+screen_every_course map &
+maps=$!
+status=0
+wait $tickets || status=$?
+wait $maps || status=$?
+exit $status
