@@ -39,8 +39,8 @@ fn end_of_run(shape: Polygon, first: Size, window: Bounds) -> Size {
   claim first < result <= shape.sides.size and has_shortcut(shape.sides, first, result, window)
 
   var end = first + 1, box = shape.index.boxes[first]
-  proof side_is_its_own_shortcut(shape.sides, first, window)
   while end < shape.sides.size and shape.sides[end].start == shape.sides[end - 1].end {
+    // One straight side can stand for the run so far, and lies in its box.
     invariant first < end <= shape.sides.size and has_shortcut(shape.sides, first, end, window)
     invariant box.holds(shortcut_of(shape.sides, first, end), 0)
 

@@ -66,6 +66,8 @@ proof fn dig_lies_between_cuts(dig: Polygon, sides: [Segment], cuts: [Ratio]) {
     under = dig.sides.first_where(side => side.is_under(x, y))
     if under is some(side) {
       prove strips.has_both_ends(cuts, side)
+
+      // The point is between this side's ends, and each of those is a cut.
       strips.cut_is_in_range(cuts, whole(side.start.x.value()))
       strips.cut_is_in_range(cuts, whole(side.end.x.value()))
     }
@@ -297,7 +299,6 @@ proof fn nearby_areas_suffice(coverage: Coverage, nearby: [Int], areas: [Polygon
       box = coverage.areas[at].index.extent
       bounds.cells_meet(x, box.left, box.right, window.left, window.right)
       bounds.cells_meet(y, box.bottom, box.top, window.bottom, window.top)
-      prove nearby.has(at)
       if nearby.find(at) is some(slot) { prove areas[slot].has_point(x, y) }
     }
   }

@@ -94,6 +94,8 @@ proof fn loop_keeps_closed(sides: [Segment], ring: [Segment]) {
   ends = ring.map(side => side.end)
   prove ends == starts[1..] + starts[..1]
   prove (sides + ring).map(side => side.start) == sides.map(side => side.start) + starts
+
+  // The same goes for the ends.
   prove (sides + ring).map(side => side.end) == sides.map(side => side.end) + ends
 }
 
@@ -197,8 +199,6 @@ proof fn ring_adds_labels(sides: [Segment], links: [Link], rings: [List<Point>],
       prove count_below(sides, links, at, point) == 0
       prove count_below(around, added, at, point)
         == around.count(side => side.offset_from(point) < 0)
-    } else {
-      prove rings[..rings.size - 1][at] == ring
     }
   }
 }

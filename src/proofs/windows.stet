@@ -31,13 +31,6 @@ spec fn has_shortcut(sides: [Segment], first: Int, end: Int, window: Bounds) -> 
     and stand_for([shortcut_of(sides, first, end)], sides[first..end], window)
 }
 
-proof fn side_is_its_own_shortcut(sides: [Segment], first: Int, window: Bounds) {
-  require 0 <= first < sides.size
-  claim has_shortcut(sides, first, first + 1, window)
-
-  prove sides[first..first + 1] == [shortcut_of(sides, first, first + 1)]
-}
-
 proof fn counts_add(a: [Segment], b: [Segment]) {
   claim every point: Point {
     surplus(a + b, point) == surplus(a, point) + surplus(b, point)
@@ -50,6 +43,8 @@ proof fn counts_add(a: [Segment], b: [Segment]) {
   }
 
   prove (a + b).map(side => side.start) == a.map(side => side.start) + b.map(side => side.start)
+
+  // The same goes for the ends.
   prove (a + b).map(side => side.end) == a.map(side => side.end) + b.map(side => side.end)
 }
 
@@ -115,9 +110,6 @@ proof fn shortcut_extends(
 proof fn stand_ins_are_closed(others: [Segment], sides: [Segment], window: Bounds) {
   require stand_for(others, sides, window), polygon.is_closed(sides)
   claim polygon.is_closed(others)
-
-  prove every point: Point { surplus(sides, point) == 0 }
-  prove every point: Point { surplus(others, point) == 0 }
 }
 
 proof fn level_side_has_one_height(side: Segment, x: Fraction) {
