@@ -5,7 +5,8 @@ each ticket gets one verdict:
 
 - **CLEAR**: it's wholly on the maps, and touches no widened route.
 - **LOCATE**: it's wholly on the maps, and the listed cables have to be marked first.
-- **REVIEW**: a person has to decide, for the reason given. Known cables are still listed.
+- **REVIEW**: a person has to decide, for the reason given. Known cables are still listed, unless
+  the row or its outline can't be read.
 
 ## Running it
 
@@ -55,6 +56,10 @@ well-known text (WKT), in quotes, as mapping programs export them. See [example/
 These hold for any files, on a run that finishes. They take the readers' word for what's in a row's
 cells, and for the points and numbers that a cell spells out.
 
+A damaged row's id is only a best guess. If two rows have run together on one line, or a stray comma
+comes before the id, the line goes to review by its number, but a ticket on it may not be named, and
+another with the same id may be cleared.
+
 - **Nothing is left out.** Each line after a header that isn't blank is one row. Each ticket's row is
   one ticket, with every part of its outline. Each line of each cable's row is a route, with that
   row's name and uncertainty. The mapped areas are just those in the coverage file. A polygon has
@@ -71,7 +76,8 @@ cells, and for the points and numbers that a cell spells out.
   fewer than three sides, rings cross or touch themselves or each other, or a hole's first corner is
   outside the outer ring or inside another hole. Such an area stops the run. If the outline's points
   can be read, the rule for cables holds for a rectangle around each of its parts.
-- **Ids.** A ticket goes to review if its id is blank or is another ticket's too.
+- **Ids.** A ticket goes to review if its id is blank or is another ticket's too. Dropping the
+  spaces around an id is only tested.
 - **The report.** It has one entry for each ticket, in the file's order, with that ticket's own id,
   verdict and cables. No name can start a new line or print a control character. Unless you ask
   for help, it's all that goes to standard output, and exit code 0 means that it was printed in full.
@@ -86,12 +92,13 @@ cells, and for the points and numbers that a cell spells out.
   are accepted, that cells are taken from the right columns, that cables are sorted and named once,
   that a malformed outline's rectangles are the smallest, which reasons and notes are given, and the
   line of totals.
-- On generated text: that numbers and WKT are read exactly and in full, and that a map with a row
-  that ends before its shape does is refused.
+- On generated text: that numbers and WKT are read exactly and in full, that a file that's cut in
+  the middle of a cell is noticed, and that a slip in another cell's quotes doesn't change an id.
 - By examples: the other ways in which a row can be damaged, the wording of mistakes, the spot as
   it's printed, the options, and the exit codes for a bad option and for lost output.
 - At size: test/city.sh screens 20,000 tickets against 500,000 cable segments and 10,000 areas,
-  which takes about a second and 300 MB.
+  which takes about a second and 300 MB. test/ragged.sh screens surveyed trenches and seams of up to
+  50,000 corners, running in several directions, which take a few seconds each.
 
 ## What's checked at run time
 
