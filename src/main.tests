@@ -118,10 +118,20 @@ test "a damaged row is reported under its own id, even if its outline comes firs
   })
 }
 
-test "a file may have no rows" with scenarios {
+test "a cable file with no rows clears nobody" with scenarios {
   with_tool(() => {
-    write_file("cables", "cable,uncertainty,route\n")
-    expect run_command(all_files).stdout.ends_with("\n5 tickets: 3 clear, 0 locate, 2 review\n")
+    write_file("cables", each("cable,uncertainty,route\n", "cable,uncertainty,route\n\n"))
+    expect run_command(all_files) == refusal("cables: line 1: the file has no cables")
+
+    write_file("cables", "")
+    expect run_command(all_files) == refusal(
+      "cables: line 1: expected a header with cable, uncertainty, route; the file has no cables"
+    )
+  })
+}
+
+test "the other two files may have no rows" with scenarios {
+  with_tool(() => {
     write_file("coverage", "area\n")
     expect run_command(all_files).stdout.ends_with("\n5 tickets: 0 clear, 0 locate, 5 review\n")
     write_file("tickets", "ticket,outline\n")
