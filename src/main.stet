@@ -42,7 +42,7 @@ spec fn is_screening(text: Str, tickets: [Ticket], map: CableMap, coverage: Cove
 }
 
 fn screen_files(options: Options) -> Text {
-  // Each of the three is what was read from the whole of its own file.
+  // Each of the three is what was read from the whole of its own file, and the map has a cable.
   claim if succeeds {
     any io.read_text(tickets_path, _) returned tickets_text {
       any io.read_text(cables_path, _) returned cables_text {
@@ -52,6 +52,7 @@ fn screen_files(options: Options) -> Text {
             and coverage_path == options.coverage.path()
             and inputs.tickets(tickets_text) returns tickets
             and inputs.cable_map(cables_text) returns map
+            and map.routes.size > 0
             and inputs.mapped_areas(coverage_text) returns coverage
             and is_screening(result, tickets, map, coverage)
         }
