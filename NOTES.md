@@ -4,7 +4,6 @@
 - **Which verdict does a ticket get when it both touches a cable and leaves coverage?** It gets REVIEW, with its known cables listed, since marking those alone doesn't make the dig safe.
 - **Is a ticket that ends exactly on the edge of coverage "beyond" it?** Here it isn't. An area includes its border, so a ticket may also cross the seam between two areas that meet exactly.
 - **What should happen when a map is damaged?** The run stops, and no ticket is reported. Skipping one route could clear a dig on top of it.
-- **Should the cable file have to show that it's complete?** It doesn't. One that has lost whole rows, or has only its header, reads as a smaller map, and digs over the lost cables are cleared. A closing row with a count would catch that, but mapping programs don't write one.
 - **Should a damaged row among the tickets stop the run?** It doesn't: its line goes to review, with no cables checked, even if only a remark is at fault. But where two rows have run together, the second ticket isn't named, and a stray comma before the id gives a wrong one.
 - **Should more of what other programs export be accepted?** A line break inside a quoted cell, a hole that touches its outer ring at one point, a Z coordinate and a number such as 7.498798913309288e-33 each send a ticket to review, and stop the run if they're in a map.
 - **Are ids that only look alike the same?** Here they aren't, if they differ in case, in how an accent is encoded or in an unseen character inside them. So one may be CLEAR and the other LOCATE.
@@ -16,7 +15,8 @@
 3. If any part of my excavation is off the maps, I'm never cleared, and the known cables are still listed.
 4. A malformed outline always goes to review, and doesn't hold up the other tickets.
 5. Rounding never clears a ticket or drops a cable.
-6. No ticket is left out of the report, and none is cleared against a map that couldn't be read in full. The questions above about lost and damaged rows say where this falls short.
+6. No ticket is left out of the report, and none is cleared against a map that couldn't be read in full. README.md's limits say where this falls short.
+7. No dig is cleared against a cable file that has no cables.
 
 ## Other rules that a user would notice
 - Tickets are reported in the file's order. Each one's cables are sorted by name, and named once.
@@ -27,5 +27,5 @@
 - A route needs two points, which may be the same. Its widened ends and bends are round.
 - The parts of a MULTIPOLYGON may overlap, and so may mapped areas. A hole in an outline isn't dug, and a hole in an area isn't mapped, unless another area covers it.
 - Any gap between areas, however thin, is beyond coverage. The spot that the report gives for it is rounded to three places.
-- A file with a header and no rows is valid: there are no cables, or nothing is mapped, or there's nothing to screen.
+- A coverage or ticket file with a header and no rows is valid: nothing is mapped, or there's nothing to screen.
 - An option that's given twice is refused, so that a second map can't silently replace the first.

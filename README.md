@@ -30,7 +30,8 @@ prints
     5 tickets: 1 clear, 2 locate, 2 review
 
 The exit code is 0 once the report is printed, **whatever its verdicts**. It's 2, with no report, if
-an argument, a file or any row of a map is bad, and 3 if the report couldn't be written.
+an argument, a file or any row of a map is bad, or the cable file has no cables. It's 3 if the
+report couldn't be written.
 
 ## The files
 
@@ -51,6 +52,11 @@ well-known text (WKT), in quotes, as mapping programs export them. See [example/
 - A polygon is malformed unless each ring ends where it starts and has three or more corners, no
   ring crosses or touches itself or another, and each hole is inside the area.
 
+## Limits
+
+- A cable file that has lost only some of its rows can't be told from a smaller map, so digs over
+  the lost cables are cleared.
+
 ## What's proved
 
 These hold for any files, on a run that finishes. They take the readers' word for what's in a row's
@@ -63,7 +69,8 @@ another with the same id may be cleared.
 - **Nothing is left out.** Each line after a header that isn't blank is one row. Each ticket's row is
   one ticket, with every part of its outline. Each line of each cable's row is a route, with that
   row's name and uncertainty. The mapped areas are just those in the coverage file. A polygon has
-  just the sides that were drawn. If any row of a map can't be read, there's no report.
+  just the sides that were drawn. If any row of a map can't be read, or there are no cables,
+  there's no report.
 - **Coverage.** A ticket goes to review if any point of it is in no mapped area, however thin the
   gap. One that's wholly on the maps doesn't, if its outline was accepted and its id is sound. The
   spot that's found is within 10^-40 each way of a point that's dug and unmapped. Here a point on a

@@ -10,6 +10,8 @@ import ./screening { Outline, Ticket }
 import ./sheet { BadLine, Row }
 import ./wkt
 
+const no_cables = "the file has no cables"
+
 spec fn is_ticket_of(ticket: Ticket, row: Row) -> Bool {
   row.cells is [id, outline]
     and ticket.id == id
@@ -81,7 +83,16 @@ pub fn cable_map(text: Str) -> CableMap {
     }
   }
 
-  CableMap(sheet.rows(text, ["cable", "uncertainty", "route"]).flat_map(row => routes_in(row)))
+  // A failed export leaves no rows, and an empty map would clear every dig.
+  claim if succeeds { result.routes.size > 0 }
+
+  rows = sheet.rows(text, ["cable", "uncertainty", "route"]) catch e {
+    fail if sheet.has_rows(text) { e } else { BadLine { ..e, why: "{e.why}; {no_cables}" } }
+  }
+
+  routes = rows.flat_map(row => routes_in(row))
+  if routes.is_empty() { fail BadLine { line: 1, why: no_cables } }
+  CableMap(routes)
 }
 
 pub fn mapped_areas(text: Str) -> Coverage {

@@ -28,6 +28,16 @@ test "one bad route fails the whole map" {
     == "3: the row has 4 cells, but the header has 3"
 }
 
+test "a cable file is said to have no cables just when nothing follows its header" {
+  header = each("cable,uncertainty,route", "\u{feff}\r\nroute,cable,uncertainty", "cable", "\"", "")
+  blanks = each("", "\n", "\r\n \r\n")
+  expect cable_map("{header}{blanks}") fails BadLine { why, .. } and why.ends_with("has no cables")
+  expect cable_map("cable,route{blanks}\nA,\"LINESTRING (0 0, 1 1)\"\n") fails BadLine {
+    why: "the header has no 'uncertainty' column",
+    ..,
+  }
+}
+
 test "one bad area fails the whole coverage" {
   good = "area\n\"MULTIPOLYGON (((0 0, 1 0, 0 1, 0 0)), ((5 5, 6 5, 5 6, 5 5)))\"\n"
   expect mapped_areas(good).areas.size == 2

@@ -133,6 +133,9 @@ fn one_or_many(kind: Str, shapes: [Text]) -> Text {
 
 // The report
 
+// There's no report without them.
+pub fn Job.has_cables(self) -> Bool { @cables.size > 0 }
+
 // Leaves out where an unmapped spot is, and what's wrong with a malformed outline.
 pub fn without_details(report: Str) -> Text {
   report.lines()

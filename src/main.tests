@@ -167,7 +167,7 @@ test "a map that's cut short in its last number clears nobody" with scenarios {
 
 test "a second cable file is refused, and doesn't silently replace the first" with scenarios {
   with_tool(() => {
-    write_file("more", "cable,uncertainty,route\n")
+    write_file("more", example_cables)
     result = run_command("{all_files} --cables more")
     expect (result.exit_code, result.stdout) == (2, "")
   })
@@ -199,13 +199,19 @@ test "the model gives the same report for the same files" (seed: u64) with scena
   with_tool(() => {
     write_job(work)
     result = run_command(all_files)
-    expect CommandResult { ..result, stdout: job.without_details(result.stdout) }
-      == CommandResult { stdout: work.report_without_details() }
+    expected = if work.has_cables() {
+      CommandResult { stdout: work.report_without_details() }
+    } else {
+      refusal("cables: line 1: the file has no cables")
+    }
+
+    expect CommandResult { ..result, stdout: job.without_details(result.stdout) } == expected
   })
 }
 
 test "the model's jobs often have each kind of line" {
-  reports = List.filled_by(100, seed => job.random_job(u64(seed)).report_without_details()).join("")
+  jobs = List.filled_by(100, seed => job.random_job(u64(seed))).filter(work => work.has_cables())
+  reports = jobs.map(work => work.report_without_details()).join("")
   phrase = each("CLEAR", "LOCATE", "beyond", "rectangle", "no cables", "has no id", "same id")
   expect reports.count(phrase) >= 15
 }
@@ -222,7 +228,6 @@ test "a map is refused if any row ends before its shape does" (seed: u64, row: u
   shape_end = lines[at].find_last(')') else panic("each row has a shape")
   lines[at] = lines[at].first_bytes(1 + Int(cut) % shape_end)
   with_tool(() => {
-    write_job(work)
     write_file(name, lines.join("\n"))
     result = run_command(all_files)
     expect (result.exit_code, result.stdout) == (2, "")

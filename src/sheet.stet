@@ -50,6 +50,9 @@ pub fn rows(text: Str, columns: [Str]) -> List<Row> {
   all
 }
 
+// Whether anything follows the header, even if that can't be read.
+pub fn has_rows(text: Str) -> Bool { text.lines().count(line => not line.is_blank()) > 1 }
+
 // Only a line break or a closing quote shows that the last cell is all there. 1 may have been 12.5.
 fn may_be_cut(text: Str, lines: [Str], at: Int) -> Bool {
   at == lines.size - 1 and not text.ends_with("\n") and not text.ends_with(`"`)
