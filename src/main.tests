@@ -118,6 +118,92 @@ test "a damaged row is reported under its own id, even if its outline comes firs
   })
 }
 
+const on_cable = `"POLYGON ((1 1, 9 1, 9 9, 1 1))"`
+const off_cable = `"POLYGON ((50 50, 60 50, 60 60, 50 50))"`
+
+// Expects this report from a map on which `on_cable` needs a locate and `off_cable` is clear.
+fn expect_report(tickets: Str, expected: Str) {
+  with_tool(() => {
+    write_file("tickets", tickets)
+    write_file("cables", "cable,uncertainty,route\nMain,1,\"LINESTRING (0 5, 20 5)\"\n")
+    write_file("coverage", "area\n\"POLYGON ((0 0, 100 0, 100 100, 0 100, 0 0))\"\n")
+    expect run_command(all_files) == CommandResult { stdout: expected }
+  })
+}
+
+test "a ticket that has run onto another's line is shown, and its id isn't cleared" with scenarios {
+  tickets = """
+    ticket,outline
+    A,{off_cable}B,{on_cable}
+    B,{off_cable}
+    C,{off_cable}
+    D,"POLYGON ((1 1, 9 1"
+
+    """
+  expected = """
+    REVIEW  A
+            why: malformed outline on line 2: there's text after a cell's closing quote
+            note: no cables could be checked
+            note: the line reads: A,{off_cable}B,{on_cable}
+    REVIEW  B
+            why: its id is also on damaged line 2
+    CLEAR   C
+    REVIEW  D
+            why: malformed outline on line 5: expected ',' or ')' at the end
+            note: no cables could be checked
+    4 tickets: 1 clear, 0 locate, 3 review
+
+    """
+  expect_report(tickets, expected)
+}
+
+test "a stray comma before an id doesn't let another ticket with that id through" with scenarios {
+  tickets = """
+    street,ticket,outline
+    High Street,T7,{on_cable}
+    Mill Lane, rear, T7 ,{on_cable}
+    Mill Lane, front,T7,{off_cable}
+    High Street,T,{off_cable}
+    High Street,T77,{on_cable}
+
+    """
+  expected = """
+    REVIEW  T7
+            why: its id is also on damaged line 3
+            cable: Main
+    REVIEW  rear
+            why: malformed outline on line 3: the row has 4 cells, but the header has 3
+            note: no cables could be checked
+            note: the line reads: Mill Lane, rear, T7 ,{on_cable}
+    REVIEW  front
+            why: malformed outline on line 4: the row has 4 cells, but the header has 3
+            note: no cables could be checked
+            note: the line reads: Mill Lane, front,T7,{off_cable}
+    CLEAR   T
+    LOCATE  T77
+            cable: Main
+    5 tickets: 1 clear, 1 locate, 3 review
+
+    """
+  expect_report(tickets, expected)
+}
+
+test "a lost LF doesn't hide the ticket after it" with scenarios {
+  tickets = "ticket,outline\r\nB,{off_cable}\r\nA,{off_cable}\rB,{on_cable}\r\nC,{off_cable}\r\n"
+  expected = """
+    REVIEW  B
+            why: its id is also on damaged line 3
+    REVIEW  A
+            why: malformed outline on line 3: a CR isn't followed by an LF
+            note: no cables could be checked
+            note: the line reads: A,{off_cable}\u{fffd}B,{on_cable}
+    CLEAR   C
+    3 tickets: 1 clear, 0 locate, 2 review
+
+    """
+  expect_report(tickets, expected)
+}
+
 test "a cable file with no rows clears nobody" with scenarios {
   with_tool(() => {
     write_file("cables", each("cable,uncertainty,route\n", "cable,uncertainty,route\n\n"))
