@@ -1,4 +1,5 @@
 // These tests run the real main on a simulated machine that has the example's files.
+import random
 import tasks
 import server/scenarios { CommandResult, run_command, start_command, write_file }
 import ./job { Job }
@@ -121,12 +122,16 @@ test "a damaged row is reported under its own id, even if its outline comes firs
 const on_cable = `"POLYGON ((1 1, 9 1, 9 9, 1 1))"`
 const off_cable = `"POLYGON ((50 50, 60 50, 60 60, 50 50))"`
 
-// Expects this report from a map on which `on_cable` needs a locate and `off_cable` is clear.
+// On these maps, `on_cable` needs a locate and `off_cable` is clear.
+fn write_small_job(tickets: Str) {
+  write_file("tickets", tickets)
+  write_file("cables", "cable,uncertainty,route\nMain,1,\"LINESTRING (0 5, 20 5)\"\n")
+  write_file("coverage", "area\n\"POLYGON ((0 0, 100 0, 100 100, 0 100, 0 0))\"\n")
+}
+
 fn expect_report(tickets: Str, expected: Str) {
   with_tool(() => {
-    write_file("tickets", tickets)
-    write_file("cables", "cable,uncertainty,route\nMain,1,\"LINESTRING (0 5, 20 5)\"\n")
-    write_file("coverage", "area\n\"POLYGON ((0 0, 100 0, 100 100, 0 100, 0 0))\"\n")
+    write_small_job(tickets)
     expect run_command(all_files) == CommandResult { stdout: expected }
   })
 }
@@ -202,6 +207,63 @@ test "a lost LF doesn't hide the ticket after it" with scenarios {
 
     """
   expect_report(tickets, expected)
+}
+
+// Takes a street, an id and an outline, and leaves out one that's empty.
+fn row_of(order: [Size], cells: [Text]) -> Text {
+  order.map(at => cells[at]).filter(cell => not cell.is_empty()).join(",")
+}
+
+// A damaged line that has a dig on a cable under this id.
+fn line_hiding(edit rng: random.Rng, order: [Size], id: Str) -> Text {
+  id_cells: List<Text> = [id, "\"{id}\"", " {id}\u{a0}", "\u{200b}{id}\t"]
+  id_cell = id_cells[rng.below(id_cells.size)]
+  other = row_of(order, [`"High Street"`, "other", off_cable])
+  hidden = row_of(order, [`"Mill Lane"`, id_cell, on_cable])
+  match rng.below(7) {
+    0 => other + hidden
+    1 => hidden + other
+    2 => "{other}\r{hidden}"
+    3 => row_of(order, ["Mill Lane, rear", id_cell, on_cable])
+    4 => row_of(order, [`6" main`, id_cell, on_cable])
+    5 => row_of(order, [`"Mill Lane`, id_cell, on_cable])
+    else => row_of(order, ["", id_cell, on_cable])
+  }
+}
+
+test "each damaged line is shown, and holds back just the ids on it" (seed: u64) with scenarios {
+  var rng = random.new(seed)
+  var order: List<Size> = [0, 1, 2]
+  var ids: List<Text> = ["T", "T7", "T 7", "é"]
+  rng.shuffle(edit order)
+  rng.shuffle(edit ids)
+  var lines: List<Text> = [row_of(order, ["street", "ticket", "outline"])]
+  var damaged_lines = List<Text>(), first_hidden_on = Map<Text, Int>()
+  for id in ids {
+    lines.push(row_of(order, ["High Street", id, off_cable]))
+    if rng.below(3) == 0 { continue }
+    hidden_id = ids[rng.below(ids.size)]
+    line = line_hiding(edit rng, order, hidden_id)
+    lines.push(line)
+    damaged_lines.push(line)
+    if not first_hidden_on.has(hidden_id) { first_hidden_on[hidden_id] = lines.size }
+  }
+
+  with_tool(() => {
+    write_small_job("{lines.join("\n")}\n")
+    printed = run_command(all_files).stdout
+    for id in ids {
+      expect printed.contains("CLEAR   {id}\n") == not first_hidden_on.has(id)
+    }
+
+    for id, line in first_hidden_on {
+      expect printed.contains("REVIEW  {id}\n        why: its id is also on damaged line {line}\n")
+        == (printed.count("REVIEW  {id}\n") == 1)
+    }
+
+    shown = printed.lines().filter_map(line => line.strip_prefix("        note: the line reads: "))
+    expect shown.join("\n") == damaged_lines.join("\n").replace("\r", "\u{fffd}")
+  })
 }
 
 test "a cable file with no rows clears nobody" with scenarios {
