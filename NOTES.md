@@ -4,7 +4,6 @@
 - **Which verdict does a ticket get when it both touches a cable and leaves coverage?** It gets REVIEW, with its known cables listed, since marking those alone doesn't make the dig safe.
 - **Is a ticket that ends exactly on the edge of coverage "beyond" it?** Here it isn't. An area includes its border, so a ticket may also cross the seam between two areas that meet exactly.
 - **What should happen when a map is damaged?** The run stops, and no ticket is reported. Skipping one route could clear a dig on top of it.
-- **Should a damaged row among the tickets stop the run?** It doesn't: its line goes to review, with no cables checked, even if only a remark is at fault. But where two rows have run together, the second ticket isn't named, and a stray comma before the id gives a wrong one.
 - **Should more of what other programs export be accepted?** A line break inside a quoted cell, a hole that touches its outer ring at one point, a Z coordinate and a number such as 7.498798913309288e-33 each send a ticket to review, and stop the run if they're in a map.
 - **Are ids that only look alike the same?** Here they aren't, if they differ in case, in how an accent is encoded or in an unseen character inside them. So one may be CLEAR and the other LOCATE.
 - **Do maps ever pile up?** 200 areas that all overlap one ticket, or one area with 10,000 holes in a line from south to north, take about 15 seconds, and the time grows steeply from there.
@@ -17,12 +16,14 @@
 5. Rounding never clears a ticket or drops a cable.
 6. No ticket is left out of the report, and none is cleared against a map that couldn't be read in full. README.md's limits say where this falls short.
 7. No dig is cleared against a cable file that has no cables.
+8. Every damaged ticket line is shown in full, and no ticket is cleared if its id is one of that line's pieces.
 
 ## Other rules that a user would notice
 - Tickets are reported in the file's order. Each one's cables are sorted by name, and named once.
 - A ticket whose id is blank, or the same as another's, goes to review. Ids and cable names are compared exactly, apart from spaces of any kind around them, such as no-break and zero-width ones.
 - A malformed outline whose points can be read lists the cables that touch an upright rectangle around each of its parts. One that can't be read lists none, and says so. Neither is checked for coverage.
-- A ticket's row with a stray quote or the wrong number of cells counts as an unreadable outline. It keeps its id whatever the order of the columns, unless the damage hides which cell that is.
+- A damaged ticket row counts as an unreadable outline, even if only a remark is at fault. It keeps its id whatever the order of the columns, unless the damage hides which cell that is. Its last note is `the line reads: ` and the line without its ending, with control characters shown as in names. A row whose only fault is its shape or id has no such note.
+- An undamaged row whose id is a piece of a damaged line has `its id is also on damaged line N` as its last reason, naming the first such line. That's left out if its id is blank or shared.
 - Several rows may name the same cable, each with its own uncertainty. An uncertainty may be 0, but not blank or negative.
 - A route needs two points, which may be the same. Its widened ends and bends are round.
 - The parts of a MULTIPOLYGON may overlap, and so may mapped areas. A hole in an outline isn't dug, and a hole in an area isn't mapped, unless another area covers it.

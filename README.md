@@ -52,19 +52,23 @@ well-known text (WKT), in quotes, as mapping programs export them. See [example/
 - A polygon is malformed unless each ring ends where it starts and has three or more corners, no
   ring crosses or touches itself or another, and each hole is inside the area.
 
+A row is *damaged* if it has a stray quote or CR or the wrong number of cells, or may have been cut
+short. A damaged row in a map stops the run. A damaged ticket row doesn't: it goes to review, under a
+best guess at its id, and its line is shown in full. Since that line may hide another ticket, it's
+cut into *pieces* at every comma, double quote and CR, and the spaces around each are dropped. Any
+ticket whose id is one of the pieces goes to review too.
+
 ## Limits
 
 - A cable file that has lost only some of its rows can't be told from a smaller map, so digs over
   the lost cables are cleared.
+- An id on a damaged line can't be found if it has a comma or a quote, or is joined to other text.
+  The line is still shown, but another ticket with that id may be cleared.
 
 ## What's proved
 
 These hold for any files, on a run that finishes. They take the readers' word for what's in a row's
 cells, and for the points and numbers that a cell spells out.
-
-A damaged row's id is only a best guess. If two rows have run together on one line, or a stray comma
-comes before the id, the line goes to review by its number, but a ticket on it may not be named, and
-another with the same id may be cleared.
 
 - **Nothing is left out.** Each line after a header that isn't blank is one row. Each ticket's row is
   one ticket, with every part of its outline. Each line of each cable's row is a route, with that
@@ -83,11 +87,12 @@ another with the same id may be cleared.
   fewer than three sides, rings cross or touch themselves or each other, or a hole's first corner is
   outside the outer ring or inside another hole. Such an area stops the run. If the outline's points
   can be read, the rule for cables holds for a rectangle around each of its parts.
-- **Ids.** A ticket goes to review if its id is blank or is another ticket's too. Dropping the
-  spaces around an id is only tested.
+- **Ids.** A ticket goes to review if its id is blank, is another ticket's too, or is a piece of a
+  damaged line. Dropping the spaces around an id, and cutting a line into pieces, are only tested.
 - **The report.** It has one entry for each ticket, in the file's order, with that ticket's own id,
-  verdict and cables. No name can start a new line or print a control character. Unless you ask
-  for help, it's all that goes to standard output, and exit code 0 means that it was printed in full.
+  verdict and cables, and the whole of its line if that's damaged. No name or damaged line can start
+  a new line or print a control character. Unless you ask for help, it's all that goes to standard
+  output, and exit code 0 means that it was printed in full.
 
 `stet prove --list-claims` shows the claims themselves.
 

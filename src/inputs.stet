@@ -16,11 +16,26 @@ spec fn is_ticket_of(ticket: Ticket, row: Row) -> Bool {
   row.cells is [id, outline]
     and ticket.id == id
     and ticket.line == row.line
-    and if row.fault is none {
-      ticket.outline.is_read_from(outline)
+    and if row.fault is some(fault) {
+      ticket.outline is :unreadable(_) and ticket.damaged_text == fault.text
     } else {
-      ticket.outline is :unreadable(_)
+      ticket.outline.is_read_from(outline) and ticket.damaged_text is none
     }
+}
+
+spec fn may_hide(row: Row, id: Text) -> Bool { row.fault is some(fault) and fault.pieces().has(id) }
+
+// This is the line of the first row that may hide the id, or none if no row may.
+spec fn is_first_to_hide(line: Int?, id: Text, rows: [Row]) -> Bool {
+  if line is some(number) {
+    any at, row in rows {
+      row.line == number
+        and may_hide(row, id)
+        and every earlier in rows[..at] { not may_hide(earlier, id) }
+    }
+  } else {
+    every row in rows { not may_hide(row, id) }
+  }
 }
 
 // The row is undamaged, and each line in it is a route with the row's name and uncertainty.
@@ -59,6 +74,13 @@ pub fn tickets(text: Str) -> List<Ticket> {
     }
   }
 
+  // An undamaged row is told of the first damaged line that has its id as a piece.
+  claim if succeeds and sheet.rows(text, ["ticket", "outline"]) returns rows {
+    every ticket in result {
+      if ticket.damaged_text is none { is_first_to_hide(ticket.id_also_on_line, ticket.id, rows) }
+    }
+  }
+
   rows = sheet.rows(text, ["ticket", "outline"])
   ids = rows.map(row => row.cells[0])
   var uses_of_id = Map<Text, Int>()
@@ -70,7 +92,12 @@ pub fn tickets(text: Str) -> List<Ticket> {
     uses_of_id.increment(id)
   }
 
-  all = rows.map(row => ticket_in(row, is_id_shared: uses_of_id.get(row.cells[0]) != 1))
+  hidden_on = first_lines_of_pieces(rows)
+  all = rows.map(row => {
+    id = row.cells[0]
+    ticket_in(row, is_id_shared: uses_of_id.get(id) != 1, id_also_on_line: hidden_on.get(id))
+  })
+
   prove all.map(ticket => ticket.id) == ids
   all
 }
@@ -109,18 +136,56 @@ pub fn mapped_areas(text: Str) -> Coverage {
   Coverage(by_row.flat_map(areas => areas))
 }
 
-fn ticket_in(row: Row, is_id_shared: Bool) -> Ticket {
+// A damaged row's id is only a guess, so any piece of its line may be the id of a hidden ticket.
+fn first_lines_of_pieces(rows: [Row]) -> Map<Text, Int> {
+  claim every id: Text { is_first_to_hide(result.get(id), id, rows) }
+
+  var lines = Map<Text, Int>()
+  for done, row in rows {
+    invariant every id: Text { is_first_to_hide(lines.get(id), id, rows[..done]) }
+
+    fault = row.fault else continue
+    pieces = fault.pieces()
+    spec before = lines
+    for seen, piece in pieces {
+      invariant every id: Text {
+        lines.get(id)
+          == if not before.has(id) and pieces[..seen].has(id) {
+            some(row.line)
+          } else {
+            before.get(id)
+          }
+      }
+
+      if not lines.has(piece) { lines[piece] = row.line }
+    }
+  }
+
+  lines
+}
+
+fn ticket_in(row: Row, is_id_shared: Bool, id_also_on_line: Int?) -> Ticket {
   claim is_ticket_of(result, row) and result.is_id_shared == is_id_shared
+  claim if row.fault is none { result.id_also_on_line == id_also_on_line }
 
   [id, text] = row.cells else panic("two columns were asked for")
-  outline: Outline = if row.fault is some(why) { :unreadable(why) } else { Outline.parse(text) }
-  Ticket { id, line: row.line, outline, is_id_shared }
+  if row.fault is some(fault) {
+    Ticket {
+      id,
+      line: row.line,
+      outline: :unreadable(fault.why),
+      is_id_shared,
+      damaged_text: fault.text,
+    }
+  } else {
+    Ticket { id, line: row.line, outline: Outline.parse(text), is_id_shared, id_also_on_line }
+  }
 }
 
 fn routes_in(row: Row) -> List<Route> {
   claim if succeeds { has_routes_of(result, row) }
 
-  if row.fault is some(why) { fail bad(row, why) }
+  if row.fault is some(fault) { fail bad(row, fault.why) }
   [cable, uncertainty_text, route_text] = row.cells else panic("three columns were asked for")
   if cable.is_empty() { fail bad(row, "the cable has no name") }
 
@@ -147,7 +212,7 @@ fn routes_in(row: Row) -> List<Route> {
 fn areas_in(row: Row) -> List<Polygon> {
   claim if succeeds { are_areas_of(result, row) }
 
-  if row.fault is some(why) { fail bad(row, why) }
+  if row.fault is some(fault) { fail bad(row, fault.why) }
   [text] = row.cells else panic("one column was asked for")
   drawings = wkt.polygons(text) catch e { fail bad(row, e.why) }
   drawings.map(drawing => Polygon(drawing.rings)) catch flaw { fail bad(row, flaw.message()) }

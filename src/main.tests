@@ -94,6 +94,7 @@ test "an unreadable outline is reported as unchecked, and holds up no other tick
     REVIEW  A
             why: malformed outline on line 2: a quote isn't closed
             note: no cables could be checked
+            note: the line reads: A,"POLYGON ((1 1, 9 1, 1 60
     CLEAR   B
     2 tickets: 1 clear, 0 locate, 1 review
 
@@ -209,6 +210,41 @@ test "a lost LF doesn't hide the ticket after it" with scenarios {
   expect_report(tickets, expected)
 }
 
+test "an id on a damaged line is the last reason, unless it's blank or shared" with scenarios {
+  tickets = """
+    ticket,outline,remark
+    A,none,
+    ,{off_cable},
+    B,{off_cable},
+    B,{off_cable},
+    C,{off_cable},"A,,B" and mo
+    D,{off_cable},C
+    """
+  expected = """
+    REVIEW  A
+            why: malformed outline on line 2: expected POLYGON or MULTIPOLYGON
+            why: its id is also on damaged line 6
+            note: no cables could be checked
+    REVIEW  (no id)
+            why: the ticket on line 3 has no id
+    REVIEW  B
+            why: the ticket on line 4 has the same id as another
+    REVIEW  B
+            why: the ticket on line 5 has the same id as another
+    REVIEW  C
+            why: malformed outline on line 6: there's text after a cell's closing quote
+            note: no cables could be checked
+            note: the line reads: C,{off_cable},"A,,B" and mo
+    REVIEW  D
+            why: malformed outline on line 7: the file may be cut short, since no line break ends it
+            note: no cables could be checked
+            note: the line reads: D,{off_cable},C
+    6 tickets: 0 clear, 0 locate, 6 review
+
+    """
+  expect_report(tickets, expected)
+}
+
 // Takes a street, an id and an outline, and leaves out one that's empty.
 fn row_of(order: [Size], cells: [Text]) -> Text {
   order.map(at => cells[at]).filter(cell => not cell.is_empty()).join(",")
@@ -262,7 +298,8 @@ test "each damaged line is shown, and holds back just the ids on it" (seed: u64)
     }
 
     shown = printed.lines().filter_map(line => line.strip_prefix("        note: the line reads: "))
-    expect shown.join("\n") == damaged_lines.join("\n").replace("\r", "\u{fffd}")
+    expect shown.join("\n")
+      == damaged_lines.join("\n").replace("\r", "\u{fffd}").replace("\t", "\u{fffd}")
   })
 }
 

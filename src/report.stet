@@ -20,12 +20,16 @@ spec fn is_remark(line: Text) -> Bool {
   line.starts_with("        why: ") or line.starts_with("        note: ")
 }
 
-// The ticket's verdict and id, then any remarks, and then a line for each of its cables.
+// The ticket's verdict and id, then any remarks, and then a line for each of its cables. A damaged
+// row's last remark is its whole line.
 spec fn is_entry(lines: [Text], ticket: Ticket, finding: Finding) -> Bool {
   first_cable = lines.size - finding.cables.size
   first_cable > finding.reasons_for_review.size
     and lines[0] == heading(ticket, finding)
     and (every at in 1..first_cable { is_remark(lines[at]) })
+    and (if ticket.damaged_text is some(damaged) {
+      lines[first_cable - 1] == "        note: the line reads: {damaged}"
+    })
     and every at, cable in finding.cables { lines[first_cable + at] == "        cable: {cable}" }
 }
 
@@ -72,6 +76,10 @@ fn entry(ticket: Ticket, finding: Finding) -> List<Text> {
   id = if ticket.id.is_blank() { "(no id)" } else { ticket.id }
   var remarks = finding.reasons_for_review.map(reason => "        why: {explain(reason, ticket)}")
   if caveat(ticket.outline) is some(note) { remarks.push("        note: {note}") }
+  if ticket.damaged_text is some(damaged) {
+    remarks.push("        note: the line reads: {damaged}")
+  }
+
   cables = finding.cables.map(cable => "        cable: {cable}")
   ["{label(finding.verdict())}  {id}"] + remarks + cables
 }
@@ -80,6 +88,7 @@ fn explain(reason: Reason, ticket: Ticket) -> Text {
   match reason {
     :no_id => "the ticket on line {ticket.line} has no id"
     :shared_id => "the ticket on line {ticket.line} has the same id as another"
+    :id_on_damaged_line(line) => "its id is also on damaged line {line}"
     :misshapen_outline(why) | :unreadable_outline(why) =>
       "malformed outline on line {ticket.line}: {why}"
     :beyond_coverage(spot) => "reaches beyond mapped coverage near {spot.rough_text()}"

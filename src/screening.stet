@@ -53,12 +53,19 @@ pub fn Outline.parse(text: Str) -> Outline {
   :well_formed(parts)
 }
 
-// `line` is where the ticket is in its file.
-pub data Ticket { id: Text, line: Int, outline: Outline, is_id_shared: Bool = false }
+pub data Ticket {
+  id: Text,
+  line: Int,  // where it starts in its file
+  outline: Outline,
+  is_id_shared: Bool = false,
+  damaged_text: Text? = none,    // its whole line, if its row is damaged
+  id_also_on_line: Int? = none,  // if it isn't, the first damaged line that has its id as a piece
+}
 
 pub type Reason =
   | no_id
   | shared_id
+  | id_on_damaged_line(line: Int)
   | misshapen_outline(why: Text)
   | unreadable_outline(why: Text)
   | beyond_coverage(spot: Point)
@@ -95,12 +102,14 @@ pub fn screen(ticket: Ticket, map: CableMap, coverage: Coverage) -> Finding {
   // A ticket that's sound and wholly on the maps doesn't.
   claim if ticket.outline is :well_formed(parts)
       and not ticket.id.is_blank()
-      and not ticket.is_id_shared {
+      and not ticket.is_id_shared
+      and ticket.id_also_on_line is none {
     if every dig in parts { coverage.covers(dig) } { result.verdict() != :review }
   }
 
   claim if ticket.outline is not :well_formed(_) { result.verdict() == :review }
   claim if ticket.id.is_blank() or ticket.is_id_shared { result.verdict() == :review }
+  claim if ticket.id_also_on_line is not none { result.verdict() == :review }
 
   var finding = screen_outline(ticket.outline, map, coverage)
 
@@ -109,6 +118,8 @@ pub fn screen(ticket: Ticket, map: CableMap, coverage: Coverage) -> Finding {
     finding.reasons_for_review.push(:no_id)
   } else if ticket.is_id_shared {
     finding.reasons_for_review.push(:shared_id)
+  } else if ticket.id_also_on_line is some(line) {
+    finding.reasons_for_review.push(:id_on_damaged_line(line))
   }
 
   finding

@@ -3,10 +3,14 @@
 import csv
 
 const padding = ascii_set(" \"")
+const ends_of_pieces = ascii_set(",\"\r")
 const cut_short = "the file may be cut short, since no line break ends it"
 
 // `cells` has one for each column that was asked for. If the row has a `fault`, they're guesses.
-pub data Row { line: Int, cells: List<Text>, fault: Text? }
+pub data Row { line: Int, cells: List<Text>, fault: Fault? }
+
+// `text` is the whole damaged line, without its ending.
+pub data Fault { why: Text, text: Text }
 
 pub data BadLine { line: Int, why: Text }
 
@@ -27,6 +31,14 @@ pub fn rows(text: Str, columns: [Str]) -> List<Row> {
     every row in result { row.cells.size == columns.size }
   }
 
+  claim if succeeds {
+    every row in result {
+      if row.fault is some(fault) {
+        text.lines().get(row.line - 1) is some(line) and fault.text == line
+      }
+    }
+  }
+
   lines = text.lines()
   start = lines.find_where(line => not line.is_blank())
     else fail BadLine { line: 1, why: "expected a header with {columns.join(", ")}" }
@@ -43,11 +55,17 @@ pub fn rows(text: Str, columns: [Str]) -> List<Row> {
     invariant filled_lines(lines[..at]) == [start + 1] + all.map(row => row.line)
 
     if lines[at].is_blank() { continue }
-    (cells, fault) = checked_cells(lines[at], header.size, may_be_cut(text, lines, at))
+    (cells, why) = checked_cells(lines[at], header.size, may_be_cut(text, lines, at))
+    fault = why.map(each => Fault { why: each, text: lines[at] })
     all.push(Row { line: at + 1, cells: positions.map(column => cells.get(column) else ""), fault })
   }
 
   all
+}
+
+// Whatever may have been a cell before the line was damaged.
+pub fn Fault.pieces(self) -> List<Text> {
+  @text.split_in(ends_of_pieces).map(piece => trimmed(piece))
 }
 
 // Whether anything follows the header, even if that can't be read.

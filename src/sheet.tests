@@ -12,11 +12,23 @@ test "columns are found by name, as a spreadsheet saves them" {
 
 test "a damaged row is kept with its fault, and spoils no other" {
   expect rows("a,b\n1,\"x\n2,\"y\"\n3\n4,z,z", ["a", "b"]) == [
-    Row { line: 2, cells: ["1", "x"], fault: "a quote isn't closed" },
+    Row { line: 2, cells: ["1", "x"], fault: Fault { why: "a quote isn't closed", text: `1,"x` } },
     Row { line: 3, cells: ["2", "y"], fault: none },
-    Row { line: 4, cells: ["3", ""], fault: "the row has 1 cell, but the header has 2" },
-    Row { line: 5, cells: ["4", "z"], fault: "the row has 3 cells, but the header has 2" },
+    Row {
+      line: 4,
+      cells: ["3", ""],
+      fault: Fault { why: "the row has 1 cell, but the header has 2", text: "3" },
+    },
+    Row {
+      line: 5,
+      cells: ["4", "z"],
+      fault: Fault { why: "the row has 3 cells, but the header has 2", text: "4,z,z" },
+    },
   ]
+}
+
+test "a damaged line is cut at each comma, quote and CR, and nowhere else" {
+  expect Fault { why: "", text: " a\u{a0},b c\"(d;e)\rf" }.pieces() == ["a", "b c", "(d;e)", "f"]
 }
 
 test "a file needs a header that names each column once" {
