@@ -245,6 +245,21 @@ test "an id on a damaged line is the last reason, unless it's blank or shared" w
   expect_report(tickets, expected)
 }
 
+test "a no-break space before a stray quote is no part of an id" with scenarios {
+  expected = """
+    REVIEW  T7
+            why: malformed outline on line 2: an unquoted cell contains a quote
+            why: the ticket on line 2 has the same id as another
+            note: no cables could be checked
+            note: the line reads: T7\u{a0}",{on_cable}
+    REVIEW  T7
+            why: the ticket on line 3 has the same id as another
+    2 tickets: 0 clear, 0 locate, 2 review
+
+    """
+  expect_report("ticket,outline\nT7\u{a0}\",{on_cable}\nT7,{off_cable}\n", expected)
+}
+
 // Takes a street, an id and an outline, and leaves out one that's empty.
 fn row_of(order: [Size], cells: [Text]) -> Text {
   order.map(at => cells[at]).filter(cell => not cell.is_empty()).join(",")

@@ -79,3 +79,12 @@ test "no kind of space around a cell is part of it, and any inside it is" {
       == [Row { line: 2, cells: ["é{space}1", ""], fault: none }]
   }
 }
+
+test "a damaged row's cells lose every kind of space too" {
+  for space in blank_characters() {
+    cell = "{space}é 1{space}"
+    for line in ["{cell}\",x", "\"{cell},x", "{cell},6\" pipe", "\"{cell}\",x,y"] {
+      expect rows("a,b\n{line}\n", ["a"]) is [Row { cells: ["é 1"], fault: some(_), .. }]
+    }
+  }
+}
