@@ -10,7 +10,15 @@ data Ticket { id: Text, parts: List<Shape>, damage: Damage }
 data CableRow { name: Text, uncertainty: Int, routes: List<List<Corner>> }
 
 // Ways to write the same job. The grid's 0 is written as `origin`, and `exponent` scales it.
-data Style { origin: Int, exponent: Int, rotation: Int, line_end: Text, gap: Int, mark: Text }
+data Style {
+  origin: Int,
+  exponent: Int,
+  rotation: Int,
+  line_end: Text,
+  gap: Int,
+  mark: Text,
+  remark: Text,
+}
 
 pub type Job {
   tickets: List<Ticket>,
@@ -18,6 +26,12 @@ pub type Job {
   area_rows: List<List<Shape>>,
   style: Style,
 }
+
+const remarks: List<Text> = [
+  "see map, p. 2",
+  "Call first.\nUse the back gate.",
+  "\r\n6\" pipe\r\n\r\nT-1,\"POLYGON ((0 0, 1 0, 0 1, 0 0))\",\n",
+]
 
 pub fn random_job(seed: u64) -> Job {
   var rng = random.new(seed), tickets = List<Ticket>(), cables = List<CableRow>()
@@ -32,6 +46,10 @@ pub fn random_job(seed: u64) -> Job {
   }
 
   Job { tickets, cables, area_rows, style: random_style(edit rng) }
+}
+
+pub fn Job.with_one_line_to_a_row(self) -> Job {
+  Job { ..self, style: Style { ..@style, remark: remarks[0] } }
 }
 
 fn one_of<T: Copy + Owned>(edit rng: random.Rng, choices: [T]) -> T {
@@ -78,6 +96,7 @@ fn random_style(edit rng: random.Rng) -> Style {
     line_end: one_of<Text>(edit rng, ["\n", "\r\n"]),
     gap: 1 + rng.below(2),
     mark: one_of<Text>(edit rng, ["", "\u{feff}"]),
+    remark: one_of(edit rng, remarks),
   }
 }
 
@@ -96,7 +115,7 @@ pub fn Job.coverage_file(self) -> Text {
 }
 
 fn Style.file(self, header: List<Text>, rows: [List<Text>]) -> Text {
-  lines = ([header + ["remark"]] + rows.map(row => row + ["see map, p. 2"])).map(cells => {
+  lines = ([header + ["remark"]] + rows.map(row => row + [@remark])).map(cells => {
     split = @rotation % cells.size
     (cells[split..] + cells[..split]).map(cell => `"` + cell.replace(`"`, `""`) + `"`).join(",")
   })
@@ -159,7 +178,7 @@ pub fn Job.report_without_details(self) -> Text {
 
 fn Job.entry(self, at: Int) -> Text {
   Ticket { id, parts, damage } = @tickets[at]
-  line = 1 + (at + 1) * @style.gap
+  line = 1 + (at + 1) * @style.gap + at * @style.remark.count("\n")
   var reasons = List<Text>(), notes = List<Text>(), digs = List<Shape>()
   if damage == :cut_short {
     reasons.push("malformed outline on line {line}")

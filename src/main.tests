@@ -504,7 +504,7 @@ test "the model's jobs often have each kind of line" {
 // A row that ends after its shape may be valid, as it is if only a remark was lost.
 test "a map is refused if any row ends before its shape does" (seed: u64, row: u8, cut: u16)
     with scenarios {
-  work = job.random_job(seed)
+  work = job.random_job(seed).with_one_line_to_a_row()
   name = each("cables", "coverage")
   var lines = (if name == "cables" { work.cables_file() } else { work.coverage_file() }).lines()
     .map(line => copy line)

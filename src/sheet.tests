@@ -46,9 +46,11 @@ fn random_cell(edit rng: random.Rng) -> Text {
 
 test "a file that's cut anywhere gives no sound row that the whole one doesn't" (seed: u64) {
   var rng = random.new(seed), text = each("a,b,c\n", "c,b,a\n", "a,c,b\r\n")
+  ignored = text[..text.find_or_end('c')].count(",")
   for _ in 0..3 {
     var cells = List<Text>()
     for _ in 0..3 { cells.push(random_cell(edit rng)) }
+    if rng.below(3) == 0 { cells[ignored] = "\"Call first.\r\n\nUse the gate.\"" }
     text.add("{cells.join(",")}\n")
   }
 
@@ -85,6 +87,72 @@ test "a damaged row's cells lose every kind of space too" {
     cell = "{space}é 1{space}"
     for line in ["{cell}\",x", "\"{cell},x", "{cell},6\" pipe", "\"{cell}\",x,y"] {
       expect rows("a,b\n{line}\n", ["a"]) is [Row { cells: ["é 1"], fault: some(_), .. }]
+    }
+  }
+}
+
+const shape = `"POLYGON ((0 0, 1 0, 0 1, 0 0))"`
+const bits: List<Text> = ["", "", "x", "x", `"`, `"x`, `x"`, `""`, `x""`, `","`, `"x"`, "\rx"]
+
+// Lines for a file of three columns, which open and close quotes at random.
+fn random_lines(edit rng: random.Rng) -> List<Text> {
+  var lines = List<Text>()
+  for _ in 0..40 {
+    var cells = List<Text>()
+    for _ in 0..=rng.below(3) { cells.push(bits[rng.below(bits.size)]) }
+    if rng.below(3) == 0 { cells[rng.below(cells.size)] = shape }
+    lines.push(cells.join(","))
+  }
+
+  lines
+}
+
+// The cell in this column, if the lines make one row of three cells with no line break in it.
+fn plain_cell(lines: [Text], column: Size) -> Text? {
+  table_rows = csv.rows(lines.join("\n"), ',') catch _ { return none }
+  [cells] = table_rows else return none
+  if cells.size == 3 and not cells[column].has('\n') { cells[column].trim() } else { none }
+}
+
+// Each row's line and cell, or none for a damaged row. It tries every line as the row's last.
+fn plain_rows(lines: [Text], column: Size) -> List<(Int, Text?)> {
+  var found = List<(Int, Text?)>(), next = 0
+  for first, line in lines {
+    if first < next or line.is_blank() { continue }
+    var cell: Text? = none
+    for end in first + 1..=lines.size {
+      cell = plain_cell(lines[first..end], column)
+      if cell is none { continue }
+      next = end
+      break
+    }
+
+    found.push((first + 2, cell))
+  }
+
+  found
+}
+
+test "lines are joined just where they make an undamaged row" (seed: u64) {
+  var rng = random.new(seed)
+  lines = random_lines(edit rng)
+  (column, name) = each((0, "a"), (1, "b"), (2, "c"))
+  line_end = each("\n", "\r\n")
+  found = rows("a,b,c{line_end}{lines.join(line_end)}{line_end}", [name])
+  expect found.map(row => (row.line, if row.fault is none { some(row.cells[0]) } else { none }))
+    == plain_rows(lines, column)
+}
+
+test "stray quotes never swallow an undamaged row that has a quoted shape" {
+  name = each("a", "b", "c")
+  (before, after) = each((`"x`, `x",x,x`), (`x,"x`, `x",x`), (`x,x,"x`, `x"`))
+  for one in bits {
+    for other in bits {
+      for line in ["{shape},{one},{other}", "{one},{shape},{other}", "{one},{other},{shape}"] {
+        [Row { cells, fault: none, .. }] = rows("a,b,c\n{line}\n", [name]) else continue
+        expect rows("a,b,c\n{before}\n{line}\n{after}\n", [name])
+          .any(row => row.line == 3 and row.cells == cells and row.fault is none)
+      }
     }
   }
 }
