@@ -4,7 +4,7 @@
 - **Which verdict does a ticket get when it both touches a cable and leaves coverage?** It gets REVIEW, with its known cables listed, since marking those alone doesn't make the dig safe.
 - **Is a ticket that ends exactly on the edge of coverage "beyond" it?** Here it isn't. An area includes its border, so a ticket may also cross the seam between two areas that meet exactly.
 - **What should happen when a map is damaged?** The run stops, and no ticket is reported. Skipping one route could clear a dig on top of it.
-- **Should more of what other programs export be accepted?** A line break inside a quoted cell, a hole that touches its outer ring at one point, a Z coordinate and a number such as 7.498798913309288e-33 each send a ticket to review, and stop the run if they're in a map.
+- **Should more of what other programs export be accepted?** A hole that touches its outer ring at one point, a Z coordinate and a number such as 7.498798913309288e-33 each send a ticket to review, and stop the run if they're in a map.
 - **Are ids that only look alike the same?** Here they aren't, if they differ in case, in how an accent is encoded or in an unseen character inside them. So one may be CLEAR and the other LOCATE.
 - **Do maps ever pile up?** 200 areas that all overlap one ticket, or one area with 10,000 holes in a line from south to north, take about 15 seconds, and the time grows steeply from there.
 
@@ -17,6 +17,7 @@
 6. No ticket is left out of the report, and none is cleared against a map that couldn't be read in full. README.md's limits say where this falls short.
 7. No dig is cleared against a cable file that has no cables.
 8. Every damaged ticket line is shown in full, and no ticket is cleared if its id is one of that line's pieces.
+9. A stray quote never swallows an undamaged row whose shape is quoted and readable.
 
 ## Other rules that a user would notice
 - Tickets are reported in the file's order. Each one's cables are sorted by name, and named once.

@@ -35,8 +35,8 @@ report couldn't be written.
 
 ## The files
 
-Each is UTF-8 CSV with a header, and one row to a line. Other columns are ignored. Shapes are in
-well-known text (WKT), in quotes, as mapping programs export them. See [example/](example).
+Each is UTF-8 CSV with a header on one line. Other columns are ignored. Shapes are in well-known
+text (WKT), in quotes, as mapping programs export them. See [example/](example).
 
 | File | Columns | Shape |
 |-|-|-|
@@ -44,6 +44,9 @@ well-known text (WKT), in quotes, as mapping programs export them. See [example/
 | cables | `cable`, `uncertainty`, `route` | `LINESTRING` or `MULTILINESTRING` |
 | coverage | `area` | `POLYGON` or `MULTIPOLYGON` |
 
+- A quoted cell in an ignored column may hold line breaks and blank lines. Lines are joined only
+  where they make an undamaged row with no line break in a column that's read. Otherwise the first
+  is a damaged row by itself, and reading goes on at the next. A row's number is its first line's.
 - A file has to end with a line break or a closing quote. Otherwise it may have been cut short, so
   its last row counts as damaged.
 - A point is a flat `x y`. All three files, and the uncertainties, have to use the same unit.
@@ -64,17 +67,21 @@ ticket whose id is one of the pieces goes to review too.
   the lost cables are cleared.
 - An id on a damaged line can't be found if it has a comma or a quote, or is joined to other text.
   The line is still shown, but another ticket with that id may be cleared.
+- Two stray quotes can look just like a remark of several lines. The lines from one to the other are
+  then read as one row, and any other row among them is lost, in a map too. That never happens to an
+  undamaged row whose shape is quoted and readable.
 
 ## What's proved
 
 These hold for any files, on a run that finishes. They take the readers' word for what's in a row's
 cells, and for the points and numbers that a cell spells out.
 
-- **Nothing is left out.** Each line after a header that isn't blank is one row. Each ticket's row is
+- **Nothing is left out.** Each line after a header that isn't blank is in just one row. A damaged
+  row has one line, and any other goes on to the next line only inside a quote. Each ticket's row is
   one ticket, with every part of its outline. Each line of each cable's row is a route, with that
   row's name and uncertainty. The mapped areas are just those in the coverage file. A polygon has
-  just the sides that were drawn. If any row of a map can't be read, or there are no cables,
-  there's no report.
+  just the sides that were drawn. If any row of a map can't be read, or there are no cables, there's
+  no report.
 - **Coverage.** A ticket goes to review if any point of it is in no mapped area, however thin the
   gap. One that's wholly on the maps doesn't, if its outline was accepted and its id is sound. The
   spot that's found is within 10^-40 each way of a point that's dug and unmapped. Here a point on a
@@ -105,7 +112,9 @@ cells, and for the points and numbers that a cell spells out.
   that a malformed outline's rectangles are the smallest, which reasons and notes are given, and the
   line of totals.
 - On generated text: that numbers and WKT are read exactly and in full, that a file that's cut in
-  the middle of a cell is noticed, and that a slip in another cell's quotes doesn't change an id.
+  the middle of a cell is noticed, that a slip in another cell's quotes doesn't change an id, that
+  an id hidden in a damaged line is found, that lines are joined just where they should be, and that
+  stray quotes don't swallow an undamaged row with a quoted shape.
 - By examples: the other ways in which a row can be damaged, the wording of mistakes, the spot as
   it's printed, the options, and the exit codes for a bad option and for lost output.
 - At size: test/city.sh screens 20,000 tickets against 500,000 cable segments and 10,000 areas,

@@ -99,6 +99,10 @@ pub fn tickets(text: Str) -> List<Ticket> {
   })
 
   prove all.map(ticket => ticket.id) == ids
+  prove every ticket in all {
+    ticket.is_id_shared == (ids.count(other => other == ticket.id) > 1)
+  }
+
   all
 }
 

@@ -1,5 +1,5 @@
-// Reads CSV with a header, one row to a line. Each line is parsed by itself, so that a stray quote
-// spoils only its own row and can't swallow the next.
+// Reads CSV with a header. Lines are joined only where they make an undamaged row, so that a stray
+// quote spoils only its own line and can't swallow the next.
 import csv
 
 const padding = ascii_set(" \"")
@@ -7,36 +7,51 @@ const ends_of_pieces = ascii_set(",\"\r")
 const cut_short = "the file may be cut short, since no line break ends it"
 
 // `cells` has one for each column that was asked for. If the row has a `fault`, they're guesses.
-pub data Row { line: Int, cells: List<Text>, fault: Fault? }
+pub data Row { line: Int, last_line: Int, cells: List<Text>, fault: Fault? }
 
 // `text` is the whole damaged line, without its ending.
 pub data Fault { why: Text, text: Text }
 
 pub data BadLine { line: Int, why: Text }
 
-// The numbers of the lines that aren't blank, counting from 1.
-pub spec fn filled_lines(lines: [Str]) -> [Int] {
-  last = lines.last() else return []
-  earlier = filled_lines(lines[..lines.size - 1])
-  if last.is_blank() { earlier } else { earlier + [lines.size] }
+// How many cells the header has, and where the columns that were asked for are.
+data Layout { width: Size, positions: List<Size> }
+
+// The rows are in order, and each line after the header that isn't blank is in just one of them.
+spec fn are_rows_of(found: [Row], lines: [Str]) -> Bool {
+  lines.find_where(line => not line.is_blank()) is some(header)
+    and are_rows_before(found, lines, header, lines.size)
 }
 
-// Returns a row for each line after the header that isn't blank. Other columns are ignored.
-pub fn rows(text: Str, columns: [Str]) -> List<Row> {
-  claim if succeeds {
-    filled_lines(text.lines())[1..] == result.map(row => row.line)
-  }
+spec fn are_rows_before(found: [Row], lines: [Str], header: Size, end: Size) -> Bool {
+  end <= lines.size
+    and (every row in found {
+      row.line > header + 1 and row.last_line <= end and is_row_of(row, lines)
+    })
+    and (every at in 1..found.size { found[at - 1].last_line < found[at].line })
+    and every at in header + 1..end {
+      lines[at].is_blank() or any row in found { row.line <= at + 1 <= row.last_line }
+    }
+}
 
-  claim if succeeds {
-    every row in result { row.cells.size == columns.size }
-  }
-
-  claim if succeeds {
-    every row in result {
-      if row.fault is some(fault) {
-        text.lines().get(row.line - 1) is some(line) and fault.text == line
+// A damaged row has one line. Any other goes on to the next line only inside a quote.
+spec fn is_row_of(row: Row, lines: [Str]) -> Bool {
+  1 <= row.line <= row.last_line <= lines.size
+    and not lines[row.line - 1].is_blank()
+    and if row.fault is some(fault) {
+      row.last_line == row.line and fault.text == lines[row.line - 1]
+    } else {
+      row.last_line == row.line or every at in row.line - 1..row.last_line {
+        (lines[at].count(`"`) % 2 == 1) == (at + 1 == row.line or at + 1 == row.last_line)
       }
     }
+}
+
+// Returns the rows after the header. Blank lines between them and other columns are ignored.
+pub fn rows(text: Str, columns: [Str]) -> List<Row> {
+  claim if succeeds { are_rows_of(result, text.lines()) }
+  claim if succeeds {
+    every row in result { row.cells.size == columns.size }
   }
 
   lines = text.lines()
@@ -49,18 +64,58 @@ pub fn rows(text: Str, columns: [Str]) -> List<Row> {
   positions = columns.map(column => position_of(column, header, start + 1))
   if may_be_cut(text, lines, start) { fail BadLine { line: start + 1, why: cut_short } }
 
-  var all = List<Row>()
-  prove every count in 0..start + 1 { filled_lines(lines[..count]).size == 0 }
-  for at in start + 1..lines.size {
-    invariant filled_lines(lines[..at]) == [start + 1] + all.map(row => row.line)
+  layout = Layout { width: header.size, positions }
+  var all = List<Row>(), at = start + 1
+  while at < lines.size {
+    invariant start < at <= lines.size and are_rows_before(all, lines, start, at)
 
-    if lines[at].is_blank() { continue }
-    (cells, why) = checked_cells(lines[at], header.size, may_be_cut(text, lines, at))
-    fault = why.map(each => Fault { why: each, text: lines[at] })
-    all.push(Row { line: at + 1, cells: positions.map(column => cells.get(column) else ""), fault })
+    if lines[at].is_blank() {
+      at += 1
+    } else {
+      row = joined_row(text, lines, at, layout) else one_line_row(text, lines, at, layout)
+      at = row.last_line
+      all.push(row)
+    }
   }
 
   all
+}
+
+// The row that starts on this line and ends on a later one, if there is an undamaged one whose line
+// breaks are all in ignored columns.
+fn joined_row(text: Str, lines: [Str], first: Size, layout: Layout) -> Row? {
+  require first < lines.size, not lines[first].is_blank()
+  claim if result is some(row) {
+    row.line == first + 1 and is_row_of(row, lines) and row.cells.size == layout.positions.size
+  }
+
+  if not has_odd_quote(lines[first]) { return none }
+
+  // Quotes come in pairs, so no other line can end the row, and no line is searched twice.
+  last = first + 1 + (try lines[first + 1..].find_where(line => has_odd_quote(line)))
+  records = csv.rows(lines[first..last + 1].join("\n"), ',') catch _ { return none }
+  [cells] = records else panic("each line break is inside a quote")
+  if cells.size != layout.width or may_be_cut(text, lines, last) { return none }
+  if layout.positions.any(column => cells[column].has('\n')) { return none }
+
+  wanted = layout.positions.map(column => trimmed(cells[column]))
+  Row { line: first + 1, last_line: last + 1, cells: wanted, fault: none }
+}
+
+fn has_odd_quote(line: Str) -> Bool { line.count(`"`) % 2 == 1 }
+
+fn one_line_row(text: Str, lines: [Str], at: Size, layout: Layout) -> Row {
+  require at < lines.size, not lines[at].is_blank()
+  claim result.line == at + 1 and is_row_of(result, lines)
+  claim result.cells.size == layout.positions.size
+
+  (cells, why) = checked_cells(lines[at], layout.width, may_be_cut(text, lines, at))
+  Row {
+    line: at + 1,
+    last_line: at + 1,
+    cells: layout.positions.map(column => cells.get(column) else ""),
+    fault: why.map(each => Fault { why: each, text: lines[at] }),
+  }
 }
 
 // Whatever may have been a cell before the line was damaged.

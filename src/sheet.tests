@@ -7,20 +7,27 @@ fn complaint(text: Str) -> Text {
 
 test "columns are found by name, as a spreadsheet saves them" {
   expect rows("\u{feff}B,note, a\r\n\r\n\"1, 2\",x, 3 \r\n", ["a", "b"])
-    == [Row { line: 3, cells: ["3", "1, 2"], fault: none }]
+    == [Row { line: 3, last_line: 3, cells: ["3", "1, 2"], fault: none }]
 }
 
 test "a damaged row is kept with its fault, and spoils no other" {
   expect rows("a,b\n1,\"x\n2,\"y\"\n3\n4,z,z", ["a", "b"]) == [
-    Row { line: 2, cells: ["1", "x"], fault: Fault { why: "a quote isn't closed", text: `1,"x` } },
-    Row { line: 3, cells: ["2", "y"], fault: none },
+    Row {
+      line: 2,
+      last_line: 2,
+      cells: ["1", "x"],
+      fault: Fault { why: "a quote isn't closed", text: `1,"x` },
+    },
+    Row { line: 3, last_line: 3, cells: ["2", "y"], fault: none },
     Row {
       line: 4,
+      last_line: 4,
       cells: ["3", ""],
       fault: Fault { why: "the row has 1 cell, but the header has 2", text: "3" },
     },
     Row {
       line: 5,
+      last_line: 5,
       cells: ["4", "z"],
       fault: Fault { why: "the row has 3 cells, but the header has 2", text: "4,z,z" },
     },
@@ -78,7 +85,7 @@ test "no kind of space around a cell is part of it, and any inside it is" {
   for space in blank_characters() {
     (before, after) = (space, " {space}{space}")
     expect rows("a,b\n\"{before}é{space}1{after}\",\"{before}{after}\"\n", ["a", "b"])
-      == [Row { line: 2, cells: ["é{space}1", ""], fault: none }]
+      == [Row { line: 2, last_line: 2, cells: ["é{space}1", ""], fault: none }]
   }
 }
 
@@ -155,4 +162,17 @@ test "stray quotes never swallow an undamaged row that has a quoted shape" {
       }
     }
   }
+}
+
+test "a line break is refused at the edge of a cell that's read, and in the header" {
+  expect rows("a,b\n{each("\"1\n\",2", "1,\"\r\n2\"")}\n", ["a", "b"])
+    is [Row { line: 2, fault: some(_), .. }, Row { line: 3, fault: some(_), .. }]
+  expect complaint("a,b,\"long\nremark\"\n") == "1: a quote isn't closed"
+}
+
+test "lines aren't joined into a row that may be cut short" {
+  text = "c,d,a\n\"one\ntwo\",\"three\n\nfour\",12"
+  expect rows("{text}\n", ["a"]) == [Row { line: 2, last_line: 5, cells: ["12"], fault: none }]
+  expect rows(text, ["a"]).map(row => (row.line, row.fault is none))
+    == [(2, false), (3, false), (5, false)]
 }
