@@ -119,7 +119,8 @@ cells, and for the points and numbers that a cell spells out.
   it's printed, the options, and the exit codes for a bad option and for lost output.
 - At size: test/city.sh screens 20,000 tickets against 500,000 cable segments and 10,000 areas,
   which takes about a second and 300 MB. test/ragged.sh screens surveyed trenches and seams of up to
-  50,000 corners, running in several directions, which take a few seconds each.
+  50,000 corners, running in several directions, which take a few seconds each. test/damaged.sh
+  screens 200,000 tickets among stray quotes and long remarks, in about two seconds and 300 MB.
 
 ## What's checked at run time
 
