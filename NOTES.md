@@ -1,12 +1,7 @@
 # Notes
 
 ## Open questions about the spec
-- **Which verdict does a ticket get when it both touches a cable and leaves coverage?** It gets REVIEW, with its known cables listed, since marking those alone doesn't make the dig safe.
-- **Is a ticket that ends exactly on the edge of coverage "beyond" it?** Here it isn't. An area includes its border, so a ticket may also cross the seam between two areas that meet exactly.
-- **What should happen when a map is damaged?** The run stops, and no ticket is reported. Skipping one route could clear a dig on top of it.
-- **Should more of what other programs export be accepted?** A hole that touches its outer ring at one point, a Z coordinate and a number such as 7.498798913309288e-33 each send a ticket to review, and stop the run if they're in a map.
-- **Are ids that only look alike the same?** Here they aren't, if they differ in case, in how an accent is encoded or in an unseen character inside them. So one may be CLEAR and the other LOCATE.
-- **Do maps ever pile up?** 200 areas that all overlap one ticket, or one area with 10,000 holes in a line from south to north, take about 15 seconds, and the time grows steeply from there.
+- **Should the report say when lines were joined?** It doesn't. Two stray quotes can make a remark of a row whose shape isn't quoted, such as a ticket with no outline yet, and that row is then lost without a word. Nothing tells it from a real remark.
 
 ## Rules that must always hold
 1. If my excavation touches a widened route, even at one point, that cable is listed.
@@ -22,6 +17,8 @@
 ## Other rules that a user would notice
 - Tickets are reported in the file's order. Each one's cables are sorted by name, and named once.
 - A ticket whose id is blank, or the same as another's, goes to review. Ids and cable names are compared exactly, apart from spaces of any kind around them, such as no-break and zero-width ones.
+- A ticket that touches a cable and leaves coverage is REVIEW, with its cables listed.
+- An area includes its border, so a ticket may end on the edge of coverage, or cross the seam between two areas that meet exactly.
 - A malformed outline whose points can be read lists the cables that touch an upright rectangle around each of its parts. One that can't be read lists none, and says so. Neither is checked for coverage.
 - A damaged ticket row counts as an unreadable outline, even if only a remark is at fault. It keeps its id whatever the order of the columns, unless the damage hides which cell that is. Its last note is `the line reads: ` and the line without its ending, with control characters shown as in names. A row whose only fault is its shape or id has no such note.
 - An undamaged row whose id is a piece of a damaged line has `its id is also on damaged line N` as its last reason, naming the first such line. That's left out if its id is blank or shared.

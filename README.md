@@ -70,6 +70,12 @@ ticket whose id is one of the pieces goes to review too.
 - Two stray quotes can look just like a remark of several lines. The lines from one to the other are
   then read as one row, and any other row among them is lost, in a map too. That never happens to an
   undamaged row whose shape is quoted and readable.
+- Z values, holes that touch a ring, and overlong numbers such as 7.498798913309288e-33 aren't
+  accepted. Each sends a ticket to review, and stops the run if it's in a map.
+- Ids that only look alike are different, as when they differ in case, in how an accent is encoded or
+  in an unseen character inside them. So one may be CLEAR and the other LOCATE.
+- Maps that pile up are slow. 200 areas over one ticket, or one area with 10,000 holes in a line from
+  south to north, take 15 to 30 seconds, and the time grows steeply from there.
 
 ## What's proved
 
@@ -109,8 +115,8 @@ cells, and for the points and numbers that a cell spells out.
   accepted, that no cable is listed needlessly, and that a cable that may lie at a dug spot is listed.
 - Against that model, from the text of three generated files to the printed report: that valid files
   are accepted, that cells are taken from the right columns, that cables are sorted and named once,
-  that a malformed outline's rectangles are the smallest, which reasons and notes are given, and the
-  line of totals.
+  that a malformed outline's rectangles are the smallest, which reasons and notes an undamaged row
+  gets, and the line of totals.
 - On generated text: that numbers and WKT are read exactly and in full, that a file that's cut in
   the middle of a cell is noticed, that a slip in another cell's quotes doesn't change an id, that
   an id hidden in a damaged line is found, that lines are joined just where they should be, and that

@@ -54,6 +54,14 @@ test "a damaged row makes a malformed ticket, even if its outline can be read" {
   ]
 }
 
+test "ids that only look alike are different, even on a damaged line" {
+  twin = each("É-1", "e\u{301}-1", "é\u{200b}-1")
+  expect tickets("ticket,outline\né-1,none\n{twin},none{each("", ",")}\n") is [
+    Ticket { is_id_shared: false, id_also_on_line: none, .. },
+    Ticket { is_id_shared: false, .. },
+  ]
+}
+
 // Spoils the quotes of a ticket's outline or remark, as a hand or a careless program might.
 fn with_slip(edit rng: random.Rng, outline: Str) -> (Text, Text) {
   remark = "by the gate (north)"
