@@ -122,6 +122,9 @@ pub fn cable_map(text: Str) -> CableMap {
   }
 
   routes = rows.flat_map(row => routes_in(row))
+
+  // This step makes the proof quicker and steadier.
+  prove every row in rows { has_routes_of(routes, row) }
   if routes.is_empty() { fail BadLine { line: 1, why: no_cables } }
   CableMap(routes)
 }
