@@ -55,6 +55,15 @@ spec fn has_route(routes: [Route], cable: Str, uncertainty: Integer, points: [Po
   }
 }
 
+proof fn more_routes_keep_a_row(own: [Route], all: [Route], row: Row) {
+  require has_routes_of(own, row),
+    every route in own {
+      any other in all { identical(other, route) }
+    }
+
+  claim has_routes_of(all, row)
+}
+
 // The row is undamaged, and these are the polygons in it.
 spec fn are_areas_of(areas: [Polygon], row: Row) -> Bool {
   row.fault is none and row.cells is [text] and screening.are_drawn_in(areas, text)
@@ -121,10 +130,12 @@ pub fn cable_map(text: Str) -> CableMap {
     fail if sheet.has_rows(text) { e } else { BadLine { ..e, why: "{e.why}; {no_cables}" } }
   }
 
-  routes = rows.flat_map(row => routes_in(row))
+  by_row = rows.map(row => routes_in(row))
+  routes = by_row.flat_map(each => each)
+  prove every at, row in rows { has_routes_of(routes, row) } by {
+    more_routes_keep_a_row(by_row[at], routes, row)
+  }
 
-  // This step makes the proof quicker and steadier.
-  prove every row in rows { has_routes_of(routes, row) }
   if routes.is_empty() { fail BadLine { line: 1, why: no_cables } }
   CableMap(routes)
 }
