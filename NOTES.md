@@ -1,27 +1,32 @@
 # Notes
 
 ## Open questions about the spec
-- **Should the report say when lines were joined?** It doesn't. Two stray quotes can make a remark of a row whose shape isn't quoted, such as a ticket with no outline yet, and that row is then lost without a word. Nothing tells it from a real remark.
+- **Should an outline of no known kind be told of points and lines?** Its reason is still `expected POLYGON or MULTIPOLYGON`, since an unreadable shape keeps its reason. A clerk who misspells POINT may take that to mean that poles aren't accepted.
 
 ## Rules that must always hold
-1. If my excavation touches a widened route, even at one point, that cable is listed.
+1. If any ground within my reach, which is my buffer plus the margin, touches a widened route, even at one point, that cable is listed.
 2. A cable that lies wholly inside my outline is listed too.
-3. If any part of my excavation is off the maps, I'm never cleared, and the known cables are still listed.
+3. If any ground within my reach is off the maps, I'm never cleared, and the known cables are still listed.
 4. A malformed outline always goes to review, and doesn't hold up the other tickets.
 5. Rounding never clears a ticket or drops a cable.
 6. No ticket is left out of the report, and none is cleared against a map that couldn't be read in full. README.md's limits say where this falls short.
 7. No dig is cleared against a cable file that has no cables.
 8. Every damaged ticket line is shown in full, and no ticket is cleared if its id is one of that line's pieces.
-9. A stray quote never swallows an undamaged row whose shape is quoted and readable.
+9. A stray quote never swallows an undamaged row whose shape is readable, quoted or not.
+10. Raising the margin never drops a cable or clears a ticket.
 
 ## Other rules that a user would notice
 - Tickets are reported in the file's order. Each one's cables are sorted by name, and named once.
 - A ticket whose id is blank, or the same as another's, goes to review. Ids and cable names are compared exactly, apart from spaces of any kind around them, such as no-break and zero-width ones.
 - A ticket that touches a cable and leaves coverage is REVIEW, with its cables listed.
 - An area includes its border, so a ticket may end on the edge of coverage, or cross the seam between two areas that meet exactly.
-- A malformed outline whose points can be read lists the cables that touch an upright rectangle around each of its parts. One that can't be read lists none, and says so. Neither is checked for coverage.
-- A damaged ticket row counts as an unreadable outline, even if only a remark is at fault. It keeps its id whatever the order of the columns, unless the damage hides which cell that is. Its last note is `the line reads: ` and the line without its ending, with control characters shown as in names. A row whose only fault is its shape or id has no such note.
+- A cable is listed just when its route is no farther from the shape than the reach plus its uncertainty. A polygon includes its inside.
+- Each part of a shape whose dig leaves the maps gives one reason. A part with a reach may also give it if it would leave them with 2% more reach, or with 0.001 more. The spot is unmapped and within that larger reach.
+- An unreadable shape or a malformed polygon keeps its reason, whatever its buffer. Otherwise the reason is the first of these that applies to any part: a line has one point, a line is closed and has some other point, the buffer isn't a number of 0 or more, or a point or line has no buffer above 0. A margin doesn't make up for that.
+- A malformed outline whose points can be read lists the cables within reach of an upright rectangle around each of its parts, with a bad buffer counted as 0. One that can't be read lists none, and says so. Neither is checked for coverage.
+- A damaged ticket row counts as an unreadable outline, even if only a remark is at fault. It keeps its id whatever the order of the columns, unless the damage hides which cell that is. Its last note is `the line reads: ` and the line without its ending, with control characters shown as in names. A row whose only fault is its shape, buffer or id has no such note.
 - An undamaged row whose id is a piece of a damaged line has `its id is also on damaged line N` as its last reason, naming the first such line. That's left out if its id is blank or shared.
+- Lines of the ticket file aren't joined if a cell that would span them has a readable shape as a piece, cutting at line breaks too, or if one of them is an undamaged row with a readable shape. The report doesn't say when lines were joined.
 - Several rows may name the same cable, each with its own uncertainty. An uncertainty may be 0, but not blank or negative.
 - A route needs two points, which may be the same. Its widened ends and bends are round.
 - The parts of a MULTIPOLYGON may overlap, and so may mapped areas. A hole in an outline isn't dug, and a hole in an area isn't mapped, unless another area covers it.
