@@ -61,7 +61,21 @@ pub fn Bounds.of_point(point: Point) -> Bounds {
 pub fn Bounds.around(segment: Segment, reach: Integer) -> Bounds {
   claim result.holds(segment, reach.value())
 
-  Bounds { left, right, bottom, top } = Bounds.of_segment(segment)
+  Bounds.of_segment(segment).widened(reach)
+}
+
+// This box has all that lies within `reach` of the other.
+pub spec fn Bounds.surrounds(self, other: Bounds, reach: Int) -> Bool {
+  edge(@left) <= edge(other.left) - reach
+    and edge(other.right) + reach <= edge(@right)
+    and edge(@bottom) <= edge(other.bottom) - reach
+    and edge(other.top) + reach <= edge(@top)
+}
+
+pub fn Bounds.widened(self, reach: Integer) -> Bounds {
+  claim result.surrounds(self, reach.value())
+
+  Bounds { left, right, bottom, top } = self
   margin = cell(reach) + 1  // Rounds up.
   Bounds { left: left - margin, right: right + margin, bottom: bottom - margin, top: top + margin }
 }
@@ -105,10 +119,11 @@ pub proof fn near_segments_overlap(
   a_box: Bounds,
   b: Segment,
   b_box: Bounds,
-  reach: Int,
+  a_reach: Int,
+  b_reach: Int,
 ) {
-  require reach >= 0, a_box.holds(a, 0), b_box.holds(b, reach)
-  claim if geometry.come_within(a, b, reach) { a_box.overlaps(b_box) }
+  require a_reach >= 0, b_reach >= 0, a_box.holds(a, a_reach), b_box.holds(b, b_reach)
+  claim if geometry.come_within(a, b, a_reach + b_reach) { a_box.overlaps(b_box) }
 
-  if geometry.come_within(a, b, reach) { near_on_each_axis(a, b, reach) }
+  if geometry.come_within(a, b, a_reach + b_reach) { near_on_each_axis(a, b, a_reach + b_reach) }
 }

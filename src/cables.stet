@@ -5,7 +5,8 @@ import big { Integer }
 import ./bounds { Bounds }
 import ./geometry { Point, Segment }
 import ./index { Index }
-import ./polygon { Polygon }
+import ./polygon
+import ./shapes { Part }
 
 // One unbroken line on the map. A cable may have several.
 pub type Route {
@@ -27,34 +28,38 @@ pub fn Route.new(cable: Str, uncertainty: Integer, points: [Point]) -> Route {
   Route { cable, uncertainty, segments, index: Index(boxes) }
 }
 
-// The widened route reaches the dig's border, or one of its segments starts inside the dig.
-pub spec fn Route.needs_locate(self, dig: Polygon) -> Bool {
-  any segment in @segments { segment_needs_locate(segment, @uncertainty.value(), dig) }
+// The widened route comes within `reach` of the dig's sides, or one of its segments starts inside
+// the dig.
+pub spec fn Route.needs_locate(self, dig: Part, reach: Int) -> Bool {
+  any segment in @segments {
+    segment_needs_locate(segment, @uncertainty.value() + reach, dig)
+  }
 }
 
-pub spec fn segment_needs_locate(segment: Segment, uncertainty: Int, dig: Polygon) -> Bool {
+pub spec fn segment_needs_locate(segment: Segment, distance: Int, dig: Part) -> Bool {
   dig.has_inside(segment.start)
-    or any side in dig.sides { geometry.come_within(side, segment, uncertainty) }
+    or any side in dig.sides() { geometry.come_within(side, segment, distance) }
 }
 
-fn Route.touches(self, dig: Polygon) -> Bool {
-  claim if @needs_locate(dig) { result }
+fn Route.touches(self, dig: Part, reach: Integer, extent: Bounds) -> Bool {
+  proved require reach.value() >= 0 and extent.surrounds(dig.index().extent, reach.value())
+  claim if @needs_locate(dig, reach.value()) { result }
 
-  proof route_within_extent(self, dig)
-  @index.find(dig.index.extent).any(at => @segment_touches(at, dig))
+  proof route_within_extent(self, dig, reach.value(), extent)
+  distance = @uncertainty.add(reach)
+  @index.find(extent).any(at => segment_touches(@segments[at], distance, dig))
 }
 
-fn Route.segment_touches(self, at: Size, dig: Polygon) -> Bool {
-  require at < @segments.size
-  claim if segment_needs_locate(@segments[at], @uncertainty.value(), dig) { result }
+fn segment_touches(segment: Segment, distance: Integer, dig: Part) -> Bool {
+  proved require distance.value() >= 0
+  claim if segment_needs_locate(segment, distance.value(), dig) { result }
 
-  segment = @segments[at]
-  box = @index.boxes[at]
-  proof near_sides_overlap(segment, box, @uncertainty.value(), dig)
+  box = Bounds.around(segment, distance)
+  proof near_sides_overlap(segment, box, distance.value(), dig)
 
   // A segment that stays clear of the border is wholly inside or wholly outside, so one end tells.
   // That test comes last, since its ray may cross most of a ragged border.
-  dig.index.find(box).any(side => geometry.are_near(dig.sides[side], segment, @uncertainty))
+  dig.index().find(box).any(side => geometry.are_near(dig.sides()[side], segment, distance))
     or dig.encloses(segment.start)
 }
 
@@ -68,31 +73,35 @@ pub fn CableMap.new(take routes: List<Route>) -> CableMap {
   CableMap { index: Index(routes.map(route => route.index.extent)), routes }
 }
 
-// Returns the names of the cables to locate before digging in these polygons, in order, each once.
-pub fn CableMap.cables_touching(self, digs: [Polygon]) -> List<Text> {
+// Returns the names of the cables to locate before digging within `reach` of these parts, in order,
+// each once.
+pub fn CableMap.cables_touching(self, digs: [Part], reach: Integer) -> List<Text> {
+  require reach.sign() >= 0
   claim every dig in digs {
     every route in @routes {
-      if route.needs_locate(dig) { result.has(route.cable) }
+      if route.needs_locate(dig, reach.value()) { result.has(route.cable) }
     }
   }
 
-  var names = digs.flat_map(dig => @routes_touching(dig).map(at => @routes[at].cable))
+  var names = digs.flat_map(dig => @routes_touching(dig, reach).map(at => @routes[at].cable))
   names.sort()
   names.dedup()
   names
 }
 
-fn CableMap.routes_touching(self, dig: Polygon) -> List<Size> {
+fn CableMap.routes_touching(self, dig: Part, reach: Integer) -> List<Size> {
+  proved require reach.value() >= 0
   claim every at in result { at < @routes.size }
   claim every at, route in @routes {
-    if route.needs_locate(dig) { result.has(at) }
+    if route.needs_locate(dig, reach.value()) { result.has(at) }
   }
 
+  extent = dig.index().extent.widened(reach)
   prove every route in @routes {
-    if route.needs_locate(dig) { route.index.extent.overlaps(dig.index.extent) }
+    if route.needs_locate(dig, reach.value()) { route.index.extent.overlaps(extent) }
   } by {
-    route_within_extent(route, dig)
+    route_within_extent(route, dig, reach.value(), extent)
   }
 
-  @index.find(dig.index.extent).filter(at => @routes[at].touches(dig))
+  @index.find(extent).filter(at => @routes[at].touches(dig, reach, extent))
 }

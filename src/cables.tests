@@ -1,6 +1,8 @@
 import random
 import ./length
 import ./model
+import ./polygon { Polygon }
+import ./shapes { Line }
 import ./wkt
 
 const square = "POLYGON ((0 0, 10 0, 10 10, 0 10, 0 0))"
@@ -9,8 +11,14 @@ fn route(cable: Str, uncertainty: Str, points: Str) -> Route {
   Route(cable, length.parse(uncertainty), wkt.lines("LINESTRING {points}")[0])
 }
 
-fn listed(outline: Str, routes: List<Route>) -> List<Text> {
-  CableMap(routes).cables_touching(wkt.polygons(outline).map(drawing => Polygon(drawing.rings)))
+fn listed(outline: Str, routes: List<Route>, reach: Str = "0") -> List<Text> {
+  parts = wkt.polygons(outline).map(drawing => Part.area(Polygon(drawing.rings)))
+  CableMap(routes).cables_touching(parts, length.parse(reach))
+}
+
+fn listed_along(points: Str, routes: List<Route>, reach: Str) -> List<Text> {
+  line = Line(wkt.lines("LINESTRING {points}")[0])
+  CableMap(routes).cables_touching([:line(line)], length.parse(reach))
 }
 
 fn is_listed(outline: Str, uncertainty: Str, points: Str) -> Bool {
@@ -39,6 +47,18 @@ test "a cable in a hole is listed only if it may reach the dig" {
   expect is_listed(frame, "2", "(4 5, 6 5)")
 }
 
+test "the reach adds to the uncertainty, exactly, and is round" {
+  routes: List<Route> = [route("a", "1", "(13 14, 30 14)")]
+  (reach, expected) = each(("4", 1), ("3.{"9".repeat(40)}", 0))
+  expect listed(square, routes, reach).size == expected
+  expect listed_along(each("(10 10)", "(10 10, 10 10)", "(0 0, 10 10, 18 4)"), routes, reach).size
+    == expected
+}
+
+test "a line has no inside" {
+  expect listed_along("(0 0, 0 10, 10 10, 10 0, 0 1)", [route("a", "1", "(4 5, 6 5)")], "1") == []
+}
+
 test "every part of an outline counts, and a cable is named once" {
   parts = "MULTIPOLYGON (((0 0, 9 0, 0 9, 0 0)), ((20 0, 29 0, 20 9, 20 0)))"
   routes: List<Route> = [
@@ -52,17 +72,24 @@ test "every part of an outline counts, and a cable is named once" {
 
 test "the model lists the same cables" (seed: u64) {
   var rng = random.new(seed), routes = List<Route>(), expected = List<Text>()
+  var expected_along = List<Text>()
   dig = model.random_shape(edit rng)
+  trench = model.random_huddle(edit rng, each(1, 4), 4)
+  reach = each(0..3)
   for number in 10..50 {
     count = 2 + rng.below(2)
     size = if number % 2 == 0 { 8 } else { 1 }  // A short route may fit in a hole.
     corners = model.random_huddle(edit rng, count, size)
     uncertainty = rng.below(3)
     routes.push(route("{number}", "{uncertainty}", model.path_text(corners)))
-    if model.needs_locate(dig, corners, uncertainty) { expected.push("{number}") }
+    if model.needs_locate(dig, corners, uncertainty + reach) { expected.push("{number}") }
+    if model.passes_near(model.trench_lines(trench), corners, uncertainty + reach) {
+      expected_along.push("{number}")
+    }
   }
 
-  expect listed(model.polygon_text(dig), routes) == expected
+  expect listed(model.polygon_text(dig), routes, "{reach}") == expected
+  expect listed_along(model.path_text(trench), routes, "{reach}") == expected_along
 }
 
 // The model and the claims both reason from the border. This asks only what a spade could hit.

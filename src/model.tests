@@ -160,10 +160,18 @@ pub fn polygon_text(rings: Shape) -> Text {
   "POLYGON ({rings.map(ring => path_text(ring + [ring[0]])).join(", ")})"
 }
 
-pub fn needs_locate(dig: Shape, route: [Corner], uncertainty: Int) -> Bool {
-  border(dig).any(side => path_lines(route).any(line => are_within(side, line, uncertainty)))
+// `distance` is the route's uncertainty plus the dig's reach.
+pub fn needs_locate(dig: Shape, route: [Corner], distance: Int) -> Bool {
+  passes_near(border(dig), route, distance)
     or route.all(corner => is_inside(dig, corner.x, corner.y, 1))
 }
+
+pub fn passes_near(sides: [Line], route: [Corner], distance: Int) -> Bool {
+  sides.any(side => path_lines(route).any(line => are_within(side, line, distance)))
+}
+
+// One corner makes a line of no length.
+pub fn trench_lines(corners: [Corner]) -> List<Line> { path_lines([corners[0]] + corners) }
 
 // The fraction `part / whole` of the way along a line.
 data Share { part: Int, whole: Int }

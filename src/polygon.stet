@@ -233,7 +233,7 @@ fn Polygon.check_contacts(self, links: [Link]) {
     }
 
     prove every other in 0..@sides.size { is_fair_pair(@sides, links, at, other) } by {
-      bounds.near_segments_overlap(side, @index.boxes[at], @sides[other], @index.boxes[other], 0)
+      bounds.near_segments_overlap(side, @index.boxes[at], @sides[other], @index.boxes[other], 0, 0)
     }
   }
 

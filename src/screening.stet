@@ -1,8 +1,10 @@
 // Decides what each ticket needs.
+import big { Integer }
 import ./cables { CableMap }
 import ./coverage { Coverage }
 import ./geometry { Point }
 import ./polygon { Polygon }
+import ./shapes { Part }
 import ./wkt
 
 pub type Outline =
@@ -88,7 +90,7 @@ pub fn screen(ticket: Ticket, map: CableMap, coverage: Coverage) -> Finding {
   // Every cable that needs a locate is listed, even on a ticket that goes to review.
   claim every dig in ticket.outline.digs() {
     every route in map.routes {
-      if route.needs_locate(dig) {
+      if route.needs_locate(:area(dig), 0) {
         result.cables.has(route.cable) and result.verdict() != :clear
       }
     }
@@ -131,11 +133,11 @@ fn screen_outline(outline: Outline, map: CableMap, coverage: Coverage) -> Findin
       reasons_for_review: parts
         .filter_map(dig => coverage.unmapped_spot(dig))
         .map(spot => Reason.beyond_coverage(spot)),
-      cables: map.cables_touching(parts),
+      cables: map.cables_touching(parts.map(area => Part.area(area)), Integer.from_int(0)),
     }
     :misshapen(why, rectangles) => Finding {
       reasons_for_review: [:misshapen_outline(why)],
-      cables: map.cables_touching(rectangles),
+      cables: map.cables_touching(rectangles.map(area => Part.area(area)), Integer.from_int(0)),
     }
     :unreadable(why) => Finding { reasons_for_review: [:unreadable_outline(why)], cables: [] }
   }

@@ -65,7 +65,7 @@ fn cuts_at(sides: [Segment], at: Size, nearby: Index) -> List<Ratio> {
 
   prove every other in at + 1..sides.size { has_crossing(found, side, sides[other]) } by {
     crossing_sides_touch(side, sides[other])
-    bounds.near_segments_overlap(side, nearby.boxes[at], sides[other], nearby.boxes[other], 0)
+    bounds.near_segments_overlap(side, nearby.boxes[at], sides[other], nearby.boxes[other], 0, 0)
   }
 
   found
