@@ -135,8 +135,15 @@ pub spec fn Polygon.is_rectangle_around(self, points: [Point]) -> Bool {
 pub fn Polygon.rectangle(low: Point, high: Point) -> Polygon {
   claim result.is_rectangle(low, high)
 
-  corners = [low, Point { x: high.x, y: low.y }, high, Point { x: low.x, y: high.y }, low]
-  sides = geometry.segments_through(corners)
+  Polygon.through([low, Point { x: high.x, y: low.y }, high, Point { x: low.x, y: high.y }])
+}
+
+// Joins each corner to the next, and the last to the first. It lets the sides cross and touch.
+pub fn Polygon.through(corners: [Point]) -> Polygon {
+  require corners.size > 0
+  claim result.sides == geometry.path_through(corners + [corners[0]])
+
+  sides = geometry.segments_through(corners + [corners[0]])
   proof loop_keeps_closed([], sides)
   with_sides(sides)
 }
