@@ -6,15 +6,19 @@
 //
 // A ragged border that runs north makes many strips, and crosses each of them many times. Such a
 // dig is first halved into bands, until each has few enough sides.
+//
+// The ground within a reach of a shape is its inside, if it has one, and a halo around each side.
 part proofs/coverage
 
 import big { Integer }
 import ./bands
 import ./bounds { Bounds }
 import ./geometry { Point, Segment }
+import ./halos
 import ./index { Index }
 import ./polygon { Polygon }
 import ./ratio { Fraction, Ratio, at_most, less, whole }
+import ./shapes { Part }
 import ./spans { Span }
 import ./strips
 import ./windows
@@ -63,6 +67,30 @@ pub fn Coverage.unmapped_spot(self, dig: Polygon) -> Point? {
   } else {
     @spot_in_strips(dig)
   }
+}
+
+// Returns a spot that no area covers, if there's one within `reach` of the part. It may also return
+// one that's farther, by up to 2% or by 0.001.
+pub fn Coverage.unmapped_spot_near(self, dig: Part, reach: Integer) -> Point? {
+  require reach.sign() >= 0
+
+  if dig is :area(area) and @unmapped_spot(area) is some(spot) { return spot }
+  if reach.is_zero() { return none }
+  @spot_in_halos(dig.sides(), reach)
+}
+
+// One box rules out many halos at once, so they're only drawn close to unmapped ground.
+fn Coverage.spot_in_halos(self, sides: [Segment], reach: Integer) -> Point? {
+  require reach.sign() > 0
+
+  if sides.is_empty() { return none }
+  window = halos.bounds_of(sides, reach)
+  if windows.filling(window).all(box => @unmapped_spot(box) is none) { return none }
+  if sides is [side] { return @unmapped_spot(halos.around(side, reach)) }
+
+  local = @seen_through(window, window)
+  half = sides.size / 2
+  local.spot_in_halos(sides[..half], reach) else local.spot_in_halos(sides[half..], reach)
 }
 
 fn Coverage.survey(self, dig: Polygon, window: Bounds) -> bands.Survey {

@@ -1,7 +1,8 @@
 import big { Integer }
 import random
 import ./length
-import ./model { Shape }
+import ./model { Corner, Shape }
+import ./shapes { Line }
 import ./wkt
 
 fn parse(text: Str) -> Polygon { Polygon(wkt.polygons(text)[0].rings) }
@@ -75,10 +76,14 @@ test "the longest coordinates don't outgrow a fraction" {
 
 // Moves the model's grid to lie around the origin, and scales it. Neither changes what's covered.
 fn placed(rings: Shape, exponent: Int) -> Polygon {
-  Polygon(rings.map(ring => (ring + [ring[0]]).map(corner => Point {
+  Polygon(rings.map(ring => placed_points(ring + [ring[0]], exponent)))
+}
+
+fn placed_points(corners: [Corner], exponent: Int) -> List<Point> {
+  corners.map(corner => Point {
     x: length.parse("{corner.x - 4}e{exponent}"),
     y: length.parse("{corner.y - 4}e{exponent}"),
-  })))
+  })
 }
 
 fn whole_grid_with_a_hole(edit rng: random.Rng) -> Shape {
@@ -171,4 +176,79 @@ test "the thinnest gap is found anywhere along a ragged trench" {
 test "a dig isn't halved for areas that would be in both halves" {
   diamond = parse("POLYGON ((0 5, 3 1, 5 0, 7 1, 10 5, 7 9, 5 10, 3 9, 0 5))")
   expect not Coverage(List.filled(100, diamond)).survey(diamond, diamond.index.extent).is_crowded()
+}
+
+fn line_through(points: Str) -> Part { :line(Line(wkt.lines("LINESTRING {points}")[0])) }
+
+fn check_near(dig: Part, reach: Str, areas: [Text]) -> Text {
+  coverage = Coverage(areas.map(rings => parse("POLYGON ({rings})")))
+  coverage.unmapped_spot_near(dig, length.parse(reach)).map(spot => spot.rough_text())
+    else "covered"
+}
+
+test "a reach may end on the edge of the maps, but not the least bit beyond" {
+  area = box("0", "0", "10", "10")
+  inner = parse("POLYGON ({box("2", "2", "8", "8")})")
+  dig = each(line_through("(8 5)"), line_through("(5 5, 5 2, 4 4)"), Part.area(inner))
+  expect check_near(dig, "2", [area]) == "covered"
+  expect check_near(dig, "2.{"0".repeat(39)}1", [area]) != "covered"
+}
+
+test "a reach shrinks a polygon's hole, and a line has no inside" {
+  pitted = "{box("-9", "-9", "19", "19")}, (5 5, 5.0002 5, 5 5.0002, 5 5)"
+  frame = parse("POLYGON ({box("0", "0", "10", "10")}, {box("2", "2", "8", "8")})")
+  dig = each(Part.area(frame), line_through("(2 2, 8 2, 8 8, 2 8, 2 3)"))
+  expect check_near(dig, "2.9", [pitted]) == "covered"
+  expect check_near(dig, "3", [pitted]) == "(5 5)"
+  expect check_near(:area(parse("POLYGON ({box("0", "0", "10", "10")})")), "1", [pitted]) == "(5 5)"
+}
+
+test "the longest reach doesn't outgrow a box or a fraction" {
+  (a, b, c) = (longest("9"), longest("7"), longest("3"))
+  area = "(-{b} {c}, -{c} -{a}, {a} {b}, -{b} {c})"
+  dig = line_through("(-{a} -{a}, {b} -{c}, {a} {a})")
+  expect Coverage([parse("POLYGON ({area})")]).unmapped_spot_near(dig, length.parse(a).mul_int(2))
+    is not none
+}
+
+// Most of the grid, so that many digs have room for some reach.
+fn random_roomy_maps(edit rng: random.Rng) -> List<Shape> {
+  var areas: List<Shape> = [model.with_random_holes(edit rng, model.square(0, 8))]
+  if rng.below(2) == 0 { areas = [[model.random_roomy_ring(edit rng)]] }
+  for _ in 0..rng.below(4) { areas.push(model.random_shape(edit rng)) }
+  areas
+}
+
+// The reaches are just around the two limits, and between them, where either answer is allowed.
+test "the model agrees on how far a dig may reach, and more reach never helps" (seed: u64) {
+  var rng = random.new(seed)
+  areas = random_roomy_maps(edit rng)
+  corners = model.random_huddle(edit rng, each(1, 2, 3, 7), 3)
+  is_area = corners.size == 3 and model.is_simple(corners) and model.is_covered([corners], areas)
+  dig: Part = if is_area {
+    :area(placed([corners], 0))
+  } else {
+    :line(Line(placed_points(corners, 0)))
+  }
+
+  lines = if is_area { model.ring_lines(corners) } else { model.trench_lines(corners) }
+  clearance = model.clearance(lines, areas)
+  coverage = Coverage(areas.map(area => placed(area, 0)))
+
+  var was_covered = true
+  for share in [0.5, 0.98, 0.985, 0.99, 0.995, 1.0, 1.000001, 2.0] {
+    text = (clearance * share + 1e-7).to_fixed(12)
+    reach = text.to_float() else panic("it was a float")
+    found = coverage.unmapped_spot_near(dig, length.parse(text))
+    if found is some(spot) {
+      (x, y) = (on_fine_grid(spot.x, 0), on_fine_grid(spot.y, 0))
+      expect not model.is_mapped(areas, x, y, fine_scale)
+      on_grid = model.Spot { x: F64(x) / F64(fine_scale), y: F64(y) / F64(fine_scale) }
+      expect model.distance_to(on_grid, lines) <= model.larger_reach(reach)
+    } else {
+      expect was_covered and reach < clearance + model.blur
+    }
+
+    was_covered = found is none
+  }
 }

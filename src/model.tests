@@ -176,32 +176,49 @@ pub fn trench_lines(corners: [Corner]) -> List<Line> { path_lines([corners[0]] +
 // The fraction `part / whole` of the way along a line.
 data Share { part: Int, whole: Int }
 
-// Cuts every side wherever the line of another crosses it, and probes a hair's breadth to each side
-// of each piece's middle. Any unmapped patch has such a piece on its border.
-pub fn is_covered(dig: Shape, areas: [Shape]) -> Bool {
-  hair = 1_000_000
-  lines = border(dig) + areas.flat_map(area => border(area))
+// A piece of a line, between two cuts.
+data Piece { line: Line, before: Share, after: Share }
+
+// Cuts every side wherever the line of another crosses it.
+fn pieces_of(lines: [Line]) -> List<Piece> {
+  var pieces = List<Piece>()
   for line in lines {
-    Line { a, b } = line
     cuts = cuts_along(line, lines)
     for at in 1..cuts.size {
       (before, after) = (cuts[at - 1], cuts[at])
-      if a == b or before.part * after.whole == after.part * before.whole { continue }
-      part = (before.part * after.whole + after.part * before.whole) * hair
-      scale = 2 * before.whole * after.whole * hair
-      for side in [-1, 1] {
-        x = a.x * scale + (b.x - a.x) * part - (b.y - a.y) * side
-        y = a.y * scale + (b.y - a.y) * part + (b.x - a.x) * side
-        if is_dug_and_unmapped(dig, areas, x, y, scale) { return false }
-      }
+      if line.a == line.b or before.part * after.whole == after.part * before.whole { continue }
+      pieces.push(Piece { line, before, after })
     }
   }
 
-  true
+  pieces
+}
+
+// Probes a hair's breadth to each side of the piece's middle.
+fn Piece.is_beside(self, has: fn(Int, Int, Int) -> Bool) -> Bool {
+  hair = 1_000_000
+  Line { a, b } = @line
+  part = (@before.part * @after.whole + @after.part * @before.whole) * hair
+  scale = 2 * @before.whole * @after.whole * hair
+  [-1, 1].any(side => {
+    x = a.x * scale + (b.x - a.x) * part - (b.y - a.y) * side
+    y = a.y * scale + (b.y - a.y) * part + (b.x - a.x) * side
+    has(x, y, scale)
+  })
+}
+
+// Any unmapped patch has a piece of some side on its border.
+pub fn is_covered(dig: Shape, areas: [Shape]) -> Bool {
+  not pieces_of(border(dig) + areas.flat_map(area => border(area)))
+    .any(piece => piece.is_beside((x, y, scale) => is_dug_and_unmapped(dig, areas, x, y, scale)))
+}
+
+pub fn is_mapped(areas: [Shape], x: Int, y: Int, scale: Int) -> Bool {
+  areas.any(area => is_inside(area, x, y, scale))
 }
 
 pub fn is_dug_and_unmapped(dig: Shape, areas: [Shape], x: Int, y: Int, scale: Int) -> Bool {
-  is_inside(dig, x, y, scale) and not areas.any(area => is_inside(area, x, y, scale))
+  is_inside(dig, x, y, scale) and not is_mapped(areas, x, y, scale)
 }
 
 fn cuts_along(line: Line, others: [Line]) -> List<Share> {
@@ -216,3 +233,52 @@ fn cuts_along(line: Line, others: [Line]) -> List<Share> {
   cuts.sort_with((p, q) => p.part * q.whole < q.part * p.whole)
   cuts
 }
+
+// Distances aren't whole numbers, so the rest is only good to within `blur`.
+pub const blur = 1e-9
+
+pub data Spot { x: F64, y: F64 }
+
+fn spot_on(line: Line, share: Share) -> Spot {
+  progress = F64(share.part) / F64(share.whole)
+  Spot {
+    x: F64(line.a.x) + F64(line.b.x - line.a.x) * progress,
+    y: F64(line.a.y) + F64(line.b.y - line.a.y) * progress,
+  }
+}
+
+fn ends(line: Line) -> (Spot, Spot) {
+  (Spot { x: F64(line.a.x), y: F64(line.a.y) }, Spot { x: F64(line.b.x), y: F64(line.b.y) })
+}
+
+fn distance_between(p: Spot, a: Spot, b: Spot) -> F64 {
+  (run, rise) = (b.x - a.x, b.y - a.y)
+  progress = (p.x - a.x) * run + (p.y - a.y) * rise
+  share = if progress <= 0.0 { 0.0 } else { min(progress / (run * run + rise * rise), 1.0) }
+  ((a.x + run * share - p.x).powi(2) + (a.y + rise * share - p.y).powi(2)).sqrt()
+}
+
+pub fn distance_to(spot: Spot, lines: [Line]) -> F64 {
+  lines.map(line => distance_between(spot, ends(line).0, ends(line).1)).min() else F64.infinity()
+}
+
+// How far some lines that join up are from the nearest unmapped ground. The maps' sides are cut
+// where the lines cross them, so the nearest spots include an end of a piece or of a line.
+pub fn clearance(lines: [Line], areas: [Shape]) -> F64 {
+  if not is_mapped(areas, lines[0].a.x, lines[0].a.y, 1) { return 0.0 }
+  var least = F64.infinity()
+  for piece in pieces_of(lines + areas.flat_map(area => border(area))) {
+    if not piece.is_beside((x, y, scale) => not is_mapped(areas, x, y, scale)) { continue }
+    (from, to) = (spot_on(piece.line, piece.before), spot_on(piece.line, piece.after))
+    least = min(least, min(distance_to(from, lines), distance_to(to, lines)))
+    for line in lines {
+      (a, b) = ends(line)
+      least = min(least, min(distance_between(a, from, to), distance_between(b, from, to)))
+    }
+  }
+
+  least
+}
+
+// Ground up to this far from a shape may be taken as dug.
+pub fn larger_reach(reach: F64) -> F64 { max(reach * 1.02, reach + 0.001) }

@@ -70,7 +70,7 @@ pub fn blinds(extent: Bounds, window: Bounds) -> List<Polygon> {
 }
 
 // One rectangle, or none if the box is inside out.
-fn filling(box: Bounds) -> List<Polygon> {
+pub fn filling(box: Bounds) -> List<Polygon> {
   claim every x: Fraction {
     every y: Fraction {
       (any each in result { each.has_point(x, y) }) == box.has(x, y)
