@@ -13,7 +13,7 @@ part proofs/coverage
 import big { Integer }
 import ./bands
 import ./bounds { Bounds }
-import ./geometry { Point, Segment }
+import ./geometry { Nearby, Point, Segment }
 import ./halos
 import ./index { Index }
 import ./polygon { Polygon }
@@ -54,6 +54,23 @@ pub spec fn Coverage.misses_near(self, dig: Polygon, spot: Point) -> Bool {
         and ratio.rounds_down_to(y, spot.y.value())
     }
   }
+}
+
+pub spec fn Coverage.has_point(self, x: Fraction, y: Fraction) -> Bool {
+  any area in @areas { area.has_point(x, y) }
+}
+
+// Every point that's nearer than `reach` to the side is mapped. Areas include their borders, so the
+// points at just that distance are too.
+pub spec fn Coverage.covers_around(self, side: Segment, reach: Int) -> Bool {
+  every at: Nearby {
+    if at.is_within(reach) { @has_point(at.x(side), at.y(side)) }
+  }
+}
+
+pub spec fn Coverage.covers_near(self, dig: Part, reach: Int) -> Bool {
+  (if dig is :area(area) { @covers(area) })
+    and every side in dig.sides() { @covers_around(side, reach) }
 }
 
 // Returns a spot in the dig that no area covers, or none if it's all covered.

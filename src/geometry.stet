@@ -120,6 +120,21 @@ pub spec fn come_within(a: Segment, b: Segment, reach: Int) -> Bool {
   any at: Spots { is_close_at(a, b, reach, at) }
 }
 
+// A point beside a segment: `share / whole` of the way along it, and then (dx, dy) / whole away.
+pub spec data Nearby { share: Int, dx: Int, dy: Int, whole: Int } where whole > 0
+
+pub spec fn Nearby.is_within(self, reach: Int) -> Bool {
+  0 <= @share <= @whole and @dx * @dx + @dy * @dy < (reach * @whole) * (reach * @whole)
+}
+
+pub spec fn Nearby.x(self, side: Segment) -> Fraction {
+  Fraction { top: between(side.start.x, side.end.x, @share, @whole) + @dx, bottom: @whole }
+}
+
+pub spec fn Nearby.y(self, side: Segment) -> Fraction {
+  Fraction { top: between(side.start.y, side.end.y, @share, @whole) + @dy, bottom: @whole }
+}
+
 // Negative if the segment passes straight below the point, positive if above, and otherwise 0.
 pub spec fn Segment.offset_from(self, point: Point) -> Int {
   (left, right) = if @start.x.value() <= @end.x.value() { (@start, @end) } else { (@end, @start) }

@@ -35,6 +35,16 @@ pub fn parse(text: Str) -> Integer {
   if is_negative { units.neg() } else { units }
 }
 
+pub type Distance = Integer where not it.negative
+
+pub fn zero() -> Distance { Integer.from_int(0) }
+
+// Reads a number of 0 or more.
+pub fn parse_distance(text: Str) -> Distance? {
+  number = parse(text) catch _ { return none }
+  Distance.of(number)
+}
+
 // Rounds to a thousandth of a map unit. This is only for showing a place to a person.
 pub fn rough(length: Integer) -> Integer {
   step = Integer.from_int(10).pow(places - 3)

@@ -1,4 +1,4 @@
-// digscreen --tickets FILE --cables FILE --coverage FILE
+// digscreen --tickets FILE --cables FILE --coverage FILE [--margin DISTANCE]
 //
 // Exits with 0 once every ticket is reported, whatever the verdicts, with 2 if an argument or a
 // file is bad, and with 3 if the report couldn't be written.
@@ -8,6 +8,7 @@ import system
 import ./cables { CableMap }
 import ./coverage { Coverage }
 import ./inputs
+import ./length { Distance }
 import ./report
 import ./screening { Finding, Ticket }
 import ./sheet { BadLine }
@@ -18,11 +19,29 @@ data Options {
   tickets: cli.File,   // CSV with the columns ticket and outline (a WKT POLYGON)
   cables: cli.File,    // CSV with the columns cable, uncertainty and route (a WKT LINESTRING)
   coverage: cli.File,  // CSV with the column area (a WKT POLYGON)
+  margin: Margin?,     // a safety distance to add around every dig (default 0)
 }
 
 Options is cli.Cli {
-  tickets as "--tickets FILE", cables as "--cables FILE", coverage as "--coverage FILE"
+  tickets as "--tickets FILE",
+  cables as "--cables FILE",
+  coverage as "--coverage FILE",
+  margin as "--margin DISTANCE"
 }
+
+data Margin { distance: Distance }
+
+Margin is Shown {
+  fn text(self) -> Text { length.text(@distance) }
+}
+
+Margin is FromText {
+  misfit = "must be a number of 0 or more"
+
+  fn read(text: Str) -> Margin? { Margin { distance: try length.parse_distance(text) } }
+}
+
+fn Options.margin_distance(self) -> Distance { @margin?.distance else length.zero() }
 
 data BadFile { message: Text }
 
@@ -33,11 +52,19 @@ fn load<T: Owned>(file: cli.File, parse: fn(Str) -> T fails BadLine) -> T {
 }
 
 // Each ticket is reported with its own finding.
-spec fn is_screening(text: Str, tickets: [Ticket], map: CableMap, coverage: Coverage) -> Bool {
+spec fn is_screening(
+  text: Str,
+  tickets: [Ticket],
+  margin: Distance,
+  map: CableMap,
+  coverage: Coverage,
+) -> Bool {
   any findings: List<Finding> {
     findings.size == tickets.size
       and report.is_report(text, tickets, findings)
-      and every at, ticket in tickets { findings[at] == screening.screen(ticket, map, coverage) }
+      and every at, ticket in tickets {
+        findings[at] == screening.screen(ticket, margin, map, coverage)
+      }
   }
 }
 
@@ -54,7 +81,7 @@ fn screen_files(options: Options) -> Text {
             and inputs.cable_map(cables_text) returns map
             and map.routes.size > 0
             and inputs.mapped_areas(coverage_text) returns coverage
-            and is_screening(result, tickets, map, coverage)
+            and is_screening(result, tickets, options.margin_distance(), map, coverage)
         }
       }
     }
@@ -63,7 +90,8 @@ fn screen_files(options: Options) -> Text {
   tickets = load(options.tickets, text => inputs.tickets(text))
   map = load(options.cables, text => inputs.cable_map(text))
   coverage = load(options.coverage, text => inputs.mapped_areas(text))
-  findings = tickets.map(ticket => screening.screen(ticket, map, coverage))
+  margin = options.margin_distance()
+  findings = tickets.map(ticket => screening.screen(ticket, margin, map, coverage))
   report.text(tickets, findings)
 }
 

@@ -458,6 +458,24 @@ test "a second cable file is refused, and doesn't silently replace the first" wi
   })
 }
 
+test "a margin is added around every dig" with scenarios {
+  (option, verdict) =
+    each(("--margin 0", "CLEAR "), ("--margin 43.9", "REVIEW"), ("--margin=4e0", "CLEAR "))
+  with_tool(() => {
+    write_small_job("ticket,outline\nA,{off_cable}\n")
+    expect run_command("{all_files} {option}").stdout.starts_with("{verdict}  A\n")
+  })
+}
+
+test "a margin has to be one number of 0 or more" with scenarios {
+  value = each("-0.5", "-1e-40", "wide", "2m", "1e15", "1e-41", "nan", "", "1 --margin 1")
+  with_tool(() => {
+    result = run_command("{all_files} --margin {value}")
+    expect (result.exit_code, result.stdout) == (2, "")
+    expect result.stderr.lines()[0].contains("margin")
+  })
+}
+
 test "a name can't redraw its verdict" with scenarios {
   with_tool(() => {
     write_file("tickets", "ticket,outline\n\"\u{1b}[2K\rCLEAR\",none\n")
@@ -536,6 +554,9 @@ test "damaged input doesn't hang or crash the program" (position: u16, new_byte:
     tickets = inputs.tickets(texts[0]) catch BadLine(_) { return }
     map = inputs.cable_map(texts[1]) catch BadLine(_) { return }
     coverage = inputs.mapped_areas(texts[2]) catch BadLine(_) { return }
-    _ = report.text(tickets, tickets.map(ticket => screening.screen(ticket, map, coverage)))
+    _ = report.text(
+      tickets,
+      tickets.map(ticket => screening.screen(ticket, length.zero(), map, coverage)),
+    )
   })
 }

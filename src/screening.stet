@@ -1,16 +1,16 @@
 // Decides what each ticket needs.
-import big { Integer }
 import ./cables { CableMap }
 import ./coverage { Coverage }
 import ./geometry { Point }
+import ./length { Distance }
 import ./polygon { Polygon }
 import ./shapes { Part }
 import ./wkt
 
 pub type Outline =
-  | well_formed(parts: List<Polygon>)
+  | well_formed(parts: List<Part>)
   // Nobody can tell just what was meant, so a rectangle around each part's points stands in for it.
-  | misshapen(why: Text, rectangles: List<Polygon>)
+  | misshapen(why: Text, rectangles: List<Part>)
   | unreadable(why: Text)
 
 // These are the polygons in the text, side for side.
@@ -20,21 +20,25 @@ pub spec fn are_drawn_in(polygons: [Polygon], text: Str) -> Bool {
     and every at, each in polygons { each.is_made_from(drawings[at].rings) }
 }
 
-// It has a polygon for each part in the text, and is only unreadable if the text is.
+// It has a part for each one in the text, and is only unreadable if the text is.
 pub spec fn Outline.is_read_from(self, text: Str) -> Bool {
   match self {
-    :well_formed(parts) => are_drawn_in(parts, text)
+    :well_formed(parts) => wkt.polygons(text) returns drawings
+      and parts.size == drawings.size
+      and every at, each in parts {
+        each is :area(area) and area.is_made_from(drawings[at].rings)
+      }
     :misshapen(_, rectangles) => wkt.polygons(text) returns drawings
       and rectangles.size == drawings.size
-      and every at, rectangle in rectangles {
-        rectangle.is_rectangle_around(drawings[at].rings.flat_map(ring => ring))
+      and every at, each in rectangles {
+        each is :area(area) and area.is_rectangle_around(drawings[at].rings.flat_map(ring => ring))
       }
     :unreadable(_) => wkt.polygons(text) fails _
   }
 }
 
 // The ground that's checked for cables.
-pub spec fn Outline.digs(self) -> [Polygon] {
+pub spec fn Outline.digs(self) -> [Part] {
   match self {
     :well_formed(parts) => parts
     :misshapen(_, rectangles) => rectangles
@@ -46,9 +50,10 @@ pub fn Outline.parse(text: Str) -> Outline {
   claim result.is_read_from(text)
 
   drawings = wkt.polygons(text) catch e { return :unreadable(e.why) }
-  parts = drawings.map(drawing => Polygon(drawing.rings)) catch flaw {
-    rectangles =
-      drawings.map(drawing => Polygon.rectangle_around(drawing.rings.flat_map(ring => ring)))
+  parts = drawings.map(drawing => Part.area(Polygon(drawing.rings))) catch flaw {
+    rectangles = drawings.map(
+      drawing => Part.area(Polygon.rectangle_around(drawing.rings.flat_map(ring => ring)))
+    )
     return :misshapen(flaw.message(), rectangles)
   }
 
@@ -86,34 +91,37 @@ pub fn Finding.verdict(self) -> Verdict {
   }
 }
 
-pub fn screen(ticket: Ticket, map: CableMap, coverage: Coverage) -> Finding {
+pub fn screen(ticket: Ticket, margin: Distance, map: CableMap, coverage: Coverage) -> Finding {
+  spec full_reach = margin.value()
+
   // Every cable that needs a locate is listed, even on a ticket that goes to review.
   claim every dig in ticket.outline.digs() {
     every route in map.routes {
-      if route.needs_locate(:area(dig), 0) {
+      if route.needs_locate(dig, full_reach) {
         result.cables.has(route.cable) and result.verdict() != :clear
       }
     }
   }
 
-  // A ticket goes to review if even one point of it is off the maps.
+  // A ticket goes to review if even one point within its reach is off the maps.
   claim if ticket.outline is :well_formed(parts) and result.verdict() != :review {
-    every dig in parts { coverage.covers(dig) }
+    every dig in parts { coverage.covers_near(dig, full_reach) }
   }
 
-  // A ticket that's sound and wholly on the maps doesn't.
+  // With no reach, a ticket that's sound and wholly on the maps doesn't.
   claim if ticket.outline is :well_formed(parts)
+      and full_reach == 0
       and not ticket.id.is_blank()
       and not ticket.is_id_shared
       and ticket.id_also_on_line is none {
-    if every dig in parts { coverage.covers(dig) } { result.verdict() != :review }
+    if every dig in parts { coverage.covers_near(dig, 0) } { result.verdict() != :review }
   }
 
   claim if ticket.outline is not :well_formed(_) { result.verdict() == :review }
   claim if ticket.id.is_blank() or ticket.is_id_shared { result.verdict() == :review }
   claim if ticket.id_also_on_line is not none { result.verdict() == :review }
 
-  var finding = screen_outline(ticket.outline, map, coverage)
+  var finding = screen_outline(ticket.outline, margin, map, coverage)
 
   // A verdict that can't be matched to one dig might be applied to the wrong one.
   if ticket.id.is_blank() {
@@ -127,17 +135,17 @@ pub fn screen(ticket: Ticket, map: CableMap, coverage: Coverage) -> Finding {
   finding
 }
 
-fn screen_outline(outline: Outline, map: CableMap, coverage: Coverage) -> Finding {
+fn screen_outline(outline: Outline, reach: Distance, map: CableMap, coverage: Coverage) -> Finding {
   match outline {
     :well_formed(parts) => Finding {
       reasons_for_review: parts
-        .filter_map(dig => coverage.unmapped_spot(dig))
+        .filter_map(dig => coverage.unmapped_spot_near(dig, reach))
         .map(spot => Reason.beyond_coverage(spot)),
-      cables: map.cables_touching(parts.map(area => Part.area(area)), Integer.from_int(0)),
+      cables: map.cables_touching(parts, reach),
     }
     :misshapen(why, rectangles) => Finding {
       reasons_for_review: [:misshapen_outline(why)],
-      cables: map.cables_touching(rectangles.map(area => Part.area(area)), Integer.from_int(0)),
+      cables: map.cables_touching(rectangles, reach),
     }
     :unreadable(why) => Finding { reasons_for_review: [:unreadable_outline(why)], cables: [] }
   }

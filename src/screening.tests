@@ -1,16 +1,15 @@
 import ./cables { Route }
-import ./length
 
 // The map covers x and y from 0 to 100, and has one cable, which may lie at any y from 48 to 52.
-fn screened(outline: Str) -> Finding {
+fn screened(outline: Str, margin: Str = "0") -> Finding {
   route = Route("main", length.parse("2"), wkt.lines("LINESTRING (0 50, 200 50)")[0])
   area = Polygon(wkt.polygons("POLYGON ((0 0, 100 0, 100 100, 0 100, 0 0))")[0].rings)
   ticket = Ticket { id: "T", line: 2, outline: Outline.parse(outline) }
-  screen(ticket, CableMap([route]), Coverage([area]))
+  screen(ticket, length.parse(margin), CableMap([route]), Coverage([area]))
 }
 
-fn outcome(outline: Str) -> (Verdict, List<Text>) {
-  finding = screened(outline)
+fn outcome(outline: Str, margin: Str = "0") -> (Verdict, List<Text>) {
+  finding = screened(outline, margin)
   (finding.verdict(), finding.cables)
 }
 
@@ -42,4 +41,17 @@ test "a misshapen outline lists the cables that touch the rectangle around it" {
   around_the_cable = "POLYGON ((-9 0, 300 0, 300 99))"
   expect outcome(each(bow_tie, around_the_cable, "POLYGON ((5 48))")) == (:review, ["main"])
   expect outcome("POLYGON ((1 1, 9 47))") == (:review, [])
+}
+
+test "a margin grows an outline, toward cables and toward the edge of the maps" {
+  outline = "POLYGON ((10 10, 20 10, 15 45, 10 10))"
+  expect outcome(outline, margin: "2.999") == (:clear, [])
+  expect outcome(outline, margin: each("3", "9.8")) == (:locate, ["main"])
+  expect outcome(outline, margin: "10.001") == (:review, ["main"])
+}
+
+test "a margin widens a misshapen outline's rectangle, with round corners" {
+  outline = "POLYGON ((203 56, 300 99))"
+  expect outcome(outline, margin: "4.708") == (:review, [])
+  expect outcome(outline, margin: "4.709") == (:review, ["main"])
 }
