@@ -4,7 +4,7 @@ import big { Integer }
 import ./cables { CableMap, Route }
 import ./coverage { Coverage }
 import ./geometry { Point }
-import ./length
+import ./length { Distance }
 import ./polygon { Polygon }
 import ./screening { Outline, Ticket }
 import ./sheet { BadLine, Row }
@@ -13,14 +13,27 @@ import ./wkt
 const no_cables = "the file has no cables"
 
 spec fn is_ticket_of(ticket: Ticket, row: Row) -> Bool {
-  row.cells is [id, outline]
+  row.cells is [id, outline, buffer]
     and ticket.id == id
     and ticket.line == row.line
     and if row.fault is some(fault) {
       ticket.outline is :unreadable(_) and ticket.damaged_text == fault.text
     } else {
-      ticket.outline.is_read_from(outline) and ticket.damaged_text is none
+      ticket.outline.is_read_from(outline)
+        and has_buffer(ticket, buffer)
+        and ticket.damaged_text is none
     }
+}
+
+// A buffer that can't be used counts as 0, and makes the outline malformed.
+spec fn has_buffer(ticket: Ticket, cell: Str) -> Bool {
+  if cell.is_empty() {
+    ticket.buffer.value() == 0
+  } else if length.parse(cell) returns number and not number.negative {
+    ticket.buffer == number
+  } else {
+    ticket.buffer.value() == 0 and ticket.outline is not :well_formed(_)
+  }
 }
 
 spec fn may_hide(row: Row, id: Text) -> Bool { row.fault is some(fault) and fault.pieces().has(id) }
@@ -69,9 +82,13 @@ spec fn are_areas_of(areas: [Polygon], row: Row) -> Bool {
   row.fault is none and row.cells is [text] and screening.are_drawn_in(areas, text)
 }
 
+fn ticket_rows(text: Str) -> List<Row> {
+  sheet.rows(text, ["ticket", "outline", "buffer"], optional: ["buffer"])
+}
+
 pub fn tickets(text: Str) -> List<Ticket> {
   // Each row is one ticket, whatever is wrong with it or with the others.
-  claim if sheet.rows(text, ["ticket", "outline"]) returns rows {
+  claim if ticket_rows(text) returns rows {
     succeeds
       and result.size == rows.size
       and every at, row in rows { is_ticket_of(result[at], row) }
@@ -84,13 +101,13 @@ pub fn tickets(text: Str) -> List<Ticket> {
   }
 
   // An undamaged row is told of the first damaged line that has its id as a piece.
-  claim if succeeds and sheet.rows(text, ["ticket", "outline"]) returns rows {
+  claim if succeeds and ticket_rows(text) returns rows {
     every ticket in result {
       if ticket.damaged_text is none { is_first_to_hide(ticket.id_also_on_line, ticket.id, rows) }
     }
   }
 
-  rows = sheet.rows(text, ["ticket", "outline"])
+  rows = ticket_rows(text)
   ids = rows.map(row => row.cells[0])
   var uses_of_id = Map<Text, Int>()
   for done, id in ids {
@@ -186,7 +203,7 @@ fn ticket_in(row: Row, is_id_shared: Bool, id_also_on_line: Int?) -> Ticket {
   claim is_ticket_of(result, row) and result.is_id_shared == is_id_shared
   claim if row.fault is none { result.id_also_on_line == id_also_on_line }
 
-  [id, text] = row.cells else panic("two columns were asked for")
+  [id, text, buffer_text] = row.cells else panic("three columns were asked for")
   if row.fault is some(fault) {
     Ticket {
       id,
@@ -196,7 +213,20 @@ fn ticket_in(row: Row, is_id_shared: Bool, id_also_on_line: Int?) -> Ticket {
       damaged_text: fault.text,
     }
   } else {
-    Ticket { id, line: row.line, outline: Outline.parse(text), is_id_shared, id_also_on_line }
+    buffer: Distance? = if buffer_text.is_empty() {
+      length.zero()
+    } else {
+      length.parse_distance(buffer_text)
+    }
+
+    Ticket {
+      id,
+      line: row.line,
+      outline: Outline.parse(text, buffer),
+      buffer: buffer else length.zero(),
+      is_id_shared,
+      id_also_on_line,
+    }
   }
 }
 

@@ -54,6 +54,28 @@ test "a damaged row makes a malformed ticket, even if its outline can be read" {
   ]
 }
 
+fn ticket_with(outline: Str, buffer: Str) -> Ticket {
+  tickets("ticket,outline,buffer\nA,\"{outline}\",\"{buffer}\"\n")[0]
+}
+
+const triangle = "POLYGON ((0 0, 1 0, 0 1, 0 0))"
+
+test "a buffer is a number of 0 or more, or blank" {
+  (cell, expected) = each(("", "0"), ("\u{a0}", "0"), ("-0", "0"), (" 25e-1 ", "2.5"))
+  ticket = ticket_with(triangle, cell)
+  expect ticket.outline is :well_formed(_) and length.text(ticket.buffer) == expected
+}
+
+test "any other buffer counts as 0, and makes a sound outline malformed" {
+  cell = each("-1e-40", "2 m", "1,5", "1e15", "1e-41")
+  expect ticket_with(triangle, cell).buffer.is_zero()
+  expect ticket_with(triangle, cell).outline
+    is :misshapen("the buffer isn't a number of 0 or more", [_])
+  expect ticket_with("POLYGON ((0 0))", cell).outline
+    is :misshapen("the ring from (0 0) has fewer than three corners", _)
+  expect ticket_with("POLYGON", cell).outline is :unreadable("expected '(' at the end")
+}
+
 test "ids that only look alike are different, even on a damaged line" {
   twin = each("É-1", "e\u{301}-1", "é\u{200b}-1")
   expect tickets("ticket,outline\né-1,none\n{twin},none{each("", ",")}\n") is [

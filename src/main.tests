@@ -467,6 +467,16 @@ test "a margin is added around every dig" with scenarios {
   })
 }
 
+test "a ticket's reach is its buffer plus the margin" with scenarios {
+  plot = `"POLYGON ((10 9, 15 9, 10 12, 10 9))"`
+  tickets = "ticket,outline,buffer\nA,{plot},1.5\nB,{plot},1.499\nC,{plot},\n"
+  with_tool(() => {
+    write_small_job(tickets)
+    expect run_command("{all_files} --margin 1.5").stdout
+      == "LOCATE  A\n        cable: Main\nCLEAR   B\nCLEAR   C\n3 tickets: 2 clear, 1 locate, 0 review\n"
+  })
+}
+
 test "a margin has to be one number of 0 or more" with scenarios {
   value = each("-0.5", "-1e-40", "wide", "2m", "1e15", "1e-41", "nan", "", "1 --margin 1")
   with_tool(() => {

@@ -46,24 +46,35 @@ pub spec fn Outline.digs(self) -> [Part] {
   }
 }
 
-pub fn Outline.parse(text: Str) -> Outline {
+// `buffer` is none if the ticket's can't be used.
+pub fn Outline.parse(text: Str, buffer: Distance?) -> Outline {
   claim result.is_read_from(text)
+  claim if result is :well_formed(_) { buffer is not none }
 
   drawings = wkt.polygons(text) catch e { return :unreadable(e.why) }
   parts = drawings.map(drawing => Part.area(Polygon(drawing.rings))) catch flaw {
-    rectangles = drawings.map(
-      drawing => Part.area(Polygon.rectangle_around(drawing.rings.flat_map(ring => ring)))
-    )
-    return :misshapen(flaw.message(), rectangles)
+    return misshapen(flaw.message(), drawings)
+  }
+
+  if buffer is none {
+    return misshapen("the buffer isn't a number of 0 or more", drawings)
   }
 
   :well_formed(parts)
+}
+
+fn misshapen(why: Str, drawings: [wkt.Drawing]) -> Outline {
+  rectangles = drawings.map(
+    drawing => Part.area(Polygon.rectangle_around(drawing.rings.flat_map(ring => ring)))
+  )
+  :misshapen(why, rectangles)
 }
 
 pub data Ticket {
   id: Text,
   line: Int,  // where it starts in its file
   outline: Outline,
+  buffer: Distance = length.zero(),
   is_id_shared: Bool = false,
   damaged_text: Text? = none,    // its whole line, if its row is damaged
   id_also_on_line: Int? = none,  // if it isn't, the first damaged line that has its id as a piece
@@ -92,7 +103,7 @@ pub fn Finding.verdict(self) -> Verdict {
 }
 
 pub fn screen(ticket: Ticket, margin: Distance, map: CableMap, coverage: Coverage) -> Finding {
-  spec full_reach = margin.value()
+  spec full_reach = ticket.buffer.value() + margin.value()
 
   // Every cable that needs a locate is listed, even on a ticket that goes to review.
   claim every dig in ticket.outline.digs() {
@@ -121,7 +132,7 @@ pub fn screen(ticket: Ticket, margin: Distance, map: CableMap, coverage: Coverag
   claim if ticket.id.is_blank() or ticket.is_id_shared { result.verdict() == :review }
   claim if ticket.id_also_on_line is not none { result.verdict() == :review }
 
-  var finding = screen_outline(ticket.outline, margin, map, coverage)
+  var finding = screen_outline(ticket.outline, ticket.buffer.add(margin), map, coverage)
 
   // A verdict that can't be matched to one dig might be applied to the wrong one.
   if ticket.id.is_blank() {

@@ -4,7 +4,7 @@ import ./cables { Route }
 fn screened(outline: Str, margin: Str = "0") -> Finding {
   route = Route("main", length.parse("2"), wkt.lines("LINESTRING (0 50, 200 50)")[0])
   area = Polygon(wkt.polygons("POLYGON ((0 0, 100 0, 100 100, 0 100, 0 0))")[0].rings)
-  ticket = Ticket { id: "T", line: 2, outline: Outline.parse(outline) }
+  ticket = Ticket { id: "T", line: 2, outline: Outline.parse(outline, length.zero()) }
   screen(ticket, length.parse(margin), CableMap([route]), Coverage([area]))
 }
 

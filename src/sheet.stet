@@ -14,8 +14,8 @@ pub data Fault { why: Text, text: Text }
 
 pub data BadLine { line: Int, why: Text }
 
-// How many cells the header has, and where the columns that were asked for are.
-data Layout { width: Size, positions: List<Size> }
+// How many cells the header has, and where the columns that were asked for are, if it has them.
+data Layout { width: Size, positions: List<Size?> }
 
 // The rows are in order, and each line after the header that isn't blank is in just one of them.
 spec fn are_rows_of(found: [Row], lines: [Str]) -> Bool {
@@ -47,21 +47,23 @@ spec fn is_row_of(row: Row, lines: [Str]) -> Bool {
     }
 }
 
-// Returns the rows after the header. Blank lines between them and other columns are ignored.
-pub fn rows(text: Str, columns: [Str]) -> List<Row> {
+// Returns the rows after the header. Blank lines between them and other columns are ignored. The
+// header may lack those of the columns that are `optional`, and their cells are then blank.
+pub fn rows(text: Str, columns: [Str], optional: [Str] = []) -> List<Row> {
   claim if succeeds { are_rows_of(result, text.lines()) }
   claim if succeeds {
     every row in result { row.cells.size == columns.size }
   }
 
   lines = text.lines()
+  required = columns.filter(column => not optional.has(column))
   start = lines.find_where(line => not line.is_blank())
-    else fail BadLine { line: 1, why: "expected a header with {columns.join(", ")}" }
+    else fail BadLine { line: 1, why: "expected a header with {required.join(", ")}" }
   header = split_cells(lines[start]) catch e {
     fail BadLine { line: start + 1, why: "{e.kind.message()}" }
   }
 
-  positions = columns.map(column => position_of(column, header, start + 1))
+  positions = columns.map(column => position_of(column, header, start + 1, required.has(column)))
   if may_be_cut(text, lines, start) { fail BadLine { line: start + 1, why: cut_short } }
 
   layout = Layout { width: header.size, positions }
@@ -96,10 +98,22 @@ fn joined_row(text: Str, lines: [Str], first: Size, layout: Layout) -> Row? {
   records = csv.rows(lines[first..last + 1].join("\n"), ',') catch _ { return none }
   [cells] = records else panic("each line break is inside a quote")
   if cells.size != layout.width or may_be_cut(text, lines, last) { return none }
-  if layout.positions.any(column => cells[column].has('\n')) { return none }
+  wanted = layout.pick(cells)
+  if wanted.any(cell => cell.has('\n')) { return none }
 
-  wanted = layout.positions.map(column => trimmed(cells[column]))
-  Row { line: first + 1, last_line: last + 1, cells: wanted, fault: none }
+  Row {
+    line: first + 1,
+    last_line: last + 1,
+    cells: wanted.map(cell => trimmed(cell)),
+    fault: none,
+  }
+}
+
+// The cells that were asked for. Any that the header or a damaged row lacks is blank.
+fn Layout.pick(self, cells: [Text]) -> List<Text> {
+  claim result.size == @positions.size
+
+  @positions.map(position => if position is some(at) { cells.get(at) else "" } else { "" })
 }
 
 fn has_odd_quote(line: Str) -> Bool { line.count(`"`) % 2 == 1 }
@@ -113,7 +127,7 @@ fn one_line_row(text: Str, lines: [Str], at: Size, layout: Layout) -> Row {
   Row {
     line: at + 1,
     last_line: at + 1,
-    cells: layout.positions.map(column => cells.get(column) else ""),
+    cells: layout.pick(cells),
     fault: why.map(each => Fault { why: each, text: lines[at] }),
   }
 }
@@ -131,8 +145,9 @@ fn may_be_cut(text: Str, lines: [Str], at: Int) -> Bool {
   at == lines.size - 1 and not text.ends_with("\n") and not text.ends_with(`"`)
 }
 
-fn position_of(column: Str, header: [Text], line: Int) -> Size {
+fn position_of(column: Str, header: [Text], line: Int, is_required: Bool) -> Size? {
   names = header.map(name => name.lower_ascii())
+  if not is_required and not names.has(column) { return none }
   position = names.find(column)
     else fail BadLine { line, why: "the header has no '{column}' column" }
   if names[position + 1..].has(column) {

@@ -10,6 +10,15 @@ test "columns are found by name, as a spreadsheet saves them" {
     == [Row { line: 3, last_line: 3, cells: ["3", "1, 2"], fault: none }]
 }
 
+test "an optional column is read like any other, and is blank if the header lacks it" {
+  (columns, optional) = (["a", "b"], ["b"])
+  expect rows("B,a\n 1 ,2\n", columns, optional)[0].cells == ["2", "1"]
+  expect rows("a,c\n2,{each("1", "\"1\n\"", "1,1")}\n", columns, optional)[0].cells == ["2", ""]
+  expect rows("a,b\n2,\"1\n\"\n", columns, optional).map(row => row.fault is none) == [false, false]
+  expect rows("a,b,B\n", columns, optional) fails BadLine { why: "the header has 'b' twice", .. }
+  expect rows("", columns, optional) fails BadLine { why: "expected a header with a", .. }
+}
+
 test "a damaged row is kept with its fault, and spoils no other" {
   expect rows("a,b\n1,\"x\n2,\"y\"\n3\n4,z,z", ["a", "b"]) == [
     Row {
