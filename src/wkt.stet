@@ -7,10 +7,29 @@ import ./length
 // The first ring is the outer one, and any others are holes.
 pub data Drawing { rings: List<List<Point>> }
 
+// Any shape that a ticket may have, as a list of its parts.
+pub type Shape = polygons(List<Drawing>) | lines(List<List<Point>>) | points(List<Point>)
+
 pub data Unreadable { why: Text }
 
 const letters = ascii_set_where(c => c is 'a'..='z' | 'A'..='Z')
 const ends_of_numbers = ascii_set(" \t,()")
+
+// Reads a POINT, a LINESTRING, a POLYGON or a MULTI of any of them.
+pub fn shape(text: Str) -> Shape {
+  var input = scan.new(text)
+  word = input.eat_word(letters).upper_ascii()
+  match word {
+    "POINT" | "MULTIPOINT" => :points(lone_points(text, may_be_bare: word == "MULTIPOINT"))
+    "LINESTRING" | "MULTILINESTRING" => :lines(lines(text))
+    else => :polygons(polygons(text))
+  }
+}
+
+pub fn is_shape(text: Str) -> Bool {
+  _ = shape(text) catch _ { return false }
+  true
+}
 
 // Reads a POLYGON or a MULTIPOLYGON.
 pub fn polygons(text: Str) -> List<Drawing> {
@@ -24,17 +43,28 @@ pub fn lines(text: Str) -> List<List<Point>> {
   one_or_many(text, "LINESTRING", input => points(edit input))
 }
 
+// Reads a POINT or a MULTIPOINT. A bare point has no parentheses of its own.
+fn lone_points(text: Str, may_be_bare: Bool) -> List<Point> {
+  one_or_many(text, "POINT", input => {
+    is_enclosed = input.eat_token("(")
+    if not is_enclosed and not may_be_bare { fail expected(input, "'('") }
+    found = point(edit input)
+    if is_enclosed and not input.eat_token(")") { fail expected(input, "')'") }
+    found
+  })
+}
+
 fn one_or_many<T: Owned>(
   text: Str,
   kind: Str,
-  shape: fn(edit Scanner) -> T fails Unreadable,
+  part: fn(edit Scanner) -> T fails Unreadable,
 ) -> List<T> {
   var input = scan.new(text)
   word = input.eat_word(letters).upper_ascii()
   shapes: List<T> = if word == kind {
-    [shape(edit input)]
+    [part(edit input)]
   } else if word == "MULTI{kind}" {
-    list(edit input, shape)
+    list(edit input, part)
   } else {
     fail Unreadable { why: "expected {kind} or MULTI{kind}" }
   }
@@ -52,12 +82,12 @@ fn list<T: Owned>(edit input: Scanner, item: fn(edit Scanner) -> T fails Unreada
   items
 }
 
-fn points(edit input: Scanner) -> List<Point> {
-  list(edit input, inner => {
-    x = coordinate(edit inner)
-    y = coordinate(edit inner)
-    Point { x, y }
-  })
+fn points(edit input: Scanner) -> List<Point> { list(edit input, inner => point(edit inner)) }
+
+fn point(edit input: Scanner) -> Point {
+  x = coordinate(edit input)
+  y = coordinate(edit input)
+  Point { x, y }
 }
 
 fn coordinate(edit input: Scanner) -> Integer {

@@ -33,9 +33,35 @@ test "a mistake is named" {
   expect complaint("POLYGON ((0 0)), ((1 1))") == "expected nothing more at ', ((1 1))'"
 }
 
+test "a MULTIPOINT's points may have their own parentheses or not" {
+  expect shape(each("POINT (0 1)", " point(0 1 ) ", "MULTIPOINT (0 1)")) is :points(one)
+    and shown([one]) == "(0 1)"
+  expect shape("MultiPoint {each("(0 1, 2 3)", "( (0 1),(2 3) )", "(0 1, (2 3))")}") is :points(two)
+    and shown([two]) == "(0 1)(2 3)"
+}
+
+test "a mistake in a ticket's shape is named" {
+  (text, message) = each(
+    ("POINT 1 2", "expected '(' at '1 2'"),
+    ("POINT EMPTY", "expected '(' at 'EMPTY'"),
+    ("POINT (1 2 3)", "expected ')' at '3)'"),
+    ("POINT (1 2, 3 4)", "expected ')' at ', 3 4)'"),
+    ("MULTIPOINT ((1 2, 3 4))", "expected ')' at ', 3 4))'"),
+    ("MULTIPOINT ((1 2)", "expected ',' or ')' at the end"),
+    ("LINESTRING ()", "expected a coordinate at ')'"),
+    ("POINTS (1 2)", "expected POLYGON or MULTIPOLYGON"),
+  )
+  expect shape(text) fails Unreadable { why, .. } and why == message
+}
+
 test "a shape that's cut short is never read as a smaller one" {
   whole = "MULTIPOLYGON (((0 0, 9 0, 0 9, 0 0)), ((20 0, 29 0, 20 9, 20 0)))"
   expect polygons(whole[..each(0..whole.size)]) fails Unreadable { .. }
+}
+
+test "nor is a point or a line" {
+  whole = each("POINT (1 23)", "MULTIPOINT ((1 2), 3 4, (5 6))", "MULTILINESTRING ((1 2), (3 4))")
+  expect is_shape(whole) and not is_shape(whole[..each(0..whole.size)])
 }
 
 fn listed(items: [Text]) -> Text { "({items.join(", ")})" }
@@ -60,14 +86,17 @@ test "every part, ring and point is read, however many there are" (seed: u64) {
     var rings = List<List<Point>>(), texts = List<Text>()
     for _ in 0..=rng.below(most_rings) {
       (chain, text) = random_chain(edit rng, most_points)
+      expect shape("MULTIPOINT {text}") == :points(chain)
       rings.push(chain)
       texts.push(text)
     }
 
     expect lines("MULTILINESTRING {listed(texts)}") == rings
+    expect shape("MULTILINESTRING {listed(texts)}") == :lines(rings)
     drawings.push(Drawing { rings })
     parts.push(listed(texts))
   }
 
   expect polygons("MULTIPOLYGON {listed(parts)}") == drawings
+  expect shape("MULTIPOLYGON {listed(parts)}") == :polygons(drawings)
 }
