@@ -83,7 +83,7 @@ spec fn are_areas_of(areas: [Polygon], row: Row) -> Bool {
 }
 
 fn ticket_rows(text: Str) -> List<Row> {
-  sheet.rows(text, ["ticket", "outline", "buffer"], optional: ["buffer"])
+  sheet.rows(text, ["ticket", "outline", "buffer"], optional: ["buffer"], bare_shape_in: "outline")
 }
 
 pub fn tickets(text: Str) -> List<Ticket> {

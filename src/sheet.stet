@@ -1,9 +1,10 @@
 // Reads CSV with a header. Lines are joined only where they make an undamaged row, so that a stray
 // quote spoils only its own line and can't swallow the next.
 import csv
+import ./wkt
 
 const padding = ascii_set(" \"")
-const ends_of_pieces = ascii_set(",\"\r")
+const ends_of_pieces = ascii_set(",\"\r\n")
 const cut_short = "the file may be cut short, since no line break ends it"
 
 // `cells` has one for each column that was asked for. If the row has a `fault`, they're guesses.
@@ -15,7 +16,7 @@ pub data Fault { why: Text, text: Text }
 pub data BadLine { line: Int, why: Text }
 
 // How many cells the header has, and where the columns that were asked for are, if it has them.
-data Layout { width: Size, positions: List<Size?> }
+data Layout { width: Size, positions: List<Size?>, bare_shape_at: Size? }
 
 // The rows are in order, and each line after the header that isn't blank is in just one of them.
 spec fn are_rows_of(found: [Row], lines: [Str]) -> Bool {
@@ -49,7 +50,13 @@ spec fn is_row_of(row: Row, lines: [Str]) -> Bool {
 
 // Returns the rows after the header. Blank lines between them and other columns are ignored. The
 // header may lack those of the columns that are `optional`, and their cells are then blank.
-pub fn rows(text: Str, columns: [Str], optional: [Str] = []) -> List<Row> {
+// `bare_shape_in` names a column whose shapes may have no commas, and so no quotes to protect them.
+pub fn rows(
+  text: Str,
+  columns: [Str],
+  optional: [Str] = [],
+  bare_shape_in: Str? = none,
+) -> List<Row> {
   claim if succeeds { are_rows_of(result, text.lines()) }
   claim if succeeds {
     every row in result { row.cells.size == columns.size }
@@ -66,7 +73,9 @@ pub fn rows(text: Str, columns: [Str], optional: [Str] = []) -> List<Row> {
   positions = columns.map(column => position_of(column, header, start + 1, required.has(column)))
   if may_be_cut(text, lines, start) { fail BadLine { line: start + 1, why: cut_short } }
 
-  layout = Layout { width: header.size, positions }
+  bare_shape_at =
+    header.find_where(name => bare_shape_in is some(column) and name.lower_ascii() == column)
+  layout = Layout { width: header.size, positions, bare_shape_at }
   var all = List<Row>(), at = start + 1
   while at < lines.size {
     invariant start < at <= lines.size and are_rows_before(all, lines, start, at)
@@ -84,7 +93,7 @@ pub fn rows(text: Str, columns: [Str], optional: [Str] = []) -> List<Row> {
 }
 
 // The row that starts on this line and ends on a later one, if there is an undamaged one whose line
-// breaks are all in ignored columns.
+// breaks are all in ignored columns, and it hides no shape.
 fn joined_row(text: Str, lines: [Str], first: Size, layout: Layout) -> Row? {
   require first < lines.size, not lines[first].is_blank()
   claim if result is some(row) {
@@ -100,6 +109,7 @@ fn joined_row(text: Str, lines: [Str], first: Size, layout: Layout) -> Row? {
   if cells.size != layout.width or may_be_cut(text, lines, last) { return none }
   wanted = layout.pick(cells)
   if wanted.any(cell => cell.has('\n')) { return none }
+  if layout.may_swallow_a_shape(cells, lines[first + 1..last]) { return none }
 
   Row {
     line: first + 1,
@@ -107,6 +117,19 @@ fn joined_row(text: Str, lines: [Str], first: Size, layout: Layout) -> Row? {
     cells: wanted.map(cell => trimmed(cell)),
     fault: none,
   }
+}
+
+// Takes the cells of a joined row, and the lines between its first and its last.
+fn Layout.may_swallow_a_shape(self, cells: [Text], inner_lines: [Str]) -> Bool {
+  column = @bare_shape_at else return false
+  spanning = cells.filter(cell => cell.has('\n'))
+  if spanning.any(cell => pieces_of(cell).any(piece => wkt.is_shape(piece))) { return true }
+
+  // A row's own "," can close one stray quote and open another, and leave its shape between them.
+  inner_lines.any(line => {
+    own = split_cells(line) catch _ { return false }
+    own.size == @width and wkt.is_shape(own[column])
+  })
 }
 
 // The cells that were asked for. Any that the header or a damaged row lacks is blank.
@@ -133,9 +156,9 @@ fn one_line_row(text: Str, lines: [Str], at: Size, layout: Layout) -> Row {
 }
 
 // Whatever may have been a cell before the line was damaged.
-pub fn Fault.pieces(self) -> List<Text> {
-  @text.split_in(ends_of_pieces).map(piece => trimmed(piece))
-}
+pub fn Fault.pieces(self) -> List<Text> { pieces_of(@text) }
+
+fn pieces_of(text: Str) -> List<Text> { text.split_in(ends_of_pieces).map(piece => trimmed(piece)) }
 
 // Whether anything follows the header, even if that can't be read.
 pub fn has_rows(text: Str) -> Bool { text.lines().count(line => not line.is_blank()) > 1 }

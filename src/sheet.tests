@@ -173,6 +173,40 @@ test "stray quotes never swallow an undamaged row that has a quoted shape" {
   }
 }
 
+fn last_lines(text: Str) -> List<Int> {
+  rows("a,b,c,d\n{text}\n", ["a", "b"], bare_shape_in: "b").map(row => row.last_line)
+}
+
+test "lines aren't joined by a cell that has a shape as a piece" {
+  piece = each("POINT (3 4)", "\u{a0}multipoint((3 4)) ", "LINESTRING (3 4)", "POLYGON ((3 4))")
+  cut = each(",", `""`, "\r")
+  remark = each("{piece}\nx", "x\r\n{piece}", "x{cut}{piece}{cut}x\nx")
+  expect last_lines("1,2,\"{remark}\",") == [2, 3]
+  expect rows("a,b\n1,\"{remark}\"\n", ["a"]).size == 1
+}
+
+test "a shape that's in other text, or in a cell of one line, doesn't keep lines apart" {
+  expect last_lines("1,2,\"x\n{each("at POINT (3 4)", "POINT (3", "Point, (3 4)")}\nx\",") == [4]
+  expect last_lines("1,POINT (3 4),\"x\n\nx\",\"POINT (3 4)\"") == [4]
+  expect last_lines("1,2,\"x\nx\",POINT (3 4)") == [3]
+  expect rows("a,b,c\n\"x\nx\",POINT (3 4),\"x\nx\"\n", ["b"], bare_shape_in: "b")
+    == [Row { line: 2, last_line: 4, cells: ["POINT (3 4)"], fault: none }]
+}
+
+// A cell of one comma closes a stray quote and opens another.
+test "stray quotes never swallow an undamaged row that has a bare shape" {
+  column = each(0..5)
+  name = "{column}"
+  (before, after) = ("x,".repeat(each(0..5)) + `"x`, `x"` + ",x".repeat(each(0..5)))
+  choices: List<Text> = ["x", `""`, `","`]
+  for choice in 0..81 {
+    var cells = List.filled_by(4, at => choices[choice / 3.pow(at) % 3])
+    cells.insert(column, "POINT (3 4)")
+    expect rows("0,1,2,3,4\n{before}\n{cells.join(",")}\n{after}\n", [name], bare_shape_in: name)
+      .has(Row { line: 3, last_line: 3, cells: ["POINT (3 4)"], fault: none })
+  }
+}
+
 test "a line break is refused at the edge of a cell that's read, and in the header" {
   expect rows("a,b\n{each("\"1\n\",2", "1,\"\r\n2\"")}\n", ["a", "b"])
     is [Row { line: 2, fault: some(_), .. }, Row { line: 3, fault: some(_), .. }]
