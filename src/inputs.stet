@@ -19,7 +19,7 @@ spec fn is_ticket_of(ticket: Ticket, row: Row) -> Bool {
     and if row.fault is some(fault) {
       ticket.outline is :unreadable(_) and ticket.damaged_text == fault.text
     } else {
-      ticket.outline.is_read_from(outline)
+      ticket.outline.is_read_from(outline, ticket.buffer.value())
         and has_buffer(ticket, buffer)
         and ticket.damaged_text is none
     }

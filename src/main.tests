@@ -466,6 +466,266 @@ test "a second cable file is refused, and doesn't silently replace the first" wi
   })
 }
 
+const main_cable = """
+  cable,uncertainty,route
+  Main,1,"LINESTRING (10 20, 30 20)"
+
+  """
+
+const one_sheet = """
+  area
+  "POLYGON ((0 0, 100 0, 100 100, 0 100, 0 0))"
+
+  """
+
+const two_cables = """
+  cable,uncertainty,route
+  Main,1,"LINESTRING (10 20, 30 20)"
+  Drop,0.5,"LINESTRING (60 60, 62 60)"
+
+  """
+
+const two_pitted_sheets = """
+  area
+  "POLYGON ((0 0, 40 0, 40 100, 0 100, 0 0), (20 25, 20.0002 25, 20 25.0002, 20 25))"
+  "POLYGON ((40 0, 100 0, 100 100, 40 100, 40 0), (70 70, 70.0002 70, 70 70.0002, 70 70))"
+
+  """
+
+fn expect_report_on(cables: Str, coverage: Str, tickets: Str, expected: Str, options: Str = "") {
+  with_tool(() => {
+    write_file("tickets", tickets)
+    write_file("cables", cables)
+    write_file("coverage", coverage)
+    expect run_command("{all_files} {options}") == CommandResult { stdout: expected }
+  })
+}
+
+test "a pole lists the cables within its reach, exactly" with scenarios {
+  tickets = """
+    ticket,outline,buffer
+    P1,POINT (20 23),2
+    P2,POINT (20 23.00000000000000000001),2
+    P3,POINT (33 24),4
+    P4,"point(34 24)", 4e0 
+    P5,"MULTIPOINT ((80 80), (20 18.5))",0.5
+    P6,"MULTIPOINT (20 10, 20 30)",0.5
+
+    """
+  expected = """
+    LOCATE  P1
+            cable: Main
+    CLEAR   P2
+    LOCATE  P3
+            cable: Main
+    CLEAR   P4
+    LOCATE  P5
+            cable: Main
+    CLEAR   P6
+    6 tickets: 3 clear, 3 locate, 0 review
+
+    """
+  expect_report_on(main_cable, one_sheet, tickets, expected)
+}
+
+test "a trench lists the cables within its reach, and has no inside" with scenarios {
+  tickets = """
+    Buffer,ticket,outline
+    0.3,across,"LINESTRING (20 10, 20 30)"
+    4,slant,"LINESTRING (25 30, 41 18)"
+    3.999,slimmer,"LINESTRING (25 30, 41 18)"
+    1,around,"LINESTRING (55 55, 55 65, 67 65, 67 55)"
+    1,loop,"LINESTRING (70 10, 90 30, 90 30, 90 10, 70 30)"
+    1,still,"LINESTRING (61 61.5, 61 61.5)"
+    1,two,"MULTILINESTRING ((12 22, 12 40), (61 50, 61 70))"
+
+    """
+  expected = """
+    LOCATE  across
+            cable: Main
+    LOCATE  slant
+            cable: Main
+    CLEAR   slimmer
+    CLEAR   around
+    CLEAR   loop
+    LOCATE  still
+            cable: Drop
+    LOCATE  two
+            cable: Drop
+            cable: Main
+    7 tickets: 3 clear, 4 locate, 0 review
+
+    """
+  expect_report_on(two_cables, one_sheet, tickets, expected)
+}
+
+test "a reach grows a polygon and shrinks its holes" with scenarios {
+  tickets = """
+    ticket,outline,buffer
+    yard,"POLYGON ((50 50, 70 50, 70 70, 50 70, 50 50), (55 57, 67 57, 67 65, 55 65, 55 57))",
+    wider,"POLYGON ((50 50, 70 50, 70 70, 50 70, 50 50), (55 57, 67 57, 67 65, 55 65, 55 57))",2
+    narrower,"POLYGON ((50 50, 70 50, 70 70, 50 70, 50 50), (55 57, 67 57, 67 65, 55 65, 55 57))",1.999
+    plot,"POLYGON ((5 10, 40 10, 40 30, 5 30, 5 10))",1
+    patio,"POLYGON ((15 21.5, 25 21.5, 25 30, 15 21.5))",0
+    pole,POINT (20 23.5),2
+    post,POINT (20 23.501),2
+
+    """
+  expected = """
+    CLEAR   yard
+    LOCATE  wider
+            cable: Drop
+    CLEAR   narrower
+    LOCATE  plot
+            cable: Main
+    LOCATE  patio
+            cable: Main
+    LOCATE  pole
+            cable: Main
+    CLEAR   post
+    7 tickets: 3 clear, 4 locate, 0 review
+
+    """
+  expect_report_on(two_cables, one_sheet, tickets, expected, "--margin 0.5")
+}
+
+test "each part whose reach leaves the maps gives a reason" with scenarios {
+  tickets = """
+    ticket,outline,buffer
+    beside,"LINESTRING (15 22.5, 25 22.5)",2.6
+    seam,"LINESTRING (30 50, 50 55)",3
+    round,POINT (74 74),5.5
+    tip,"LINESTRING (73 74, 79 82)",5.001
+    edge,POINT (97.9 50),2
+    both,"MULTIPOINT (20 26, 50 50, 70 71)",1.5
+    grown,"POLYGON ((71 65, 80 65, 80 75, 71 75, 71 65))",1.01
+    flush,"POLYGON ((90 90, 100 90, 100 100, 90 90))",
+
+    """
+  expected = """
+    REVIEW  beside
+            why: reaches beyond mapped coverage near (20 25)
+            cable: Main
+    CLEAR   seam
+    CLEAR   round
+    REVIEW  tip
+            why: reaches beyond mapped coverage near (70 70)
+    CLEAR   edge
+    REVIEW  both
+            why: reaches beyond mapped coverage near (20 25)
+            why: reaches beyond mapped coverage near (70 70)
+    REVIEW  grown
+            why: reaches beyond mapped coverage near (70 70)
+    CLEAR   flush
+    8 tickets: 4 clear, 0 locate, 4 review
+
+    """
+  expect_report_on(main_cable, two_pitted_sheets, tickets, expected)
+}
+
+test "a malformed point, line or buffer goes to review, with the cables near its rectangle"
+    with scenarios {
+  tickets = """
+    ticket,outline,buffer
+    stub,LINESTRING (20 23),1
+    fence,"LINESTRING (55 55, 55 65, 67 65, 67 55, 55 55)",
+    metres,POINT (20 22),2 m
+    minus,"POLYGON ((80 80, 90 80, 90 90, 80 80))",-1
+    bare,"LINESTRING (50 70, 70 70, 70 50)",0
+    cut,"POLYGON ((15 24, 25 24, 25 30, 15 24)",2
+    ,POINT (80 20),
+    sound,POINT (80 20),1
+
+    """
+  expected = """
+    REVIEW  stub
+            why: malformed outline on line 2: a line needs at least two points
+            note: cables were checked against a rectangle around its points
+            cable: Main
+    REVIEW  fence
+            why: malformed outline on line 3: a closed line may be meant as an area
+            note: cables were checked against a rectangle around its points
+            cable: Drop
+    REVIEW  metres
+            why: malformed outline on line 4: the buffer isn't a number of 0 or more
+            note: cables were checked against a rectangle around its points
+            cable: Main
+    REVIEW  minus
+            why: malformed outline on line 5: the buffer isn't a number of 0 or more
+            note: cables were checked against a rectangle around its points
+    REVIEW  bare
+            why: malformed outline on line 6: a point or line needs a buffer above 0
+            note: cables were checked against a rectangle around its points
+            cable: Drop
+    REVIEW  cut
+            why: malformed outline on line 7: expected ',' or ')' at the end
+            note: no cables could be checked
+    REVIEW  (no id)
+            why: malformed outline on line 8: a point or line needs a buffer above 0
+            why: the ticket on line 8 has no id
+            note: cables were checked against a rectangle around its points
+    CLEAR   sound
+    8 tickets: 1 clear, 0 locate, 7 review
+
+    """
+  expect_report_on(two_cables, one_sheet, tickets, expected, "--margin 1")
+}
+
+test "a margin applies with no buffer column, but doesn't make up for one" with scenarios {
+  tickets = """
+    ticket,outline
+    near,"POLYGON ((22 24, 28 24, 28 30, 22 24))"
+    bowtie,"POLYGON ((10 10, 20 17, 20 10, 10 17, 10 10))"
+    pole,POINT (80 20)
+    far,"POLYGON ((80 40, 90 40, 90 50, 80 40))"
+
+    """
+  expected = """
+    REVIEW  near
+            why: reaches beyond mapped coverage near (20 25)
+            cable: Main
+    REVIEW  bowtie
+            why: malformed outline on line 3: the sides (10 10)-(20 17) and (20 10)-(10 17) cross, touch or overlap
+            note: cables were checked against a rectangle around its points
+            cable: Main
+    REVIEW  pole
+            why: malformed outline on line 4: a point or line needs a buffer above 0
+            note: cables were checked against a rectangle around its points
+    CLEAR   far
+    4 tickets: 1 clear, 0 locate, 3 review
+
+    """
+  expect_report_on(main_cable, two_pitted_sheets, tickets, expected, "--margin 3")
+}
+
+test "two stray quotes don't make a remark of a pole" with scenarios {
+  tickets = """
+    ticket,outline,buffer,remarks
+    A,POINT (80 80),1,"Call first
+    B,POINT (20 21),1,
+    C,POINT (80 60),1,pipe 6"
+    D,POINT (80 40),1,"Gate is locked.
+    Point of contact, the office"
+
+    """
+  expected = """
+    REVIEW  A
+            why: malformed outline on line 2: a quote isn't closed
+            note: no cables could be checked
+            note: the line reads: A,POINT (80 80),1,"Call first
+    LOCATE  B
+            cable: Main
+    REVIEW  C
+            why: malformed outline on line 4: an unquoted cell contains a quote
+            note: no cables could be checked
+            note: the line reads: C,POINT (80 60),1,pipe 6"
+    CLEAR   D
+    4 tickets: 1 clear, 1 locate, 2 review
+
+    """
+  expect_report_on(main_cable, one_sheet, tickets, expected)
+}
+
 test "a margin is added around every dig" with scenarios {
   (option, verdict) =
     each(("--margin 0", "CLEAR "), ("--margin 43.9", "REVIEW"), ("--margin=4e0", "CLEAR "))

@@ -4,8 +4,8 @@ import ./coverage { Coverage }
 import ./geometry { Point }
 import ./length { Distance }
 import ./polygon { Polygon }
-import ./shapes { Part }
-import ./wkt
+import ./shapes { Line, Part }
+import ./wkt { Shape }
 
 pub type Outline =
   | well_formed(parts: List<Part>)
@@ -20,20 +20,52 @@ pub spec fn are_drawn_in(polygons: [Polygon], text: Str) -> Bool {
     and every at, each in polygons { each.is_made_from(drawings[at].rings) }
 }
 
-// It has a part for each one in the text, and is only unreadable if the text is.
-pub spec fn Outline.is_read_from(self, text: Str) -> Bool {
+// These are the shape's parts, side for side, and each is well formed.
+spec fn are_parts_of(parts: [Part], shape: Shape) -> Bool {
+  match shape {
+    :polygons(drawings) => parts.size == drawings.size and every at, each in parts {
+      each is :area(area) and area.is_made_from(drawings[at].rings)
+    }
+    :lines(chains) => parts.size == chains.size and every at, each in parts {
+      each is :line(line) and line.is_drawn_by(chains[at]) and is_open_line(chains[at])
+    }
+    :points(dots) => parts.size == dots.size
+      and every at, each in parts { each is :line(line) and line.is_drawn_by([dots[at]]) }
+  }
+}
+
+// It has two points or more, and only ends where it starts if it never leaves there.
+spec fn is_open_line(points: [Point]) -> Bool {
+  points.size >= 2
+    and (points[0] != points[points.size - 1] or every point in points { point == points[0] })
+}
+
+spec fn are_rectangles_around(rectangles: [Part], shape: Shape) -> Bool {
+  match shape {
+    :polygons(drawings) => rectangles.size == drawings.size and every at, each in rectangles {
+      is_rectangle_around(each, drawings[at].rings.flat_map(ring => ring))
+    }
+    :lines(chains) => rectangles.size == chains.size
+      and every at, each in rectangles { is_rectangle_around(each, chains[at]) }
+    :points(dots) => rectangles.size == dots.size
+      and every at, each in rectangles { is_rectangle_around(each, [dots[at]]) }
+  }
+}
+
+spec fn is_rectangle_around(rectangle: Part, points: [Point]) -> Bool {
+  rectangle is :area(area) and area.is_rectangle_around(points)
+}
+
+// It has a part for each one in the text, and is only unreadable if the text is. A point or a line
+// is only well formed with a buffer.
+pub spec fn Outline.is_read_from(self, text: Str, buffer: Int) -> Bool {
   match self {
-    :well_formed(parts) => wkt.polygons(text) returns drawings
-      and parts.size == drawings.size
-      and every at, each in parts {
-        each is :area(area) and area.is_made_from(drawings[at].rings)
-      }
-    :misshapen(_, rectangles) => wkt.polygons(text) returns drawings
-      and rectangles.size == drawings.size
-      and every at, each in rectangles {
-        each is :area(area) and area.is_rectangle_around(drawings[at].rings.flat_map(ring => ring))
-      }
-    :unreadable(_) => wkt.polygons(text) fails _
+    :well_formed(parts) => wkt.shape(text) returns shape
+      and are_parts_of(parts, shape)
+      and (shape is :polygons(_) or buffer > 0)
+    :misshapen(_, rectangles) =>
+      wkt.shape(text) returns shape and are_rectangles_around(rectangles, shape)
+    :unreadable(_) => wkt.shape(text) fails _
   }
 }
 
@@ -46,28 +78,55 @@ pub spec fn Outline.digs(self) -> [Part] {
   }
 }
 
+data Misshapen { why: Text }
+
 // `buffer` is none if the ticket's can't be used.
 pub fn Outline.parse(text: Str, buffer: Distance?) -> Outline {
-  claim result.is_read_from(text)
+  claim result.is_read_from(text, if buffer is some(size) { size.value() } else { 0 })
   claim if result is :well_formed(_) { buffer is not none }
 
-  drawings = wkt.polygons(text) catch e { return :unreadable(e.why) }
-  parts = drawings.map(drawing => Part.area(Polygon(drawing.rings))) catch flaw {
-    return misshapen(flaw.message(), drawings)
-  }
+  shape = wkt.shape(text) catch e { return :unreadable(e.why) }
+  parts = parts_of(shape) catch e { return misshapen(e.why, shape) }
+  size = buffer else return misshapen("the buffer isn't a number of 0 or more", shape)
 
-  if buffer is none {
-    return misshapen("the buffer isn't a number of 0 or more", drawings)
+  // A margin doesn't make up for this, since nobody has said how large the dig is.
+  if size.is_zero() and shape is not :polygons(_) {
+    return misshapen("a point or line needs a buffer above 0", shape)
   }
 
   :well_formed(parts)
 }
 
-fn misshapen(why: Str, drawings: [wkt.Drawing]) -> Outline {
-  rectangles = drawings.map(
-    drawing => Part.area(Polygon.rectangle_around(drawing.rings.flat_map(ring => ring)))
-  )
-  :misshapen(why, rectangles)
+fn parts_of(shape: Shape) -> List<Part> {
+  claim if succeeds { are_parts_of(result, shape) }
+
+  match shape {
+    :polygons(drawings) => drawings.map(drawing => Part.area(Polygon(drawing.rings))) catch flaw {
+      fail Misshapen { why: flaw.message() }
+    }
+    :lines(chains) => {
+      if chains.any(points => points.size < 2) {
+        fail Misshapen { why: "a line needs at least two points" }
+      }
+
+      if chains.any(points => is_closed(points)) {
+        fail Misshapen { why: "a closed line may be meant as an area" }
+      }
+
+      chains.map(points => Part.line(Line(points)))
+    }
+    :points(dots) => dots.map(dot => Part.line(Line([dot])))
+  }
+}
+
+fn is_closed(points: [Point]) -> Bool {
+  points[0] == points[points.size - 1] and points.any(point => point != points[0])
+}
+
+fn misshapen(why: Str, shape: Shape) -> Outline {
+  claim result is :misshapen(_, rectangles) and are_rectangles_around(rectangles, shape)
+
+  :misshapen(why, shape.points_by_part().map(points => Part.area(Polygon.rectangle_around(points))))
 }
 
 pub data Ticket {

@@ -55,3 +55,24 @@ test "a margin widens a misshapen outline's rectangle, with round corners" {
   expect outcome(outline, margin: "4.708") == (:review, [])
   expect outcome(outline, margin: "4.709") == (:review, ["main"])
 }
+
+fn complaint(outline: Str, buffer: Str) -> Text {
+  match Outline.parse(outline, length.parse_distance(buffer)) {
+    :misshapen(why, _) | :unreadable(why) => why
+    :well_formed(_) => "none"
+  }
+}
+
+test "a point or line gets the first reason that applies to any of its parts" {
+  closed = "(0 0, 0 0, 1 1, 0.0 0)"
+  expect complaint("MULTILINESTRING ({closed}, (5 5))", each("1", "0", "-1"))
+    == "a line needs at least two points"
+  expect complaint("MULTILINESTRING ((5 5, 6 6), {closed})", each("1", "0", "-1"))
+    == "a closed line may be meant as an area"
+
+  outline =
+    each("POINT (1 1)", "LINESTRING (1 1, 1 1, 1 1)", "LINESTRING (0 0, 2 2, 2 0, 0 0, 1 0)")
+  expect complaint(outline, "-1") == "the buffer isn't a number of 0 or more"
+  expect complaint(outline, "0") == "a point or line needs a buffer above 0"
+  expect complaint(outline, "1e-40") == "none"
+}

@@ -26,6 +26,15 @@ pub fn shape(text: Str) -> Shape {
   }
 }
 
+// All the points of each part.
+pub fn Shape.points_by_part(self) -> List<List<Point>> {
+  match self {
+    :polygons(drawings) => drawings.map(drawing => drawing.rings.flat_map(ring => ring))
+    :lines(chains) => chains
+    :points(dots) => dots.map(dot => [dot])
+  }
+}
+
 pub fn is_shape(text: Str) -> Bool {
   _ = shape(text) catch _ { return false }
   true
