@@ -27,7 +27,13 @@ prints
     REVIEW  pond
             why: malformed outline on line 6: the sides (10 60)-(20 80) and (20 60)-(10 80) cross, touch or overlap
             note: cables were checked against a rectangle around its points
-    5 tickets: 1 clear, 2 locate, 2 review
+    LOCATE  pole
+            cable: Main Street fiber
+    6 tickets: 1 clear, 3 locate, 2 review
+
+`--margin DISTANCE` adds a safety distance around every dig. A ticket's *reach* is its buffer plus
+the margin, and its dig is all the ground within that reach of its shape. So ends and bends are
+round, polygons grow, and their holes shrink.
 
 The exit code is 0 once the report is printed, **whatever its verdicts**. It's 2, with no report, if
 an argument, a file or any row of a map is bad, or the cable file has no cables. It's 3 if the
@@ -36,24 +42,31 @@ report couldn't be written.
 ## The files
 
 Each is UTF-8 CSV with a header on one line. Other columns are ignored. Shapes are in well-known
-text (WKT), in quotes, as mapping programs export them. See [example/](example).
+text (WKT), in quotes if they have commas, as mapping programs export them. See [example/](example).
 
 | File | Columns | Shape |
 |-|-|-|
-| tickets | `ticket`, `outline` | `POLYGON` or `MULTIPOLYGON` |
+| tickets | `ticket`, `outline`, and optionally `buffer` | `POLYGON`, `POINT`, `LINESTRING` or a `MULTI` of one |
 | cables | `cable`, `uncertainty`, `route` | `LINESTRING` or `MULTILINESTRING` |
 | coverage | `area` | `POLYGON` or `MULTIPOLYGON` |
 
+- A buffer is a number of 0 or more, and a blank one is 0. A pole is a point and a trench is a centre
+  line, and each needs a buffer above 0, whatever the margin.
 - A quoted cell in an ignored column may hold line breaks and blank lines. Lines are joined only
-  where they make an undamaged row with no line break in a column that's read. Otherwise the first
-  is a damaged row by itself, and reading goes on at the next. A row's number is its first line's.
+  where they make an undamaged row with no line break in a column that's read. In the ticket file,
+  a cell of several lines also mustn't have a readable shape, such as `POINT (3 4)`, alone between
+  commas, quotes or line breaks. Otherwise the first line is a damaged row by itself, and reading
+  goes on at the next. A row's number is its first line's.
 - A file has to end with a line break or a closing quote. Otherwise it may have been cut short, so
   its last row counts as damaged.
-- A point is a flat `x y`. All three files, and the uncertainties, have to use the same unit.
-- A number may have an exponent, and up to 15 digits before the point and 40 after it. The geometry
-  is exact, so no verdict depends on rounding. A longer number is treated as unreadable.
+- A point is a flat `x y`. All three files, and all distances, have to use the same unit.
+- A number may have an exponent, and up to 15 digits before the point and 40 after it. A longer number
+  is treated as unreadable. The geometry is exact, apart from round edges at the edge of the maps,
+  which are drawn a little too large.
 - A polygon is malformed unless each ring ends where it starts and has three or more corners, no
   ring crosses or touches itself or another, and each hole is inside the area.
+- A line may cross itself or repeat a point. It's malformed if it has only one point, or if it ends
+  where it starts and has some other point, since it may then be meant as an area.
 
 A row is *damaged* if it has a stray quote or CR or the wrong number of cells, or may have been cut
 short. A damaged row in a map stops the run. A damaged ticket row doesn't: it goes to review, under a
@@ -69,7 +82,10 @@ ticket whose id is one of the pieces goes to review too.
   The line is still shown, but another ticket with that id may be cleared.
 - Two stray quotes can look just like a remark of several lines. The lines from one to the other are
   then read as one row, and any other row among them is lost, in a map too. That never happens to an
-  undamaged row whose shape is quoted and readable.
+  undamaged row whose shape is readable, quoted or not. It can to a damaged row, or to one with no
+  readable shape, such as a ticket with no outline yet. The report doesn't say when lines were joined.
+- A dig with a reach may go to review although it's on the maps, if it would leave them with 2% more
+  reach, or with 0.001 more.
 - Z values, holes that touch a ring, and overlong numbers such as 7.498798913309288e-33 aren't
   accepted. Each sends a ticket to review, and stops the run if it's in a map.
 - Ids that only look alike are different, as when they differ in case, in how an accent is encoded or

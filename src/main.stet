@@ -14,12 +14,14 @@ import ./screening { Finding, Ticket }
 import ./sheet { BadLine }
 
 // Checks planned excavations against buried cable maps, and reports each ticket as CLEAR, as
-// needing a LOCATE of named cables, or as needing manual REVIEW.
+// needing a LOCATE of named cables, or as needing manual REVIEW. A ticket's outline is a WKT
+// POLYGON, POINT or LINESTRING, and its buffer is how far around that is dug. A point or line needs
+// one.
 data Options {
-  tickets: cli.File,  // CSV with the columns ticket, outline (a WKT POLYGON) and, if wanted, buffer
-  cables: cli.File,  // CSV with the columns cable, uncertainty and route (a WKT LINESTRING)
+  tickets: cli.File,   // CSV with the columns ticket and outline, and optionally buffer
+  cables: cli.File,    // CSV with the columns cable, uncertainty and route (a WKT LINESTRING)
   coverage: cli.File,  // CSV with the column area (a WKT POLYGON)
-  margin: Margin?,  // a safety distance to add around every dig (default 0)
+  margin: Margin?,     // a safety distance to add around every dig (default 0)
 }
 
 Options is cli.Cli {

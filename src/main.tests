@@ -36,7 +36,9 @@ test "the example has each verdict" with scenarios {
     REVIEW  pond
             why: malformed outline on line 6: the sides (10 60)-(20 80) and (20 60)-(10 80) cross, touch or overlap
             note: cables were checked against a rectangle around its points
-    5 tickets: 1 clear, 2 locate, 2 review
+    LOCATE  pole
+            cable: Main Street fiber
+    6 tickets: 1 clear, 3 locate, 2 review
 
     """
   with_tool(() => {
@@ -426,7 +428,7 @@ test "a cable file with no rows clears nobody" with scenarios {
 test "the other two files may have no rows" with scenarios {
   with_tool(() => {
     write_file("coverage", "area\n")
-    expect run_command(all_files).stdout.ends_with("\n5 tickets: 0 clear, 0 locate, 5 review\n")
+    expect run_command(all_files).stdout.ends_with("\n6 tickets: 0 clear, 0 locate, 6 review\n")
     write_file("tickets", "ticket,outline\n")
     expect run_command(all_files)
       == CommandResult { stdout: "0 tickets: 0 clear, 0 locate, 0 review\n" }

@@ -23,7 +23,7 @@ screen_to_full_disk() { screen > /dev/full; }
 
 cp "$(dirname "$0")"/../example/*.csv .
 expect_exit 0 screen
-expect_text out '5 tickets: 1 clear, 2 locate, 2 review'
+expect_text out '6 tickets: 1 clear, 3 locate, 2 review'
 
 if [ -w /dev/full ]; then
   expect_exit 3 screen_to_full_disk
@@ -36,3 +36,5 @@ expect_text err 'cables.csv: no such file or folder'
 
 expect_exit 0 "$PROGRAM" --help
 expect_text out usage
+expect_text out 'optionally buffer'
+expect_text out '--margin DISTANCE'
