@@ -1,12 +1,15 @@
 // A whole job on the model's grid: the three files that a clerk would have, and the report that
 // README.md and NOTES.md promise for them. Like the model, it calls nothing of the program's.
 import random
-import ./model { Corner, Shape }
+import ./model { Corner, Line, Shape }
 
 // How an outline was spoiled, if it was. One that's `as_drawn` may still be misshapen.
 type Damage = as_drawn | left_open | cut_short
 
-data Ticket { id: Text, parts: List<Shape>, damage: Damage }
+// A part of a point or a line is one list of corners.
+type Kind = polygon | line | point
+
+data Ticket { id: Text, parts: List<Shape>, damage: Damage, kind: Kind = :polygon, buffer: Int = 0 }
 data CableRow { name: Text, uncertainty: Int, routes: List<List<Corner>> }
 
 // Ways to write the same job. The grid's 0 is written as `origin`, and `exponent` scales it.
@@ -25,6 +28,7 @@ pub type Job {
   cables: List<CableRow>,
   area_rows: List<List<Shape>>,
   style: Style,
+  margin: Int? = none,  // With none, the job has no buffers either.
 }
 
 const remarks: List<Text> = [
@@ -46,6 +50,37 @@ pub fn random_job(seed: u64) -> Job {
   }
 
   Job { tickets, cables, area_rows, style: random_style(edit rng) }
+}
+
+// The model can't say what happens to a dig that's barely on the maps, so it has none of those.
+pub fn random_job_with_reach(seed: u64) -> Job {
+  var work = random_job(seed), rng = random.new(~seed)
+  work.margin = one_of(edit rng, [0, 0, 0, 1])
+  work.style.exponent = one_of(edit rng, [0, 8])
+  work.cables.truncate(1 + rng.below(2))  // More would leave no room for a clear dig.
+  if rng.below(6) > 0 { work.area_rows.push([[model.square(0, 8)]]) }
+  for at in 0..work.tickets.size {
+    loop {
+      work.tickets[at] = with_random_kind(edit rng, random_ticket(edit rng))
+      if not work.is_borderline(work.tickets[at]) { break }
+    }
+  }
+
+  work
+}
+
+fn with_random_kind(edit rng: random.Rng, take ticket: Ticket) -> Ticket {
+  ticket.kind = one_of(edit rng, Kind.all)
+  ticket.buffer = one_of(edit rng, [-1, 0, 1, 1, 1, 1, 1, 2])
+  if rng.below(2) == 0 { ticket.parts.truncate(1) }  // Of several, one usually leaves the grid.
+  if ticket.kind == :polygon { return ticket }
+  for edit each in ticket.parts {
+    count = if ticket.kind == :point { 1 } else { one_of(edit rng, [1, 2, 2, 2, 3, 3, 4]) }
+    size = 1 + rng.below(2)
+    each = [model.random_huddle(edit rng, count, size)]
+  }
+
+  ticket
 }
 
 pub fn Job.with_one_line_to_a_row(self) -> Job {
@@ -103,7 +138,13 @@ fn random_style(edit rng: random.Rng) -> Style {
 // The files
 
 pub fn Job.tickets_file(self) -> Text {
-  @style.file(["ticket", "outline"], @tickets.map(ticket => @style.ticket_cells(ticket)))
+  width = if @margin is none { 2 } else { 3 }
+  header: List<Text> = ["ticket", "outline", "buffer"]
+  @style.file(header[..width], @tickets.map(ticket => copy @style.ticket_cells(ticket)[..width]))
+}
+
+pub fn Job.options(self) -> Text {
+  if @margin is some(margin) { "--margin {margin}e{@style.exponent}" } else { "" }
 }
 
 pub fn Job.cables_file(self) -> Text {
@@ -125,8 +166,18 @@ fn Style.file(self, header: List<Text>, rows: [List<Text>]) -> Text {
 }
 
 fn Style.ticket_cells(self, ticket: Ticket) -> List<Text> {
-  outline = @polygons(ticket.parts, is_closed: ticket.damage != :left_open)
-  [ticket.id, if ticket.damage == :cut_short { outline[..outline.size - 1] } else { outline }]
+  paths = ticket.parts.map(shape => @path(shape[0]))
+  outline = match ticket.kind {
+    :polygon => @polygons(ticket.parts, is_closed: ticket.damage != :left_open)
+    :line => one_or_many("LINESTRING", paths)
+    :point => one_or_many("POINT", paths)
+  }
+
+  [
+    ticket.id,
+    if ticket.damage == :cut_short { outline[..outline.size - 1] } else { outline },
+    if ticket.buffer == 0 { "" } else { "{ticket.buffer}e{@exponent}" },
+  ]
 }
 
 fn Style.cable_cells(self, row: CableRow) -> List<Text> {
@@ -177,19 +228,26 @@ pub fn Job.report_without_details(self) -> Text {
 }
 
 fn Job.entry(self, at: Int) -> Text {
-  Ticket { id, parts, damage } = @tickets[at]
+  ticket = @tickets[at]
+  Ticket { id, parts, damage, .. } = ticket
+  reach = @reach(ticket)
   line = 1 + (at + 1) * @style.gap + at * @style.remark.count("\n")
-  var reasons = List<Text>(), notes = List<Text>(), digs = List<Shape>()
+  var reasons = List<Text>(), notes = List<Text>(), digs = List<Shape>(), trenches = List<Line>()
   if damage == :cut_short {
     reasons.push("malformed outline on line {line}")
     notes.push("no cables could be checked")
-  } else if parts.all(shape => is_well_formed(shape, damage)) {
-    areas = @area_rows.flat_map(row => row)
+  } else if is_sound(ticket) {
     for dig in parts {
-      if not model.is_covered(dig, areas) { reasons.push("reaches beyond mapped coverage") }
+      if @leaves_maps(ticket.kind, dig, F64(reach)) {
+        reasons.push("reaches beyond mapped coverage")
+      }
     }
 
-    digs = parts
+    if ticket.kind == :polygon {
+      digs = parts
+    } else {
+      trenches = parts.flat_map(shape => model.trench_lines(shape[0]))
+    }
   } else {
     reasons.push("malformed outline on line {line}")
     notes.push("cables were checked against a rectangle around its points")
@@ -202,7 +260,7 @@ fn Job.entry(self, at: Int) -> Text {
     reasons.push("the ticket on line {line} has the same id as another")
   }
 
-  cables = @cables_to_locate(digs)
+  cables = @cables_to_locate(digs, trenches, reach)
   verdict = if reasons.size > 0 { "REVIEW" } else if cables.size > 0 { "LOCATE" } else { "CLEAR " }
   details = reasons.map(why => "why: {why}")
     + notes.map(note => "note: {note}")
@@ -211,15 +269,50 @@ fn Job.entry(self, at: Int) -> Text {
     + details.map(detail => "        {detail}\n").join("")
 }
 
+fn Job.reach(self, ticket: Ticket) -> Int { max(ticket.buffer, 0) + (@margin else 0) }
+
+fn Job.leaves_maps(self, kind: Kind, dig: Shape, reach: F64) -> Bool {
+  areas = @area_rows.flat_map(row => row)
+  if kind != :polygon {
+    return model.clearance(model.trench_lines(dig[0]), areas) < reach
+  }
+
+  not model.is_covered(dig, areas)
+    or reach > 0.0 and dig.any(ring => model.clearance(model.ring_lines(ring), areas) < reach)
+}
+
+fn Job.is_borderline(self, ticket: Ticket) -> Bool {
+  reach = F64(@reach(ticket))
+  reach > 0.0 and is_sound(ticket) and ticket.parts.any(dig => {
+    @leaves_maps(ticket.kind, dig, reach - model.blur)
+      != @leaves_maps(ticket.kind, dig, model.larger_reach(reach) + model.blur)
+  })
+}
+
+fn is_sound(ticket: Ticket) -> Bool {
+  match ticket.kind {
+    :polygon =>
+      ticket.buffer >= 0 and ticket.parts.all(shape => is_well_formed(shape, ticket.damage))
+    :line => ticket.buffer > 0 and ticket.parts.all(shape => is_open(shape[0]))
+    :point => ticket.buffer > 0
+  }
+}
+
+fn is_open(corners: [Corner]) -> Bool {
+  corners.size > 1 and (corners[0] != corners[corners.size - 1] or Set.of(corners).size == 1)
+}
+
 // A ring that's left open may happen to end on its first corner.
 fn is_well_formed(shape: Shape, damage: Damage) -> Bool {
   model.is_well_formed(shape)
     and (damage != :left_open or shape.all(ring => ring[0] == ring[ring.size - 1]))
 }
 
-fn Job.cables_to_locate(self, digs: [Shape]) -> List<Text> {
-  touched = @cables.filter(
-    row => row.routes.any(route => digs.any(dig => model.needs_locate(dig, route, row.uncertainty)))
-  )
+fn Job.cables_to_locate(self, digs: [Shape], trenches: [Line], reach: Int) -> List<Text> {
+  touched = @cables.filter(row => row.routes.any(route => {
+    model.passes_near(trenches, route, row.uncertainty + reach)
+      or digs.any(dig => model.needs_locate(dig, route, row.uncertainty + reach))
+  }))
+
   Set.of(touched.map(row => row.name)).keys().sorted()
 }

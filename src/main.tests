@@ -778,10 +778,10 @@ fn write_job(work: Job) {
 }
 
 test "the model gives the same report for the same files" (seed: u64) with scenarios {
-  work = job.random_job(seed)
+  work = if each(false, true) { job.random_job_with_reach(seed) } else { job.random_job(seed) }
   with_tool(() => {
     write_job(work)
-    result = run_command(all_files)
+    result = run_command("{all_files} {work.options()}")
     expected = if work.has_cables() {
       CommandResult { stdout: work.report_without_details() }
     } else {
@@ -793,10 +793,45 @@ test "the model gives the same report for the same files" (seed: u64) with scena
 }
 
 test "the model's jobs often have each kind of line" {
-  jobs = List.filled_by(100, seed => job.random_job(u64(seed))).filter(work => work.has_cables())
+  has_reach = each(false, true)
+  jobs = List
+    .filled_by(100, at => if has_reach {
+      job.random_job_with_reach(u64(at))
+    } else {
+      job.random_job(u64(at))
+    })
+    .filter(work => work.has_cables())
   reports = jobs.map(work => work.report_without_details()).join("")
   phrase = each("CLEAR", "LOCATE", "beyond", "rectangle", "no cables", "has no id", "same id")
   expect reports.count(phrase) >= 15
+}
+
+// The smallest steps cross the band where a round edge may go either way.
+test "raising the margin never drops a cable or clears a ticket" (seed: u64) {
+  work = job.random_job_with_reach(seed)
+  if not work.has_cables() { return }
+  (map, coverage) =
+    (inputs.cable_map(work.cables_file()), inputs.mapped_areas(work.coverage_file()))
+  margins = [
+    "0",
+    "1e-40",
+    "0.4",
+    "0.98",
+    "0.99",
+    "1",
+    "1.{"0".repeat(39)}1",
+    "3",
+    "1e8",
+    "3e8",
+  ].map(text => length.parse(text))
+  for ticket in inputs.tickets(work.tickets_file()) {
+    findings = margins.map(margin => screening.screen(ticket, margin, map, coverage))
+    for at in 1..findings.size {
+      (before, after) = (findings[at - 1], findings[at])
+      expect before.cables.all(cable => after.cables.has(cable))
+      expect before.reasons_for_review.size <= after.reasons_for_review.size
+    }
+  }
 }
 
 // A row that ends after its shape may be valid, as it is if only a remark was lost.
