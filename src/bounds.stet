@@ -3,7 +3,7 @@
 part proofs/bounds
 
 import big { Integer }
-import ./geometry { Point, Segment }
+import ./geometry { Nearby, Point, Segment }
 import ./ratio { Fraction, at_most, less, whole }
 
 const cell_bits = 123  // 2^123 is about 10^37, and a map unit is 10^40.

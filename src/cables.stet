@@ -31,6 +31,7 @@ pub fn Route.new(cable: Str, uncertainty: Integer, points: [Point]) -> Route {
 // The widened route comes within `reach` of the dig's sides, or one of its segments starts inside
 // the dig.
 pub spec fn Route.needs_locate(self, dig: Part, reach: Int) -> Bool {
+  opaque
   any segment in @segments {
     segment_needs_locate(segment, @uncertainty.value() + reach, dig)
   }
@@ -103,5 +104,20 @@ fn CableMap.routes_touching(self, dig: Part, reach: Integer) -> List<Size> {
     route_within_extent(route, dig, reach.value(), extent)
   }
 
-  @index.find(extent).filter(at => @routes[at].touches(dig, reach, extent))
+  nearby = @index.find(extent)
+  prove every at, route in @routes {
+    if route.needs_locate(dig, reach.value()) { nearby.has(at) }
+  }
+
+  var found = List<Size>()
+  for done, at in nearby {
+    invariant every seen in found { seen < @routes.size }
+    invariant every seen in nearby[..done] {
+      if @routes[seen].needs_locate(dig, reach.value()) { found.has(seen) }
+    }
+
+    if @routes[at].touches(dig, reach, extent) { found.push(at) }
+  }
+
+  found
 }

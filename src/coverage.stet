@@ -73,6 +73,19 @@ pub spec fn Coverage.covers_near(self, dig: Part, reach: Int) -> Bool {
     and every side in dig.sides() { @covers_around(side, reach) }
 }
 
+// Some point that's unmapped rounds down to `spot`.
+pub spec fn Coverage.lacks(self, spot: Point) -> Bool {
+  any x: Fraction {
+    any y: Fraction { @lacks_at(spot, x, y) }
+  }
+}
+
+pub spec fn Coverage.lacks_at(self, spot: Point, x: Fraction, y: Fraction) -> Bool {
+  not @has_point(x, y)
+    and ratio.rounds_down_to(x, spot.x.value())
+    and ratio.rounds_down_to(y, spot.y.value())
+}
+
 // Returns a spot in the dig that no area covers, or none if it's all covered.
 pub fn Coverage.unmapped_spot(self, dig: Polygon) -> Point? {
   claim if result is some(spot) { @misses_near(dig, spot) } else { @covers(dig) }
@@ -90,6 +103,10 @@ pub fn Coverage.unmapped_spot(self, dig: Polygon) -> Point? {
 // one that's farther, by up to 2% or by 0.001.
 pub fn Coverage.unmapped_spot_near(self, dig: Part, reach: Integer) -> Point? {
   require reach.sign() >= 0
+  claim if result is some(spot) { @lacks(spot) } else { @covers_near(dig, reach.value()) }
+  claim if reach.value() == 0 and result is some(spot) {
+    dig is :area(area) and @misses_near(area, spot) and not @covers(area)
+  }
 
   if dig is :area(area) and @unmapped_spot(area) is some(spot) { return spot }
   if reach.is_zero() { return none }
@@ -99,15 +116,48 @@ pub fn Coverage.unmapped_spot_near(self, dig: Part, reach: Integer) -> Point? {
 // One box rules out many halos at once, so they're only drawn close to unmapped ground.
 fn Coverage.spot_in_halos(self, sides: [Segment], reach: Integer) -> Point? {
   require reach.sign() > 0
+  claim if result is some(spot) {
+    any side in sides { @lacks_beside(side, reach.value(), spot) }
+  } else {
+    every side in sides { @covers_around(side, reach.value()) }
+  }
 
   if sides.is_empty() { return none }
   window = halos.bounds_of(sides, reach)
-  if windows.filling(window).all(box => @unmapped_spot(box) is none) { return none }
-  if sides is [side] { return @unmapped_spot(halos.around(side, reach)) }
+  proof nearby_points_are_in_window(sides, reach.value(), window)
+  if @is_all_mapped(window) { return none }
+  if sides is [side] { return @spot_in_halo(side, reach) }
 
   local = @seen_through(window, window)
+  proof view_serves_sides(self, local, sides, reach.value(), window)
   half = sides.size / 2
+  prove sides == sides[..half] + sides[half..]
   local.spot_in_halos(sides[..half], reach) else local.spot_in_halos(sides[half..], reach)
+}
+
+fn Coverage.is_all_mapped(self, window: Bounds) -> Bool {
+  claim if result {
+    every x: Fraction {
+      every y: Fraction {
+        if window.has(x, y) { @has_point(x, y) }
+      }
+    }
+  }
+
+  windows.filling(window).all(box => @unmapped_spot(box) is none)
+}
+
+fn Coverage.spot_in_halo(self, side: Segment, reach: Integer) -> Point? {
+  require reach.sign() > 0
+  claim if result is some(spot) {
+    @lacks_beside(side, reach.value(), spot)
+  } else {
+    @covers_around(side, reach.value())
+  }
+
+  halo = halos.around(side, reach)
+  proof halo_is_beside(halo, side, reach.value())
+  @unmapped_spot(halo)
 }
 
 fn Coverage.survey(self, dig: Polygon, window: Bounds) -> bands.Survey {

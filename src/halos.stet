@@ -3,33 +3,50 @@
 //
 // Every reach uses the same coin, scaled up, so a greater reach never leaves out any ground that a
 // smaller one took in. That's why raising the margin can't clear a ticket.
+part proofs/halos
+
 import big { Integer }
 import ./bounds { Bounds }
-import ./geometry { Point, Segment }
+import ./geometry { Nearby, Point, Segment }
 import ./polygon { Polygon }
+import ./ratio { Fraction }
 
 const radius = 100
+const edge_count = 10  // in half of the coin
+
+type Corner = Int where 0 <= it <= edge_count
+type Edge = Int where 0 <= it < edge_count  // It has the number of the corner that it starts at.
 
 // Half of the coin's corners, from left to right along its bottom, and then the next. Every edge is
 // at least `radius` from the middle, and every corner is under 1.02 times that.
-table rim(corner: Int) -> (Int, Int) {
-  0    => (-100, -15)
-  1    => (-91, -46)
-  2    => (-72, -72)
-  3    => (-46, -91)
-  4    => (-15, -100)
-  5    => (15, -100)
-  6    => (46, -91)
-  7    => (72, -72)
-  8    => (91, -46)
-  9    => (100, -15)
-  else => (100, 15)
+table rim(corner: Corner) -> (Int, Int) {
+  0  => (-100, -15)
+  1  => (-91, -46)
+  2  => (-72, -72)
+  3  => (-46, -91)
+  4  => (-15, -100)
+  5  => (15, -100)
+  6  => (46, -91)
+  7  => (72, -72)
+  8  => (91, -46)
+  9  => (100, -15)
+  10 => (100, 15)
 }
 
-const edge_count = 10  // in half of the coin
+// The reach, rounded up to suit the coin.
+pub spec fn rounded(reach: Int) -> Int { (reach + radius - 1).floor_div(radius) * radius }
 
 pub fn around(side: Segment, reach: Integer) -> Polygon {
   require reach.sign() > 0
+  claim every at: Nearby {
+    if at.is_within(reach.value()) { result.has_point(at.x(side), at.y(side)) }
+  }
+
+  claim every box: Bounds {
+    if box.holds(side, rounded(reach.value())) {
+      every edge in result.sides { box.holds(edge, 0) }
+    }
+  }
 
   (left, right) = if side.start.x.compare(side.end.x) <= 0 {
     (side.start, side.end)
@@ -41,12 +58,35 @@ pub fn around(side: Segment, reach: Integer) -> Polygon {
   outermost = outermost_corner(right.minus(left))
 
   // The upper half is the lower one, turned half way round.
-  Polygon.through(half(left, right, scale, outermost) + half(right, left, scale.neg(), outermost))
+  halo =
+    Polygon.through(half(left, right, scale, outermost) + half(right, left, scale.neg(), outermost))
+  spec lower = Half { start: left, end: right, scale: scale.value(), outermost }
+  spec upper = Half { start: right, end: left, scale: -scale.value(), outermost }
+  prove lower.has_sides(halo.sides[..edge_count + 1])
+  prove upper.has_sides(halo.sides[edge_count + 1..])
+  prove every at: Nearby {
+    if at.is_within(reach.value()) { halo.has_point(at.x(side), at.y(side)) }
+  } by {
+    halo_has_point(halo, lower, side, reach.value(), at)
+  }
+
+  prove every box: Bounds {
+    if box.holds(side, rounded(reach.value())) {
+      every edge in halo.sides { box.holds(edge, 0) }
+    }
+  } by {
+    half_stays_in_box(lower, halo.sides[..edge_count + 1], box)
+    half_stays_in_box(upper, halo.sides[edge_count + 1..], box)
+    prove halo.sides == halo.sides[..edge_count + 1] + halo.sides[edge_count + 1..]
+  }
+
+  halo
 }
 
 // A box that has the halos of all these sides.
 pub fn bounds_of(sides: [Segment], reach: Integer) -> Bounds {
   require sides.size > 0
+  claim every side in sides { result.holds(side, rounded(reach.value())) }
 
   Bounds.of_all(sides.map(side => Bounds.of_segment(side)))
     .widened(scale_for(reach).mul_int(radius))
@@ -54,13 +94,22 @@ pub fn bounds_of(sides: [Segment], reach: Integer) -> Bounds {
 
 // Rounds up.
 fn scale_for(reach: Integer) -> Integer {
+  claim result.value() * radius == rounded(reach.value())
+
   division = reach.add_int(radius - 1).div_rem_floor(Integer.from_int(radius))
   (division else panic("the radius isn't zero")).quotient
 }
 
 // The corner that's farthest to the right of a course, which mustn't head west.
-fn outermost_corner(course: Point) -> Int {
+fn outermost_corner(course: Point) -> Edge {
+  proved require course.x.value() >= 0
+  claim is_outermost(result, course.x.value(), course.y.value())
+
   for corner in 0..edge_count - 1 {
+    invariant every edge: Edge {
+      if edge < corner { across(edge, course.x.value(), course.y.value()) > 0 }
+    }
+
     ((x, y), (next_x, next_y)) = (rim(corner), rim(corner + 1))
     if course.x.mul_int(next_y - y).compare(course.y.mul_int(next_x - x)) >= 0 { return corner }
   }
@@ -69,13 +118,20 @@ fn outermost_corner(course: Point) -> Int {
 }
 
 // Follows the coin at `start` as far as its outermost corner, and goes on from there at `end`.
-fn half(start: Point, end: Point, scale: Integer, outermost: Int) -> List<Point> {
+fn half(start: Point, end: Point, scale: Integer, outermost: Edge) -> List<Point> {
+  claim result.size == edge_count + 1
+  claim every at, point in result {
+    Half { start, end, scale: scale.value(), outermost }.has_corner(point, at)
+  }
+
   List.filled_by(edge_count + 1, at => {
     if at <= outermost { on_rim(start, scale, at) } else { on_rim(end, scale, at - 1) }
   })
 }
 
-fn on_rim(middle: Point, scale: Integer, corner: Int) -> Point {
+fn on_rim(middle: Point, scale: Integer, corner: Corner) -> Point {
+  claim is_on_rim(result, middle, scale.value(), corner)
+
   (x, y) = rim(corner)
   Point { x: middle.x.add(scale.mul_int(x)), y: middle.y.add(scale.mul_int(y)) }
 }

@@ -39,6 +39,39 @@ pub proof fn side_stays_in_box(side: Segment, box: Bounds, x: Fraction) {
   )
 }
 
+pub proof fn nearby_point_is_in_box(side: Segment, box: Bounds, reach: Int, at: Nearby) {
+  require reach >= 0, box.holds(side, reach), at.is_within(reach)
+  claim box.has(at.x(side), at.y(side))
+
+  prove at.dx.abs() <= reach * at.whole and at.dy.abs() <= reach * at.whole
+
+  nearby_is_in_cells(side.start.x, side.end.x, box.left, box.right, reach, at, at.dx)
+  nearby_is_in_cells(side.start.y, side.end.y, box.bottom, box.top, reach, at, at.dy)
+}
+
+proof fn nearby_is_in_cells(
+  start: Integer,
+  end: Integer,
+  low: Int,
+  high: Int,
+  reach: Int,
+  at: Nearby,
+  offset: Int,
+) {
+  require cells_hold(low, high, start, reach), cells_hold(low, high, end, reach)
+  require 0 <= at.share <= at.whole, offset.abs() <= reach * at.whole
+
+  spec top = geometry.between(start, end, at.share, at.whole) + offset
+  claim is_in_cells(Fraction { top, bottom: at.whole }, low, high)
+
+  (least, most) = (min(start.value(), end.value()) - reach, max(start.value(), end.value()) + reach)
+  x = Fraction { top, bottom: at.whole }
+  geometry.average_is_between(start.value(), end.value(), at.share, at.whole)
+  ratio.on_common_bottom(x, whole(least), 1)
+  ratio.on_common_bottom(x, whole(most), 1)
+  ratio.wider_range_holds(x, least, most, edge(low), edge(high + 1))
+}
+
 pub proof fn cells_meet(x: Fraction, low: Int, high: Int, other_low: Int, other_high: Int) {
   require is_in_cells(x, low, high), is_in_cells(x, other_low, other_high)
   claim low <= other_high and other_low <= high

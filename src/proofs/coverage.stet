@@ -14,9 +14,9 @@ spec fn has_near_sides(sides: [Segment], area: Polygon, extent: Bounds) -> Bool 
 }
 
 // A point of a polygon has a side under it, and so it has one over it too.
-proof fn point_is_in_extent(shape: Polygon, x: Fraction, y: Fraction) {
-  require shape.has_point(x, y)
-  claim shape.index.extent.has(x, y)
+proof fn point_is_in_box(shape: Polygon, box: Bounds, x: Fraction, y: Fraction) {
+  require shape.has_point(x, y), every side in shape.sides { box.holds(side, 0) }
+  claim box.has(x, y)
 
   polygon.lines_cross_evenly(shape, x)
   under = shape.sides.find_where(side => side.is_under(x, y))
@@ -27,11 +27,20 @@ proof fn point_is_in_extent(shape: Polygon, x: Fraction, y: Fraction) {
 
   prove under is not none and over is not none
   if under is some(low) and over is some(high) {
-    prove shape.index.extent.contains(shape.index.boxes[low])
-    prove shape.index.extent.contains(shape.index.boxes[high])
-    bounds.side_stays_in_box(shape.sides[low], shape.index.extent, x)
-    bounds.side_stays_in_box(shape.sides[high], shape.index.extent, x)
+    bounds.side_stays_in_box(shape.sides[low], box, x)
+    bounds.side_stays_in_box(shape.sides[high], box, x)
   }
+}
+
+proof fn point_is_in_extent(shape: Polygon, x: Fraction, y: Fraction) {
+  require shape.has_point(x, y)
+  claim shape.index.extent.has(x, y)
+
+  prove every at, side in shape.sides { shape.index.extent.holds(side, 0) } by {
+    prove shape.index.extent.contains(shape.index.boxes[at])
+  }
+
+  point_is_in_box(shape, shape.index.extent, x, y)
 }
 
 proof fn shared_point_is_on_line(
@@ -302,4 +311,68 @@ proof fn nearby_areas_suffice(coverage: Coverage, nearby: [Int], areas: [Polygon
       if nearby.find(at) is some(slot) { prove areas[slot].has_point(x, y) }
     }
   }
+}
+
+// The point is in any window that's made for the side's halo.
+spec fn is_beside(side: Segment, reach: Int, x: Fraction, y: Fraction) -> Bool {
+  every box: Bounds {
+    if box.holds(side, halos.rounded(reach)) { box.has(x, y) }
+  }
+}
+
+spec fn Coverage.lacks_beside(self, side: Segment, reach: Int, spot: Point) -> Bool {
+  any x: Fraction {
+    any y: Fraction { @lacks_at(spot, x, y) and is_beside(side, reach, x, y) }
+  }
+}
+
+proof fn halo_is_beside(halo: Polygon, side: Segment, reach: Int) {
+  require every box: Bounds {
+    if box.holds(side, halos.rounded(reach)) {
+      every edge in halo.sides { box.holds(edge, 0) }
+    }
+  }
+
+  claim every x: Fraction {
+    every y: Fraction {
+      every box: Bounds {
+        if halo.has_point(x, y) and box.holds(side, halos.rounded(reach)) { box.has(x, y) }
+      }
+    }
+  } by {
+    point_is_in_box(halo, box, x, y)
+  }
+}
+
+proof fn nearby_points_are_in_window(sides: [Segment], reach: Int, window: Bounds) {
+  require reach > 0, every side in sides { window.holds(side, halos.rounded(reach)) }
+  claim every side in sides {
+    every at: Nearby {
+      if at.is_within(reach) { window.has(at.x(side), at.y(side)) }
+    }
+  } by {
+    bounds.nearby_point_is_in_box(side, window, reach, at)
+  }
+}
+
+proof fn view_serves_sides(
+  coverage: Coverage,
+  local: Coverage,
+  sides: [Segment],
+  reach: Int,
+  window: Bounds,
+) {
+  require is_view(local, coverage, window, window)
+  require reach > 0, every side in sides { window.holds(side, halos.rounded(reach)) }
+  claim every side in sides {
+    if local.covers_around(side, reach) { coverage.covers_around(side, reach) }
+  }
+
+  claim every side in sides {
+    every spot: Point {
+      if local.lacks_beside(side, reach, spot) { coverage.lacks_beside(side, reach, spot) }
+    }
+  }
+
+  nearby_points_are_in_window(sides, reach, window)
 }

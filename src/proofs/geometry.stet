@@ -58,7 +58,7 @@ proof fn shadow_of_spot(ux: Int, uy: Int, segment: Segment, share: Int, whole: I
   average_is_between(along(ux, uy, segment.start), along(ux, uy, segment.end), share, whole)
 }
 
-proof fn average_is_between(p: Int, q: Int, share: Int, whole: Int) {
+pub proof fn average_is_between(p: Int, q: Int, share: Int, whole: Int) {
   require 0 <= share <= whole
   claim min(p, q) * whole <= p * (whole - share) + q * share <= max(p, q) * whole
 }
@@ -80,7 +80,7 @@ proof fn longer_than_shadow(ux: Int, uy: Int, dx: Int, dy: Int, reach: Int, gap:
   prove (gap * gap) * (whole * whole) > (reach * reach * axis_squared) * (whole * whole)
 }
 
-proof fn square_grows(small: Int, large: Int) {
+pub proof fn square_grows(small: Int, large: Int) {
   require 0 <= small <= large.abs()
   claim small * small <= large * large
 }
