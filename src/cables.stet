@@ -109,9 +109,12 @@ fn CableMap.routes_touching(self, dig: Part, reach: Integer) -> List<Size> {
     if route.needs_locate(dig, reach.value()) { nearby.has(at) }
   }
 
+  // The prover can't follow `filter` here.
   var found = List<Size>()
   for done, at in nearby {
     invariant every seen in found { seen < @routes.size }
+
+    // No route so far has been missed.
     invariant every seen in nearby[..done] {
       if @routes[seen].needs_locate(dig, reach.value()) { found.has(seen) }
     }

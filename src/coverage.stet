@@ -131,7 +131,6 @@ fn Coverage.spot_in_halos(self, sides: [Segment], reach: Integer) -> Point? {
   local = @seen_through(window, window)
   proof view_serves_sides(self, local, sides, reach.value(), window)
   half = sides.size / 2
-  prove sides == sides[..half] + sides[half..]
   local.spot_in_halos(sides[..half], reach) else local.spot_in_halos(sides[half..], reach)
 }
 

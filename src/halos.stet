@@ -77,7 +77,6 @@ pub fn around(side: Segment, reach: Integer) -> Polygon {
   } by {
     half_stays_in_box(lower, halo.sides[..edge_count + 1], box)
     half_stays_in_box(upper, halo.sides[edge_count + 1..], box)
-    prove halo.sides == halo.sides[..edge_count + 1] + halo.sides[edge_count + 1..]
   }
 
   halo

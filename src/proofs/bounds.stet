@@ -63,13 +63,6 @@ proof fn nearby_is_in_cells(
 
   spec top = geometry.between(start, end, at.share, at.whole) + offset
   claim is_in_cells(Fraction { top, bottom: at.whole }, low, high)
-
-  (least, most) = (min(start.value(), end.value()) - reach, max(start.value(), end.value()) + reach)
-  x = Fraction { top, bottom: at.whole }
-  geometry.average_is_between(start.value(), end.value(), at.share, at.whole)
-  ratio.on_common_bottom(x, whole(least), 1)
-  ratio.on_common_bottom(x, whole(most), 1)
-  ratio.wider_range_holds(x, least, most, edge(low), edge(high + 1))
 }
 
 pub proof fn cells_meet(x: Fraction, low: Int, high: Int, other_low: Int, other_high: Int) {

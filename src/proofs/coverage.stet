@@ -36,10 +36,6 @@ proof fn point_is_in_extent(shape: Polygon, x: Fraction, y: Fraction) {
   require shape.has_point(x, y)
   claim shape.index.extent.has(x, y)
 
-  prove every at, side in shape.sides { shape.index.extent.holds(side, 0) } by {
-    prove shape.index.extent.contains(shape.index.boxes[at])
-  }
-
   point_is_in_box(shape, shape.index.extent, x, y)
 }
 

@@ -66,7 +66,7 @@ spec fn is_short(x: Int, y: Int, limit: Int) -> Bool {
   limit > 0 and x * x + y * y < limit * limit
 }
 
-// A vector's shadow is no longer than the vector, by Lagrange's identity.
+// A vector's shadow is no longer than the vector.
 proof fn shadow_is_short(ux: Int, uy: Int, x: Int, y: Int, size: Int, limit: Int) {
   require is_short(x, y, radius * size), limit > 0
   require 0 < (ux * ux + uy * uy) * radius * radius <= limit * limit
@@ -77,9 +77,10 @@ proof fn shadow_is_short(ux: Int, uy: Int, x: Int, y: Int, size: Int, limit: Int
     (dot, cross) = (ux * x + uy * y, ux * y - uy * x)
     geometry.square_grows(0, cross)
     geometry.square_grows(limit * size, dot)
+
+    // This is Lagrange's identity.
     prove axis * (x * x + y * y) == dot * dot + cross * cross
     prove axis * (x * x + y * y) < axis * (radius * size * radius * size)
-    prove (axis * radius * radius) * (size * size) <= (limit * limit) * (size * size)
   }
 }
 
@@ -101,13 +102,11 @@ proof fn circle_is_left_of_course(corner: Edge, run: Int, rise: Int, x: Int, y: 
   (vx, vy) = (x - size * rim_x(corner), y - size * rim_y(corner))
   (b_x, b_y) = (rim_x(corner + 1) - rim_x(corner), rim_y(corner + 1) - rim_y(corner))
   circle_is_inside(corner, x, y, size)
-  prove across(corner, run, rise) <= 0
   if corner == 0 {
     shadow_is_short(-1, 0, x, y, size, radius)
     blend_keeps_left(0, -1, b_x, b_y, run, rise, vx, vy)
   } else {
     circle_is_inside(corner - 1, x, y, size)
-    prove across(corner - 1, run, rise) > 0
     (a_x, a_y) = (rim_x(corner) - rim_x(corner - 1), rim_y(corner) - rim_y(corner - 1))
     blend_keeps_left(a_x, a_y, b_x, b_y, run, rise, vx, vy)
   }
@@ -127,6 +126,7 @@ proof fn blend_keeps_left(
   require a_x * y - a_y * x > 0, b_x * y - b_y * x > 0
   claim run * y - rise * x > 0
 
+  // The course is a sum of the two edges, and neither weight is negative.
   prove (a_x * b_y - a_y * b_x) * (run * y - rise * x)
     == (b_y * run - b_x * rise) * (a_x * y - a_y * x)
       + (a_x * rise - a_y * run) * (b_x * y - b_y * x)
@@ -160,10 +160,8 @@ proof fn rim_side_faces(arc: Half, side: Segment, edge: Edge, is_at_end: Bool, a
   room = across(edge, x - size * rim_x(edge), y - size * rim_y(edge))
   prove share * slide >= 0
   (rim_run, rim_rise) = (rim_x(edge + 1) - rim_x(edge), rim_y(edge + 1) - rim_y(edge))
-  prove rim_run >= 0
   rim_side_has_leftness(arc, side, is_at_end, at, rim_x(edge), rim_y(edge), rim_run, rim_rise)
   prove slide == rim_run * arc.rise() - rim_rise * arc.run()
-  prove room == rim_run * (y - size * rim_y(edge)) - rim_rise * (x - size * rim_x(edge))
   prove arc.leftness(side, at) == arc.scale.abs() * (share * slide + room)
 }
 
@@ -197,7 +195,6 @@ proof fn rim_side_has_leftness(
   y = at.y(course).top - side.start.y.value() * at.whole
   prove x == share * course.run() + at.dx - arc.scale * at.whole * from_x
   prove y == share * course.rise() + at.dy - arc.scale * at.whole * from_y
-  prove arc.leftness(side, at) == arc.scale * (run * y - rise * x)
 }
 
 proof fn straight_side_faces(arc: Half, side: Segment, at: Nearby) {
@@ -230,8 +227,6 @@ proof fn left_is_above_if_east(side: Segment, x: Int, y: Int, whole: Int) {
       } else {
         -whole * leftness(side, x, y, whole)
       }
-
-    ratio.on_common_bottom(height, Fraction { top: y, bottom: whole }, 1)
   }
 }
 
@@ -273,21 +268,10 @@ proof fn lower_half_crosses(arc: Half, sides: [Segment], at: Nearby) {
   size = arc.scale * at.whole
   shadow_is_short(1, 0, at.dx, at.dy, size, radius)
   shadow_is_short(-1, 0, at.dx, at.dy, size, radius)
-  geometry.average_is_between(arc.start.x.value(), arc.end.x.value(), at.share, at.whole)
   (west, east) = (sides[0].start.x.value(), sides[edge_count].end.x.value())
   prove west == arc.start.x.value() - radius * arc.scale
   prove east == arc.end.x.value() + radius * arc.scale
-  ratio.on_common_bottom(x, ratio.whole(west), 1)
-  ratio.on_common_bottom(x, ratio.whole(east), 1)
   chain_crosses_oddly(sides, x)
-}
-
-proof fn reach_is_short(at: Nearby, reach: Int, scale: Int) {
-  require at.is_within(reach), 0 < reach <= radius * scale
-  claim is_short(at.dx, at.dy, radius * (scale * at.whole))
-  claim is_short(-at.dx, -at.dy, radius * (scale * at.whole))
-
-  geometry.square_grows(reach * at.whole, radius * (scale * at.whole))
 }
 
 proof fn halo_has_point(halo: Polygon, lower: Half, side: Segment, reach: Int, at: Nearby) {
@@ -306,16 +290,13 @@ proof fn halo_has_point(halo: Polygon, lower: Half, side: Segment, reach: Int, a
   (x, y) = (at.x(side), at.y(side))
   flipped = Nearby { ..at, share: at.whole - at.share }
   (forth, back) = if side == course { (at, flipped) } else { (flipped, at) }
-  reach_is_short(at, reach, lower.scale)
   prove forth.x(course) == x and forth.y(course) == y
   prove back.x(Segment { start: lower.end, end: lower.start }) == x
-  prove back.y(Segment { start: lower.end, end: lower.start }) == y
+  prove back.y(Segment { start: lower.end, end: lower.start }) == y  // It's the same point.
   half_is_under_if_lower(lower, halo.sides[..count], forth)
   half_is_under_if_lower(upper, halo.sides[count..], back)
   lower_half_crosses(lower, halo.sides[..count], forth)
-  count_same(halo.sides[..count], each => each.is_under(x, y), each => each.reaches(x))
   prove halo.sides[count..].count(each => each.is_under(x, y)) == 0
-  prove halo.sides == halo.sides[..count] + halo.sides[count..]
 }
 
 proof fn half_stays_in_box(arc: Half, sides: [Segment], box: Bounds) {
@@ -325,7 +306,7 @@ proof fn half_stays_in_box(arc: Half, sides: [Segment], box: Bounds) {
 
   claim every at, side in sides { box.holds(side, 0) } by {
     corner_stays_in_box(arc, side.start, at, box)
-    corner_stays_in_box(arc, side.end, at + 1, box)
+    corner_stays_in_box(arc, side.end, at + 1, box)  // The same goes for its end.
   }
 }
 
