@@ -1,7 +1,7 @@
 # digscreen
 
 Checks planned excavations against buried cable maps. Each route is widened by its uncertainty, and
-each ticket gets one verdict:
+each ticket by its buffer and any margin. Each ticket gets one verdict:
 
 - **CLEAR**: it's wholly on the maps, and touches no widened route.
 - **LOCATE**: it's wholly on the maps, and the listed cables have to be marked first.
@@ -60,9 +60,9 @@ text (WKT), in quotes if they have commas, as mapping programs export them. See 
 - A file has to end with a line break or a closing quote. Otherwise it may have been cut short, so
   its last row counts as damaged.
 - A point is a flat `x y`. All three files, and all distances, have to use the same unit.
-- A number may have an exponent, and up to 15 digits before the point and 40 after it. A longer number
-  is treated as unreadable. The geometry is exact, apart from round edges at the edge of the maps,
-  which are drawn a little too large.
+- A number may have an exponent, and up to 15 digits before the point and 40 after it. A longer
+  number is treated as unreadable. The geometry is exact, apart from round edges at the edge of the
+  maps, which are drawn a little too large.
 - A polygon is malformed unless each ring ends where it starts and has three or more corners, no
   ring crosses or touches itself or another, and each hole is inside the area.
 - A line may cross itself or repeat a point. It's malformed if it has only one point, or if it ends
@@ -83,7 +83,8 @@ ticket whose id is one of the pieces goes to review too.
 - Two stray quotes can look just like a remark of several lines. The lines from one to the other are
   then read as one row, and any other row among them is lost, in a map too. That never happens to an
   undamaged row whose shape is readable, quoted or not. It can to a damaged row, or to one with no
-  readable shape, such as a ticket with no outline yet. The report doesn't say when lines were joined.
+  readable shape, such as a ticket with no outline yet. The report doesn't say when lines were
+  joined.
 - A dig with a reach may go to review although it's on the maps, if it would leave them with 2% more
   reach, or with 0.001 more.
 - Z values, holes that touch a ring, and overlong numbers such as 7.498798913309288e-33 aren't
@@ -92,6 +93,8 @@ ticket whose id is one of the pieces goes to review too.
   in an unseen character inside them. So one may be CLEAR and the other LOCATE.
 - Maps that pile up are slow. 200 areas over one ticket, or one area with 10,000 holes in a line from
   south to north, take 15 to 30 seconds, and the time grows steeply from there.
+- So is a line whose sides each span hundreds of areas and come near unmapped ground, by their length
+  or by a huge buffer. 5,000 such sides take from 20 seconds to minutes.
 
 ## What's proved
 
@@ -100,22 +103,26 @@ cells, and for the points and numbers that a cell spells out.
 
 - **Nothing is left out.** Each line after a header that isn't blank is in just one row. A damaged
   row has one line, and any other goes on to the next line only inside a quote. Each ticket's row is
-  one ticket, with every part of its outline. Each line of each cable's row is a route, with that
-  row's name and uncertainty. The mapped areas are just those in the coverage file. A polygon has
-  just the sides that were drawn. If any row of a map can't be read, or there are no cables, there's
-  no report.
-- **Coverage.** A ticket goes to review if any point of it is in no mapped area, however thin the
-  gap. One that's wholly on the maps doesn't, if its outline was accepted and its id is sound. The
-  spot that's found is within 10^-40 each way of a point that's dug and unmapped. Here a point on a
-  border counts with the ground just above it and to its right.
-- **Cables.** If any point of a route is within its uncertainty of an outline's border, or any of its
-  segments starts inside the outline, the cable is listed and the ticket isn't cleared. This covers
-  the spatial index and its rounding, and tickets that go to review. It's left to geometry that a
-  widened route can't touch an outline in any other way.
+  one ticket, with its buffer and every part of its outline. Each line of each cable's row is a
+  route, with that row's name and uncertainty. The mapped areas are just those in the coverage file.
+  A polygon or a line has just the sides that were drawn. If any row of a map can't be read, or
+  there are no cables, there's no report.
+- **Coverage.** A ticket goes to review if any point inside its polygons, or nearer than its reach to
+  its points, lines or borders, is in no mapped area, however thin the gap. The spot that's found is
+  within 10^-40 each way of a point that's unmapped. With no reach, that point is also dug, and a
+  ticket that's wholly on the maps doesn't go to review, if its outline was accepted and its id is
+  sound. With a reach, how far out the spot may be is only tested. Here a point on a border counts
+  with the ground just above it and to its right.
+- **Cables.** If any point of a route is within its uncertainty plus the reach of an outline's point,
+  line or border, or any of its segments starts inside a polygon, the cable is listed and the ticket
+  isn't cleared. This covers the spatial index and its rounding, and tickets that go to review. It's
+  left to geometry that a widened route can't touch a dig in any other way.
 - **Malformed outlines.** A ticket goes to review if its outline can't be read, a ring is open or has
   fewer than three sides, rings cross or touch themselves or each other, or a hole's first corner is
-  outside the outer ring or inside another hole. Such an area stops the run. If the outline's points
-  can be read, the rule for cables holds for a rectangle around each of its parts.
+  outside the outer ring or inside another hole. Such an area stops the run. A ticket also goes to
+  review if a line has one point or is closed, its buffer isn't a number of 0 or more, or a point or
+  line has no buffer above 0. If the outline's points can be read, the rule for cables holds for a
+  rectangle around each of its parts.
 - **Ids.** A ticket goes to review if its id is blank, is another ticket's too, or is a piece of a
   damaged line. Dropping the spaces around an id, and cutting a line into pieces, are only tested.
 - **The report.** It has one entry for each ticket, in the file's order, with that ticket's own id,
@@ -128,7 +135,9 @@ cells, and for the points and numbers that a cell spells out.
 ## What's only tested
 
 - Against a separate, plain model, on generated shapes with holes: that a well-formed shape is
-  accepted, that no cable is listed needlessly, and that a cable that may lie at a dug spot is listed.
+  accepted, that no cable is listed needlessly, and that a cable that may lie at a dug spot is
+  listed. Also that a round edge is at most 2% or 0.001 too large, and that the spot is within that.
+- On generated jobs: that raising the margin never drops a cable or clears a ticket.
 - Against that model, from the text of three generated files to the printed report: that valid files
   are accepted, that cells are taken from the right columns, that cables are sorted and named once,
   that a malformed outline's rectangles are the smallest, which reasons and notes an undamaged row
@@ -136,13 +145,16 @@ cells, and for the points and numbers that a cell spells out.
 - On generated text: that numbers and WKT are read exactly and in full, that a file that's cut in
   the middle of a cell is noticed, that a slip in another cell's quotes doesn't change an id, that
   an id hidden in a damaged line is found, that lines are joined just where they should be, and that
-  stray quotes don't swallow an undamaged row with a quoted shape.
-- By examples: the other ways in which a row can be damaged, the wording of mistakes, the spot as
-  it's printed, the options, and the exit codes for a bad option and for lost output.
+  stray quotes don't swallow an undamaged row with a readable shape, quoted or not.
+- By examples: the other ways in which a row can be damaged, a shape in a remark, the wording and
+  order of mistakes, the spot as it's printed, the options, and the exit codes for a bad option and
+  for lost output.
 - At size: test/city.sh screens 20,000 tickets against 500,000 cable segments and 10,000 areas,
   which takes about a second and 300 MB. test/ragged.sh screens surveyed trenches and seams of up to
   50,000 corners, running in several directions, which take a few seconds each. test/damaged.sh
   screens 200,000 tickets among stray quotes and long remarks, in about two seconds and 300 MB.
+  test/buffers.sh screens 5,000 tickets with buffers and three trenches of 5,000 points in a town of
+  1,600 areas, in a second or two.
 
 ## What's checked at run time
 
