@@ -94,7 +94,7 @@ ticket whose id is one of the pieces goes to review too.
 - Maps that pile up are slow. 200 areas over one ticket, or one area with 10,000 holes in a line from
   south to north, take 15 to 30 seconds, and the time grows steeply from there.
 - So is a line whose sides each span hundreds of areas and come near unmapped ground, by their length
-  or by a huge buffer. 5,000 such sides take from 20 seconds to minutes.
+  or by a huge buffer. 5,000 such sides took 18 seconds in one trial, and over 40 in others.
 
 ## What's proved
 
@@ -120,9 +120,9 @@ cells, and for the points and numbers that a cell spells out.
 - **Malformed outlines.** A ticket goes to review if its outline can't be read, a ring is open or has
   fewer than three sides, rings cross or touch themselves or each other, or a hole's first corner is
   outside the outer ring or inside another hole. Such an area stops the run. A ticket also goes to
-  review if a line has one point or is closed, its buffer isn't a number of 0 or more, or a point or
-  line has no buffer above 0. If the outline's points can be read, the rule for cables holds for a
-  rectangle around each of its parts.
+  review if a line has one point or comes back to end where it started, its buffer isn't a number of
+  0 or more, or a point or line has no buffer above 0. If the outline's points can be read, the rule
+  for cables holds for a rectangle around each of its parts.
 - **Ids.** A ticket goes to review if its id is blank, is another ticket's too, or is a piece of a
   damaged line. Dropping the spaces around an id, and cutting a line into pieces, are only tested.
 - **The report.** It has one entry for each ticket, in the file's order, with that ticket's own id,
