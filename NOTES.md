@@ -1,7 +1,7 @@
 # Notes
 
 ## Open questions about the spec
-- **Should an outline of no known kind be told of points and lines?** Its reason is still `expected POLYGON or MULTIPOLYGON`, since an unreadable shape keeps its reason. A clerk who misspells POINT may take that to mean that poles aren't accepted.
+- **Should a lookup show damaged lines that don't seem to be the ticket's?** `--only` leaves other tickets out, but rule 8 has every damaged line shown, since one can hide an id that can't be found, as in `A,POINT (1 2),1B,POINT (3 4),1`. So they're left out of the report, and shown on standard error. That's noisy if a file has many.
 
 ## Rules that must always hold
 1. If any ground within my reach, which is my buffer plus the margin, touches a widened route, even at one point, that cable is listed.
@@ -9,19 +9,23 @@
 3. If any ground within my reach is off the maps, I'm never cleared, and the known cables are still listed.
 4. A malformed outline always goes to review, and doesn't hold up the other tickets.
 5. Rounding never clears a ticket or drops a cable.
-6. No ticket is left out of the report, and none is cleared against a map that couldn't be read in full. README.md's limits say where this falls short.
+6. No ticket is left out of the full report, or out of a lookup of its id, and none is cleared against a map that couldn't be read in full. README.md's limits say where this falls short.
 7. No dig is cleared against a cable file that has no cables.
-8. Every damaged ticket line is shown in full, and no ticket is cleared if its id is one of that line's pieces.
+8. Every damaged ticket line is shown in full, even in a lookup, and no ticket is cleared if its id is one of that line's pieces.
 9. A stray quote never swallows an undamaged row whose shape is readable, quoted or not.
 10. Raising the margin never drops a cable or clears a ticket.
+11. A ticket that I look up lists the same cables as in the full report.
 
 ## Other rules that a user would notice
 - Tickets are reported in the file's order. Each one's cables are sorted by name, and named once.
 - A ticket whose id is blank, or the same as another's, goes to review. Ids and cable names are compared exactly, apart from spaces of any kind around them, such as no-break and zero-width ones.
+- A lookup reports each ticket that has the id, and each damaged row that has it as a piece, since that line may be the ticket. Their entries are just as in the full report, so a damaged row may be under another id. It says `no ticket` only if there's neither.
+- A lookup still reads all three files, so a bad map stops it. It then shows the damaged lines that it leaves out, before the report or the `no ticket` message.
 - A ticket that touches a cable and leaves coverage is REVIEW, with its cables listed.
 - An area includes its border, so a ticket may end on the edge of coverage, or cross the seam between two areas that meet exactly.
 - A cable is listed just when its route is no farther from the shape than the reach plus its uncertainty. A polygon includes its inside.
 - Each part of a shape whose dig leaves the maps gives one reason. A part with a reach may also give it if it would leave them with 2% more reach, or with 0.001 more. The spot is unmapped and within that larger reach.
+- A ticket's outline that's blank or of no known kind has the reason `expected POLYGON, POINT, LINESTRING or a MULTI of one`. A map's message names only the kinds that its file takes.
 - An unreadable shape or a malformed polygon keeps its reason, whatever its buffer. Otherwise the reason is the first of these that applies to any part: a line has one point, a line is closed and has some other point, the buffer isn't a number of 0 or more, or a point or line has no buffer above 0. A margin doesn't make up for that.
 - A malformed outline whose points can be read lists the cables within reach of an upright rectangle around each of its parts, with a bad buffer counted as 0. One that can't be read lists none, and says so. Neither is checked for coverage.
 - A damaged ticket row counts as an unreadable outline, even if only a remark is at fault. It keeps its id whatever the order of the columns, unless the damage hides which cell that is. Its last note is `the line reads: ` and the line without its ending, with control characters shown as in names. A row whose only fault is its shape, buffer or id has no such note.
