@@ -224,7 +224,7 @@ test "an id on a damaged line is the last reason, unless it's blank or shared" w
     """
   expected = """
     REVIEW  A
-            why: malformed outline on line 2: expected POLYGON or MULTIPOLYGON
+            why: malformed outline on line 2: expected POLYGON, POINT, LINESTRING or a MULTI of one
             why: its id is also on damaged line 6
             note: no cables could be checked
     REVIEW  (no id)
@@ -726,6 +726,27 @@ test "two stray quotes don't make a remark of a pole" with scenarios {
 
     """
   expect_report_on(main_cable, one_sheet, tickets, expected)
+}
+
+test "an outline of no known kind is told of points and lines, but an area isn't" with scenarios {
+  tickets = "ticket,outline,buffer\nD1,PONT (80 80),1\nD2,,1\nD3,POINT (80 80),1\n"
+  expected = """
+    REVIEW  D1
+            why: malformed outline on line 2: expected POLYGON, POINT, LINESTRING or a MULTI of one
+            note: no cables could be checked
+    REVIEW  D2
+            why: malformed outline on line 3: expected POLYGON, POINT, LINESTRING or a MULTI of one
+            note: no cables could be checked
+    CLEAR   D3
+    3 tickets: 1 clear, 0 locate, 2 review
+
+    """
+  with_tool(() => {
+    write_small_job(tickets)
+    expect run_command(all_files) == CommandResult { stdout: expected }
+    write_file("coverage", "area\nPONT (80 80)\n")
+    expect run_command(all_files) == refusal("coverage: line 2: expected POLYGON or MULTIPOLYGON")
+  })
 }
 
 test "a margin is added around every dig" with scenarios {

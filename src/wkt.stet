@@ -22,7 +22,8 @@ pub fn shape(text: Str) -> Shape {
   match word {
     "POINT" | "MULTIPOINT" => :points(lone_points(text, may_be_bare: word == "MULTIPOINT"))
     "LINESTRING" | "MULTILINESTRING" => :lines(lines(text))
-    else => :polygons(polygons(text))
+    "POLYGON" | "MULTIPOLYGON" => :polygons(polygons(text))
+    else => fail Unreadable { why: "expected POLYGON, POINT, LINESTRING or a MULTI of one" }
   }
 }
 

@@ -49,7 +49,7 @@ test "a mistake in a ticket's shape is named" {
     ("MULTIPOINT ((1 2, 3 4))", "expected ')' at ', 3 4))'"),
     ("MULTIPOINT ((1 2)", "expected ',' or ')' at the end"),
     ("LINESTRING ()", "expected a coordinate at ')'"),
-    ("POINTS (1 2)", "expected POLYGON or MULTIPOLYGON"),
+    ("POINTS (1 2)", "expected POLYGON, POINT, LINESTRING or a MULTI of one"),
   )
   expect shape(text) fails Unreadable { why, .. } and why == message
 }
