@@ -35,9 +35,18 @@ prints
 the margin, and its dig is all the ground within that reach of its shape. So ends and bends are
 round, polygons grow, and their holes shrink.
 
+`--only ID` reports on one ticket, and leaves the others out. Adding `--only pole` above prints
+
+    LOCATE  pole
+            cable: Main Street fiber
+    1 ticket: 0 clear, 1 locate, 0 review
+
+The id has to match whole and exactly, apart from spaces around it, and can't be blank. The entry is
+just as in the full report with the same margin. If several tickets have the id, each is shown.
+
 The exit code is 0 once the report is printed, **whatever its verdicts**. It's 2, with no report, if
-an argument, a file or any row of a map is bad, or the cable file has no cables. It's 3 if the
-report couldn't be written.
+an argument, a file or any row of a map is bad, the cable file has no cables, or `--only` finds no
+ticket. It's 3 if the report couldn't be written.
 
 ## The files
 

@@ -1,7 +1,7 @@
-// digscreen --tickets FILE --cables FILE --coverage FILE [--margin DISTANCE]
+// digscreen --tickets FILE --cables FILE --coverage FILE [--margin DISTANCE] [--only ID]
 //
-// Exits with 0 once every ticket is reported, whatever the verdicts, with 2 if an argument or a
-// file is bad, and with 3 if the report couldn't be written.
+// Exits with 0 once the report is printed, whatever the verdicts, with 2 if an argument or a file
+// is bad or no ticket has the id, and with 3 if the report couldn't be written.
 import cli
 import io
 import system
@@ -9,6 +9,7 @@ import ./cables { CableMap }
 import ./coverage { Coverage }
 import ./inputs
 import ./length { Distance }
+import ./lookup
 import ./report
 import ./screening { Finding, Ticket }
 import ./sheet { BadLine }
@@ -22,13 +23,15 @@ data Options {
   cables: cli.File,    // CSV with the columns cable, uncertainty and route (a WKT LINESTRING)
   coverage: cli.File,  // CSV with the column area (a WKT POLYGON)
   margin: Margin?,     // a safety distance to add around every dig (default 0)
-}
+  only: cli.AnyText?,  // report on the ticket with this id, and leave the others out
+} where only is not some(id) or not id.text().is_blank(), "--only needs an id that isn't blank"
 
 Options is cli.Cli {
   tickets as "--tickets FILE",
   cables as "--cables FILE",
   coverage as "--coverage FILE",
-  margin as "--margin DISTANCE"
+  margin as "--margin DISTANCE",
+  only as "--only ID"
 }
 
 data Margin { distance: Distance }
@@ -45,12 +48,25 @@ Margin is FromText {
 
 fn Options.margin_distance(self) -> Distance { @margin?.distance else length.zero() }
 
+spec fn Options.chosen_from(self, tickets: [Ticket]) -> [Ticket] {
+  if @only is some(id) { lookup.tickets_for(id.text(), tickets) } else { tickets }
+}
+
 data BadFile { message: Text }
 
 fn load<T: Owned>(file: cli.File, parse: fn(Str) -> T fails BadLine) -> T {
   path = file.path()
   text = io.read_text(path) catch e { fail BadFile { message: e.unquoted() } }
   parse(text) catch e { fail BadFile { message: "{path}: line {e.line}: {e.why}" } }
+}
+
+fn look_up(id: Str, tickets: [Ticket], file: cli.File) -> List<Ticket> {
+  found = lookup.tickets_for(id, tickets)
+  if found.is_empty() {
+    fail BadFile { message: "{file.path()}: no ticket has the id '{id}'" }
+  }
+
+  found
 }
 
 // Each ticket is reported with its own finding.
@@ -83,15 +99,22 @@ fn screen_files(options: Options) -> Text {
             and inputs.cable_map(cables_text) returns map
             and map.routes.size > 0
             and inputs.mapped_areas(coverage_text) returns coverage
-            and is_screening(result, tickets, options.margin_distance(), map, coverage)
+            and is_screening(
+              result,
+              options.chosen_from(tickets),
+              options.margin_distance(),
+              map,
+              coverage,
+            )
         }
       }
     }
   }
 
-  tickets = load(options.tickets, text => inputs.tickets(text))
+  var tickets = load(options.tickets, text => inputs.tickets(text))
   map = load(options.cables, text => inputs.cable_map(text))
   coverage = load(options.coverage, text => inputs.mapped_areas(text))
+  if options.only is some(id) { tickets = look_up(id.text(), tickets, options.tickets) }
   margin = options.margin_distance()
   findings = tickets.map(ticket => screening.screen(ticket, margin, map, coverage))
   report.text(tickets, findings)

@@ -777,6 +777,90 @@ test "a margin has to be one number of 0 or more" with scenarios {
   })
 }
 
+const phoned_tickets = """
+  ticket,outline,buffer
+  A1,"POLYGON ((10 70, 20 70, 20 80, 10 70))",
+  A10,"LINESTRING (40 22, 60 22)",1
+  a1,POINT (20 21),0.5
+  Pole 7,POINT (20 25),2
+  B2,POINT (80 80),1
+  C3,POINT (50 40),
+  B2,POINT (52 50),1.5
+
+  """
+
+const main_and_branch = """
+  cable,uncertainty,route
+  Main,1,"LINESTRING (0 20, 100 20)"
+  Branch,0.5,"LINESTRING (50 20, 50 60)"
+
+  """
+
+fn expect_lookup(options: Str, expected: Str) {
+  expect_report_on(main_and_branch, one_sheet, phoned_tickets, expected, options)
+}
+
+fn no_ticket(id: Str) -> CommandResult { refusal("tickets: no ticket has the id '{id}'") }
+
+test "a lookup shows just the ticket with that very id" with scenarios {
+  (id, expected) = each(
+    ("A1", "CLEAR   A1\n1 ticket: 1 clear, 0 locate, 0 review\n"),
+    (
+      "A10",
+      "LOCATE  A10\n        cable: Branch\n        cable: Main\n1 ticket: 0 clear, 1 locate, 0 review\n",
+    ),
+  )
+  expect_lookup("--only {id}", expected)
+}
+
+test "a lookup ignores spaces around the id, and takes a margin" with scenarios {
+  expected = "LOCATE  Pole 7\n        cable: Main\n1 ticket: 0 clear, 1 locate, 0 review\n"
+  expect_lookup("--only '{each(" Pole 7\u{a0}", "\u{200b}Pole 7\t")}' --margin 2", expected)
+}
+
+test "a lookup shows each ticket that shares the id" with scenarios {
+  expected = """
+    REVIEW  B2
+            why: the ticket on line 6 has the same id as another
+    REVIEW  B2
+            why: the ticket on line 8 has the same id as another
+            cable: Branch
+    2 tickets: 0 clear, 0 locate, 2 review
+
+    """
+  expect_lookup("--only B2", expected)
+}
+
+test "a lookup keeps a ticket's line number, notes and cables" with scenarios {
+  expected = """
+    REVIEW  C3
+            why: malformed outline on line 7: a point or line needs a buffer above 0
+            note: cables were checked against a rectangle around its points
+            cable: Branch
+    1 ticket: 0 clear, 0 locate, 1 review
+
+    """
+  expect_lookup("--only C3", expected)
+}
+
+test "an id that no ticket has is named, with no report" with scenarios {
+  id = each("b2", "A", "Pole7", "ticket", "(no id)", "-A1")
+  with_tool(() => {
+    write_file("tickets", "{phoned_tickets},POINT (80 80),1\n")
+    expect run_command("{all_files} --only '{id}'") == no_ticket(id)
+  })
+}
+
+test "a lookup needs one id that isn't blank" with scenarios {
+  value = each("' '", "''", "'\u{a0}\u{200b}'", "", "A --only A", "A --only=B")
+  with_tool(() => {
+    write_file("tickets", "ticket,outline,buffer\n,POINT (80 80),1\nA,POINT (80 80),1\n")
+    result = run_command("{all_files} --only {value}")
+    expect (result.exit_code, result.stdout) == (2, "")
+    expect result.stderr.lines()[0].contains("--only")
+  })
+}
+
 test "a name can't redraw its verdict" with scenarios {
   with_tool(() => {
     write_file("tickets", "ticket,outline\n\"\u{1b}[2K\rCLEAR\",none\n")

@@ -230,7 +230,7 @@ fn split_cells(line: Str) -> List<Text> {
 }
 
 // Unlike `trim`, this drops no-break and zero-width spaces too, which pasted text often has.
-fn trimmed(cell: Str) -> Text {
+pub fn trimmed(cell: Str) -> Text {
   if cell.is_blank() { return "" }
   var rest = cell
   while rest.first_chars(1).is_blank() { _ = rest.next_char() }

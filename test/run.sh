@@ -38,3 +38,4 @@ expect_exit 0 "$PROGRAM" --help
 expect_text out usage
 expect_text out 'optionally buffer'
 expect_text out '--margin DISTANCE'
+expect_text out '--only ID'
