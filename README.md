@@ -43,6 +43,8 @@ round, polygons grow, and their holes shrink.
 
 The id has to match whole and exactly, apart from spaces around it, and can't be blank. The entry is
 just as in the full report with the same margin. If several tickets have the id, each is shown.
+So is a [damaged row](#the-files) with the id as one of its pieces, since it may be that ticket. Any
+other damaged line is shown in full on standard error, in case it hides the id in some other way.
 
 The exit code is 0 once the report is printed, **whatever its verdicts**. It's 2, with no report, if
 an argument, a file or any row of a map is bad, the cable file has no cables, or `--only` finds no

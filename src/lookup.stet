@@ -1,9 +1,21 @@
-// Picks one id's tickets from those of a whole file, which already know whether their id is shared.
+// Picks one id's tickets from those of a whole file, which already know whether their id is shared
+// or is on a damaged line.
 import ./screening { Ticket }
 import ./sheet
 
 // Spaces around the id are dropped, as they are in the file.
 pub fn tickets_for(id: Str, tickets: [Ticket]) -> List<Ticket> {
   wanted = sheet.trimmed(id)
-  tickets.filter(ticket => ticket.id == wanted)
+  tickets.filter(ticket => may_have_id(ticket, wanted))
+}
+
+// The damaged rows that `tickets_for` leaves out.
+pub fn other_damaged_rows(id: Str, tickets: [Ticket]) -> List<Ticket> {
+  wanted = sheet.trimmed(id)
+  tickets.filter(ticket => ticket.damaged_text is not none and not may_have_id(ticket, wanted))
+}
+
+// A damaged row's id is only a guess, and its line may hold several tickets.
+fn may_have_id(ticket: Ticket, id: Text) -> Bool {
+  ticket.id == id or ticket.damaged_text is some(line) and sheet.pieces_of(line).has(id)
 }

@@ -4,6 +4,7 @@
 // is bad or no ticket has the id, and with 3 if the report couldn't be written.
 import cli
 import io
+import printf
 import system
 import ./cables { CableMap }
 import ./coverage { Coverage }
@@ -60,7 +61,18 @@ fn load<T: Owned>(file: cli.File, parse: fn(Str) -> T fails BadLine) -> T {
   parse(text) catch e { fail BadFile { message: "{path}: line {e.line}: {e.why}" } }
 }
 
+// Unlike a log's line, this is never cut short.
+fn warn(message: Str) {
+  io.print_error("digscreen: {printf.replace_control_chars(message)}")
+}
+
 fn look_up(id: Str, tickets: [Ticket], file: cli.File) -> List<Ticket> {
+  // An id can't always be found on a damaged line, so the clerk has to see them all.
+  for row in lookup.other_damaged_rows(id, tickets) {
+    text = row.damaged_text else panic("the row is damaged")
+    warn("{file.path()}: line {row.line} is damaged, and may hide a ticket: {text}")
+  }
+
   found = lookup.tickets_for(id, tickets)
   if found.is_empty() {
     fail BadFile { message: "{file.path()}: no ticket has the id '{id}'" }

@@ -291,7 +291,7 @@ test "each damaged line is shown, and holds back just the ids on it" (seed: u64)
   rng.shuffle(edit order)
   rng.shuffle(edit ids)
   var lines: List<Text> = [row_of(order, ["street", "ticket", "outline"])]
-  var damaged_lines = List<Text>(), first_hidden_on = Map<Text, Int>()
+  var damaged_lines = List<Text>(), hidden_ids = List<Text>(), first_hidden_on = Map<Text, Int>()
   for id in ids {
     lines.push(row_of(order, ["High Street", id, off_cable]))
     if rng.below(3) == 0 { continue }
@@ -299,6 +299,7 @@ test "each damaged line is shown, and holds back just the ids on it" (seed: u64)
     line = line_hiding(edit rng, order, hidden_id)
     lines.push(line)
     damaged_lines.push(line)
+    hidden_ids.push(hidden_id)
     if not first_hidden_on.has(hidden_id) { first_hidden_on[hidden_id] = lines.size }
   }
 
@@ -317,6 +318,19 @@ test "each damaged line is shown, and holds back just the ids on it" (seed: u64)
     shown = printed.lines().filter_map(line => line.strip_prefix("        note: the line reads: "))
     expect shown.join("\n")
       == damaged_lines.join("\n").replace("\r", "\u{fffd}").replace("\t", "\u{fffd}")
+
+    // A lookup shows each of them too: in the report if it has the id, and otherwise as a warning.
+    for id in ids {
+      found = run_command("{all_files} --only '{id}'")
+      expect found.stdout.contains("CLEAR ") == not first_hidden_on.has(id)
+      for at, line in shown {
+        expect (if hidden_ids[at] == id { found.stdout } else { found.stderr }).contains(
+          ": {line}\n"
+        )
+      }
+
+      expect found.stderr.count("\n") == hidden_ids.count(hidden => hidden != id)
+    }
   })
 }
 
@@ -858,6 +872,59 @@ test "a lookup needs one id that isn't blank" with scenarios {
     result = run_command("{all_files} --only {value}")
     expect (result.exit_code, result.stdout) == (2, "")
     expect result.stderr.lines()[0].contains("--only")
+  })
+}
+
+fn damage_warning(line: Int, text: Str) -> Text {
+  "digscreen: tickets: line {line} is damaged, and may hide a ticket: {text}\n"
+}
+
+test "a lookup shows a damaged line that may be the ticket, and doesn't clear it" with scenarios {
+  run_on = "A,{off_cable}B,{on_cable}"
+  damaged_entry = """
+    REVIEW  A
+            why: malformed outline on line 2: there's text after a cell's closing quote
+            note: no cables could be checked
+            note: the line reads: {run_on}
+
+    """
+  with_tool(() => {
+    write_small_job("ticket,outline\n{run_on}\n")
+    expect run_command("{all_files} --only {each("A", "B")}")
+      == CommandResult { stdout: "{damaged_entry}1 ticket: 0 clear, 0 locate, 1 review\n" }
+
+    write_small_job("ticket,outline\n{run_on}\nB,{off_cable}\nC,{off_cable}\n")
+    own_entry = "REVIEW  B\n        why: its id is also on damaged line 2\n"
+    expect run_command("{all_files} --only B") == CommandResult {
+      stdout: "{damaged_entry}{own_entry}2 tickets: 0 clear, 0 locate, 2 review\n",
+    }
+  })
+}
+
+test "a lookup finds a damaged row by an id that isn't one of its pieces" with scenarios {
+  with_tool(() => {
+    write_small_job("ticket,outline\n\"Mill Lane, 7\",{on_cable},\n")
+    result = run_command("{all_files} --only 'Mill Lane, 7'")
+    expect result.stdout.starts_with("REVIEW  Mill Lane, 7\n") and result.stderr == ""
+  })
+}
+
+// The lost line break has joined B to A's buffer, where it can't be found.
+test "a lookup warns of the other damaged lines, whether or not it finds a ticket" with scenarios {
+  run_on = "A,POINT (50 50),1B,POINT (5 5),1"
+  long = "B7,{"x".repeat(5000)}"
+  tickets = "ticket,outline,buffer\n{run_on}\n{long}\u{1b}[8m\n"
+  warnings = damage_warning(2, run_on) + damage_warning(3, "{long}\u{fffd}[8m")
+  with_tool(() => {
+    write_small_job(tickets)
+    expect run_command("{all_files} --only B")
+      == CommandResult { exit_code: 2, stderr: warnings + no_ticket("B").stderr }
+
+    write_small_job("{tickets}B,POINT (50 50),1\n")
+    expect run_command("{all_files} --only B") == CommandResult {
+      stdout: "CLEAR   B\n1 ticket: 1 clear, 0 locate, 0 review\n",
+      stderr: warnings,
+    }
   })
 }
 

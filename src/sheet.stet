@@ -158,7 +158,9 @@ fn one_line_row(text: Str, lines: [Str], at: Size, layout: Layout) -> Row {
 // Whatever may have been a cell before the line was damaged.
 pub fn Fault.pieces(self) -> List<Text> { pieces_of(@text) }
 
-fn pieces_of(text: Str) -> List<Text> { text.split_in(ends_of_pieces).map(piece => trimmed(piece)) }
+pub fn pieces_of(text: Str) -> List<Text> {
+  text.split_in(ends_of_pieces).map(piece => trimmed(piece))
+}
 
 // Whether anything follows the header, even if that can't be read.
 pub fn has_rows(text: Str) -> Bool { text.lines().count(line => not line.is_blank()) > 1 }
