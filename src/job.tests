@@ -218,8 +218,14 @@ pub fn without_details(report: Str) -> Text {
     .join("")
 }
 
-pub fn Job.report_without_details(self) -> Text {
-  entries = List.filled_by(@tickets.size, at => @entry(at))
+pub fn Job.ids(self) -> List<Text> { @tickets.map(ticket => ticket.id).filter(id => id != "") }
+
+pub fn Job.report_without_details(self, only: Str? = none) -> Text {
+  var entries = List<Text>()
+  for at, ticket in @tickets {
+    if only is not some(id) or ticket.id == id { entries.push(@entry(at)) }
+  }
+
   counts = ["clear", "locate", "review"].map(
     verdict => "{entries.count(entry => entry.starts_with(verdict.upper_ascii()))} {verdict}"
   )

@@ -964,6 +964,25 @@ test "the model gives the same report for the same files" (seed: u64) with scena
   })
 }
 
+test "the model gives the same lookups" (seed: u64) with scenarios {
+  work = job.random_job_with_reach(seed)
+  with_tool(() => {
+    write_job(work)
+    for id in work.ids().first_items(3) + ["T-1", "T-"] {
+      result = run_command("{all_files} {work.options()} --only {id}")
+      expected = if not work.has_cables() {
+        refusal("cables: line 1: the file has no cables")
+      } else if not work.ids().has(id) {
+        no_ticket(id)
+      } else {
+        CommandResult { stdout: work.report_without_details(only: id) }
+      }
+
+      expect CommandResult { ..result, stdout: job.without_details(result.stdout) } == expected
+    }
+  })
+}
+
 test "the model's jobs often have each kind of line" {
   has_reach = each(false, true)
   jobs = List

@@ -53,3 +53,6 @@ BEGIN {
 
 "$PROGRAM" --tickets tickets.csv --cables cables.csv --coverage coverage.csv > report
 diff expected report
+
+"$PROGRAM" --tickets tickets.csv --cables cables.csv --coverage coverage.csv --only near999 > found
+{ grep -A1 -x 'LOCATE  near999' expected; echo '1 ticket: 0 clear, 1 locate, 0 review'; } | diff - found

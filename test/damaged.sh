@@ -30,3 +30,10 @@ BEGIN {
 
 timeout 60 "$PROGRAM" --tickets tickets.csv --cables cables.csv --coverage coverage.csv > report
 grep -E '^(CLEAR|LOCATE|REVIEW) ' report | diff expected -
+
+# A lookup reports the ticket and the line that names it, and warns of every other damaged line.
+timeout 60 "$PROGRAM" --tickets tickets.csv --cables cables.csv --coverage coverage.csv \
+  --only named49999 > found 2> warnings
+grep -E '^REVIEW  (open|named)49999$' expected > expected_found
+grep -E '^(CLEAR|LOCATE|REVIEW) ' found | diff expected_found -
+[ "$(grep -c 'is damaged' warnings)" = 49999 ]
