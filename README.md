@@ -90,7 +90,8 @@ ticket whose id is one of the pieces goes to review too.
 - A cable file that has lost only some of its rows can't be told from a smaller map, so digs over
   the lost cables are cleared.
 - An id on a damaged line can't be found if it has a comma or a quote, or is joined to other text.
-  The line is still shown, but another ticket with that id may be cleared.
+  The line is still shown, but another ticket with that id may be cleared, and `--only` may say
+  `no ticket`. A lookup shows such a line only on standard error.
 - Two stray quotes can look just like a remark of several lines. The lines from one to the other are
   then read as one row, and any other row among them is lost, in a map too. That never happens to an
   undamaged row whose shape is readable, quoted or not. It can to a damaged row, or to one with no
@@ -136,10 +137,13 @@ cells, and for the points and numbers that a cell spells out.
   for cables holds for a rectangle around each of its parts.
 - **Ids.** A ticket goes to review if its id is blank, is another ticket's too, or is a piece of a
   damaged line. Dropping the spaces around an id, and cutting a line into pieces, are only tested.
-- **The report.** It has one entry for each ticket, in the file's order, with that ticket's own id,
-  verdict and cables, and the whole of its line if that's damaged. No name or damaged line can start
-  a new line or print a control character. Unless you ask for help, it's all that goes to standard
-  output, and exit code 0 means that it was printed in full.
+- **Lookups.** `--only` picks just the tickets that have the id, and the damaged rows that have it as
+  a piece. Each is screened as in the full report, so it has the same verdict and cables. A lookup
+  says `no ticket` just when there are none. Printing the other damaged lines is only tested.
+- **The report.** It has one entry for each ticket, or for each that a lookup picks, in the file's
+  order, with that ticket's own id, verdict and cables, and the whole of its line if that's damaged.
+  No name or damaged line in it can start a new line or print a control character. Unless you ask
+  for help, it's all that goes to standard output, and exit code 0 means that it was printed in full.
 
 `stet prove --list-claims` shows the claims themselves.
 
@@ -152,7 +156,7 @@ cells, and for the points and numbers that a cell spells out.
 - Against that model, from the text of three generated files to the printed report: that valid files
   are accepted, that cells are taken from the right columns, that cables are sorted and named once,
   that a malformed outline's rectangles are the smallest, which reasons and notes an undamaged row
-  gets, and the line of totals.
+  gets, and the line of totals, in a lookup too.
 - On generated text: that numbers and WKT are read exactly and in full, that a file that's cut in
   the middle of a cell is noticed, that a slip in another cell's quotes doesn't change an id, that
   an id hidden in a damaged line is found, that lines are joined just where they should be, and that
@@ -164,6 +168,7 @@ cells, and for the points and numbers that a cell spells out.
   which takes about a second and 300 MB. test/ragged.sh screens surveyed trenches and seams of up to
   50,000 corners, running in several directions, which take a few seconds each. test/damaged.sh
   screens 200,000 tickets among stray quotes and long remarks, in about two seconds and 300 MB.
+  The city and the damaged file each get a lookup too.
   test/buffers.sh screens 5,000 tickets with buffers and three trenches of 5,000 points in a town of
   1,600 areas, in a second or two.
 

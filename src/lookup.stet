@@ -3,14 +3,31 @@
 import ./screening { Ticket }
 import ./sheet
 
+spec fn is_asked_for(ticket: Ticket, id: Text) -> Bool {
+  match ticket.damaged_text {
+    some(line) => ticket.id == id or any piece in sheet.pieces_of(line) { piece == id }
+    none => ticket.id == id
+  }
+}
+
 // Spaces around the id are dropped, as they are in the file.
 pub fn tickets_for(id: Str, tickets: [Ticket]) -> List<Ticket> {
+  // They're unchanged and in order, so each is screened just as it is for the full report.
+  claim identical(result, tickets.filter(ticket => is_asked_for(ticket, sheet.trimmed(id))))
+
   wanted = sheet.trimmed(id)
   tickets.filter(ticket => may_have_id(ticket, wanted))
 }
 
 // The damaged rows that `tickets_for` leaves out.
 pub fn other_damaged_rows(id: Str, tickets: [Ticket]) -> List<Ticket> {
+  claim identical(
+    result,
+    tickets.filter(
+      ticket => ticket.damaged_text is not none and not is_asked_for(ticket, sheet.trimmed(id))
+    ),
+  )
+
   wanted = sheet.trimmed(id)
   tickets.filter(ticket => ticket.damaged_text is not none and not may_have_id(ticket, wanted))
 }

@@ -67,6 +67,10 @@ fn warn(message: Str) {
 }
 
 fn look_up(id: Str, tickets: [Ticket], file: cli.File) -> List<Ticket> {
+  // Nobody is told that there's no such ticket if there may be one.
+  claim fails == lookup.tickets_for(id, tickets).is_empty()
+  claim if succeeds { identical(result, lookup.tickets_for(id, tickets)) }
+
   // An id can't always be found on a damaged line, so the clerk has to see them all.
   for row in lookup.other_damaged_rows(id, tickets) {
     text = row.damaged_text else panic("the row is damaged")
@@ -127,7 +131,12 @@ fn screen_files(options: Options) -> Text {
   map = load(options.cables, text => inputs.cable_map(text))
   coverage = load(options.coverage, text => inputs.mapped_areas(text))
   if options.only is some(id) { tickets = look_up(id.text(), tickets, options.tickets) }
-  margin = options.margin_distance()
+  screen_tickets(tickets, options.margin_distance(), map, coverage)
+}
+
+fn screen_tickets(tickets: [Ticket], margin: Distance, map: CableMap, coverage: Coverage) -> Text {
+  claim is_screening(result, tickets, margin, map, coverage)
+
   findings = tickets.map(ticket => screening.screen(ticket, margin, map, coverage))
   report.text(tickets, findings)
 }
