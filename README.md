@@ -110,40 +110,46 @@ ticket whose id is one of the pieces goes to review too.
 
 ## What's proved
 
-These hold for any files, on a run that finishes. They take the readers' word for what's in a row's
-cells, and for the points and numbers that a cell spells out.
+These hold for any files, on a run that finishes. They start from what was read, and the reading
+itself is only tested: the options, the cells of a row, whether a row is damaged, the points and
+numbers in a cell, dropping the spaces around an id, and cutting a damaged line into pieces.
 
-- **Nothing is left out.** Each line after a header that isn't blank is in just one row. A damaged
-  row has one line, and any other goes on to the next line only inside a quote. Each ticket's row is
-  one ticket, with its buffer and every part of its outline. Each line of each cable's row is a
-  route, with that row's name and uncertainty. The mapped areas are just those in the coverage file.
-  A polygon or a line has just the sides that were drawn. If any row of a map can't be read, or
-  there are no cables, there's no report.
+- **No row is left out.** Each line after a header that isn't blank is in just one row. A damaged row
+  has one line, and any other goes on to the next line only inside a quote. Stray quotes can still
+  hide one row inside another, as [Limits](#limits) says.
+- **Each row is used in full.** A ticket has its row's buffer and every part of its outline. A cable
+  has its row's name and uncertainty, and every part of its route. The mapped areas are just those in
+  the coverage file. Every shape has just the sides that were drawn. If any row of a map can't be
+  read, or there are no cables, there's no report.
 - **Coverage.** A ticket goes to review if any point inside its polygons, or nearer than its reach to
-  its points, lines or borders, is in no mapped area, however thin the gap. The spot that's found is
-  within 10^-40 each way of a point that's unmapped. With no reach, that point is also dug, and a
-  ticket that's wholly on the maps doesn't go to review, if its outline was accepted and its id is
-  sound. With a reach, how far out the spot may be is only tested. Here a point on a border counts
-  with the ground just above it and to its right.
-- **Cables.** If any point of a route is within its uncertainty plus the reach of an outline's point,
-  line or border, or any of its segments starts inside a polygon, the cable is listed and the ticket
-  isn't cleared. This covers the spatial index and its rounding, and tickets that go to review. It's
-  left to geometry that a widened route can't touch a dig in any other way.
-- **Malformed outlines.** A ticket goes to review if its outline can't be read, a ring is open or has
-  fewer than three sides, rings cross or touch themselves or each other, or a hole's first corner is
-  outside the outer ring or inside another hole. Such an area stops the run. A ticket also goes to
-  review if a line has one point or comes back to end where it started, its buffer isn't a number of
-  0 or more, or a point or line has no buffer above 0. If the outline's points can be read, the rule
-  for cables holds for a rectangle around each of its parts.
+  its points, lines or borders, is in no mapped area, however thin the gap. Here a point on a border
+  counts with the ground just above it and to its right.
+- **No needless review.** A ticket with no reach doesn't go to review if it's wholly on the maps, and
+  its outline and id were accepted. With a reach, that's only tested.
+- **The unmapped spot** is within 10^-40 each way of unmapped ground, before the report rounds it to
+  three places. With no reach, that ground is dug. With a reach, how far out it may be is only tested.
+- **Cables.** A cable is listed, and the ticket isn't cleared, if its widened route comes within reach
+  of the outline's points, lines or borders, or if one of its segments starts inside a polygon. It's
+  left to geometry that there's no other way to touch a dig. This holds for a ticket that goes to
+  review too, unless its row is damaged or its outline can't be read. Then no cables are listed.
+- **Malformed outlines.** A ticket goes to review in each case below. In all but the first, the rule
+  for cables holds for a rectangle around each part of its outline, with a bad buffer counted as 0.
+  - Its row is damaged, or its outline can't be read.
+  - A ring is open or has fewer than three sides, rings cross or touch themselves or each other, or a
+    hole's first corner is outside the outer ring or inside another hole. In a mapped area, any of
+    these stops the run.
+  - A line has one point, or comes back to end where it started.
+  - Its buffer isn't a number of 0 or more, or a point or line has no buffer above 0.
 - **Ids.** A ticket goes to review if its id is blank, is another ticket's too, or is a piece of a
-  damaged line. Dropping the spaces around an id, and cutting a line into pieces, are only tested.
+  damaged line.
 - **Lookups.** `--only` picks just the tickets that have the id, and the damaged rows that have it as
-  a piece. Each is screened as in the full report, so it has the same verdict and cables. A lookup
-  says `no ticket` just when there are none. Printing the other damaged lines is only tested.
+  a piece. Each has the same verdict and cables as in the full report with the same margin. Saying
+  `no ticket` when it picks none, and printing the other damaged lines, are only tested.
 - **The report.** It has one entry for each ticket, or for each that a lookup picks, in the file's
-  order, with that ticket's own id, verdict and cables, and the whole of its line if that's damaged.
-  No name or damaged line in it can start a new line or print a control character. Unless you ask
-  for help, it's all that goes to standard output, and exit code 0 means that it was printed in full.
+  order. An entry has that ticket's own id, verdict and cables, and the whole of its line if that's
+  damaged. No name or damaged line in it can start a new line or print a control character. Unless you
+  ask for help, it's all that goes to standard output, and exit code 0 means that it was printed in
+  full.
 
 `stet prove --list-claims` shows the claims themselves.
 
