@@ -508,12 +508,16 @@ const two_pitted_sheets = """
 
   """
 
+fn run_on(cables: Str, coverage: Str, tickets: Str, options: Str = "") -> CommandResult {
+  write_file("tickets", tickets)
+  write_file("cables", cables)
+  write_file("coverage", coverage)
+  run_command("{all_files} {options}")
+}
+
 fn expect_report_on(cables: Str, coverage: Str, tickets: Str, expected: Str, options: Str = "") {
   with_tool(() => {
-    write_file("tickets", tickets)
-    write_file("cables", cables)
-    write_file("coverage", coverage)
-    expect run_command("{all_files} {options}") == CommandResult { stdout: expected }
+    expect run_on(cables, coverage, tickets, options) == CommandResult { stdout: expected }
   })
 }
 
@@ -925,6 +929,85 @@ test "a lookup warns of the other damaged lines, whether or not it finds a ticke
       stdout: "CLEAR   B\n1 ticket: 1 clear, 0 locate, 0 review\n",
       stderr: warnings,
     }
+  })
+}
+
+const far_cable = """
+  cable,uncertainty,route
+  Far,1,"LINESTRING (500000 4000050, 500100 4000050)"
+
+  """
+
+const sheet_with_yard = """
+  area
+  "POLYGON ((0 0, 100 0, 100 100, 0 100, 0 0), (40 40, 60 40, 60 60, 40 60, 40 40))"
+
+  """
+
+const one_pole = "ticket,outline,buffer\nA,POINT (5 50),1\n"
+
+fn no_cable_on_maps() -> CommandResult {
+  refusal("cables: no cable touches the mapped areas, so the file may be in other coordinates")
+}
+
+test "cables in other coordinates clear nobody" with scenarios {
+  with_tool(() => {
+    expect run_on(far_cable, one_sheet, one_pole, each("", "--only A")) == no_cable_on_maps()
+    expect run_on(far_cable, one_sheet, "ticket,outline\n") == no_cable_on_maps()
+  })
+}
+
+test "a cable that just misses the maps isn't on them, whatever the margin" with scenarios {
+  cables = """
+    cable,uncertainty,route
+    Yard,4.{"9".repeat(40)},"LINESTRING (45 50, 55 50)"
+    Corner,4.{"9".repeat(40)},"LINESTRING (103 104, 110 120)"
+
+    """
+  with_tool(() => {
+    expect run_on(cables, sheet_with_yard, one_pole, "--margin 2 --only A") == no_cable_on_maps()
+  })
+}
+
+test "one cable that just touches the maps lets its file through" with scenarios {
+  cables = "{far_cable}Corner,5,\"LINESTRING (103 104, 110 120)\"\n"
+  tickets = """
+    ticket,outline,buffer
+    A,POINT (10 10),1
+    B,"POLYGON ((90 90, 100 90, 100 100, 90 90))",
+
+    """
+  expected = """
+    CLEAR   A
+    LOCATE  B
+            cable: Corner
+    2 tickets: 1 clear, 1 locate, 0 review
+
+    """
+  expect_report_on(cables, sheet_with_yard, tickets, expected)
+}
+
+test "cables needn't touch the maps if nothing is mapped" with scenarios {
+  tickets = "ticket,outline\nA,\"POLYGON ((15 20, 15.0002 20, 15 20.0002, 15 20))\"\n"
+  expected = """
+    REVIEW  A
+            why: reaches beyond mapped coverage near (15 20)
+            cable: Main
+    1 ticket: 0 clear, 0 locate, 1 review
+
+    """
+  expect_report_on(main_cable, "area\n", tickets, expected)
+}
+
+test "every other refusal comes before that of cables that are off the maps" with scenarios {
+  with_tool(() => {
+    expect run_on(far_cable, one_sheet, "ticket\n")
+      == refusal("tickets: line 1: the header has no 'outline' column")
+    expect run_on("{far_cable}New,-1,none\n", one_sheet, one_pole)
+      == refusal("cables: line 3: the uncertainty is negative")
+    expect run_on(far_cable, "{one_sheet}north\n", one_pole)
+      == refusal("coverage: line 3: expected POLYGON or MULTIPOLYGON")
+    expect run_on(far_cable, one_sheet, one_pole, "--only B") == no_ticket("B")
   })
 }
 
