@@ -69,6 +69,20 @@ pub fn random_job_with_reach(seed: u64) -> Job {
   work
 }
 
+// Its maps and its cables are so small that they often miss each other, or barely touch.
+pub fn random_sparse_job(seed: u64) -> Job {
+  var work = random_job(seed), rng = random.new(~seed)
+  work.cables.truncate(1 + rng.below(2))
+  work.area_rows.truncate(1 + rng.below(2))
+  for edit areas in work.area_rows { areas.truncate(1) }
+  for edit row in work.cables {
+    row.uncertainty = rng.below(2)
+    row.routes = [model.random_huddle(edit rng, 2, 1)]
+  }
+
+  work
+}
+
 fn with_random_kind(edit rng: random.Rng, take ticket: Ticket) -> Ticket {
   ticket.kind = one_of(edit rng, Kind.all)
   ticket.buffer = one_of(edit rng, [-1, 0, 1, 1, 1, 1, 1, 2])
@@ -205,6 +219,12 @@ fn one_or_many(kind: Str, shapes: [Text]) -> Text {
 
 // There's no report without them.
 pub fn Job.has_cables(self) -> Bool { @cables.size > 0 }
+
+// Nor is there one if something is mapped, and no widened route touches it.
+pub fn Job.has_stray_cables(self) -> Bool {
+  areas = @area_rows.flat_map(row => row)
+  areas.size > 0 and @cables_to_locate(areas, [], 0).is_empty()
+}
 
 // Leaves out where an unmapped spot is, and what's wrong with a malformed outline.
 pub fn without_details(report: Str) -> Text {
