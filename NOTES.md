@@ -10,7 +10,7 @@
 4. A malformed outline always goes to review, and doesn't hold up the other tickets.
 5. Rounding never clears a ticket or drops a cable.
 6. No ticket is left out of the full report, or out of a lookup of its id, and none is cleared against a map that couldn't be read in full. README.md's limits say where this falls short.
-7. No dig is cleared against a cable file that has no cables.
+7. No dig is cleared against a cable file that has no cables, or that touches no mapped area.
 8. Every damaged ticket line is shown in full, even in a lookup, and no ticket is cleared if its id is one of that line's pieces.
 9. A stray quote never swallows an undamaged row whose shape is readable, quoted or not.
 10. Raising the margin never drops a cable or clears a ticket.
@@ -21,6 +21,7 @@
 - A ticket whose id is blank, or the same as another's, goes to review. Ids and cable names are compared exactly, apart from spaces of any kind around them, such as no-break and zero-width ones.
 - A lookup reports each ticket that has the id, and each damaged row that has it as a piece, since that line may be the ticket. Their entries are just as in the full report, so a damaged row may be under another id. It says `no ticket` only if there's neither.
 - A lookup still reads all three files, so a bad map stops it. It then shows the damaged lines that it leaves out, before the report or the `no ticket` message.
+- A cable file that touches no mapped area is refused only if there's no other refusal, so even `no ticket` comes first.
 - A ticket that touches a cable and leaves coverage is REVIEW, with its cables listed.
 - An area includes its border, so a ticket may end on the edge of coverage, or cross the seam between two areas that meet exactly.
 - A cable is listed just when its route is no farther from the shape than the reach plus its uncertainty. A polygon includes its inside.

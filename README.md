@@ -47,7 +47,7 @@ So is a [damaged row](#the-files) with the id as one of its pieces, since it may
 other damaged line is shown in full on standard error, in case it hides the id in some other way.
 
 The exit code is 0 once the report is printed, **whatever its verdicts**. It's 2, with no report, if
-an argument, a file or any row of a map is bad, the cable file has no cables, or `--only` finds no
+an argument or any row of a map is bad, a file is bad or [refused](#the-files), or `--only` finds no
 ticket. It's 3 if the report couldn't be written.
 
 ## The files
@@ -85,10 +85,19 @@ best guess at its id, and its line is shown in full. Since that line may hide an
 cut into *pieces* at every comma, double quote and CR, and the spaces around each are dropped. Any
 ticket whose id is one of the pieces goes to review too.
 
+These files are refused, in a lookup too, since they could clear a dig over a cable:
+
+- **A cable file with no cables.**
+- **A cable file that touches no mapped area,** as when it's in other coordinates. One widened route
+  has to touch one area, which includes its border but not its holes. The margin plays no part. This
+  isn't asked if the coverage file has no rows, since nothing is cleared then.
+
 ## Limits
 
 - A cable file that has lost only some of its rows can't be told from a smaller map, so digs over
   the lost cables are cleared.
+- One cable on the maps lets a cable file through, even if the rest are misplaced. Digs over those
+  are then cleared.
 - An id on a damaged line can't be found if it has a comma or a quote, or is joined to other text.
   The line is still shown, but another ticket with that id may be cleared, and `--only` may say
   `no ticket`. A lookup shows such a line only on standard error.
@@ -121,6 +130,9 @@ numbers in a cell, dropping the spaces around an id, and cutting a damaged line 
   has its row's name and uncertainty, and every part of its route. The mapped areas are just those in
   the coverage file. Every shape has just the sides that were drawn. If any row of a map can't be
   read, or there are no cables, there's no report.
+- **Cables off the maps.** If anything is mapped, there's no report unless a cable was found to touch
+  an area. A cable that does touch one, in the sense of *Cables* below, is always found. That one
+  which doesn't is never found is only tested.
 - **Coverage.** A ticket goes to review if any point inside its polygons, or nearer than its reach to
   its points, lines or borders, is in no mapped area, however thin the gap. Here a point on a border
   counts with the ground just above it and to its right.
@@ -160,9 +172,10 @@ numbers in a cell, dropping the spaces around an id, and cutting a damaged line 
   listed. Also that a round edge is at most 2% or 0.001 too large, and that the spot is within that.
 - On generated jobs: that raising the margin never drops a cable or clears a ticket.
 - Against that model, from the text of three generated files to the printed report: that valid files
-  are accepted, that cells are taken from the right columns, that cables are sorted and named once,
-  that a malformed outline's rectangles are the smallest, which reasons and notes an undamaged row
-  gets, and the line of totals, in a lookup too.
+  are accepted, that a cable file is refused just when it touches no mapped area, that cells are taken
+  from the right columns, that cables are sorted and named once, that a malformed outline's
+  rectangles are the smallest, which reasons and notes an undamaged row gets, and the line of totals,
+  in a lookup too.
 - On generated text: that numbers and WKT are read exactly and in full, that a file that's cut in
   the middle of a cell is noticed, that a slip in another cell's quotes doesn't change an id, that
   an id hidden in a damaged line is found, that lines are joined just where they should be, and that

@@ -5,7 +5,7 @@ import big { Integer }
 import ./bounds { Bounds }
 import ./geometry { Point, Segment }
 import ./index { Index }
-import ./polygon
+import ./polygon { Polygon }
 import ./shapes { Part }
 
 // One unbroken line on the map. A cable may have several.
@@ -88,6 +88,23 @@ pub fn CableMap.cables_touching(self, digs: [Part], reach: Integer) -> List<Text
   names.sort()
   names.dedup()
   names
+}
+
+// Returns whether any widened route touches the area.
+pub fn CableMap.touches(self, area: Polygon) -> Bool {
+  claim every route in @routes {
+    if route.needs_locate(:area(area), 0) { result }
+  }
+
+  (ground, zero) = (Part.area(area), Integer.from_int(0))
+  extent = area.index.extent
+  prove every route in @routes {
+    if route.needs_locate(ground, 0) { route.index.extent.overlaps(extent) }
+  } by {
+    route_within_extent(route, ground, 0, extent)
+  }
+
+  @index.find(extent).any(at => @routes[at].touches(ground, zero, extent))
 }
 
 fn CableMap.routes_touching(self, dig: Part, reach: Integer) -> List<Size> {

@@ -85,6 +85,17 @@ fn look_up(id: Str, tickets: [Ticket], file: cli.File) -> List<Ticket> {
   found
 }
 
+// Cables in other coordinates than the maps would clear every dig. With no maps, none is cleared.
+fn are_off_the_maps(map: CableMap, coverage: Coverage) -> Bool {
+  claim if result {
+    coverage.areas.size > 0 and every area in coverage.areas {
+      every route in map.routes { not route.needs_locate(:area(area), 0) }
+    }
+  }
+
+  not coverage.areas.is_empty() and not coverage.areas.any(area => map.touches(area))
+}
+
 // Each ticket is reported with its own finding.
 spec fn is_screening(
   text: Str,
@@ -103,7 +114,8 @@ spec fn is_screening(
 }
 
 fn screen_files(options: Options) -> Text {
-  // Each of the three is what was read from the whole of its own file, and the map has a cable.
+  // Each of the three is what was read from the whole of its own file. The map has a cable, and one
+  // that's on the maps if anything is mapped.
   claim if succeeds {
     any io.read_text(tickets_path, _) returned tickets_text {
       any io.read_text(cables_path, _) returned cables_text {
@@ -115,6 +127,7 @@ fn screen_files(options: Options) -> Text {
             and inputs.cable_map(cables_text) returns map
             and map.routes.size > 0
             and inputs.mapped_areas(coverage_text) returns coverage
+            and (coverage.areas.size == 0 or any area in coverage.areas { map.touches(area) })
             and is_screening(
               result,
               options.chosen_from(tickets),
@@ -131,6 +144,11 @@ fn screen_files(options: Options) -> Text {
   map = load(options.cables, text => inputs.cable_map(text))
   coverage = load(options.coverage, text => inputs.mapped_areas(text))
   if options.only is some(id) { tickets = look_up(id.text(), tickets, options.tickets) }
+  if are_off_the_maps(map, coverage) {
+    why = "no cable touches the mapped areas, so the file may be in other coordinates"
+    fail BadFile { message: "{options.cables.path()}: {why}" }
+  }
+
   screen_tickets(tickets, options.margin_distance(), map, coverage)
 }
 

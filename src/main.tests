@@ -405,7 +405,7 @@ test "two stray quotes don't make a remark of the ticket between them" with scen
 test "only the ticket file's remarks are searched for shapes" with scenarios {
   with_tool(() => {
     write_small_job("ticket,outline,remark\nA,{off_cable},\"see\nPOINT (3 4)\"\n")
-    write_file("coverage", "area,remark\n{off_cable},\"see\nPOINT (3 4)\"\n")
+    write_file("coverage", "area,remark\n{on_cable},\"see\nPOINT (3 4)\"\n")
     expect run_command(all_files).stdout.ends_with("2 tickets: 0 clear, 0 locate, 2 review\n")
   })
 }

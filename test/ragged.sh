@@ -56,7 +56,7 @@ write_job() {
         print "drop,0.5,\"LINESTRING (" at(from, 0) "," at(from, -4) ")\"" > "cables.csv"
       }
     } else {
-      print "far,0.5,\"LINESTRING (0 0, 1 1)\"" > "cables.csv"
+      print "aside,0.5,\"LINESTRING (" at(1, 3) "," at(2, 3) ")\"" > "cables.csv"
       strip("coverage.csv", "left", 0, size, -4, 0)
       strip("coverage.csv", "right", 0, size, 4, 0)
       ticket("seam", 1, size - 1, -2, 2, "CLEAR")
