@@ -1011,6 +1011,38 @@ test "every other refusal comes before that of cables that are off the maps" wit
   })
 }
 
+const mid_cable = """
+  cable,uncertainty,route
+  C,1,"LINESTRING (0 50, 100 50)"
+
+  """
+
+// It's 2 short of the widened cable.
+const near_pit = `"POLYGON ((10 40, 20 40, 20 47, 10 47, 10 40))"`
+
+fn misnamed(line: Int, name: Str) -> CommandResult {
+  refusal("tickets: line {line}: the column '{name}' must be called 'buffer'")
+}
+
+test "a misnamed buffer column clears nobody" with scenarios {
+  name = each("buffer_m", "Dig BUFFER (m)")
+  with_tool(() => {
+    tickets = "ticket,outline,{name}\nA,{near_pit},5\n"
+    expect run_on(mid_cable, one_sheet, tickets, each("", "--only A", "--only B"))
+      == misnamed(1, name)
+    expect run_on(mid_cable, one_sheet, "\n{name},ticket,outline,buffers\n") == misnamed(2, name)
+  })
+}
+
+test "a name that's like buffer is ignored beside a real buffer, and in a map" with scenarios {
+  expect_report_on(
+    "buffer_m,cable,uncertainty,route\n9,C,1,\"LINESTRING (0 50, 100 50)\"\n",
+    "buffer_m,area\n9,\"POLYGON ((0 0, 100 0, 100 100, 0 100, 0 0))\"\n",
+    "ticket,outline,buffer_m,BUFFER\nA,{near_pit},5,1\n",
+    "CLEAR   A\n1 ticket: 1 clear, 0 locate, 0 review\n",
+  )
+}
+
 test "a name can't redraw its verdict" with scenarios {
   with_tool(() => {
     write_file("tickets", "ticket,outline\n\"\u{1b}[2K\rCLEAR\",none\n")
