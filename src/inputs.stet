@@ -7,7 +7,7 @@ import ./geometry { Point }
 import ./length { Distance }
 import ./polygon { Polygon }
 import ./screening { Outline, Ticket }
-import ./sheet { BadLine, Row }
+import ./sheet { BadLine, Header, Row }
 import ./wkt
 
 const no_cables = "the file has no cables"
@@ -82,11 +82,35 @@ spec fn are_areas_of(areas: [Polygon], row: Row) -> Bool {
   row.fault is none and row.cells is [text] and screening.are_drawn_in(areas, text)
 }
 
-fn ticket_rows(text: Str) -> List<Row> {
+// If any column speaks of a buffer, then there's one that buffers are read from.
+spec fn has_buffers_in_sight(header: Header) -> Bool {
+  (any name in header.names { name.lower_ascii() == "buffer" })
+    or every name in header.names { not name.lower_ascii().contains("buffer") }
+}
+
+fn all_ticket_rows(text: Str) -> List<Row> {
   sheet.rows(text, ["ticket", "outline", "buffer"], optional: ["buffer"], bare_shape_in: "outline")
 }
 
+fn ticket_rows(text: Str) -> List<Row> {
+  // A file that can be read is refused just if its header may not say where the buffers are.
+  claim if succeeds {
+    all_ticket_rows(text) returns rows
+      and identical(result, rows)
+      and sheet.header_of(text.lines()) returns some(header)
+      and has_buffers_in_sight(header)
+  }
+
+  claim if all_ticket_rows(text) returns _ and sheet.header_of(text.lines()) returns some(header) {
+    if has_buffers_in_sight(header) { succeeds }
+  }
+
+  all_ticket_rows(text)
+}
+
 pub fn tickets(text: Str) -> List<Ticket> {
+  claim if ticket_rows(text) fails _ { fails }
+
   // Each row is one ticket, whatever is wrong with it or with the others.
   claim if ticket_rows(text) returns rows {
     succeeds

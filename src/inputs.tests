@@ -117,3 +117,33 @@ test "a slip in another cell's quotes never changes a ticket's id" (seed: u64) {
     Ticket { outline: :well_formed(_), is_id_shared: true, .. },
   ]
 }
+
+fn in_any_case(edit rng: random.Rng, word: Str) -> Text {
+  var text = ""
+  for at in 0..word.size {
+    text.add(if rng.below(2) == 0 { word[at..at + 1] } else { word[at..at + 1].upper_ascii() })
+  }
+
+  text
+}
+
+test "a buffer is never lost, however its column is spelled" (seed: u64) {
+  var rng = random.new(seed)
+  extras: List<Text> = ["", "", "s", "_m", "2", " (m)", "Dig ", "é", ", ", "\u{a0}", "buffer"]
+  (before, after) = (extras[rng.below(extras.size)], extras[rng.below(extras.size)])
+  name = "{before}{in_any_case(edit rng, "buffer")}{after}"
+  var columns: List<(Text, Text)> = [
+    ("ticket", "A"),
+    ("outline", triangle),
+    ("depth", "2"),
+    (name, "5"),
+  ]
+  rng.shuffle(edit columns)
+  header = columns.map(column => "\"{column.0}\"").join(",")
+  found = tickets("{header}\n{columns.map(column => "\"{column.1}\"").join(",")}\n") catch e {
+    expect e.why.contains("'{sheet.trimmed(name)}'") and sheet.trimmed(name).size > "buffer".size
+    return
+  }
+
+  expect length.text(found[0].buffer) == "5"
+}

@@ -13,6 +13,8 @@ pub data Row { line: Int, last_line: Int, cells: List<Text>, fault: Fault? }
 // `text` is the whole damaged line, without its ending.
 pub data Fault { why: Text, text: Text }
 
+pub data Header { line: Size, names: List<Text> }
+
 pub data BadLine { line: Int, why: Text }
 
 // How many cells the header has, and where the columns that were asked for are, if it has them.
@@ -64,18 +66,15 @@ pub fn rows(
 
   lines = text.lines()
   required = columns.filter(column => not optional.has(column))
-  start = lines.find_where(line => not line.is_blank())
+  header = header_of(lines)
     else fail BadLine { line: 1, why: "expected a header with {required.join(", ")}" }
-  header = split_cells(lines[start]) catch e {
-    fail BadLine { line: start + 1, why: "{e.kind.message()}" }
-  }
-
-  positions = columns.map(column => position_of(column, header, start + 1, required.has(column)))
+  start = header.line - 1
+  positions = columns.map(column => position_of(column, header, required.has(column)))
   if may_be_cut(text, lines, start) { fail BadLine { line: start + 1, why: cut_short } }
 
   bare_shape_at =
-    header.find_where(name => bare_shape_in is some(column) and name.lower_ascii() == column)
-  layout = Layout { width: header.size, positions, bare_shape_at }
+    header.names.find_where(name => bare_shape_in is some(column) and name.lower_ascii() == column)
+  layout = Layout { width: header.names.size, positions, bare_shape_at }
   var all = List<Row>(), at = start + 1
   while at < lines.size {
     invariant start < at <= lines.size and are_rows_before(all, lines, start, at)
@@ -90,6 +89,16 @@ pub fn rows(
   }
 
   all
+}
+
+// The first line that isn't blank, if there is one.
+pub fn header_of(lines: [Str]) -> Header? {
+  at = try lines.find_where(line => not line.is_blank())
+  names = split_cells(lines[at]) catch e {
+    fail BadLine { line: at + 1, why: "{e.kind.message()}" }
+  }
+
+  Header { line: at + 1, names }
 }
 
 // The row that starts on this line and ends on a later one, if there is an undamaged one whose line
@@ -170,8 +179,8 @@ fn may_be_cut(text: Str, lines: [Str], at: Int) -> Bool {
   at == lines.size - 1 and not text.ends_with("\n") and not text.ends_with(`"`)
 }
 
-fn position_of(column: Str, header: [Text], line: Int, is_required: Bool) -> Size? {
-  names = header.map(name => name.lower_ascii())
+fn position_of(column: Str, header: Header, is_required: Bool) -> Size? {
+  (line, names) = (header.line, header.names.map(name => name.lower_ascii()))
   if not is_required and not names.has(column) { return none }
   position = names.find(column)
     else fail BadLine { line, why: "the header has no '{column}' column" }
