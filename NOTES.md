@@ -15,6 +15,7 @@
 9. A stray quote never swallows an undamaged row whose shape is readable, quoted or not.
 10. Raising the margin never drops a cable or clears a ticket.
 11. A ticket that I look up lists the same cables as in the full report.
+12. No dig is cleared from a ticket file that has a misnamed buffer column.
 
 ## Other rules that a user would notice
 - Tickets are reported in the file's order. Each one's cables are sorted by name, and named once.

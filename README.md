@@ -91,6 +91,8 @@ These files are refused, in a lookup too, since they could clear a dig over a ca
 - **A cable file that touches no mapped area,** as when it's in other coordinates. One widened route
   has to touch one area, which includes its border but not its holes. The margin plays no part. This
   isn't asked if the coverage file has no rows, since nothing is cleared then.
+- **A ticket file with a misnamed buffer.** It has no `buffer` column, but has one whose name contains
+  "buffer" in any case, such as `buffer_m`. Beside a real `buffer` column, such names are ignored.
 
 ## Limits
 
@@ -98,6 +100,7 @@ These files are refused, in a lookup too, since they could clear a dig over a ca
   the lost cables are cleared.
 - One cable on the maps lets a cable file through, even if the rest are misplaced. Digs over those
   are then cleared.
+- A column such as `radius` is ignored, even if it was meant as the buffer.
 - An id on a damaged line can't be found if it has a comma or a quote, or is joined to other text.
   The line is still shown, but another ticket with that id may be cleared, and `--only` may say
   `no ticket`. A lookup shows such a line only on standard error.
@@ -130,6 +133,7 @@ numbers in a cell, dropping the spaces around an id, and cutting a damaged line 
   has its row's name and uncertainty, and every part of its route. The mapped areas are just those in
   the coverage file. Every shape has just the sides that were drawn. If any row of a map can't be
   read, or there are no cables, there's no report.
+- **Misread ticket files.** There's no report if the ticket file has a misnamed buffer.
 - **Cables off the maps.** If anything is mapped, there's no report unless a cable was found to touch
   an area. A cable that does touch one, in the sense of *Cables* below, is always found. That one
   which doesn't is never found is only tested.

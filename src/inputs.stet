@@ -1,5 +1,6 @@
 // Reads the three files. A bad row fails a whole map, since a map with a part missing could clear a
-// dig wrongly. A bad row among the tickets only sends that ticket to review.
+// dig wrongly. A bad row among the tickets only sends that ticket to review, but their file is
+// refused if its columns may be misread.
 import big { Integer }
 import ./cables { CableMap, Route }
 import ./coverage { Coverage }
@@ -105,7 +106,21 @@ fn ticket_rows(text: Str) -> List<Row> {
     if has_buffers_in_sight(header) { succeeds }
   }
 
-  all_ticket_rows(text)
+  rows = all_ticket_rows(text)
+  header = sheet.header_of(text.lines()) else panic("the rows follow a header")
+  if misnamed_buffer(header) is some(name) {
+    fail BadLine { line: header.line, why: "the column '{name}' must be called 'buffer'" }
+  }
+
+  rows
+}
+
+// The buffer column is optional, so one under another name would leave every buffer at 0.
+fn misnamed_buffer(header: Header) -> Text? {
+  claim (result is none) == has_buffers_in_sight(header)
+
+  if header.names.any(name => name.lower_ascii() == "buffer") { return none }
+  header.names.first_where(name => name.lower_ascii().contains("buffer"))
 }
 
 pub fn tickets(text: Str) -> List<Ticket> {
