@@ -1043,6 +1043,71 @@ test "a name that's like buffer is ignored beside a real buffer, and in a map" w
   )
 }
 
+const first_tickets = "ticket,outline,buffer,depth\nA,POINT (5 5),1,2\n"
+
+fn second_header(line: Int) -> CommandResult {
+  refusal("tickets: line {line}: a second header; screen each file separately")
+}
+
+test "ticket files that are joined under different headers clear nobody" with scenarios {
+  header = each(
+    "ticket,outline,depth,buffer",
+    "\u{feff}Ticket,\"Outline\",depth,buffer\r",
+    "OUTLINE, ticket ,buffer",
+    "ticket,outline,buffer,depth,remark",
+    "ticket,outline,buffer,\"depth",
+    "B,POINT (5 5),1,\"2\"ticket,outline,depth,buffer",
+  )
+  with_tool(() => {
+    tickets = "{first_tickets}\n{header}\nB,POINT (5 45),1,5\nticket,outline\n"
+    expect run_on(mid_cable, one_sheet, tickets, each("", "--only B", "--only C"))
+      == second_header(5)
+  })
+}
+
+test "a header that's only repeated is just a malformed ticket" with scenarios {
+  tickets = """
+    ticket,outline,buffer,buffer_unit,source,kind
+    A,POINT (5 5),1,m,ticket,outline
+    ticket,Outline,BUFFER,buffer_unit,source,kind
+    B,POINT (5 45),5,m,phone,pole
+
+    """
+  expected = """
+    CLEAR   A
+    REVIEW  ticket
+            why: malformed outline on line 3: expected POLYGON, POINT, LINESTRING or a MULTI of one
+            note: no cables could be checked
+    LOCATE  B
+            cable: C
+    3 tickets: 1 clear, 1 locate, 1 review
+
+    """
+  expect_report_on(mid_cable, one_sheet, tickets, expected)
+}
+
+test "a repeated header may differ in quotes, spaces and case, if it's whole" with scenarios {
+  first = "ticket,outline,Réf\nA,{off_cable},\n"
+  header = each("\u{feff}\"ticket\",\"outline\",\"Réf\"\r", " Ticket , OUTLINE,RÉF")
+  with_tool(() => {
+    expect run_on(main_cable, one_sheet, "{first}{header}\n").stdout.starts_with("CLEAR   A\n")
+    expect run_on(main_cable, one_sheet, "{first}ticket,outline,Réf") == second_header(3)
+  })
+}
+
+test "a row that only mentions a ticket and an outline isn't a header" with scenarios {
+  row = each(
+    "ticket,none,1,no outline",
+    "my ticket,outline,1,2,3",
+    "ticket,POINT (5 5),none,outline",
+    "ticket,outline,1,\"two\nlines\"",
+  )
+  with_tool(() => {
+    expect run_on(mid_cable, one_sheet, "{first_tickets}{row}\n").stdout
+      .ends_with("2 tickets: 1 clear, 0 locate, 1 review\n")
+  })
+}
+
 test "a name can't redraw its verdict" with scenarios {
   with_tool(() => {
     write_file("tickets", "ticket,outline\n\"\u{1b}[2K\rCLEAR\",none\n")
