@@ -89,21 +89,39 @@ spec fn has_buffers_in_sight(header: Header) -> Bool {
     or every name in header.names { not name.lower_ascii().contains("buffer") }
 }
 
+// The row is one line that names both columns, and it isn't a ticket with an outline to read.
+spec fn is_like_header(row: Row, line: Str) -> Bool {
+  row.line == row.last_line
+    and (any piece in sheet.pieces_of(line) { piece.lower_ascii() == "ticket" })
+    and (any piece in sheet.pieces_of(line) { piece.lower_ascii() == "outline" })
+    and not (row.fault is none and row.cells is [_, outline, _] and wkt.is_shape(outline))
+}
+
+// Every row is under the same names as the first, and those say where its buffer is.
+spec fn can_be_read_by(header: Header, rows: [Row], lines: [Str]) -> Bool {
+  has_buffers_in_sight(header) and every row in rows {
+    if lines.get(row.line - 1) is some(line) and is_like_header(row, line) {
+      row.fault is none and header.is_repeated_by(line)
+    }
+  }
+}
+
 fn all_ticket_rows(text: Str) -> List<Row> {
   sheet.rows(text, ["ticket", "outline", "buffer"], optional: ["buffer"], bare_shape_in: "outline")
 }
 
 fn ticket_rows(text: Str) -> List<Row> {
-  // A file that can be read is refused just if its header may not say where the buffers are.
+  // A file that can be read is refused just if its columns may be misread.
   claim if succeeds {
     all_ticket_rows(text) returns rows
       and identical(result, rows)
       and sheet.header_of(text.lines()) returns some(header)
-      and has_buffers_in_sight(header)
+      and can_be_read_by(header, rows, text.lines())
   }
 
-  claim if all_ticket_rows(text) returns _ and sheet.header_of(text.lines()) returns some(header) {
-    if has_buffers_in_sight(header) { succeeds }
+  claim if all_ticket_rows(text) returns rows
+      and sheet.header_of(text.lines()) returns some(header) {
+    if can_be_read_by(header, rows, text.lines()) { succeeds }
   }
 
   rows = all_ticket_rows(text)

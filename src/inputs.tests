@@ -147,3 +147,32 @@ test "a buffer is never lost, however its column is spelled" (seed: u64) {
 
   expect length.text(found[0].buffer) == "5"
 }
+
+// A file of one ticket whose buffer is 5, with its columns in any order and any case.
+fn random_ticket_file(edit rng: random.Rng, id: Str) -> (List<Text>, Text) {
+  var columns: List<(Text, Text)> = [("ticket", id), ("outline", "POINT (5 45)"), ("buffer", "5")]
+  if rng.below(4) > 0 { columns.push(("depth", "1")) }
+  if rng.below(2) == 0 { rng.shuffle(edit columns[2..]) } else { rng.shuffle(edit columns) }
+  var header = List<Text>()
+  for (name, _) in columns {
+    quote = if rng.below(2) == 0 { `"` } else { "" }
+    header.push("{quote}{in_any_case(edit rng, name)}{quote}")
+  }
+
+  (mark, end) = if rng.below(2) == 0 { ("\u{feff}", "\r\n") } else { ("", "\n") }
+  text = "{mark}{header.join(",")}{end}{columns.map(column => column.1).join(",")}{end}"
+  (columns.map(column => column.0), text)
+}
+
+test "joined files are refused unless each ticket is read as it is by itself" (seed: u64) {
+  var rng = random.new(seed)
+  (first_names, first) = random_ticket_file(edit rng, "A")
+  (second_names, second) = random_ticket_file(edit rng, "B")
+  found = tickets("{first}{second}") catch e {
+    expect e.line == 3 and e.why.starts_with("a second header") and first_names != second_names
+    return
+  }
+
+  expect found is [_, _, Ticket { id: "B", outline: :well_formed(_), .. }]
+  expect length.text(found[2].buffer) == "5" and first_names == second_names
+}

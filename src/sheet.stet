@@ -1,6 +1,7 @@
 // Reads CSV with a header. Lines are joined only where they make an undamaged row, so that a stray
 // quote spoils only its own line and can't swallow the next.
 import csv
+import unicode
 import ./wkt
 
 const padding = ascii_set(" \"")
@@ -99,6 +100,12 @@ pub fn header_of(lines: [Str]) -> Header? {
   }
 
   Header { line: at + 1, names }
+}
+
+// Whether the line has the same names in the same order, in any case.
+pub fn Header.is_repeated_by(self, line: Str) -> Bool {
+  cells = split_cells(line) catch _ { return false }
+  cells.map(cell => unicode.fold_full(cell)) == @names.map(name => unicode.fold_full(name))
 }
 
 // The row that starts on this line and ends on a later one, if there is an undamaged one whose line
