@@ -93,6 +93,10 @@ These files are refused, in a lookup too, since they could clear a dig over a ca
   isn't asked if the coverage file has no rows, since nothing is cleared then.
 - **A ticket file with a misnamed buffer.** It has no `buffer` column, but has one whose name contains
   "buffer" in any case, such as `buffer_m`. Beside a real `buffer` column, such names are ignored.
+- **A ticket file with a second header,** as when two files were joined. That's a later row of one
+  line, damaged or with no readable outline, that has both `ticket` and `outline` among its pieces, in
+  any case. Screen each file separately. An undamaged row that repeats the first header's names in
+  order, ignoring case, isn't refused, and goes to review as a malformed ticket.
 
 ## Limits
 
@@ -100,7 +104,8 @@ These files are refused, in a lookup too, since they could clear a dig over a ca
   the lost cables are cleared.
 - One cable on the maps lets a cable file through, even if the rest are misplaced. Digs over those
   are then cleared.
-- A column such as `radius` is ignored, even if it was meant as the buffer.
+- A column such as `radius` is ignored, even if it was meant as the buffer. A second header that's
+  joined to other text may be missed, and the rows after it are then read by the first.
 - An id on a damaged line can't be found if it has a comma or a quote, or is joined to other text.
   The line is still shown, but another ticket with that id may be cleared, and `--only` may say
   `no ticket`. A lookup shows such a line only on standard error.
@@ -133,7 +138,8 @@ numbers in a cell, dropping the spaces around an id, and cutting a damaged line 
   has its row's name and uncertainty, and every part of its route. The mapped areas are just those in
   the coverage file. Every shape has just the sides that were drawn. If any row of a map can't be
   read, or there are no cables, there's no report.
-- **Misread ticket files.** There's no report if the ticket file has a misnamed buffer.
+- **Misread ticket files.** There's no report if the ticket file has a misnamed buffer or a second
+  header. Telling whether a row only repeats the first header is only tested.
 - **Cables off the maps.** If anything is mapped, there's no report unless a cable was found to touch
   an area. A cable that does touch one, in the sense of *Cables* below, is always found. That one
   which doesn't is never found is only tested.
@@ -182,8 +188,9 @@ numbers in a cell, dropping the spaces around an id, and cutting a damaged line 
   in a lookup too.
 - On generated text: that numbers and WKT are read exactly and in full, that a file that's cut in
   the middle of a cell is noticed, that a slip in another cell's quotes doesn't change an id, that
-  an id hidden in a damaged line is found, that lines are joined just where they should be, and that
-  stray quotes don't swallow an undamaged row with a readable shape, quoted or not.
+  an id hidden in a damaged line is found, that lines are joined just where they should be, that
+  stray quotes don't swallow an undamaged row with a readable shape, quoted or not, and that no buffer
+  is lost to its column's spelling or to joining two files.
 - By examples: the other ways in which a row can be damaged, a shape in a remark, the wording and
   order of mistakes, the spot as it's printed, the options, and the exit codes for a bad option and
   for lost output.

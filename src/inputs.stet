@@ -125,12 +125,29 @@ fn ticket_rows(text: Str) -> List<Row> {
   }
 
   rows = all_ticket_rows(text)
-  header = sheet.header_of(text.lines()) else panic("the rows follow a header")
+  lines = text.lines()
+  header = sheet.header_of(lines) else panic("the rows follow a header")
   if misnamed_buffer(header) is some(name) {
     fail BadLine { line: header.line, why: "the column '{name}' must be called 'buffer'" }
   }
 
+  if rows.first_where(row => is_second_header(row, lines[row.line - 1], header)) is some(row) {
+    fail bad(row, "a second header; screen each file separately")
+  }
+
   rows
+}
+
+// The rows after it would be read by the wrong columns.
+fn is_second_header(row: Row, line: Str, first: Header) -> Bool {
+  claim result
+    == (is_like_header(row, line) and not (row.fault is none and first.is_repeated_by(line)))
+
+  if row.line != row.last_line { return false }
+  pieces = sheet.pieces_of(line).map(piece => piece.lower_ascii())
+  if not (pieces.has("ticket") and pieces.has("outline")) { return false }
+  [_, outline, _] = row.cells else panic("three columns were asked for")
+  row.fault is not none or not (wkt.is_shape(outline) or first.is_repeated_by(line))
 }
 
 // The buffer column is optional, so one under another name would leave every buffer at 0.

@@ -1061,7 +1061,7 @@ test "ticket files that are joined under different headers clear nobody" with sc
   with_tool(() => {
     tickets = "{first_tickets}\n{header}\nB,POINT (5 45),1,5\nticket,outline\n"
     expect run_on(mid_cable, one_sheet, tickets, each("", "--only B", "--only C"))
-      == second_header(5)
+      == second_header(4)
   })
 }
 
