@@ -27,11 +27,28 @@ write_job() {
     printf "%-6s  T%d\n", verdict, count > "expected"
   }
 
+  # (x, y) is anywhere along the middle of a street, and (corner, y) is at a junction.
+  function assorted(x, y, corner) {
+    ticket(trench(x, y), 4.3, "CLEAR")
+    ticket(trench(x, y), 6, "REVIEW")
+    ticket(box(x, y - 2, 30, 4), "", "CLEAR")
+    ticket(box(corner, y - 2, 30, 7.01), "", "REVIEW")
+    ticket("\"LINESTRING (" at(corner + 40, y) "," at(corner, y) "," at(corner, y + 50) ")\"", 1, "CLEAR")
+    ticket("\"LINESTRING (" at(corner + 40, y) "," at(corner, y + 50) ")\"", 1, "REVIEW")
+    ticket("POINT (" at(corner, y) ")", y > 5 ? 6.5 : 4.5, "CLEAR")
+    ticket("POINT (" at(corner + 50, y) ")", 5.01, "REVIEW")
+    ticket("POINT (" at(x, 4005) ")", 3.49, "CLEAR")
+    ticket("POINT (" at(x, 4005) ")", 3.51, "LOCATE")
+    if (n % 50 > 0) return
+    ticket("\"LINESTRING (" at(5, y) "," at(4005, y) ")\"", 4, "CLEAR")
+    ticket("\"LINESTRING (" at(5, y) "," at(4005, y) ")\"", 6, "REVIEW")
+  }
+
   BEGIN {
     print "area" > "coverage.csv"
     print "cable,uncertainty,route" > "cables.csv"
     print "ticket,outline,buffer" > "tickets.csv"
-    print "C,1,\"LINESTRING (" at(0, 0) "," at(1, 1) ")\"" > "cables.csv"
+    print "C,0.5,\"LINESTRING (" at(0, 4009) "," at(4010, 4009) ")\"" > "cables.csv"
     for (street = 0; street <= 4000; street += 100) {
       print box(0, street, 4010, 10) > "coverage.csv"
       print box(street, 0, 10, 4010) > "coverage.csv"
@@ -43,6 +60,7 @@ write_job() {
       y = 5 + n % 40 * 100
       if (kind == "trenches") ticket(trench(x, y), 1, "CLEAR")
       if (kind == "poles") ticket("POINT (" at(x, y) ")", 1, "CLEAR")
+      if (kind == "assorted") assorted(x, y, 105 + n % 38 * 100)
     }
   }'
 }
@@ -57,3 +75,4 @@ screen() {
 screen 0 trenches
 screen 40 trenches
 screen 40 poles
+for course in 0 3 25 45 90 117 200 310; do screen $course assorted; done
