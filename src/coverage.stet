@@ -7,6 +7,9 @@
 // A ragged border that runs north makes many strips, and crosses each of them many times. Such a
 // dig is first halved into bands, until each has few enough sides.
 //
+// Only the areas and sides that may come into the dig's hull take part, since a slanted one's box
+// says little about where it is.
+//
 // The ground within a reach of a shape is its inside, if it has one, and a halo around each side.
 part proofs/coverage
 
@@ -15,6 +18,7 @@ import ./bands
 import ./bounds { Bounds }
 import ./geometry { Nearby, Point, Segment }
 import ./halos
+import ./hulls { Hull }
 import ./index { Index }
 import ./polygon { Polygon }
 import ./ratio { Fraction, Ratio, at_most, less, whole }
@@ -23,14 +27,18 @@ import ./spans { Span }
 import ./strips
 import ./windows
 
-// Areas may overlap or share borders.
-pub type Coverage { pub readonly areas: List<Polygon>, index: Index }
+// Areas may overlap or share borders. They're frozen so that a narrower map needn't copy them.
+pub type Coverage { pub readonly areas: List<Frozen<Polygon>>, index: Index }
   claim @index.boxes.size == @areas.size
   claim every at, area in @areas { @index.boxes[at] == area.index.extent }
 
 pub fn Coverage.new(take areas: List<Polygon>) -> Coverage {
   claim result.areas == old areas
 
+  sharing(areas.map(area => Frozen.of(area)))
+}
+
+fn sharing(take areas: List<Frozen<Polygon>>) -> Coverage {
   Coverage { index: Index(areas.map(area => area.index.extent)), areas }
 }
 
@@ -92,11 +100,26 @@ pub fn Coverage.unmapped_spot(self, dig: Polygon) -> Point? {
 
   extent = dig.index.extent
   proof dig_is_in_extent(dig)
-  if @survey(dig, extent).is_crowded() {
-    @spot_in_window(dig, extent)
+  local = try @narrowed_to(Hull.of_polygon(dig))
+  if local.survey(dig, extent).is_crowded() {
+    local.spot_in_window(dig, extent)
   } else {
-    @spot_in_strips(dig)
+    local.spot_in_strips(dig)
   }
+}
+
+// Leaves out the areas that have none of the hull. Returns none if one area has all of it.
+fn Coverage.narrowed_to(self, hull: Hull) -> Coverage? {
+  var kept = List<Frozen<Polygon>>()
+  for at in @index.find(hull.box) {
+    match hull.share_in(@areas[at]) {
+      :all => return none
+      :nothing => {}
+      :unknown => kept.push(@areas[at])
+    }
+  }
+
+  sharing(kept)
 }
 
 // Returns a spot that no area covers, if there's one within `reach` of the part. It may also return
@@ -125,13 +148,21 @@ fn Coverage.spot_in_halos(self, sides: [Segment], reach: Integer) -> Point? {
   if sides.is_empty() { return none }
   window = halos.bounds_of(sides, reach)
   proof nearby_points_are_in_window(sides, reach.value(), window)
-  if @is_all_mapped(window) { return none }
-  if sides is [side] { return @spot_in_halo(side, reach) }
+  near = try @narrowed_to(Hull.of_box(window))
+  if near.has_area_around(sides, reach, window) { return none }
+  if near.is_all_mapped(window) { return none }
+  if sides is [side] { return near.spot_in_halo(side, reach) }
 
-  local = @seen_through(window, window)
+  local = near.seen_through(window, window)
   proof view_serves_sides(self, local, sides, reach.value(), window)
   half = sides.size / 2
   local.spot_in_halos(sides[..half], reach) else local.spot_in_halos(sides[half..], reach)
+}
+
+// Returns true only if one area has the halos of all these sides, which are in the window.
+fn Coverage.has_area_around(self, sides: [Segment], reach: Integer, window: Bounds) -> Bool {
+  hull = Hull.around(sides, halos.outer_reach(reach), window)
+  @index.find(Bounds.of_point(sides[0].start)).any(at => hull.share_in(@areas[at]) == :all)
 }
 
 fn Coverage.is_all_mapped(self, window: Bounds) -> Bool {
@@ -194,7 +225,7 @@ fn Coverage.seen_through(self, window: Bounds, extent: Bounds) -> Coverage {
 fn Coverage.spot_in_strips(self, dig: Polygon) -> Point? {
   claim if result is some(spot) { @misses_near(dig, spot) } else { @covers(dig) }
 
-  sides = dig.sides + @sides_near(dig.index.extent)
+  sides = dig.sides + @sides_near(Hull.of_polygon(dig))
   cuts = strips.cuts_for(sides)
   proof dig_lies_between_cuts(dig, sides, cuts)
   for at in 1..cuts.size {
@@ -255,19 +286,7 @@ fn Coverage.gap_at(self, dig: Polygon, x: Ratio) -> Span? {
   spans.first_gap(dug, spans.merged(mapped))
 }
 
-// Other sides stay outside the extent, so they can't change what's covered within it.
-fn Coverage.sides_near(self, extent: Bounds) -> List<Segment> {
-  claim every area in @areas { has_near_sides(result, area, extent) }
-
-  nearby = @index.find(extent)
-  var sides = List<Segment>()
-  for done, at in nearby {
-    invariant every seen in nearby[..done] { has_near_sides(sides, @areas[seen], extent) }
-
-    area = @areas[at]
-    found = area.index.find(extent).map(side => area.sides[side])
-    sides.append(found)
-  }
-
-  sides
+// Other sides stay outside the hull, so they can't change what's covered within it.
+fn Coverage.sides_near(self, hull: Hull) -> List<Segment> {
+  @index.find(hull.box).flat_map(at => hull.sides_near(@areas[at]))
 }

@@ -12,13 +12,14 @@ import ./polygon { Polygon }
 import ./ratio { Fraction }
 
 const radius = 100
+const outer_radius = 102
 const edge_count = 10  // in half of the coin
 
 type Corner = Int where 0 <= it <= edge_count
 type Edge = Int where 0 <= it < edge_count  // It has the number of the corner that it starts at.
 
 // Half of the coin's corners, from left to right along its bottom, and then the next. Every edge is
-// at least `radius` from the middle, and every corner is under 1.02 times that.
+// at least `radius` from the middle, and every corner is nearer than `outer_radius`.
 table rim(corner: Corner) -> (Int, Int) {
   0  => (-100, -15)
   1  => (-91, -46)
@@ -90,6 +91,9 @@ pub fn bounds_of(sides: [Segment], reach: Integer) -> Bounds {
   Bounds.of_all(sides.map(side => Bounds.of_segment(side)))
     .widened(scale_for(reach).mul_int(radius))
 }
+
+// No corner of a halo is this far from its side.
+pub fn outer_reach(reach: Integer) -> Integer { scale_for(reach).mul_int(outer_radius) }
 
 // Rounds up.
 fn scale_for(reach: Integer) -> Integer {

@@ -18,6 +18,7 @@ fn expect_close_fit(side: Segment, reach: Integer) {
   halo = around(side, reach)
   expect halo.encloses(side.start) and halo.encloses(side.end)
   expect not halo.sides.any(edge => geometry.are_near(edge, side, reach.sub_int(1)))
+  expect halo.sides.all(edge => geometry.are_near(dot(edge.start), side, outer_reach(reach)))
 
   more = reach.mul_int(102).div_rounded(Integer.from_int(100), :half_even) else panic("not zero")
   expect halo.sides.all(edge => {
