@@ -27,14 +27,35 @@ write_job() {
     printf "%-6s  %s\n", verdict, id > "expected"
   }
 
+  # The points of a jagged line along the diagonal, and `above` it.
+  function jagged(from, to, above,   i, points) {
+    for (i = from; i != to; i += from < to ? 1 : -1) points = points at(i * 4, i * 4 + i % 2 + above) ","
+    return points at(to * 4, to * 4 + to % 2 + above)
+  }
+
   BEGIN {
     print "area" > "coverage.csv"
     print "cable,uncertainty,route" > "cables.csv"
     print "ticket,outline,buffer" > "tickets.csv"
-    print "C,1,\"LINESTRING (0 50, 100 50)\"" > "cables.csv"
-    for (x = 0; x < 10000; x += 100) for (y = 0; y < 10000; y += 100) area(x, y)
+    print "C,1,\"LINESTRING (2000 8000, 2010 8010)\"" > "cables.csv"
+
+    # The ground around (7150 2150) is left unmapped.
+    for (x = 0; x < 10000; x += 100) {
+      for (y = 0; y < 10000; y += 100) if (x < 7000 || x > 7300 || y < 2000 || y > 2300) area(x, y)
+    }
 
     ticket("diagonal", "LINESTRING (500 500, 9500 9500)", 1, "CLEAR")
+    ticket("falling", "LINESTRING (9500 3500, 500 9500)", 50, "CLEAR")
+    ticket("bent", "LINESTRING (500 500, 5000 9500, 9500 500)", 1, "CLEAR")
+    ticket("surveyed", "LINESTRING (" jagged(100, 2400, 0) ")", 1, "CLEAR")
+    ticket("strip", "POLYGON ((500 500, 502 500, 9502 9500, 9500 9500, 500 500))", 1, "CLEAR")
+    ticket("elbow", "POLYGON ((5 5, 9500 5, 9500 9500, 9498 9500, 9498 7, 5 7, 5 5))", "", "CLEAR")
+    ticket("verge", "POLYGON ((" jagged(100, 2400, 0) "," jagged(2400, 100, 5) ",400 400))", "", "CLEAR")
+    ticket("overrun", "LINESTRING (500 500, 10500 10500)", 1, "REVIEW")
+    ticket("unmapped", "LINESTRING (5500 500, 9500 4500)", 1, "REVIEW")
+    ticket("cutting", "POLYGON ((5500 500, 5502 500, 9500 4500, 5500 500))", "", "REVIEW")
+    ticket("far", "LINESTRING (500 6503, 3500 9503)", 1.12, "CLEAR")
+    ticket("near", "LINESTRING (500 6503, 3500 9503)", 1.13, "LOCATE")
   }'
 }
 
