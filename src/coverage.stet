@@ -98,14 +98,26 @@ pub spec fn Coverage.lacks_at(self, spot: Point, x: Fraction, y: Fraction) -> Bo
 pub fn Coverage.unmapped_spot(self, dig: Polygon) -> Point? {
   claim if result is some(spot) { @misses_near(dig, spot) } else { @covers(dig) }
 
+  local = try @along(dig).narrowed_to(Hull.of_polygon(dig))
+  local.spot_in(dig)
+}
+
+fn Coverage.spot_in(self, dig: Polygon) -> Point? {
+  claim if result is some(spot) { @misses_near(dig, spot) } else { @covers(dig) }
+
   extent = dig.index.extent
   proof dig_is_in_extent(dig)
-  local = try @narrowed_to(Hull.of_polygon(dig))
-  if local.survey(dig, extent).is_crowded() {
-    local.spot_in_window(dig, extent)
+  if @survey(dig, extent).is_crowded() {
+    @spot_in_window(dig, extent)
   } else {
-    local.spot_in_strips(dig)
+    @spot_in_strips(dig)
   }
+}
+
+// Leaves out the areas in whose boxes nothing is dug. That's most of them, if it's long and thin.
+fn Coverage.along(self, dig: Polygon) -> Coverage {
+  nearby = @index.find(dig.index.extent).map(at => @areas[at])
+  sharing(nearby.filter(area => Hull.of_box(area.index.extent).share_in(dig) != :nothing))
 }
 
 // Leaves out the areas that have none of the hull. Returns none if one area has all of it.
@@ -136,7 +148,7 @@ pub fn Coverage.unmapped_spot_near(self, dig: Part, reach: Integer) -> Point? {
   @spot_in_halos(dig.sides(), reach)
 }
 
-// One box rules out many halos at once, so they're only drawn close to unmapped ground.
+// One area or one box rules out many halos at once, so few have to be drawn.
 fn Coverage.spot_in_halos(self, sides: [Segment], reach: Integer) -> Point? {
   require reach.sign() > 0
   claim if result is some(spot) {
@@ -150,10 +162,11 @@ fn Coverage.spot_in_halos(self, sides: [Segment], reach: Integer) -> Point? {
   proof nearby_points_are_in_window(sides, reach.value(), window)
   near = try @narrowed_to(Hull.of_box(window))
   if near.has_area_around(sides, reach, window) { return none }
-  if near.is_all_mapped(window) { return none }
+  is_snug = bands.is_snug(window, sides, reach, near.areas.size)
+  if is_snug and near.is_all_mapped(window) { return none }
   if sides is [side] { return near.spot_in_halo(side, reach) }
 
-  local = near.seen_through(window, window)
+  local = if is_snug { near.seen_through(window, window) } else { near }
   proof view_serves_sides(self, local, sides, reach.value(), window)
   half = sides.size / 2
   local.spot_in_halos(sides[..half], reach) else local.spot_in_halos(sides[half..], reach)
@@ -174,7 +187,7 @@ fn Coverage.is_all_mapped(self, window: Bounds) -> Bool {
     }
   }
 
-  windows.filling(window).all(box => @unmapped_spot(box) is none)
+  windows.filling(window).all(box => @spot_in(box) is none)
 }
 
 fn Coverage.spot_in_halo(self, side: Segment, reach: Integer) -> Point? {

@@ -220,10 +220,7 @@ fn random_roomy_maps(edit rng: random.Rng) -> List<Shape> {
 }
 
 // The reaches are just around the two limits, and between them, where either answer is allowed.
-test "the model agrees on how far a dig may reach, and more reach never helps" (seed: u64) {
-  var rng = random.new(seed)
-  areas = random_roomy_maps(edit rng)
-  corners = model.random_huddle(edit rng, each(1, 2, 3, 7), 3)
+fn compare_reaches_with_model(corners: List<Corner>, areas: [Shape]) {
   is_area = corners.size == 3 and model.is_simple(corners) and model.is_covered([corners], areas)
   dig: Part = if is_area {
     :area(placed([corners], 0))
@@ -251,4 +248,43 @@ test "the model agrees on how far a dig may reach, and more reach never helps" (
 
     was_covered = found is none
   }
+}
+
+test "the model agrees on how far a dig may reach, and more reach never helps" (seed: u64) {
+  var rng = random.new(seed)
+  areas = random_roomy_maps(edit rng)
+  compare_reaches_with_model(model.random_huddle(edit rng, each(1, 2, 3, 7), 3), areas)
+}
+
+// All but a few of the grid's squares, and some shapes that overlap them.
+fn random_patchwork(edit rng: random.Rng) -> List<Shape> {
+  var areas = List<Shape>()
+  for at in 0..64 {
+    (x, y) = (at % 8, at / 8)
+    square = model.rectangle_around([Corner { x, y }, Corner { x: x + 1, y: y + 1 }])
+    if rng.below(16) > 0 { areas.push([square]) }
+  }
+
+  for _ in 0..rng.below(3) { areas.push(model.random_shape(edit rng)) }
+  areas
+}
+
+test "the model agrees on a long dig whose box has many areas that it misses" (seed: u64) {
+  var rng = random.new(seed)
+  areas = random_patchwork(edit rng)
+  _ = compare_with_model([model.random_simple_ring(edit rng)], areas, 0)
+  compare_reaches_with_model(model.random_huddle(edit rng, each(2, 4), 6), areas)
+}
+
+test "a box isn't checked for a diagonal that crosses few of its areas" {
+  reach = length.parse("1")
+  (points, area_count, expected) = each(
+    ("(0 0, 9000 9000)", 8100, false),
+    ("(0 0, 9000 9000)", 2, true),
+    ("(0 0, 9000 0)", 90, true),
+    ("(0 0)", 100, true),
+  )
+  dig = line_through(points)
+  expect bands.is_snug(halos.bounds_of(dig.sides(), reach), dig.sides(), reach, area_count)
+    == expected
 }
