@@ -106,7 +106,7 @@ fn Coverage.spot_in(self, dig: Polygon) -> Point? {
   claim if result is some(spot) { @misses_near(dig, spot) } else { @covers(dig) }
 
   extent = dig.index.extent
-  proof dig_is_in_extent(dig)
+  proof points_are_in_extent(dig)
   if @survey(dig, extent).is_crowded() {
     @spot_in_window(dig, extent)
   } else {
@@ -116,14 +116,50 @@ fn Coverage.spot_in(self, dig: Polygon) -> Point? {
 
 // Leaves out the areas in whose boxes nothing is dug. That's most of them, if it's long and thin.
 fn Coverage.along(self, dig: Polygon) -> Coverage {
-  nearby = @index.find(dig.index.extent).map(at => @areas[at])
-  sharing(nearby.filter(area => Hull.of_box(area.index.extent).share_in(dig) != :nothing))
+  claim every x: Fraction {
+    every y: Fraction {
+      if dig.has_point(x, y) { result.has_point(x, y) == @has_point(x, y) }
+    }
+  }
+
+  nearby = @index.find(dig.index.extent)
+  var kept = List<Frozen<Polygon>>()
+  for done, at in nearby {
+    invariant every x: Fraction {
+      every y: Fraction {
+        if dig.has_point(x, y) { have(kept, x, y) == @has_point_among(nearby[..done], x, y) }
+      }
+    }
+
+    area = @areas[at]
+    proof points_are_in_extent(area)
+    if Hull.of_box(area.index.extent).share_in(dig) != :nothing { kept.push(area) }
+  }
+
+  proof points_are_in_extent(dig)
+  proof far_areas_add_nothing(self, nearby, dig.index.extent)
+  sharing(kept)
 }
 
 // Leaves out the areas that have none of the hull. Returns none if one area has all of it.
 fn Coverage.narrowed_to(self, hull: Hull) -> Coverage? {
+  claim every x: Fraction {
+    every y: Fraction {
+      if hull.has(x, y) {
+        @has_point(x, y) == (result is not some(local) or local.has_point(x, y))
+      }
+    }
+  }
+
+  nearby = @index.find(hull.box)
   var kept = List<Frozen<Polygon>>()
-  for at in @index.find(hull.box) {
+  for done, at in nearby {
+    invariant every x: Fraction {
+      every y: Fraction {
+        if hull.has(x, y) { have(kept, x, y) == @has_point_among(nearby[..done], x, y) }
+      }
+    }
+
     match hull.share_in(@areas[at]) {
       :all => return none
       :nothing => {}
@@ -131,6 +167,8 @@ fn Coverage.narrowed_to(self, hull: Hull) -> Coverage? {
     }
   }
 
+  proof hulls.points_are_in_box(hull)
+  proof far_areas_add_nothing(self, nearby, hull.box)
   sharing(kept)
 }
 
@@ -161,20 +199,31 @@ fn Coverage.spot_in_halos(self, sides: [Segment], reach: Integer) -> Point? {
   window = halos.bounds_of(sides, reach)
   proof nearby_points_are_in_window(sides, reach.value(), window)
   near = try @narrowed_to(Hull.of_box(window))
+  proof view_serves_sides(self, near, sides, reach.value(), window)
   if near.has_area_around(sides, reach, window) { return none }
   is_snug = bands.is_snug(window, sides, reach, near.areas.size)
   if is_snug and near.is_all_mapped(window) { return none }
   if sides is [side] { return near.spot_in_halo(side, reach) }
 
+  spec wider = near
   local = if is_snug { near.seen_through(window, window) } else { near }
-  proof view_serves_sides(self, local, sides, reach.value(), window)
+  proof view_serves_sides(wider, local, sides, reach.value(), window)
   half = sides.size / 2
   local.spot_in_halos(sides[..half], reach) else local.spot_in_halos(sides[half..], reach)
 }
 
 // Returns true only if one area has the halos of all these sides, which are in the window.
 fn Coverage.has_area_around(self, sides: [Segment], reach: Integer, window: Bounds) -> Bool {
-  hull = Hull.around(sides, halos.outer_reach(reach), window)
+  proved require reach.value() > 0 and sides.size > 0
+  proved require every side in sides { window.holds(side, halos.rounded(reach.value())) }
+  claim if result {
+    every side in sides { @covers_around(side, reach.value()) }
+  }
+
+  outer_reach = halos.outer_reach(reach)
+  hull = Hull.around(sides, outer_reach, window)
+  proof nearby_points_are_in_window(sides, reach.value(), window)
+  proof hulls.nearby_points_lie_among(sides, reach.value(), outer_reach.value())
   @index.find(Bounds.of_point(sides[0].start)).any(at => hull.share_in(@areas[at]) == :all)
 }
 
@@ -238,7 +287,8 @@ fn Coverage.seen_through(self, window: Bounds, extent: Bounds) -> Coverage {
 fn Coverage.spot_in_strips(self, dig: Polygon) -> Point? {
   claim if result is some(spot) { @misses_near(dig, spot) } else { @covers(dig) }
 
-  sides = dig.sides + @sides_near(Hull.of_polygon(dig))
+  hull = Hull.of_polygon(dig)
+  sides = dig.sides + @sides_near(hull)
   cuts = strips.cuts_for(sides)
   proof dig_lies_between_cuts(dig, sides, cuts)
   for at in 1..cuts.size {
@@ -251,7 +301,15 @@ fn Coverage.spot_in_strips(self, dig: Polygon) -> Point? {
     }
 
     proof strips.next_cuts_make_a_strip(cuts, sides, at)
-    proof middle_covers_strip(self, dig, sides, x.value(), cuts[at - 1].value(), cuts[at].value())
+    proof middle_covers_strip(
+      self,
+      dig,
+      hull,
+      sides,
+      x.value(),
+      cuts[at - 1].value(),
+      cuts[at].value(),
+    )
   }
 
   none
@@ -301,5 +359,7 @@ fn Coverage.gap_at(self, dig: Polygon, x: Ratio) -> Span? {
 
 // Other sides stay outside the hull, so they can't change what's covered within it.
 fn Coverage.sides_near(self, hull: Hull) -> List<Segment> {
+  claim every area in @areas { hull.is_met_only_by(result, area) }
+
   @index.find(hull.box).flat_map(at => hull.sides_near(@areas[at]))
 }

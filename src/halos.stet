@@ -93,7 +93,11 @@ pub fn bounds_of(sides: [Segment], reach: Integer) -> Bounds {
 }
 
 // No corner of a halo is this far from its side.
-pub fn outer_reach(reach: Integer) -> Integer { scale_for(reach).mul_int(outer_radius) }
+pub fn outer_reach(reach: Integer) -> Integer {
+  claim if reach.value() > 0 { result.value() >= reach.value() }
+
+  scale_for(reach).mul_int(outer_radius)
+}
 
 // Rounds up.
 fn scale_for(reach: Integer) -> Integer {

@@ -181,6 +181,7 @@ pub spec fn Polygon.has_point(self, x: Fraction, y: Fraction) -> Bool {
 // The answer for a point on the border may go either way.
 pub fn Polygon.encloses(self, point: Point) -> Bool {
   claim if @has_inside(point) { result }
+  claim result == (@sides.count(side => side.offset_from(point) < 0) % 2 == 1)
 
   @sides_below(point).size % 2 == 1
 }

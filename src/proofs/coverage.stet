@@ -7,38 +7,6 @@ spec fn covers_left_of(coverage: Coverage, dig: Polygon, limit: Fraction) -> Boo
   }
 }
 
-spec fn has_near_sides(sides: [Segment], area: Polygon, extent: Bounds) -> Bool {
-  every at, side in area.sides {
-    if area.index.boxes[at].overlaps(extent) { sides.has(side) }
-  }
-}
-
-// A point of a polygon has a side under it, and so it has one over it too.
-proof fn point_is_in_box(shape: Polygon, box: Bounds, x: Fraction, y: Fraction) {
-  require shape.has_point(x, y), every side in shape.sides { box.holds(side, 0) }
-  claim box.has(x, y)
-
-  polygon.lines_cross_evenly(shape, x)
-  under = shape.sides.find_where(side => side.is_under(x, y))
-  over = shape.sides.find_where(side => side.reaches(x) and not side.is_under(x, y))
-  if over is none {
-    count_same(shape.sides, side => side.reaches(x), side => side.is_under(x, y))
-  }
-
-  prove under is not none and over is not none
-  if under is some(low) and over is some(high) {
-    bounds.side_stays_in_box(shape.sides[low], box, x)
-    bounds.side_stays_in_box(shape.sides[high], box, x)
-  }
-}
-
-proof fn point_is_in_extent(shape: Polygon, x: Fraction, y: Fraction) {
-  require shape.has_point(x, y)
-  claim shape.index.extent.has(x, y)
-
-  point_is_in_box(shape, shape.index.extent, x, y)
-}
-
 proof fn shared_point_is_on_line(
   dig: Polygon,
   area: Polygon,
@@ -52,8 +20,8 @@ proof fn shared_point_is_on_line(
   require line.bottom == dig.index.extent.bottom, line.top == dig.index.extent.top
   claim area.index.extent.overlaps(line)
 
-  point_is_in_extent(dig, x, y)
-  point_is_in_extent(area, x, y)
+  polygon.point_is_in_extent(dig, x, y)
+  polygon.point_is_in_extent(area, x, y)
   box = area.index.extent
   bounds.cells_meet(x, box.left, box.right, line.left, line.right)
   bounds.cells_meet(y, box.bottom, box.top, line.bottom, line.top)
@@ -79,75 +47,11 @@ proof fn dig_lies_between_cuts(dig: Polygon, sides: [Segment], cuts: [Ratio]) {
   }
 }
 
-// The corner is lower than the whole dig, and lies between `x` and `middle`.
-spec fn is_passed_beneath(corner: Point, extent: Bounds, x: Fraction, middle: Fraction) -> Bool {
-  corner.y.value() < bounds.edge(extent.bottom)
-    and less(x, whole(corner.x.value())) != less(middle, whole(corner.x.value()))
-}
-
-// A side that's clear of the extent has no cuts. Under a point that slides, it can only come or go
-// where that passes over one of its ends.
-proof fn far_side_changes_at_ends(
-  side: Segment,
-  box: Bounds,
-  extent: Bounds,
-  x: Fraction,
-  y: Fraction,
-  middle: Fraction,
-  level: Fraction,
-) {
-  require box.holds(side, 0), not box.overlaps(extent)
-  require extent.has(x, y), extent.has(middle, level)
-  claim (side.is_under(x, y) != side.is_under(middle, level))
-    == (is_passed_beneath(side.start, extent, x, middle)
-      != is_passed_beneath(side.end, extent, x, middle))
-
-  bounds.far_side_is_under_if_beneath(side, box, extent, x, y)
-  bounds.far_side_is_under_if_beneath(side, box, extent, middle, level)
-}
-
-// Each corner ends as many sides as it starts, so the far sides' changes cancel out.
-proof fn area_keeps_point(
-  area: Polygon,
-  sides: [Segment],
-  extent: Bounds,
-  x: Fraction,
-  y: Fraction,
-  middle: Fraction,
-  level: Fraction,
-) {
-  require has_near_sides(sides, area, extent)
-  require extent.has(x, y), extent.has(middle, level)
-  require every side in sides {
-    side.is_under(x, y) == side.is_under(middle, level)
-      and not is_passed_beneath(side.start, extent, x, middle)
-      and not is_passed_beneath(side.end, extent, x, middle)
-  }
-
-  claim area.has_point(x, y) == area.has_point(middle, level)
-
-  prove every at, side in area.sides {
-    (side.is_under(x, y) != side.is_under(middle, level))
-      == (is_passed_beneath(side.start, extent, x, middle)
-        != is_passed_beneath(side.end, extent, x, middle))
-  } by {
-    if not area.index.boxes[at].overlaps(extent) {
-      far_side_changes_at_ends(side, area.index.boxes[at], extent, x, y, middle, level)
-    }
-  }
-
-  polygon.changes_cancel_out(
-    area,
-    side => side.is_under(x, y),
-    side => side.is_under(middle, level),
-    corner => is_passed_beneath(corner, extent, x, middle),
-  )
-}
-
 // An unmapped point would slide to an unmapped point on the middle line.
 proof fn point_is_mapped(
   coverage: Coverage,
   dig: Polygon,
+  hull: Hull,
   sides: [Segment],
   x: Fraction,
   y: Fraction,
@@ -155,20 +59,17 @@ proof fn point_is_mapped(
   left: Fraction,
   right: Fraction,
 ) {
-  require is_ready(coverage, dig, sides, middle, left, right)
+  require is_ready(coverage, dig, hull, sides, middle, left, right)
   require strips.are_in_strip(x, middle, left, right), dig.has_point(x, y)
   claim not coverage.misses(dig, x, y)
 
   highest = strips.highest_under(sides, x, y, middle)
   if highest is some(floor) {
     level = floor.height(middle)
-    extent = dig.index.extent
     strips.point_slides(sides, floor, x, y, middle, left, right)
     count_same(dig.sides, side => side.is_under(x, y), side => side.is_under(middle, level))
-    point_is_in_extent(dig, x, y)
     prove every side in sides {
-      not is_passed_beneath(side.start, extent, x, middle)
-        and not is_passed_beneath(side.end, extent, x, middle)
+      not hulls.is_between(side.start, x, middle) and not hulls.is_between(side.end, x, middle)
     } by {
       prove strips.has_no_end_between(side, left, right)
     }
@@ -176,7 +77,7 @@ proof fn point_is_mapped(
     // The point slid to one that's dug and on the middle line, so some area has it there.
     prove dig.has_point(middle, level) and not coverage.misses(dig, middle, level)
     if coverage.areas.first_where(area => area.has_point(middle, level)) is some(area) {
-      area_keeps_point(area, sides, extent, x, y, middle, level)
+      hulls.shape_keeps_point(hull, area, sides, x, y, middle, level)
     }
   }
 }
@@ -185,13 +86,19 @@ proof fn point_is_mapped(
 spec fn is_ready(
   coverage: Coverage,
   dig: Polygon,
+  hull: Hull,
   sides: [Segment],
   middle: Fraction,
   left: Fraction,
   right: Fraction,
 ) -> Bool {
   (every side in dig.sides { sides.has(side) })
-    and (every area in coverage.areas { has_near_sides(sides, area, dig.index.extent) })
+    and (every x: Fraction {
+      every y: Fraction {
+        if dig.has_point(x, y) { hull.has(x, y) }
+      }
+    })
+    and (every area in coverage.areas { hull.is_met_only_by(sides, area) })
     and strips.is_strip(sides, left, right)
     and strips.is_between(middle, left, right)
     and every y: Fraction { not coverage.misses(dig, middle, y) }
@@ -200,19 +107,21 @@ spec fn is_ready(
 proof fn middle_covers_strip(
   coverage: Coverage,
   dig: Polygon,
+  hull: Hull,
   sides: [Segment],
   middle: Fraction,
   left: Fraction,
   right: Fraction,
 ) {
-  require is_ready(coverage, dig, sides, middle, left, right), covers_left_of(coverage, dig, left)
+  require is_ready(coverage, dig, hull, sides, middle, left, right),
+    covers_left_of(coverage, dig, left)
   claim covers_left_of(coverage, dig, right)
 
   prove every x: Fraction {
     every y: Fraction { not (less(x, right) and coverage.misses(dig, x, y)) }
   } by {
     if at_most(left, x) and less(x, right) and dig.has_point(x, y) {
-      point_is_mapped(coverage, dig, sides, x, y, middle, left, right)
+      point_is_mapped(coverage, dig, hull, sides, x, y, middle, left, right)
     }
   }
 }
@@ -234,13 +143,13 @@ spec fn is_view(local: Coverage, coverage: Coverage, window: Bounds, extent: Bou
   }
 }
 
-proof fn dig_is_in_extent(dig: Polygon) {
+proof fn points_are_in_extent(shape: Polygon) {
   claim every x: Fraction {
     every y: Fraction {
-      if dig.has_point(x, y) { dig.index.extent.has(x, y) }
+      if shape.has_point(x, y) { shape.index.extent.has(x, y) }
     }
   } by {
-    if dig.has_point(x, y) { point_is_in_extent(dig, x, y) }
+    if shape.has_point(x, y) { polygon.point_is_in_extent(shape, x, y) }
   }
 }
 
@@ -259,7 +168,7 @@ proof fn view_has_the_same_gaps(
     }
   }
 
-  dig_is_in_extent(piece)
+  points_are_in_extent(piece)
 }
 
 proof fn halves_suffice(
@@ -278,7 +187,36 @@ proof fn halves_suffice(
     local.covers_within(piece, window)
   }
 
-  dig_is_in_extent(piece)
+  points_are_in_extent(piece)
+}
+
+spec fn have(areas: [Frozen<Polygon>], x: Fraction, y: Fraction) -> Bool {
+  any area in areas { area.has_point(x, y) }
+}
+
+spec fn Coverage.has_point_among(self, positions: [Int], x: Fraction, y: Fraction) -> Bool {
+  any at in positions { 0 <= at < @areas.size and @areas[at].has_point(x, y) }
+}
+
+proof fn far_areas_add_nothing(coverage: Coverage, nearby: [Int], window: Bounds) {
+  require every at, area in coverage.areas {
+    if area.index.extent.overlaps(window) { nearby.has(at) }
+  }
+
+  claim every x: Fraction {
+    every y: Fraction {
+      if window.has(x, y) {
+        coverage.has_point_among(nearby, x, y) == coverage.has_point(x, y)
+      }
+    }
+  } by {
+    if window.has(x, y) and coverage.areas.find_where(area => area.has_point(x, y)) is some(at) {
+      polygon.point_is_in_extent(coverage.areas[at], x, y)
+      box = coverage.areas[at].index.extent
+      bounds.cells_meet(x, box.left, box.right, window.left, window.right)
+      bounds.cells_meet(y, box.bottom, box.top, window.bottom, window.top)
+    }
+  }
 }
 
 proof fn nearby_areas_suffice(coverage: Coverage, nearby: [Int], areas: [Polygon], window: Bounds) {
@@ -300,7 +238,7 @@ proof fn nearby_areas_suffice(coverage: Coverage, nearby: [Int], areas: [Polygon
     }
   } by {
     if window.has(x, y) and coverage.areas.find_where(area => area.has_point(x, y)) is some(at) {
-      point_is_in_extent(coverage.areas[at], x, y)
+      polygon.point_is_in_extent(coverage.areas[at], x, y)
       box = coverage.areas[at].index.extent
       bounds.cells_meet(x, box.left, box.right, window.left, window.right)
       bounds.cells_meet(y, box.bottom, box.top, window.bottom, window.top)
@@ -336,7 +274,7 @@ proof fn halo_is_beside(halo: Polygon, side: Segment, reach: Int) {
       }
     }
   } by {
-    point_is_in_box(halo, box, x, y)
+    polygon.point_is_in_box(halo, box, x, y)
   }
 }
 

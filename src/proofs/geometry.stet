@@ -64,7 +64,15 @@ pub proof fn average_is_between(p: Int, q: Int, share: Int, whole: Int) {
 }
 
 // The vector (dx, dy) is at least as long as its shadow, by the Cauchy-Schwarz inequality.
-proof fn longer_than_shadow(ux: Int, uy: Int, dx: Int, dy: Int, reach: Int, gap: Int, whole: Int) {
+pub proof fn longer_than_shadow(
+  ux: Int,
+  uy: Int,
+  dx: Int,
+  dy: Int,
+  reach: Int,
+  gap: Int,
+  whole: Int,
+) {
   require gap > 0, whole > 0, gap * gap > reach * reach * (ux * ux + uy * uy)
   require (ux * dx + uy * dy).abs() >= gap * whole
   claim dx * dx + dy * dy > (reach * whole) * (reach * whole)

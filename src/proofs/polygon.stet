@@ -237,3 +237,39 @@ proof fn ring_has_its_sides_below(
   flags = below_flags(sides, links, ring, point)
   index.candidates_suffice(flags, below, flag => flag)
 }
+
+// A point of a polygon has a side under it, and so it has one over it too.
+pub proof fn point_is_between_sides(shape: Polygon, x: Fraction, y: Fraction) {
+  require shape.has_point(x, y)
+  claim any side in shape.sides { side.is_under(x, y) }
+  claim any side in shape.sides { side.reaches(x) and not side.is_under(x, y) }
+
+  lines_cross_evenly(shape, x)
+  under = shape.sides.find_where(side => side.is_under(x, y))
+  over = shape.sides.find_where(side => side.reaches(x) and not side.is_under(x, y))
+  if over is none {
+    count_same(shape.sides, side => side.reaches(x), side => side.is_under(x, y))
+  }
+
+  prove under is not none and over is not none
+}
+
+pub proof fn point_is_in_box(shape: Polygon, box: Bounds, x: Fraction, y: Fraction) {
+  require shape.has_point(x, y), every side in shape.sides { box.holds(side, 0) }
+  claim box.has(x, y)
+
+  point_is_between_sides(shape, x, y)
+  under = shape.sides.first_where(side => side.is_under(x, y))
+  over = shape.sides.first_where(side => side.reaches(x) and not side.is_under(x, y))
+  if under is some(low) and over is some(high) {
+    bounds.side_stays_in_box(low, box, x)
+    bounds.side_stays_in_box(high, box, x)
+  }
+}
+
+pub proof fn point_is_in_extent(shape: Polygon, x: Fraction, y: Fraction) {
+  require shape.has_point(x, y)
+  claim shape.index.extent.has(x, y)
+
+  point_is_in_box(shape, shape.index.extent, x, y)
+}
