@@ -167,7 +167,6 @@ fn Coverage.narrowed_to(self, hull: Hull) -> Coverage? {
     }
   }
 
-  proof hulls.points_are_in_box(hull)
   proof far_areas_add_nothing(self, nearby, hull.box)
   sharing(kept)
 }

@@ -39,7 +39,6 @@ pub fn Hull.of_box(box: Bounds) -> Hull {
   }
 
   if box.right < box.left or box.top < box.bottom {
-    proof bounds.inside_out_box_is_empty(box)
     return Hull { box, corners: [], reach: length.zero() }
   }
 

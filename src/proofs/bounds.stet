@@ -95,15 +95,3 @@ pub proof fn far_side_is_under_if_beneath(
   ratio.wholes_keep_order(edge(box.bottom), edge(extent.top + 1))
   if side.reaches(x) { side_stays_in_box(side, box, x) }
 }
-
-pub proof fn inside_out_box_is_empty(box: Bounds) {
-  require box.right < box.left or box.top < box.bottom
-  claim every x: Fraction {
-    every y: Fraction { not box.has(x, y) }
-  } by {
-    if box.has(x, y) {
-      cells_meet(x, box.left, box.right, box.left, box.right)
-      cells_meet(y, box.bottom, box.top, box.bottom, box.top)
-    }
-  }
-}

@@ -86,8 +86,6 @@ proof fn depth_from_corner(half: HalfPlane, corner: Point, x: Fraction, y: Fract
 
   claim (east_of(corner, x, y) < 0) == less(x, whole(corner.x.value()))
   claim (north_of(corner, x, y) < 0) == less(y, whole(corner.y.value()))
-
-  prove half.depth_at(x, y) == change + half.depth(corner) * (x.bottom * y.bottom)
 }
 
 proof fn wide_gap_is_in_half(
@@ -105,22 +103,11 @@ proof fn wide_gap_is_in_half(
   require gap * gap > reach * reach * (run * run + rise * rise)
 
   claim hand != 0 and HalfPlane.beside(course, level, hand).has_around(corner, reach)
-
-  prove reach * reach * (run * run + rise * rise) >= 0
-  prove HalfPlane.beside(course, level, hand).depth(corner) == gap.abs()
 }
 
 proof fn half_parts(hull: Hull, half: HalfPlane, side: Segment) {
   require hull.is_in(half), half.leaves_out(side)
   claim hull.is_apart_from(side)
-}
-
-pub proof fn points_are_in_box(hull: Hull) {
-  claim every x: Fraction {
-    every y: Fraction {
-      if hull.has(x, y) { hull.box.has(x, y) }
-    }
-  }
 }
 
 spec fn is_at_edges(corner: Point, column: Int, row: Int) -> Bool {
@@ -192,7 +179,6 @@ proof fn side_follows_its_ends(half: HalfPlane, side: Segment, x: Fraction) {
     == geometry.between(side.start.x, side.end.x, share, height.bottom) * x.bottom
   average = start * (height.bottom - share) + end * share
   prove half.depth_at(x, height) == average * x.bottom
-  geometry.average_is_between(start, end, share, height.bottom)
 }
 
 // A half has the top or the bottom of any vertical line that it has a part of.
@@ -203,7 +189,6 @@ proof fn half_is_above_or_below(half: HalfPlane, x: Fraction, inside: Fraction, 
   climb = inside.top * outside.bottom - outside.top * inside.bottom
   prove half.depth_at(x, inside) * outside.bottom - half.depth_at(x, outside) * inside.bottom
     == half.b * climb * x.bottom
-  prove half.b * climb > 0
 }
 
 proof fn point_is_in_half(shape: Polygon, half: HalfPlane, x: Fraction, y: Fraction) {
@@ -231,7 +216,6 @@ proof fn points_lie_among_sides(shape: Polygon) {
   } by {
     if shape.has_point(x, y) {
       polygon.point_is_in_extent(shape, x, y)
-      polygon.point_is_between_sides(shape, x, y)
       prove every half: HalfPlane {
         if half.has_ends(shape.sides, 0) { half.has(x, y) }
       } by {
@@ -254,7 +238,6 @@ proof fn nearby_point_is_in_half(half: HalfPlane, side: Segment, reach: Int, at:
 
   geometry.average_is_between(start, end, at.share, at.whole)
   depth = start * (at.whole - at.share) + end * at.share + step
-  prove depth > 0
   prove half.depth_at(at.x(side), at.y(side)) == depth * at.whole
 }
 
@@ -266,7 +249,6 @@ pub proof fn nearby_points_lie_among(sides: [Segment], reach: Int, outer_reach: 
     }
   } by {
     if at.is_within(reach) {
-      geometry.square_grows(reach * at.whole, outer_reach * at.whole)
       prove every half: HalfPlane {
         if half.has_ends(sides, outer_reach) { half.has(at.x(side), at.y(side)) }
       } by {
@@ -331,8 +313,8 @@ proof fn turn_follows_half(a: Int, b: Int, x: Int, y: Int, x2: Int, y2: Int) {
   require a * x + b * y > 0, a * x2 + b * y2 > 0, x < 0 <= x2
   claim if b > 0 { x2 * y - x * y2 > 0 } else { x2 * y - x * y2 < 0 }
 
+  // The right side is positive, so the turn has the sign of `b`.
   prove b * (x2 * y - x * y2) == x2 * (a * x + b * y) - x * (a * x2 + b * y2)
-  prove b * (x2 * y - x * y2) > 0
 }
 
 // The side doesn't touch (x, y). Under a point that moves from there to (x2, y2), it can only come
@@ -367,7 +349,7 @@ proof fn left_out_side_changes_at_ends(
 
   if side.reaches(x2) {
     side_follows_its_ends(half, side, x2)
-    half_is_above_or_below(half, x2, y2, side.height(x2))
+    half_is_above_or_below(half, x2, y2, side.height(x2))  // The same goes for the other point.
   }
 
   way_stays_in_half(half, side.start, x, y, x2, y2)
@@ -395,7 +377,7 @@ proof fn far_side_changes_at_ends(
     }
 
     level_half_has_point(half, window, x, y)
-    level_half_has_point(half, window, x2, y2)
+    level_half_has_point(half, window, x2, y2)  // The same goes for the other point.
     left_out_side_changes_at_ends(half, side, x, y, x2, y2)
   } else {
     bounds.far_side_is_under_if_beneath(side, box, window, x, y)
@@ -408,9 +390,6 @@ proof fn level_half_has_point(half: HalfPlane, window: Bounds, x: Fraction, y: F
   require half == HalfPlane { a: 0, b: 1, level: bounds.edge(window.bottom) - 1 }
     or half == HalfPlane { a: 0, b: -1, level: -bounds.edge(window.top + 1) }
   claim half.has(x, y)
-
-  prove half.b * y.top - half.level * y.bottom > 0
-  prove half.depth_at(x, y) == (half.b * y.top - half.level * y.bottom) * x.bottom
 }
 
 proof fn clear_side_changes_at_ends(
@@ -477,10 +456,6 @@ proof fn has_first_corner(hull: Hull) {
 
   spec corner = hull.corners[0]
   claim hull.has(whole(corner.x.value()), whole(corner.y.value()))
-
-  (x, y) = (whole(corner.x.value()), whole(corner.y.value()))
-  prove hull.box.has(x, y)
-  prove every half: HalfPlane { half.depth_at(x, y) == half.depth(corner) }
 }
 
 proof fn offset_follows_height(side: Segment, point: Point) {
@@ -488,7 +463,6 @@ proof fn offset_follows_height(side: Segment, point: Point) {
   claim (side.offset_from(point) < 0)
     == (side.reaches(x) and less(side.height(x), whole(point.y.value())))
 
-  ratio.wholes_keep_order(point.x.value(), side.start.x.value())
   ratio.wholes_keep_order(point.x.value(), side.end.x.value())
   if side.reaches(x) {
     height = side.height(x)
@@ -517,7 +491,6 @@ proof fn first_corner_tells(hull: Hull, shape: Polygon) {
   }
 
   count_same(shape.sides, side => side.is_under(x2, y2), side => side.offset_from(corner) < 0)
-  prove shape.has_point(x2, y2) == is_inside
   prove every x: Fraction {
     every y: Fraction {
       if hull.has(x, y) { shape.has_point(x, y) == is_inside }
