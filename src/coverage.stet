@@ -94,6 +94,15 @@ pub spec fn Coverage.lacks_at(self, spot: Point, x: Fraction, y: Fraction) -> Bo
     and ratio.rounds_down_to(y, spot.y.value())
 }
 
+// The answer for a point on a border may go either way.
+pub fn Coverage.encloses(self, point: Point) -> Bool {
+  claim if result {
+    any area in @areas { area.encloses(point) }
+  }
+
+  @index.find(Bounds.of_point(point)).any(at => @areas[at].encloses(point))
+}
+
 // Returns a spot in the dig that no area covers, or none if it's all covered.
 pub fn Coverage.unmapped_spot(self, dig: Polygon) -> Point? {
   claim if result is some(spot) { @misses_near(dig, spot) } else { @covers(dig) }

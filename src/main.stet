@@ -85,6 +85,14 @@ fn look_up(id: Str, tickets: [Ticket], file: cli.File) -> List<Ticket> {
   found
 }
 
+spec fn has_cable_on_maps(map: CableMap, coverage: Coverage) -> Bool {
+  any area in coverage.areas {
+    map.touches(area) or any route in map.routes {
+      route.segments.size > 0 and area.encloses(route.segments[0].start)
+    }
+  }
+}
+
 // Cables in other coordinates than the maps would clear every dig. With no maps, none is cleared.
 fn are_off_the_maps(map: CableMap, coverage: Coverage) -> Bool {
   claim if result {
@@ -93,7 +101,10 @@ fn are_off_the_maps(map: CableMap, coverage: Coverage) -> Bool {
     }
   }
 
-  not coverage.areas.is_empty() and not coverage.areas.any(area => map.touches(area))
+  // A route's first point is much cheaper to try than the rest, and nearly always settles it.
+  not coverage.areas.is_empty()
+    and not map.routes.any(route => coverage.encloses(route.segments[0].start))
+    and not coverage.areas.any(area => map.touches(area))
 }
 
 // Each ticket is reported with its own finding.
@@ -127,7 +138,7 @@ fn screen_files(options: Options) -> Text {
             and inputs.cable_map(cables_text) returns map
             and map.routes.size > 0
             and inputs.mapped_areas(coverage_text) returns coverage
-            and (coverage.areas.size == 0 or any area in coverage.areas { map.touches(area) })
+            and (coverage.areas.size == 0 or has_cable_on_maps(map, coverage))
             and is_screening(
               result,
               options.chosen_from(tickets),

@@ -65,3 +65,14 @@ for kind in sheets discs; do
   timeout 30 "$PROGRAM" --tickets tickets.csv --cables cables.csv --coverage coverage.csv > report
   grep -E '^(CLEAR|LOCATE|REVIEW) ' report | diff expected -
 done
+
+# These cables are off the maps, but each one's box has all of the maps in it.
+echo "one cable on the maps, after many that aren't"
+{
+  head -n 1 cables.csv
+  awk 'BEGIN { for (n = 0; n < 3000; n++) print "stray,1,\"LINESTRING (" (-20000 - n) " 19000, 19000 -20000)\"" }'
+  tail -n 1 cables.csv
+} > strays.csv
+timeout 30 "$PROGRAM" --tickets tickets.csv --cables strays.csv --coverage coverage.csv \
+  --only diagonal > report
+grep -qx 'CLEAR   diagonal' report
