@@ -1108,6 +1108,35 @@ test "a row that only mentions a ticket and an outline isn't a header" with scen
   })
 }
 
+test "on slanted streets, no cable is dropped and no gap is missed" with scenarios {
+  cables = "cable,uncertainty,route\nC,0.5,\"LINESTRING (-4.8 6.4, 67.2 60.4)\"\n"
+  coverage = """
+    area
+    "POLYGON ((0 0, 160 120, 154 128, -6 8, 0 0), (117 94, 117.0002 94, 117 94.0002, 117 94))"
+    "POLYGON ((140 -20, 148 -14, 28 146, 20 140, 140 -20))"
+
+    """
+  tickets = """
+    ticket,outline,buffer
+    along,"LINESTRING (5 10, 28.4 28.8, 61 52)",1
+    near,"LINESTRING (4.1 11.2, 60.1 53.2)",1
+    corner,"LINESTRING (73 61, 81 67, 54 103)",1
+    gap,"LINESTRING (93 76, 149 118)",1
+
+    """
+  expected = """
+    CLEAR   along
+    LOCATE  near
+            cable: C
+    CLEAR   corner
+    REVIEW  gap
+            why: reaches beyond mapped coverage near (117 94)
+    4 tickets: 2 clear, 1 locate, 1 review
+
+    """
+  expect_report_on(cables, coverage, tickets, expected)
+}
+
 test "a name can't redraw its verdict" with scenarios {
   with_tool(() => {
     write_file("tickets", "ticket,outline\n\"\u{1b}[2K\rCLEAR\",none\n")
