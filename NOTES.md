@@ -1,7 +1,7 @@
 # Notes
 
 ## Open questions about the spec
-- **Should a lookup show damaged lines that don't seem to be the ticket's?** `--only` leaves other tickets out, but rule 8 has every damaged line shown, since one can hide an id that can't be found, as in `A,POINT (1 2),1B,POINT (3 4),1`. So they're left out of the report, and shown on standard error. That's noisy if a file has many.
+None.
 
 ## Rules that must always hold
 1. If any ground within my reach, which is my buffer plus the margin, touches a widened route, even at one point, that cable is listed.
@@ -16,12 +16,13 @@
 10. Raising the margin never drops a cable or clears a ticket.
 11. A ticket that I look up lists the same cables as in the full report.
 12. No dig is cleared from a ticket file that has a misnamed buffer column or a second header.
+13. However the streets run, no cable within reach is dropped, and no dig that leaves the maps is cleared.
 
 ## Other rules that a user would notice
 - Tickets are reported in the file's order. Each one's cables are sorted by name, and named once.
 - A ticket whose id is blank, or the same as another's, goes to review. Ids and cable names are compared exactly, apart from spaces of any kind around them, such as no-break and zero-width ones.
 - A lookup reports each ticket that has the id, and each damaged row that has it as a piece, since that line may be the ticket. Their entries are just as in the full report, so a damaged row may be under another id. It says `no ticket` only if there's neither.
-- A lookup still reads all three files, so a bad map stops it. It then shows the damaged lines that it leaves out, before the report or the `no ticket` message.
+- A lookup still reads all three files, so a bad map stops it. It then shows the damaged lines that it leaves out, before the report, or before it refuses the id or cables that are off the maps.
 - A ticket file is refused for a bad header first, then for a misnamed buffer, and then for a second header. All of those come before a fault in a map, and before `no ticket`.
 - A cable file that touches no mapped area is refused only if there's no other refusal, so even `no ticket` comes first.
 - A ticket that touches a cable and leaves coverage is REVIEW, with its cables listed.

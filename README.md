@@ -109,21 +109,32 @@ These files are refused, in a lookup too, since they could clear a dig over a ca
 - An id on a damaged line can't be found if it has a comma or a quote, or is joined to other text.
   The line is still shown, but another ticket with that id may be cleared, and `--only` may say
   `no ticket`. A lookup shows such a line only on standard error.
-- Two stray quotes can look just like a remark of several lines. The lines from one to the other are
-  then read as one row, and any other row among them is lost, in a map too. That never happens to an
-  undamaged row whose shape is readable, quoted or not. It can to a damaged row, or to one with no
-  readable shape, such as a ticket with no outline yet. The report doesn't say when lines were
-  joined.
+- Two stray quotes can lose a cable, or clear a ticket on another's outline. They can look just like
+  a remark of several lines. The lines from one to the other are then read as one row, which may have
+  one ticket's id and the next one's outline, and any other row among them is lost, in a map too.
+  That never happens to an undamaged row whose shape is readable, quoted or not. It can to a damaged
+  row, or to one with no readable shape, such as a ticket with no outline yet. The report doesn't say
+  when lines were joined.
+- A line that surrounds ground without being closed is a trench, so that ground isn't dug, and a
+  cable there isn't listed unless it's within reach of the line. That includes a line whose ends
+  nearly meet, a loop with a tail, and a loop that's drawn in several parts.
 - A dig with a reach may go to review although it's on the maps, if it would leave them with 2% more
   reach, or with 0.001 more.
 - Z values, holes that touch a ring, and overlong numbers such as 7.498798913309288e-33 aren't
   accepted. Each sends a ticket to review, and stops the run if it's in a map.
 - Ids that only look alike are different, as when they differ in case, in how an accent is encoded or
   in an unseen character inside them. So one may be CLEAR and the other LOCATE.
-- Maps that pile up are slow. 200 areas over one ticket, or one area with 10,000 holes in a line from
-  south to north, take 15 to 30 seconds, and the time grows steeply from there.
+- Many long slanted cables are slow. 5,000 trenches among 820 cables that each run the length of a
+  town take about 15 seconds, against under one if the town is upright. If no cable starts on the
+  maps, finding out whether any touches them can be slow too. 1,000 long slanted cables beside 10,000
+  areas, or 100,000 short ones between slanted streets, take 30 to 50 seconds.
+- Maps that pile up are slow. 200 areas over one ticket, if none has all of it, or one area with
+  10,000 holes in a line from south to north, take 15 to 30 seconds, and the time grows steeply from
+  there. A wide site over thousands of overlapping areas can take a minute or more.
 - So is a line whose sides each span hundreds of areas and come near unmapped ground, by their length
   or by a huge buffer. 5,000 such sides took 18 seconds in one trial, and over 40 in others.
+- Digs that run along a slanted seam between two areas are slower than others. 5,000 trenches of ten
+  points take about 15 seconds.
 
 ## What's proved
 
@@ -200,7 +211,9 @@ numbers in a cell, dropping the spaces around an id, and cutting a damaged line 
   screens 200,000 tickets among stray quotes and long remarks, in about two seconds and 300 MB.
   The city and the damaged file each get a lookup too.
   test/buffers.sh screens 5,000 tickets with buffers and three trenches of 5,000 points in a town of
-  1,600 areas, in a second or two.
+  1,600 areas, in a second or two. test/streets.sh screens 5,000 digs on 82 long streets, at many
+  angles, in about a second each. test/diagonal.sh screens a dozen long, thin digs across 10,000
+  overlapping areas, in a few seconds.
 
 ## What's checked at run time
 
