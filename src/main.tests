@@ -1137,6 +1137,145 @@ test "on slanted streets, no cable is dropped and no gap is missed" with scenari
   expect_report_on(cables, coverage, tickets, expected)
 }
 
+const mid_main = """
+  cable,uncertainty,route
+  Main,1,"LINESTRING (0 50, 100 50)"
+
+  """
+
+test "each row of a cable has its own uncertainty, and an outline's parts may overlap"
+    with scenarios {
+  cables = """
+    cable,uncertainty,route
+    Trunk,3,"LINESTRING (10 10, 30 10)"
+    Trunk,0,"LINESTRING (60 10, 80 10)"
+    Drop,0,"MULTILINESTRING ((200 200, 210 200), (50 80, 50 80))"
+
+    """
+  tickets = """
+    ticket,outline
+    wide,"POLYGON ((10 13, 20 13, 20 16, 10 13))"
+    narrow,"POLYGON ((60 13, 70 13, 70 16, 60 13))"
+    plot,"MULTIPOLYGON (((5 5, 95 5, 95 30, 5 30, 5 5)), ((40 20, 60 20, 60 90, 40 90, 40 20)))"
+
+    """
+  expected = """
+    LOCATE  wide
+            cable: Trunk
+    CLEAR   narrow
+    LOCATE  plot
+            cable: Drop
+            cable: Trunk
+    3 tickets: 1 clear, 2 locate, 0 review
+
+    """
+  expect_report_on(cables, one_sheet, tickets, expected)
+}
+
+test "a hole in the maps is unmapped, unless it's filled or isn't dug" with scenarios {
+  coverage = """
+    area
+    "POLYGON ((0 0, 100 0, 100 100, 0 100, 0 0), (20 20, 30 20, 30 30, 20 30, 20 20), (70 70, 70.0002 70, 70 70.0002, 70 70))"
+    "MULTIPOLYGON (((20 20, 30 20, 30 30, 20 20)), ((20 20, 30 30, 20 30, 20 20)))"
+
+    """
+  tickets = """
+    ticket,outline
+    filled,"POLYGON ((10 10, 40 10, 40 40, 10 40, 10 10))"
+    open,"POLYGON ((60 45, 90 45, 90 90, 60 90, 60 45))"
+    frame,"POLYGON ((60 60, 90 60, 90 90, 60 90, 60 60), (69 69, 71 69, 71 71, 69 71, 69 69))"
+
+    """
+  expected = """
+    CLEAR   filled
+    REVIEW  open
+            why: reaches beyond mapped coverage near (70 70)
+            cable: Main
+    CLEAR   frame
+    3 tickets: 2 clear, 0 locate, 1 review
+
+    """
+  expect_report_on(mid_main, coverage, tickets, expected)
+}
+
+test "a malformed polygon is told what's wrong with it" with scenarios {
+  tickets = """
+    ticket,outline
+    open,"POLYGON ((10 40, 20 40, 20 49))"
+    flat,"POLYGON ((10 10, 20 20, 10 10))"
+    astray,"POLYGON ((10 10, 20 10, 10 20, 10 10), (70 70, 80 70, 70 80, 70 70))"
+    deep,"POLYGON ((10 45 2, 20 45 2, 10 55 2, 10 45 2))"
+    huge,"POLYGON ((1e15 0, 20 45, 10 55, 1e15 0))"
+
+    """
+  expected = """
+    REVIEW  open
+            why: malformed outline on line 2: the ring from (10 40) doesn't end where it starts
+            note: cables were checked against a rectangle around its points
+            cable: Main
+    REVIEW  flat
+            why: malformed outline on line 3: the ring from (10 10) has fewer than three corners
+            note: cables were checked against a rectangle around its points
+    REVIEW  astray
+            why: malformed outline on line 4: the hole at (70 70) is outside the area
+            note: cables were checked against a rectangle around its points
+            cable: Main
+    REVIEW  deep
+            why: malformed outline on line 5: expected ',' or ')' at '2, 20 45 2, 10 55 2,'
+            note: no cables could be checked
+    REVIEW  huge
+            why: malformed outline on line 6: '1e15' has more than 15 digits before the point
+            note: no cables could be checked
+    5 tickets: 0 clear, 0 locate, 5 review
+
+    """
+  expect_report_on(mid_main, one_sheet, tickets, expected)
+}
+
+test "a lookup reports the damaged line that has the id, and warns of the other" with scenarios {
+  tickets = """
+    ticket,outline,buffer
+    A,POINT (5 5),1,B,POINT (5 50),1
+    B,POINT (80 80),1
+    C,POINT (20 20)
+
+    """
+  expected = """
+    REVIEW  A
+            why: malformed outline on line 2: the row has 6 cells, but the header has 3
+            note: no cables could be checked
+            note: the line reads: A,POINT (5 5),1,B,POINT (5 50),1
+    REVIEW  B
+            why: its id is also on damaged line 2
+    2 tickets: 0 clear, 0 locate, 2 review
+
+    """
+  with_tool(() => {
+    expect run_on(mid_main, one_sheet, tickets, "--only B")
+      == CommandResult { stdout: expected, stderr: damage_warning(4, "C,POINT (20 20)") }
+  })
+}
+
+test "a map with no last line break is refused, even if its row is whole" with scenarios {
+  cables = "route,cable,uncertainty\n\"LINESTRING (0 50, 100 50)\",Main,1"
+  with_tool(() => {
+    expect run_on(cables, one_sheet, "ticket,outline,buffer\nA,POINT (50 40),1\n")
+      == refusal("cables: line 2: the file may be cut short, since no line break ends it")
+  })
+}
+
+test "a misnamed buffer is refused before a second header or a bad map" with scenarios {
+  tickets = "\nticket,outline,Buffer_ft,buffer_m\nA,POINT (5 5),3,1\nticket,outline\n"
+  with_tool(() => {
+    expect run_on(mid_main, "{one_sheet}north\n", tickets) == misnamed(2, "Buffer_ft")
+  })
+}
+
+test "a ticket file with no rows gets just the totals" with scenarios {
+  expected = "0 tickets: 0 clear, 0 locate, 0 review\n"
+  expect_report_on(mid_main, one_sheet, "ticket,outline\n", expected)
+}
+
 test "a name can't redraw its verdict" with scenarios {
   with_tool(() => {
     write_file("tickets", "ticket,outline\n\"\u{1b}[2K\rCLEAR\",none\n")
