@@ -18,7 +18,7 @@ import ./bands
 import ./bounds { Bounds }
 import ./geometry { Nearby, Point, Segment }
 import ./halos
-import ./hulls { Hull }
+import ./hulls { Hull, Share }
 import ./index { Index }
 import ./polygon { Polygon }
 import ./ratio { Fraction, Ratio, at_most, less, whole }
@@ -35,10 +35,10 @@ pub type Coverage { pub readonly areas: List<Frozen<Polygon>>, index: Index }
 pub fn Coverage.new(take areas: List<Polygon>) -> Coverage {
   claim result.areas == old areas
 
-  sharing(areas.map(area => Frozen.of(area)))
+  Coverage.of_frozen(areas.map(area => Frozen.of(area)))
 }
 
-fn sharing(take areas: List<Frozen<Polygon>>) -> Coverage {
+fn Coverage.of_frozen(take areas: List<Frozen<Polygon>>) -> Coverage {
   Coverage { index: Index(areas.map(area => area.index.extent)), areas }
 }
 
@@ -107,8 +107,10 @@ pub fn Coverage.encloses(self, point: Point) -> Bool {
 pub fn Coverage.unmapped_spot(self, dig: Polygon) -> Point? {
   claim if result is some(spot) { @misses_near(dig, spot) } else { @covers(dig) }
 
-  local = try @along(dig).narrowed_to(Hull.of_polygon(dig))
-  local.spot_in(dig)
+  match @narrowed_to(Ground.of_polygon(dig)) {
+    :all_mapped => none
+    :depends_on(smaller) => smaller.spot_in(dig)
+  }
 }
 
 fn Coverage.spot_in(self, dig: Polygon) -> Point? {
@@ -123,61 +125,66 @@ fn Coverage.spot_in(self, dig: Polygon) -> Point? {
   }
 }
 
-// Leaves out the areas in whose boxes nothing is dug. That's most of them, if it's long and thin.
-fn Coverage.along(self, dig: Polygon) -> Coverage {
-  claim every x: Fraction {
-    every y: Fraction {
-      if dig.has_point(x, y) { result.has_point(x, y) == @has_point(x, y) }
-    }
-  }
+// The ground that's being checked: all of a hull, or just the polygon that the hull was made for.
+data Ground { hull: Hull, polygon: read Polygon? = none }
 
-  nearby = @index.find(dig.index.extent)
-  var kept = List<Frozen<Polygon>>()
-  for done, at in nearby {
-    invariant every x: Fraction {
-      every y: Fraction {
-        if dig.has_point(x, y) { have(kept, x, y) == @has_point_among(nearby[..done], x, y) }
-      }
-    }
-
-    area = @areas[at]
-    proof points_are_in_extent(area)
-    if Hull.of_box(area.index.extent).share_in(dig) != :nothing { kept.push(area) }
-  }
-
-  proof points_are_in_extent(dig)
-  proof far_areas_add_nothing(self, nearby, dig.index.extent)
-  sharing(kept)
+spec fn Ground.has(self, x: Fraction, y: Fraction) -> Bool {
+  @hull.has(x, y) and (if @polygon is some(dig) { dig.has_point(x, y) })
 }
 
-// Leaves out the areas that have none of the hull. Returns none if one area has all of it.
-fn Coverage.narrowed_to(self, hull: Hull) -> Coverage? {
-  claim every x: Fraction {
-    every y: Fraction {
-      if hull.has(x, y) {
-        @has_point(x, y) == (result is not some(local) or local.has_point(x, y))
+fn Ground.of_box(box: Bounds) -> Ground { Ground { hull: Hull.of_box(box) } }
+
+fn Ground.of_polygon(dig: Polygon) -> Ground { Ground { hull: Hull.of_polygon(dig), polygon: dig } }
+
+fn Ground.share_in(self, area: Polygon) -> Share {
+  claim if result != :unknown {
+    every x: Fraction {
+      every y: Fraction {
+        if @has(x, y) { area.has_point(x, y) == (result == :all) }
       }
     }
   }
 
-  nearby = @index.find(hull.box)
+  // A bent or ragged dig has a roomy hull, but there's nothing dug in most of those areas' boxes.
+  proof points_are_in_extent(area)
+  if @polygon is some(dig) and Hull.of_box(area.index.extent).share_in(dig) == :nothing {
+    return :nothing
+  }
+
+  @hull.share_in(area)
+}
+
+// What a shortcut found: that the ground is all mapped, or a smaller map to check it against.
+type Narrowed = all_mapped | depends_on(Coverage)
+
+// Leaves out the areas that have none of the ground, unless one area has all of it.
+fn Coverage.narrowed_to(self, ground: Ground) -> Narrowed {
+  claim every x: Fraction {
+    every y: Fraction {
+      if ground.has(x, y) {
+        @has_point(x, y) == (result is not :depends_on(smaller) or smaller.has_point(x, y))
+      }
+    }
+  }
+
+  nearby = @index.find(ground.hull.box)
   var kept = List<Frozen<Polygon>>()
   for done, at in nearby {
     invariant every x: Fraction {
       every y: Fraction {
-        if hull.has(x, y) { have(kept, x, y) == @has_point_among(nearby[..done], x, y) }
+        if ground.has(x, y) { have(kept, x, y) == @has_point_among(nearby[..done], x, y) }
       }
     }
 
-    match hull.share_in(@areas[at]) {
-      :all => return none
+    match ground.share_in(@areas[at]) {
+      :all => return :all_mapped
       :nothing => {}
       :unknown => kept.push(@areas[at])
     }
   }
 
-  proof far_areas_add_nothing(self, nearby, hull.box)
-  sharing(kept)
+  proof far_areas_add_nothing(self, nearby, ground.hull.box)
+  :depends_on(Coverage.of_frozen(kept))
 }
 
 // Returns a spot that no area covers, if there's one within `reach` of the part. It may also return
@@ -206,7 +213,7 @@ fn Coverage.spot_in_halos(self, sides: [Segment], reach: Integer) -> Point? {
   if sides.is_empty() { return none }
   window = halos.bounds_of(sides, reach)
   proof nearby_points_are_in_window(sides, reach.value(), window)
-  near = try @narrowed_to(Hull.of_box(window))
+  :depends_on(near) = @narrowed_to(Ground.of_box(window)) else return none
   proof view_serves_sides(self, near, sides, reach.value(), window)
   if near.has_area_around(sides, reach, window) { return none }
   is_snug = bands.is_snug(window, sides, reach, near.areas.size)

@@ -236,15 +236,9 @@ proof fn nearby_areas_suffice(coverage: Coverage, nearby: [Int], areas: [Polygon
           == any area in coverage.areas { area.has_point(x, y) }
       }
     }
-  } by {
-    if window.has(x, y) and coverage.areas.find_where(area => area.has_point(x, y)) is some(at) {
-      polygon.point_is_in_extent(coverage.areas[at], x, y)
-      box = coverage.areas[at].index.extent
-      bounds.cells_meet(x, box.left, box.right, window.left, window.right)
-      bounds.cells_meet(y, box.bottom, box.top, window.bottom, window.top)
-      if nearby.find(at) is some(slot) { prove areas[slot].has_point(x, y) }
-    }
   }
+
+  far_areas_add_nothing(coverage, nearby, window)
 }
 
 // The point is in any window that's made for the side's halo.
