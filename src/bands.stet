@@ -1,7 +1,5 @@
 // Estimates what strips would cost, and where to halve a window instead. Only speed depends on it.
-import big { Integer }
 import ./bounds { Bounds }
-import ./geometry { Segment }
 import ./polygon { Polygon }
 
 // Halving a window costs about as much as finding this many heights for each of its sides.
@@ -53,19 +51,5 @@ fn Survey.inside(self) -> List<Bounds> { @column.filter(box => box.overlaps(@win
 fn Survey.level(self, eighths: Int) -> Int {
   @window.bottom + (@window.top - @window.bottom) / 8 * eighths
 }
-
-// Returns whether the window of these sides' halos has few more areas than lie along them. If it
-// has many more, as a long diagonal's does, it costs more to check than they do.
-pub fn is_snug(window: Bounds, sides: [Segment], reach: Integer, area_count: Size) -> Bool {
-  if area_count == 0 { return true }
-  ground = width(window) * height(window)
-  swath = 2.0 * F64(bounds.cell(reach)) + (ground / F64(area_count)).sqrt()
-  course = sides.map(side => Bounds.of_segment(side)).sum(box => width(box).hypot(height(box)))
-  ground <= 2.0 * swath * (course + swath)
-}
-
-fn width(box: Bounds) -> F64 { F64(box.right - box.left + 1) }
-
-fn height(box: Bounds) -> F64 { F64(box.top - box.bottom + 1) }
 
 fn crosses(box: Bounds, level: Int) -> Bool { box.bottom <= level < box.top }

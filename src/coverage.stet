@@ -211,20 +211,38 @@ fn Coverage.spot_in_halos(self, sides: [Segment], reach: Integer) -> Point? {
   }
 
   if sides.is_empty() { return none }
+  match @narrowed_to_halos(sides, reach) {
+    :all_mapped => none
+    :depends_on(smaller) => {
+      if sides is [side] { return smaller.spot_in_halo(side, reach) }
+      half = sides.size / 2
+      smaller.spot_in_halos(sides[..half], reach) else smaller.spot_in_halos(sides[half..], reach)
+    }
+  }
+}
+
+fn Coverage.narrowed_to_halos(self, sides: [Segment], reach: Integer) -> Narrowed {
+  require reach.sign() > 0, sides.size > 0
+  claim match result {
+    :all_mapped => every side in sides { @covers_around(side, reach.value()) }
+    :depends_on(smaller) => smaller.stands_for(self, sides, reach.value())
+  }
+
   window = halos.bounds_of(sides, reach)
   proof nearby_points_are_in_window(sides, reach.value(), window)
-  :depends_on(near) = @narrowed_to(Ground.of_box(window)) else return none
-  proof view_serves_sides(self, near, sides, reach.value(), window)
-  if near.has_area_around(sides, reach, window) { return none }
-  is_snug = bands.is_snug(window, sides, reach, near.areas.size)
-  if is_snug and near.is_all_mapped(window) { return none }
-  if sides is [side] { return near.spot_in_halo(side, reach) }
+  :depends_on(nearby) = @narrowed_to(Ground.of_box(window)) else return :all_mapped
+  proof view_serves_sides(self, nearby, sides, reach.value(), window)
+  if nearby.has_area_around(sides, reach, window) { return :all_mapped }
 
-  spec wider = near
-  local = if is_snug { near.seen_through(window, window) } else { near }
-  proof view_serves_sides(wider, local, sides, reach.value(), window)
-  half = sides.size / 2
-  local.spot_in_halos(sides[..half], reach) else local.spot_in_halos(sides[half..], reach)
+  // The rest works on the whole window, which only pays if the halos take up much of it.
+  if not halos.are_snug_in(window, sides, reach, nearby.areas.size) { return :depends_on(nearby) }
+  if nearby.maps_all_of(window) { return :all_mapped }
+
+  // One side's halo is checked just once, so there's no later work for cropping to save.
+  if sides.size == 1 { return :depends_on(nearby) }
+  cropped = nearby.cropped_to(window, window)
+  proof view_serves_sides(nearby, cropped, sides, reach.value(), window)
+  :depends_on(cropped)
 }
 
 // Returns true only if one area has the halos of all these sides, which are in the window.
@@ -242,7 +260,7 @@ fn Coverage.has_area_around(self, sides: [Segment], reach: Integer, window: Boun
   @index.find(Bounds.of_point(sides[0].start)).any(at => hull.share_in(@areas[at]) == :all)
 }
 
-fn Coverage.is_all_mapped(self, window: Bounds) -> Bool {
+fn Coverage.maps_all_of(self, window: Bounds) -> Bool {
   claim if result {
     every x: Fraction {
       every y: Fraction {
@@ -279,7 +297,7 @@ fn Coverage.spot_in_window(self, dig: Polygon, window: Bounds) -> Point? {
 
   piece = windows.simplified(dig, window)
   extent = piece.index.extent
-  local = @seen_through(window, extent)
+  local = @cropped_to(window, extent)
   proof view_has_the_same_gaps(self, dig, local, piece, window)
 
   band = Bounds { ..window, left: extent.left, right: extent.right }
@@ -290,7 +308,7 @@ fn Coverage.spot_in_window(self, dig: Polygon, window: Bounds) -> Point? {
 }
 
 // A smaller map that's the same inside the window, and that covers all the rest of `extent`.
-fn Coverage.seen_through(self, window: Bounds, extent: Bounds) -> Coverage {
+fn Coverage.cropped_to(self, window: Bounds, extent: Bounds) -> Coverage {
   claim is_view(result, self, window, extent)
 
   nearby = @index.find(window)

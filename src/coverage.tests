@@ -275,16 +275,3 @@ test "the model agrees on a long dig whose box has many areas that it misses" (s
   _ = compare_with_model([model.random_simple_ring(edit rng)], areas, 0)
   compare_reaches_with_model(model.random_huddle(edit rng, each(2, 4), 6), areas)
 }
-
-test "a box isn't checked for a diagonal that crosses few of its areas" {
-  reach = length.parse("1")
-  (points, area_count, expected) = each(
-    ("(0 0, 9000 9000)", 8100, false),
-    ("(0 0, 9000 9000)", 2, true),
-    ("(0 0, 9000 0)", 90, true),
-    ("(0 0)", 100, true),
-  )
-  dig = line_through(points)
-  expect bands.is_snug(halos.bounds_of(dig.sides(), reach), dig.sides(), reach, area_count)
-    == expected
-}

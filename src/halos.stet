@@ -15,6 +15,10 @@ const radius = 100
 const outer_radius = 102
 const edge_count = 10  // in half of the coin
 
+// A box is snug if at least half of it is in the swath of areas that its halos touch. Checking it
+// then wastes no more work than it puts to use, and may save drawing every halo.
+const max_box_to_swath = 2.0
+
 type Corner = Int where 0 <= it <= edge_count
 type Edge = Int where 0 <= it < edge_count  // It has the number of the corner that it starts at.
 
@@ -91,6 +95,23 @@ pub fn bounds_of(sides: [Segment], reach: Integer) -> Bounds {
   Bounds.of_all(sides.map(side => Bounds.of_segment(side)))
     .widened(scale_for(reach).mul_int(radius))
 }
+
+// Estimates whether the areas in the halos' box are mostly ones that the halos touch. A long
+// diagonal's aren't, so its box costs more to check than its halos do. No verdict depends on this.
+pub fn are_snug_in(box: Bounds, sides: [Segment], reach: Integer, area_count: Size) -> Bool {
+  if area_count == 0 { return true }
+  ground = width(box) * height(box)
+  area_width = (ground / F64(area_count)).sqrt()
+
+  // A halo reaches out on both sides, and the areas that it touches add half a width to each.
+  swath = 2.0 * F64(bounds.cell(reach)) + area_width
+  course = sides.map(side => Bounds.of_segment(side)).sum(each => width(each).hypot(height(each)))
+  ground <= max_box_to_swath * swath * (course + swath)
+}
+
+fn width(box: Bounds) -> F64 { F64(box.right - box.left + 1) }
+
+fn height(box: Bounds) -> F64 { F64(box.top - box.bottom + 1) }
 
 // No corner of a halo is this far from its side.
 pub fn outer_reach(reach: Integer) -> Integer {

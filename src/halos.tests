@@ -1,5 +1,7 @@
 import ./length
 import ./model { Line }
+import ./shapes
+import ./wkt
 
 fn segment(line: Line, exponent: Int) -> Segment {
   [start, end] = [line.a, line.b].map(corner => Point {
@@ -50,4 +52,16 @@ test "a halo is within its box, and within any halo of a greater reach" (line: L
   for edge in around(side, reach.add_int(each(1, 99, 100, 12345))).sides {
     expect halo.sides.all(inner => geometry.turn(edge.start, edge.end, inner.start).sign() >= 0)
   }
+}
+
+test "a box isn't checked for a diagonal that crosses few of its areas" {
+  reach = length.parse("1")
+  (points, area_count, expected) = each(
+    ("(0 0, 9000 9000)", 8100, false),
+    ("(0 0, 9000 9000)", 2, true),
+    ("(0 0, 9000 0)", 90, true),
+    ("(0 0)", 100, true),
+  )
+  sides = shapes.Line(wkt.lines("LINESTRING {points}")[0]).sides
+  expect are_snug_in(bounds_of(sides, reach), sides, reach, area_count) == expected
 }

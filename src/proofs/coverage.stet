@@ -283,6 +283,15 @@ proof fn nearby_points_are_in_window(sides: [Segment], reach: Int, window: Bound
   }
 }
 
+// What this map says of these sides' halos is true of the original too.
+spec fn Coverage.stands_for(self, original: Coverage, sides: [Segment], reach: Int) -> Bool {
+  every side in sides {
+    (if @covers_around(side, reach) { original.covers_around(side, reach) }) and every spot: Point {
+      if @lacks_beside(side, reach, spot) { original.lacks_beside(side, reach, spot) }
+    }
+  }
+}
+
 proof fn view_serves_sides(
   coverage: Coverage,
   local: Coverage,
@@ -292,15 +301,7 @@ proof fn view_serves_sides(
 ) {
   require is_view(local, coverage, window, window)
   require reach > 0, every side in sides { window.holds(side, halos.rounded(reach)) }
-  claim every side in sides {
-    if local.covers_around(side, reach) { coverage.covers_around(side, reach) }
-  }
-
-  claim every side in sides {
-    every spot: Point {
-      if local.lacks_beside(side, reach, spot) { coverage.lacks_beside(side, reach, spot) }
-    }
-  }
+  claim local.stands_for(coverage, sides, reach)
 
   nearby_points_are_in_window(sides, reach, window)
 }
