@@ -1,4 +1,4 @@
-// Estimates what strips would cost, and where to halve a window instead. Only speed depends on it.
+// Estimates what strips would cost, and where to halve a window instead. No verdict depends on it.
 import ./bounds { Bounds }
 import ./polygon { Polygon }
 

@@ -16,7 +16,7 @@ fn longest(digit: Str) -> Text { "{digit.repeat(15)}.{digit.repeat(39)}1" }
 // Returns the unmapped spot, or "covered".
 fn check(dig: Str, areas: [Text]) -> Text {
   coverage = Coverage(areas.map(rings => parse("POLYGON ({rings})")))
-  coverage.unmapped_spot(parse("POLYGON ({dig})")).map(spot => spot.text()) else "covered"
+  coverage.spot_in_polygon(parse("POLYGON ({dig})")).map(spot => spot.text()) else "covered"
 }
 
 test "an area covers what's inside it, up to its border" {
@@ -105,7 +105,7 @@ fn on_fine_grid(coordinate: Integer, exponent: Int) -> Int {
 // Returns whether the dig is covered.
 fn compare_with_model(dig: Shape, areas: [Shape], exponent: Int) -> Bool {
   coverage = Coverage(areas.map(area => placed(area, exponent)))
-  found = coverage.unmapped_spot(placed(dig, exponent))
+  found = coverage.spot_in_polygon(placed(dig, exponent))
   expect (found is none) == model.is_covered(dig, areas)
 
   // At the smallest scale, a spot can only be given as a corner of the grid.
@@ -148,7 +148,7 @@ test "the model agrees on what's covered when a dig is checked in bands" (seed: 
   extent = outline.index.extent
   level = extent.bottom + rng.below(extent.top - extent.bottom)
   spots = [Bounds { ..extent, top: level }, Bounds { ..extent, bottom: level + 1 }].filter_map(
-    band => coverage.spot_in_window(outline, band)
+    band => coverage.spot_in_band(outline, band)
   )
   expect spots.is_empty() == model.is_covered(dig, areas)
   for spot in spots {
