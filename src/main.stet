@@ -8,12 +8,13 @@ import printf
 import system
 import ./cables { CableMap }
 import ./coverage { Coverage }
-import ./inputs
 import ./length { Distance }
 import ./lookup
+import ./map_files
 import ./report
 import ./screening { Finding, Ticket }
 import ./sheet { BadLine }
+import ./ticket_file
 
 // Checks planned excavations against buried cable maps, and reports each ticket as CLEAR, as
 // needing a LOCATE of named cables, or as needing manual REVIEW. A ticket's outline is a WKT
@@ -134,10 +135,10 @@ fn screen_files(options: Options) -> Text {
           tickets_path == options.tickets.path()
             and cables_path == options.cables.path()
             and coverage_path == options.coverage.path()
-            and inputs.tickets(tickets_text) returns tickets
-            and inputs.cable_map(cables_text) returns map
+            and ticket_file.tickets(tickets_text) returns tickets
+            and map_files.cable_map(cables_text) returns map
             and map.routes.size > 0
-            and inputs.mapped_areas(coverage_text) returns coverage
+            and map_files.mapped_areas(coverage_text) returns coverage
             and (coverage.areas.size == 0 or has_cable_on_maps(map, coverage))
             and is_screening(
               result,
@@ -151,9 +152,9 @@ fn screen_files(options: Options) -> Text {
     }
   }
 
-  var tickets = load(options.tickets, text => inputs.tickets(text))
-  map = load(options.cables, text => inputs.cable_map(text))
-  coverage = load(options.coverage, text => inputs.mapped_areas(text))
+  var tickets = load(options.tickets, text => ticket_file.tickets(text))
+  map = load(options.cables, text => map_files.cable_map(text))
+  coverage = load(options.coverage, text => map_files.mapped_areas(text))
   if options.only is some(id) { tickets = look_up(id.text(), tickets, options.tickets) }
   if are_off_the_maps(map, coverage) {
     why = "no cable touches the mapped areas, so the file may be in other coordinates"

@@ -3,6 +3,7 @@ import random
 import tasks
 import server/scenarios { CommandResult, run_command, start_command, write_file }
 import ./job { Job }
+import ./map_files
 
 const example_tickets: [u8] = embed "../example/tickets.csv"
 const example_cables: [u8] = embed "../example/cables.csv"
@@ -1361,7 +1362,7 @@ test "raising the margin never drops a cable or clears a ticket" (seed: u64) {
   work = job.random_job_with_reach(seed)
   if not work.has_cables() { return }
   (map, coverage) =
-    (inputs.cable_map(work.cables_file()), inputs.mapped_areas(work.coverage_file()))
+    (map_files.cable_map(work.cables_file()), map_files.mapped_areas(work.coverage_file()))
   margins = [
     "0",
     "1e-40",
@@ -1374,7 +1375,7 @@ test "raising the margin never drops a cable or clears a ticket" (seed: u64) {
     "1e8",
     "3e8",
   ].map(text => length.parse(text))
-  for ticket in inputs.tickets(work.tickets_file()) {
+  for ticket in ticket_file.tickets(work.tickets_file()) {
     findings = margins.map(margin => screening.screen(ticket, margin, map, coverage))
     for at in 1..findings.size {
       (before, after) = (findings[at - 1], findings[at])
@@ -1416,9 +1417,9 @@ test "damaged input doesn't hang or crash the program" (position: u16, new_byte:
   victim = each(0..3)
   texts[victim] = damaged(texts[victim].bytes, position, new_byte)
   tasks.isolated(limits: tasks.Limits { cpu: :total(1s), memory: 1 << 28 }, () => {
-    tickets = inputs.tickets(texts[0]) catch BadLine(_) { return }
-    map = inputs.cable_map(texts[1]) catch BadLine(_) { return }
-    coverage = inputs.mapped_areas(texts[2]) catch BadLine(_) { return }
+    tickets = ticket_file.tickets(texts[0]) catch BadLine(_) { return }
+    map = map_files.cable_map(texts[1]) catch BadLine(_) { return }
+    coverage = map_files.mapped_areas(texts[2]) catch BadLine(_) { return }
     _ = report.text(
       tickets,
       tickets.map(ticket => screening.screen(ticket, length.zero(), map, coverage)),

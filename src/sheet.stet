@@ -18,6 +18,8 @@ pub data Header { line: Size, names: List<Text> }
 
 pub data BadLine { line: Int, why: Text }
 
+pub fn Row.bad_line(self, why: Str) -> BadLine { BadLine { line: @line, why } }
+
 // How many cells the header has, and where the columns that were asked for are, if it has them.
 data Layout { width: Size, positions: List<Size?>, bare_shape_at: Size? }
 

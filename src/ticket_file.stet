@@ -1,17 +1,9 @@
-// Reads the three files. A bad row fails a whole map, since a map with a part missing could clear a
-// dig wrongly. A bad row among the tickets only sends that ticket to review, but their file is
-// refused if its columns may be misread.
-import big { Integer }
-import ./cables { CableMap, Route }
-import ./coverage { Coverage }
-import ./geometry { Point }
+// Reads the ticket file. A bad row only sends its own ticket to review, so that it holds up no
+// other. But the whole file is refused if its columns may be misread.
 import ./length { Distance }
-import ./polygon { Polygon }
 import ./screening { Outline, Ticket }
 import ./sheet { BadLine, Header, Row }
 import ./wkt
-
-const no_cables = "the file has no cables"
 
 spec fn is_ticket_of(ticket: Ticket, row: Row) -> Bool {
   row.cells is [id, outline, buffer]
@@ -50,37 +42,6 @@ spec fn is_first_to_hide(line: Int?, id: Text, rows: [Row]) -> Bool {
   } else {
     every row in rows { not may_hide(row, id) }
   }
-}
-
-// The row is undamaged, and each line in it is a route with the row's name and uncertainty.
-spec fn has_routes_of(routes: [Route], row: Row) -> Bool {
-  row.fault is none
-    and row.cells is [cable, uncertainty_text, route_text]
-    and length.parse(uncertainty_text) returns uncertainty
-    and wkt.lines(route_text) returns lines
-    and every points in lines { has_route(routes, cable, uncertainty, points) }
-}
-
-spec fn has_route(routes: [Route], cable: Str, uncertainty: Integer, points: [Point]) -> Bool {
-  any route in routes {
-    route.cable == cable
-      and route.uncertainty == uncertainty
-      and route.segments == geometry.path_through(points)
-  }
-}
-
-proof fn more_routes_keep_a_row(own: [Route], all: [Route], row: Row) {
-  require has_routes_of(own, row),
-    every route in own {
-      any other in all { identical(other, route) }
-    }
-
-  claim has_routes_of(all, row)
-}
-
-// The row is undamaged, and these are the polygons in it.
-spec fn are_areas_of(areas: [Polygon], row: Row) -> Bool {
-  row.fault is none and row.cells is [text] and screening.are_drawn_in(areas, text)
 }
 
 // If any column speaks of a buffer, then there's one that buffers are read from.
@@ -132,7 +93,7 @@ fn ticket_rows(text: Str) -> List<Row> {
   }
 
   if rows.first_where(row => is_second_header(row, lines[row.line - 1], header)) is some(row) {
-    fail bad(row, "a second header; screen each file separately")
+    fail row.bad_line("a second header; screen each file separately")
   }
 
   rows
@@ -206,45 +167,6 @@ pub fn tickets(text: Str) -> List<Ticket> {
   all
 }
 
-pub fn cable_map(text: Str) -> CableMap {
-  // No cable is left out.
-  claim if succeeds {
-    every row in sheet.rows(text, ["cable", "uncertainty", "route"]) {
-      has_routes_of(result.routes, row)
-    }
-  }
-
-  // A failed export leaves no rows, and an empty map would clear every dig.
-  claim if succeeds { result.routes.size > 0 }
-
-  rows = sheet.rows(text, ["cable", "uncertainty", "route"]) catch e {
-    fail if sheet.has_rows(text) { e } else { BadLine { ..e, why: "{e.why}; {no_cables}" } }
-  }
-
-  by_row = rows.map(row => routes_in(row))
-  routes = by_row.flat_map(each => each)
-  prove every at, row in rows { has_routes_of(routes, row) } by {
-    more_routes_keep_a_row(by_row[at], routes, row)
-  }
-
-  if routes.is_empty() { fail BadLine { line: 1, why: no_cables } }
-  CableMap(routes)
-}
-
-pub fn mapped_areas(text: Str) -> Coverage {
-  // The areas are just those in the rows.
-  claim if succeeds {
-    sheet.rows(text, ["area"]) returns rows and any by_row: List<List<Polygon>> {
-      result.areas == by_row.flat_map(areas => areas)
-        and by_row.size == rows.size
-        and every at, row in rows { are_areas_of(by_row[at], row) }
-    }
-  }
-
-  by_row = sheet.rows(text, ["area"]).map(row => areas_in(row))
-  Coverage(by_row.flat_map(areas => areas))
-}
-
 // A damaged row's id is only a guess, so any piece of its line may be the id of a hidden ticket.
 fn first_lines_of_pieces(rows: [Row]) -> Map<Text, Int> {
   claim every id: Text { is_first_to_hide(result.get(id), id, rows) }
@@ -303,41 +225,3 @@ fn ticket_in(row: Row, is_id_shared: Bool, id_also_on_line: Int?) -> Ticket {
     }
   }
 }
-
-fn routes_in(row: Row) -> List<Route> {
-  claim if succeeds { has_routes_of(result, row) }
-
-  if row.fault is some(fault) { fail bad(row, fault.why) }
-  [cable, uncertainty_text, route_text] = row.cells else panic("three columns were asked for")
-  if cable.is_empty() { fail bad(row, "the cable has no name") }
-
-  uncertainty = length.parse(uncertainty_text) catch misfit {
-    fail bad(row, "the uncertainty '{uncertainty_text}' {misfit.message}")
-  }
-
-  if uncertainty.negative { fail bad(row, "the uncertainty is negative") }
-
-  lines = wkt.lines(route_text) catch e { fail bad(row, e.why) }
-  if lines.any(points => points.size < 2) { fail bad(row, "a route needs at least two points") }
-
-  // The prover can't follow `map` here.
-  var routes = List<Route>()
-  for done, points in lines {
-    invariant every earlier in lines[..done] { has_route(routes, cable, uncertainty, earlier) }
-
-    routes.push(Route(cable, uncertainty, points))
-  }
-
-  routes
-}
-
-fn areas_in(row: Row) -> List<Polygon> {
-  claim if succeeds { are_areas_of(result, row) }
-
-  if row.fault is some(fault) { fail bad(row, fault.why) }
-  [text] = row.cells else panic("one column was asked for")
-  drawings = wkt.polygons(text) catch e { fail bad(row, e.why) }
-  drawings.map(drawing => Polygon(drawing.rings)) catch flaw { fail bad(row, flaw.message()) }
-}
-
-fn bad(row: Row, why: Str) -> BadLine { BadLine { line: row.line, why } }
