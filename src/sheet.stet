@@ -8,6 +8,9 @@ const padding = ascii_set(" \"")
 const ends_of_pieces = ascii_set(",\"\r\n")
 const cut_short = "the file may be cut short, since no line break ends it"
 
+// `lines` has all of the file's, without their endings. Rows and headers number them from 1.
+pub data Sheet { lines: List<Str>, header: Header, rows: List<Row> }
+
 // `cells` has one for each column that was asked for. If the row has a `fault`, they're guesses.
 pub data Row { line: Int, last_line: Int, cells: List<Text>, fault: Fault? }
 
@@ -53,18 +56,20 @@ spec fn is_row_of(row: Row, lines: [Str]) -> Bool {
     }
 }
 
-// Returns the rows after the header. Blank lines between them and other columns are ignored. The
+// Blank lines between the rows and other columns are ignored. The
 // header may lack those of the columns that are `optional`, and their cells are then blank.
 // `bare_shape_in` names a column whose shapes may have no commas, and so no quotes to protect them.
-pub fn rows(
-  text: Str,
-  columns: [Str],
-  optional: [Str] = [],
-  bare_shape_in: Str? = none,
-) -> List<Row> {
-  claim if succeeds { are_rows_of(result, text.lines()) }
+pub fn parse(text: Str, columns: [Str], optional: [Str] = [], bare_shape_in: Str? = none) -> Sheet {
   claim if succeeds {
-    every row in result { row.cells.size == columns.size }
+    result.lines == text.lines() and are_rows_of(result.rows, text.lines())
+  }
+
+  claim if succeeds {
+    header_of(text.lines()) returns some(first) and result.header == first
+  }
+
+  claim if succeeds {
+    every row in result.rows { row.cells.size == columns.size }
   }
 
   lines = text.lines()
@@ -91,11 +96,11 @@ pub fn rows(
     }
   }
 
-  all
+  Sheet { lines, header, rows: all }
 }
 
 // The first line that isn't blank, if there is one.
-pub fn header_of(lines: [Str]) -> Header? {
+fn header_of(lines: [Str]) -> Header? {
   at = try lines.find_where(line => not line.is_blank())
   names = split_cells(lines[at]) catch e {
     fail BadLine { line: at + 1, why: "{e.kind.message()}" }

@@ -1,5 +1,9 @@
 import random
 
+fn rows(text: Str, columns: [Str], optional: [Str] = [], bare_shape_in: Str? = none) -> List<Row> {
+  parse(text, columns, optional, bare_shape_in).rows
+}
+
 fn complaint(text: Str) -> Text {
   _ = rows(text, ["a", "b"]) catch e { return "{e.line}: {e.why}" }
   "none"

@@ -2,8 +2,21 @@
 // other. But the whole file is refused if its columns may be misread.
 import ./length { Distance }
 import ./screening { Outline, Ticket }
-import ./sheet { BadLine, Header, Row }
+import ./sheet { BadLine, Header, Row, Sheet }
 import ./wkt
+
+// Each row is one ticket, whatever is wrong with it or with the others. It's told whether its id is
+// shared, and if it's undamaged, of the first damaged line that has its id as a piece.
+spec fn are_tickets_of(all: [Ticket], rows: [Row]) -> Bool {
+  all.size == rows.size
+    and (every at, row in rows { is_ticket_of(all[at], row) })
+    and (every ticket in all {
+      ticket.is_id_shared == (all.count(other => other.id == ticket.id) > 1)
+    })
+    and every ticket in all {
+      if ticket.damaged_text is none { is_first_to_hide(ticket.id_also_on_line, ticket.id, rows) }
+    }
+}
 
 spec fn is_ticket_of(ticket: Ticket, row: Row) -> Bool {
   row.cells is [id, outline, buffer]
@@ -59,44 +72,45 @@ spec fn is_like_header(row: Row, line: Str) -> Bool {
 }
 
 // Every row is under the same names as the first, and those say where its buffer is.
-spec fn can_be_read_by(header: Header, rows: [Row], lines: [Str]) -> Bool {
-  has_buffers_in_sight(header) and every row in rows {
-    if lines.get(row.line - 1) is some(line) and is_like_header(row, line) {
-      row.fault is none and header.is_repeated_by(line)
+spec fn has_trusted_columns(file: Sheet) -> Bool {
+  has_buffers_in_sight(file.header) and every row in file.rows {
+    if file.lines.get(row.line - 1) is some(line) and is_like_header(row, line) {
+      row.fault is none and file.header.is_repeated_by(line)
     }
   }
 }
 
-fn all_ticket_rows(text: Str) -> List<Row> {
-  sheet.rows(text, ["ticket", "outline", "buffer"], optional: ["buffer"], bare_shape_in: "outline")
+pub fn tickets(text: Str) -> List<Ticket> {
+  claim if succeeds {
+    sheet_of(text) returns file and has_trusted_columns(file) and are_tickets_of(result, file.rows)
+  }
+
+  // A file that can be read is only refused if its columns may be misread.
+  claim if sheet_of(text) returns file {
+    if has_trusted_columns(file) { succeeds }
+  }
+
+  file = sheet_of(text)
+  check_columns(file)
+  tickets_in(file.rows)
 }
 
-fn ticket_rows(text: Str) -> List<Row> {
-  // A file that can be read is refused just if its columns may be misread.
-  claim if succeeds {
-    all_ticket_rows(text) returns rows
-      and identical(result, rows)
-      and sheet.header_of(text.lines()) returns some(header)
-      and can_be_read_by(header, rows, text.lines())
+fn sheet_of(text: Str) -> Sheet {
+  sheet.parse(text, ["ticket", "outline", "buffer"], optional: ["buffer"], bare_shape_in: "outline")
+}
+
+fn check_columns(file: Sheet) {
+  claim succeeds == has_trusted_columns(file)
+
+  if misnamed_buffer(file.header) is some(name) {
+    fail BadLine { line: file.header.line, why: "the column '{name}' must be called 'buffer'" }
   }
 
-  claim if all_ticket_rows(text) returns rows
-      and sheet.header_of(text.lines()) returns some(header) {
-    if can_be_read_by(header, rows, text.lines()) { succeeds }
-  }
-
-  rows = all_ticket_rows(text)
-  lines = text.lines()
-  header = sheet.header_of(lines) else panic("the rows follow a header")
-  if misnamed_buffer(header) is some(name) {
-    fail BadLine { line: header.line, why: "the column '{name}' must be called 'buffer'" }
-  }
-
-  if rows.first_where(row => is_second_header(row, lines[row.line - 1], header)) is some(row) {
+  second =
+    file.rows.first_where(row => is_second_header(row, file.lines[row.line - 1], file.header))
+  if second is some(row) {
     fail row.bad_line("a second header; screen each file separately")
   }
-
-  rows
 }
 
 // The rows after it would be read by the wrong columns.
@@ -119,30 +133,9 @@ fn misnamed_buffer(header: Header) -> Text? {
   header.names.first_where(name => name.lower_ascii().contains("buffer"))
 }
 
-pub fn tickets(text: Str) -> List<Ticket> {
-  claim if ticket_rows(text) fails _ { fails }
+fn tickets_in(rows: [Row]) -> List<Ticket> {
+  claim are_tickets_of(result, rows)
 
-  // Each row is one ticket, whatever is wrong with it or with the others.
-  claim if ticket_rows(text) returns rows {
-    succeeds
-      and result.size == rows.size
-      and every at, row in rows { is_ticket_of(result[at], row) }
-  }
-
-  claim if succeeds {
-    every ticket in result {
-      ticket.is_id_shared == (result.count(other => other.id == ticket.id) > 1)
-    }
-  }
-
-  // An undamaged row is told of the first damaged line that has its id as a piece.
-  claim if succeeds and ticket_rows(text) returns rows {
-    every ticket in result {
-      if ticket.damaged_text is none { is_first_to_hide(ticket.id_also_on_line, ticket.id, rows) }
-    }
-  }
-
-  rows = ticket_rows(text)
   ids = rows.map(row => row.cells[0])
   var uses_of_id = Map<Text, Int>()
   for done, id in ids {
