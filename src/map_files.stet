@@ -46,7 +46,7 @@ spec fn are_areas_of(areas: [Polygon], row: Row) -> Bool {
 pub fn cable_map(text: Str) -> CableMap {
   // No cable is left out.
   claim if succeeds {
-    every row in sheet.parse(text, ["cable", "uncertainty", "route"]).rows {
+    every row in sheet.rows(text, ["cable", "uncertainty", "route"]) {
       has_routes_of(result.routes, row)
     }
   }
@@ -54,7 +54,7 @@ pub fn cable_map(text: Str) -> CableMap {
   // A failed export leaves no rows, and an empty map would clear every dig.
   claim if succeeds { result.routes.size > 0 }
 
-  rows = sheet.parse(text, ["cable", "uncertainty", "route"]).rows catch e {
+  rows = sheet.rows(text, ["cable", "uncertainty", "route"]) catch e {
     fail if sheet.has_rows(text) { e } else { BadLine { ..e, why: "{e.why}; {no_cables}" } }
   }
 
@@ -71,14 +71,14 @@ pub fn cable_map(text: Str) -> CableMap {
 pub fn mapped_areas(text: Str) -> Coverage {
   // The areas are just those in the rows.
   claim if succeeds {
-    sheet.parse(text, ["area"]) returns file and any by_row: List<List<Polygon>> {
+    sheet.rows(text, ["area"]) returns rows and any by_row: List<List<Polygon>> {
       result.areas == by_row.flat_map(areas => areas)
-        and by_row.size == file.rows.size
-        and every at, row in file.rows { are_areas_of(by_row[at], row) }
+        and by_row.size == rows.size
+        and every at, row in rows { are_areas_of(by_row[at], row) }
     }
   }
 
-  by_row = sheet.parse(text, ["area"]).rows.map(row => areas_in(row))
+  by_row = sheet.rows(text, ["area"]).map(row => areas_in(row))
   Coverage(by_row.flat_map(areas => areas))
 }
 

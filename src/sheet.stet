@@ -1,8 +1,6 @@
 // Reads CSV with a header. Lines are joined only where they make an undamaged row, so that a stray
 // quote spoils only its own line and can't swallow the next.
 import csv
-import unicode
-import ./wkt
 
 const padding = ascii_set(" \"")
 const ends_of_pieces = ascii_set(",\"\r\n")
@@ -17,14 +15,25 @@ pub data Row { line: Int, last_line: Int, cells: List<Text>, fault: Fault? }
 // `text` is the whole damaged line, without its ending.
 pub data Fault { why: Text, text: Text }
 
-pub data Header { line: Size, names: List<Text> }
+// `columns` has the names as they're compared with a column that's asked for. Those are all ASCII,
+// so only ASCII's cases are ignored.
+pub type Header {
+  pub readonly line: Size,
+  pub readonly names: List<Text>,
+  pub readonly columns: List<Text>,
+}
+  claim @columns == @names.map(name => name.lower_ascii())
 
 pub data BadLine { line: Int, why: Text }
 
 pub fn Row.bad_line(self, why: Str) -> BadLine { BadLine { line: @line, why } }
 
+// Lines that could be read as one undamaged row. `cells` has all of that row's, and `inner_lines`
+// are those between its first line and its last.
+pub data Join { cells: [Text], inner_lines: [Str] }
+
 // How many cells the header has, and where the columns that were asked for are, if it has them.
-data Layout { width: Size, positions: List<Size?>, bare_shape_at: Size? }
+data Layout { width: Size, positions: List<Size?> }
 
 // The rows are in order, and each line after the header that isn't blank is in just one of them.
 spec fn are_rows_of(found: [Row], lines: [Str]) -> Bool {
@@ -56,10 +65,15 @@ spec fn is_row_of(row: Row, lines: [Str]) -> Bool {
     }
 }
 
-// Blank lines between the rows and other columns are ignored. The
-// header may lack those of the columns that are `optional`, and their cells are then blank.
-// `bare_shape_in` names a column whose shapes may have no commas, and so no quotes to protect them.
-pub fn parse(text: Str, columns: [Str], optional: [Str] = [], bare_shape_in: Str? = none) -> Sheet {
+// Ignores blank lines between the rows, and columns that aren't asked for. The header may lack
+// those that are `optional`, and their cells are then blank. Lines are only joined if `may_join`
+// agrees.
+pub fn parse(
+  text: Str,
+  columns: [Str],
+  optional: [Str],
+  may_join: fn(Join, Header) -> Bool,
+) -> Sheet {
   claim if succeeds {
     result.lines == text.lines() and are_rows_of(result.rows, text.lines())
   }
@@ -80,9 +94,7 @@ pub fn parse(text: Str, columns: [Str], optional: [Str] = [], bare_shape_in: Str
   positions = columns.map(column => position_of(column, header, required.has(column)))
   if may_be_cut(text, lines, start) { fail BadLine { line: start + 1, why: cut_short } }
 
-  bare_shape_at =
-    header.names.find_where(name => bare_shape_in is some(column) and name.lower_ascii() == column)
-  layout = Layout { width: header.names.size, positions, bare_shape_at }
+  layout = Layout { width: header.names.size, positions }
   var all = List<Row>(), at = start + 1
   while at < lines.size {
     invariant start < at <= lines.size and are_rows_before(all, lines, start, at)
@@ -90,13 +102,25 @@ pub fn parse(text: Str, columns: [Str], optional: [Str] = [], bare_shape_in: Str
     if lines[at].is_blank() {
       at += 1
     } else {
-      row = joined_row(text, lines, at, layout) else one_line_row(text, lines, at, layout)
+      row = joined_row(text, lines, at, layout, join => may_join(join, header))
+        else one_line_row(text, lines, at, layout)
       at = row.last_line
       all.push(row)
     }
   }
 
   Sheet { lines, header, rows: all }
+}
+
+// The rows of a file that needs all of these columns, and has no rules of its own for joining
+// lines.
+pub fn rows(text: Str, columns: [Str]) -> List<Row> {
+  claim if succeeds { are_rows_of(result, text.lines()) }
+  claim if succeeds {
+    every row in result { row.cells.size == columns.size }
+  }
+
+  parse(text, columns, optional: [], may_join: (_, _) => true).rows
 }
 
 // The first line that isn't blank, if there is one.
@@ -106,18 +130,24 @@ fn header_of(lines: [Str]) -> Header? {
     fail BadLine { line: at + 1, why: "{e.kind.message()}" }
   }
 
-  Header { line: at + 1, names }
+  Header { line: at + 1, columns: names.map(name => name.lower_ascii()), names }
 }
 
-// Whether the line has the same names in the same order, in any case.
-pub fn Header.is_repeated_by(self, line: Str) -> Bool {
-  cells = split_cells(line) catch _ { return false }
-  cells.map(cell => unicode.fold_full(cell)) == @names.map(name => unicode.fold_full(name))
+// Returns a cell for each column, or none if the line isn't a row by itself.
+pub fn Header.cells_in(self, line: Str) -> List<Text>? {
+  cells = split_cells(line) catch _ { return none }
+  if cells.size == @names.size { cells } else { none }
 }
 
 // The row that starts on this line and ends on a later one, if there is an undamaged one whose line
-// breaks are all in ignored columns, and it hides no shape.
-fn joined_row(text: Str, lines: [Str], first: Size, layout: Layout) -> Row? {
+// breaks are all in ignored columns, and `may_join` agrees.
+fn joined_row(
+  text: Str,
+  lines: [Str],
+  first: Size,
+  layout: Layout,
+  may_join: fn(Join) -> Bool,
+) -> Row? {
   require first < lines.size, not lines[first].is_blank()
   claim if result is some(row) {
     row.line == first + 1 and is_row_of(row, lines) and row.cells.size == layout.positions.size
@@ -132,7 +162,7 @@ fn joined_row(text: Str, lines: [Str], first: Size, layout: Layout) -> Row? {
   if cells.size != layout.width or may_be_cut(text, lines, last) { return none }
   wanted = layout.pick(cells)
   if wanted.any(cell => cell.has('\n')) { return none }
-  if layout.may_swallow_a_shape(cells, lines[first + 1..last]) { return none }
+  if not may_join(Join { cells, inner_lines: lines[first + 1..last] }) { return none }
 
   Row {
     line: first + 1,
@@ -140,19 +170,6 @@ fn joined_row(text: Str, lines: [Str], first: Size, layout: Layout) -> Row? {
     cells: wanted.map(cell => trimmed(cell)),
     fault: none,
   }
-}
-
-// Takes the cells of a joined row, and the lines between its first and its last.
-fn Layout.may_swallow_a_shape(self, cells: [Text], inner_lines: [Str]) -> Bool {
-  column = @bare_shape_at else return false
-  spanning = cells.filter(cell => cell.has('\n'))
-  if spanning.any(cell => pieces_of(cell).any(piece => wkt.is_shape(piece))) { return true }
-
-  // A row's own "," can close one stray quote and open another, and leave its shape between them.
-  inner_lines.any(line => {
-    own = split_cells(line) catch _ { return false }
-    own.size == @width and wkt.is_shape(own[column])
-  })
 }
 
 // The cells that were asked for. Any that the header or a damaged row lacks is blank.
@@ -194,7 +211,7 @@ fn may_be_cut(text: Str, lines: [Str], at: Int) -> Bool {
 }
 
 fn position_of(column: Str, header: Header, is_required: Bool) -> Size? {
-  (line, names) = (header.line, header.names.map(name => name.lower_ascii()))
+  (line, names) = (header.line, header.columns[..])
   if not is_required and not names.has(column) { return none }
   position = names.find(column)
     else fail BadLine { line, why: "the header has no '{column}' column" }

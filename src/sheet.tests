@@ -1,9 +1,5 @@
 import random
 
-fn rows(text: Str, columns: [Str], optional: [Str] = [], bare_shape_in: Str? = none) -> List<Row> {
-  parse(text, columns, optional, bare_shape_in).rows
-}
-
 fn complaint(text: Str) -> Text {
   _ = rows(text, ["a", "b"]) catch e { return "{e.line}: {e.why}" }
   "none"
@@ -14,13 +10,16 @@ test "columns are found by name, as a spreadsheet saves them" {
     == [Row { line: 3, last_line: 3, cells: ["3", "1, 2"], fault: none }]
 }
 
+fn rows_with_optional_b(text: Str) -> List<Row> {
+  parse(text, ["a", "b"], optional: ["b"], may_join: (_, _) => true).rows
+}
+
 test "an optional column is read like any other, and is blank if the header lacks it" {
-  (columns, optional) = (["a", "b"], ["b"])
-  expect rows("B,a\n 1 ,2\n", columns, optional)[0].cells == ["2", "1"]
-  expect rows("a,c\n2,{each("1", "\"1\n\"", "1,1")}\n", columns, optional)[0].cells == ["2", ""]
-  expect rows("a,b\n2,\"1\n\"\n", columns, optional).map(row => row.fault is none) == [false, false]
-  expect rows("a,b,B\n", columns, optional) fails BadLine { why: "the header has 'b' twice", .. }
-  expect rows("", columns, optional) fails BadLine { why: "expected a header with a", .. }
+  expect rows_with_optional_b("B,a\n 1 ,2\n")[0].cells == ["2", "1"]
+  expect rows_with_optional_b("a,c\n2,{each("1", "\"1\n\"", "1,1")}\n")[0].cells == ["2", ""]
+  expect rows_with_optional_b("a,b\n2,\"1\n\"\n").map(row => row.fault is none) == [false, false]
+  expect rows_with_optional_b("a,b,B\n") fails BadLine { why: "the header has 'b' twice", .. }
+  expect rows_with_optional_b("") fails BadLine { why: "expected a header with a", .. }
 }
 
 test "a damaged row is kept with its fault, and spoils no other" {
@@ -174,40 +173,6 @@ test "stray quotes never swallow an undamaged row that has a quoted shape" {
           .any(row => row.line == 3 and row.cells == cells and row.fault is none)
       }
     }
-  }
-}
-
-fn last_lines(text: Str) -> List<Int> {
-  rows("a,b,c,d\n{text}\n", ["a", "b"], bare_shape_in: "b").map(row => row.last_line)
-}
-
-test "lines aren't joined by a cell that has a shape as a piece" {
-  piece = each("POINT (3 4)", "\u{a0}multipoint((3 4)) ", "LINESTRING (3 4)", "POLYGON ((3 4))")
-  cut = each(",", `""`, "\r")
-  remark = each("{piece}\nx", "x\r\n{piece}", "x{cut}{piece}{cut}x\nx")
-  expect last_lines("1,2,\"{remark}\",") == [2, 3]
-  expect rows("a,b\n1,\"{remark}\"\n", ["a"]).size == 1
-}
-
-test "a shape that's in other text, or in a cell of one line, doesn't keep lines apart" {
-  expect last_lines("1,2,\"x\n{each("at POINT (3 4)", "POINT (3", "Point, (3 4)")}\nx\",") == [4]
-  expect last_lines("1,POINT (3 4),\"x\n\nx\",\"POINT (3 4)\"") == [4]
-  expect last_lines("1,2,\"x\nx\",POINT (3 4)") == [3]
-  expect rows("a,b,c\n\"x\nx\",POINT (3 4),\"x\nx\"\n", ["b"], bare_shape_in: "b")
-    == [Row { line: 2, last_line: 4, cells: ["POINT (3 4)"], fault: none }]
-}
-
-// A cell of one comma closes a stray quote and opens another.
-test "stray quotes never swallow an undamaged row that has a bare shape" {
-  column = each(0..5)
-  name = "{column}"
-  (before, after) = ("x,".repeat(each(0..5)) + `"x`, `x"` + ",x".repeat(each(0..5)))
-  choices: List<Text> = ["x", `""`, `","`]
-  for choice in 0..81 {
-    var cells = List.filled_by(4, at => choices[choice / 3.pow(at) % 3])
-    cells.insert(column, "POINT (3 4)")
-    expect rows("0,1,2,3,4\n{before}\n{cells.join(",")}\n{after}\n", [name], bare_shape_in: name)
-      .has(Row { line: 3, last_line: 3, cells: ["POINT (3 4)"], fault: none })
   }
 }
 

@@ -1,8 +1,9 @@
 // Reads the ticket file. A bad row only sends its own ticket to review, so that it holds up no
 // other. But the whole file is refused if its columns may be misread.
+import unicode
 import ./length { Distance }
 import ./screening { Outline, Ticket }
-import ./sheet { BadLine, Header, Row, Sheet }
+import ./sheet { BadLine, Header, Join, Row, Sheet }
 import ./wkt
 
 // Each row is one ticket, whatever is wrong with it or with the others. It's told whether its id is
@@ -75,7 +76,7 @@ spec fn is_like_header(row: Row, line: Str) -> Bool {
 spec fn has_trusted_columns(file: Sheet) -> Bool {
   has_buffers_in_sight(file.header) and every row in file.rows {
     if file.lines.get(row.line - 1) is some(line) and is_like_header(row, line) {
-      row.fault is none and file.header.is_repeated_by(line)
+      row.fault is none and repeats(line, file.header)
     }
   }
 }
@@ -96,7 +97,20 @@ pub fn tickets(text: Str) -> List<Ticket> {
 }
 
 fn sheet_of(text: Str) -> Sheet {
-  sheet.parse(text, ["ticket", "outline", "buffer"], optional: ["buffer"], bare_shape_in: "outline")
+  sheet.parse(text, ["ticket", "outline", "buffer"], optional: ["buffer"], may_join: hides_no_shape)
+}
+
+// Two stray quotes look just like a remark of several lines. A shape's own quotes would give them
+// away, but a POINT has no commas, and so may have no quotes.
+fn hides_no_shape(join: Join, header: Header) -> Bool {
+  spanning = join.cells.filter(cell => cell.has('\n'))
+  if spanning.any(cell => sheet.pieces_of(cell).any(piece => wkt.is_shape(piece))) { return false }
+
+  // A row's own "," can close one stray quote and open another, and leave its shape between them.
+  outline = header.columns.find("outline") else panic("the column is required")
+  not join.inner_lines.any(
+    line => header.cells_in(line) is some(own) and wkt.is_shape(own[outline])
+  )
 }
 
 fn check_columns(file: Sheet) {
@@ -115,22 +129,28 @@ fn check_columns(file: Sheet) {
 
 // The rows after it would be read by the wrong columns.
 fn is_second_header(row: Row, line: Str, first: Header) -> Bool {
-  claim result
-    == (is_like_header(row, line) and not (row.fault is none and first.is_repeated_by(line)))
+  claim result == (is_like_header(row, line) and not (row.fault is none and repeats(line, first)))
 
   if row.line != row.last_line { return false }
   pieces = sheet.pieces_of(line).map(piece => piece.lower_ascii())
   if not (pieces.has("ticket") and pieces.has("outline")) { return false }
   [_, outline, _] = row.cells else panic("three columns were asked for")
-  row.fault is not none or not (wkt.is_shape(outline) or first.is_repeated_by(line))
+  row.fault is not none or not (wkt.is_shape(outline) or repeats(line, first))
+}
+
+// Whether the line has the header's names in the same order, in any case. Unlike the columns that
+// are read, these may be in any language, so ASCII's cases aren't enough: RÉF repeats Réf.
+fn repeats(line: Str, header: Header) -> Bool {
+  cells = header.cells_in(line) else return false
+  cells.map(cell => unicode.fold_full(cell)) == header.names.map(name => unicode.fold_full(name))
 }
 
 // The buffer column is optional, so one under another name would leave every buffer at 0.
 fn misnamed_buffer(header: Header) -> Text? {
   claim (result is none) == has_buffers_in_sight(header)
 
-  if header.names.any(name => name.lower_ascii() == "buffer") { return none }
-  header.names.first_where(name => name.lower_ascii().contains("buffer"))
+  if header.columns.has("buffer") { return none }
+  header.names[try header.columns.find_where(column => column.contains("buffer"))]
 }
 
 fn tickets_in(rows: [Row]) -> List<Ticket> {

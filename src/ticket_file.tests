@@ -72,6 +72,45 @@ test "a slip in another cell's quotes never changes a ticket's id" (seed: u64) {
   ]
 }
 
+// With no id to read, every other column may have line breaks.
+fn outline_rows(text: Str) -> List<Row> {
+  sheet.parse(text, ["outline"], optional: [], may_join: hides_no_shape).rows
+}
+
+fn last_lines(text: Str) -> List<Int> {
+  sheet_of("ticket,outline,c,d\n{text}\n").rows.map(row => row.last_line)
+}
+
+test "lines aren't joined by a cell that has a shape as a piece" {
+  piece = each("POINT (3 4)", "\u{a0}multipoint((3 4)) ", "LINESTRING (3 4)", "POLYGON ((3 4))")
+  cut = each(",", `""`, "\r")
+  remark = each("{piece}\nx", "x\r\n{piece}", "x{cut}{piece}{cut}x\nx")
+  expect last_lines("1,2,\"{remark}\",") == [2, 3]
+  expect sheet.rows("a,b\n1,\"{remark}\"\n", ["a"]).size == 1
+}
+
+test "a shape that's in other text, or in a cell of one line, doesn't keep lines apart" {
+  expect last_lines("1,2,\"x\n{each("at POINT (3 4)", "POINT (3", "Point, (3 4)")}\nx\",") == [4]
+  expect last_lines("1,POINT (3 4),\"x\n\nx\",\"POINT (3 4)\"") == [4]
+  expect last_lines("1,2,\"x\nx\",POINT (3 4)") == [3]
+  expect outline_rows("a,outline,c\n\"x\nx\",POINT (3 4),\"x\nx\"\n")
+    == [Row { line: 2, last_line: 4, cells: ["POINT (3 4)"], fault: none }]
+}
+
+// A cell of one comma closes a stray quote and opens another.
+test "stray quotes never swallow an undamaged row that has a bare shape" {
+  column = each(0..5)
+  header = List.filled_by(5, at => if at == column { "outline" } else { "{at}" }).join(",")
+  (before, after) = ("x,".repeat(each(0..5)) + `"x`, `x"` + ",x".repeat(each(0..5)))
+  choices: List<Text> = ["x", `""`, `","`]
+  for choice in 0..81 {
+    var cells = List.filled_by(4, at => choices[choice / 3.pow(at) % 3])
+    cells.insert(column, "POINT (3 4)")
+    expect outline_rows("{header}\n{before}\n{cells.join(",")}\n{after}\n")
+      .has(Row { line: 3, last_line: 3, cells: ["POINT (3 4)"], fault: none })
+  }
+}
+
 fn in_any_case(edit rng: random.Rng, word: Str) -> Text {
   var text = ""
   for at in 0..word.size {
