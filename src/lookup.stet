@@ -4,8 +4,8 @@ import ./screening { Ticket }
 import ./sheet
 
 spec fn is_asked_for(ticket: Ticket, id: Text) -> Bool {
-  match ticket.damaged_text {
-    some(line) => ticket.id == id or any piece in sheet.pieces_of(line) { piece == id }
+  match ticket.fault {
+    some(fault) => ticket.id == id or any piece in fault.pieces() { piece == id }
     none => ticket.id == id
   }
 }
@@ -24,15 +24,15 @@ pub fn other_damaged_rows(id: Str, tickets: [Ticket]) -> List<Ticket> {
   claim identical(
     result,
     tickets.filter(
-      ticket => ticket.damaged_text is not none and not is_asked_for(ticket, sheet.trimmed(id))
+      ticket => ticket.fault is not none and not is_asked_for(ticket, sheet.trimmed(id))
     ),
   )
 
   wanted = sheet.trimmed(id)
-  tickets.filter(ticket => ticket.damaged_text is not none and not may_have_id(ticket, wanted))
+  tickets.filter(ticket => ticket.fault is not none and not may_have_id(ticket, wanted))
 }
 
 // A damaged row's id is only a guess, and its line may hold several tickets.
 fn may_have_id(ticket: Ticket, id: Text) -> Bool {
-  ticket.id == id or ticket.damaged_text is some(line) and sheet.pieces_of(line).has(id)
+  ticket.id == id or ticket.fault is some(fault) and fault.may_hide(id)
 }

@@ -74,8 +74,8 @@ fn look_up(id: Str, tickets: [Ticket], file: cli.File) -> List<Ticket> {
 
   // An id can't always be found on a damaged line, so the clerk has to see them all.
   for row in lookup.other_damaged_rows(id, tickets) {
-    text = row.damaged_text else panic("the row is damaged")
-    warn("{file.path()}: line {row.line} is damaged, and may hide a ticket: {text}")
+    fault = row.fault else panic("the row is damaged")
+    warn("{file.path()}: line {row.line} is damaged, and may hide a ticket: {fault.text}")
   }
 
   found = lookup.tickets_for(id, tickets)

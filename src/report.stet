@@ -27,8 +27,8 @@ spec fn is_entry(lines: [Text], ticket: Ticket, finding: Finding) -> Bool {
   first_cable > finding.reasons_for_review.size
     and lines[0] == heading(ticket, finding)
     and (every at in 1..first_cable { is_remark(lines[at]) })
-    and (if ticket.damaged_text is some(damaged) {
-      lines[first_cable - 1] == "        note: the line reads: {damaged}"
+    and (if ticket.fault is some(fault) {
+      lines[first_cable - 1] == "        note: the line reads: {fault.text}"
     })
     and every at, cable in finding.cables { lines[first_cable + at] == "        cable: {cable}" }
 }
@@ -76,9 +76,7 @@ fn entry(ticket: Ticket, finding: Finding) -> List<Text> {
   id = if ticket.id.is_blank() { "(no id)" } else { ticket.id }
   var remarks = finding.reasons_for_review.map(reason => "        why: {explain(reason, ticket)}")
   if caveat(ticket.outline) is some(note) { remarks.push("        note: {note}") }
-  if ticket.damaged_text is some(damaged) {
-    remarks.push("        note: the line reads: {damaged}")
-  }
+  if ticket.fault is some(fault) { remarks.push("        note: the line reads: {fault.text}") }
 
   cables = finding.cables.map(cable => "        cable: {cable}")
   ["{label(finding.verdict())}  {id}"] + remarks + cables

@@ -5,6 +5,7 @@ import ./geometry { Point }
 import ./length { Distance }
 import ./polygon { Polygon }
 import ./shapes { Line, Part }
+import ./sheet { Fault }
 import ./wkt { Shape }
 
 pub type Outline =
@@ -135,7 +136,7 @@ pub data Ticket {
   outline: Outline,
   buffer: Distance = length.zero(),
   is_id_shared: Bool = false,
-  damaged_text: Text? = none,    // its whole line, if its row is damaged
+  fault: Fault? = none,          // if its row is damaged
   id_also_on_line: Int? = none,  // if it isn't, the first damaged line that has its id as a piece
 }
 

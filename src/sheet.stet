@@ -15,6 +15,11 @@ pub data Row { line: Int, last_line: Int, cells: List<Text>, fault: Fault? }
 // `text` is the whole damaged line, without its ending.
 pub data Fault { why: Text, text: Text }
 
+// A damaged row's cells are only guesses, so any of these may be one.
+pub fn Fault.pieces(self) -> List<Text> { pieces_of(@text) }
+
+pub fn Fault.may_hide(self, cell: Text) -> Bool { @pieces().has(cell) }
+
 // `columns` has the names as they're compared with a column that's asked for. Those are all ASCII,
 // so only ASCII's cases are ignored.
 pub type Header {
@@ -195,9 +200,7 @@ fn one_line_row(text: Str, lines: [Str], at: Size, layout: Layout) -> Row {
   }
 }
 
-// Whatever may have been a cell before the line was damaged.
-pub fn Fault.pieces(self) -> List<Text> { pieces_of(@text) }
-
+// Whatever may have been a cell before the text was damaged.
 pub fn pieces_of(text: Str) -> List<Text> {
   text.split_in(ends_of_pieces).map(piece => trimmed(piece))
 }

@@ -15,7 +15,7 @@ spec fn are_tickets_of(all: [Ticket], rows: [Row]) -> Bool {
       ticket.is_id_shared == (all.count(other => other.id == ticket.id) > 1)
     })
     and every ticket in all {
-      if ticket.damaged_text is none { is_first_to_hide(ticket.id_also_on_line, ticket.id, rows) }
+      if ticket.fault is none { is_first_to_hide(ticket.id_also_on_line, ticket.id, rows) }
     }
 }
 
@@ -23,12 +23,11 @@ spec fn is_ticket_of(ticket: Ticket, row: Row) -> Bool {
   row.cells is [id, outline, buffer]
     and ticket.id == id
     and ticket.line == row.line
-    and if row.fault is some(fault) {
-      ticket.outline is :unreadable(_) and ticket.damaged_text == fault.text
+    and ticket.fault == row.fault
+    and if row.fault is not none {
+      ticket.outline is :unreadable(_)
     } else {
-      ticket.outline.is_read_from(outline, ticket.buffer.value())
-        and has_buffer(ticket, buffer)
-        and ticket.damaged_text is none
+      ticket.outline.is_read_from(outline, ticket.buffer.value()) and has_buffer(ticket, buffer)
     }
 }
 
@@ -214,13 +213,7 @@ fn ticket_in(row: Row, is_id_shared: Bool, id_also_on_line: Int?) -> Ticket {
 
   [id, text, buffer_text] = row.cells else panic("three columns were asked for")
   if row.fault is some(fault) {
-    Ticket {
-      id,
-      line: row.line,
-      outline: :unreadable(fault.why),
-      is_id_shared,
-      damaged_text: fault.text,
-    }
+    Ticket { id, line: row.line, outline: :unreadable(fault.why), is_id_shared, fault }
   } else {
     buffer: Distance? = if buffer_text.is_empty() {
       length.zero()
