@@ -4,11 +4,11 @@ import tasks
 import server/scenarios { CommandResult, run_command, start_command, write_file }
 import ./job { Job }
 import ./map_files
-
-const example_tickets: [u8] = embed "../example/tickets.csv"
-const example_cables: [u8] = embed "../example/cables.csv"
-const example_coverage: [u8] = embed "../example/coverage.csv"
-const all_files = "--tickets tickets --cables cables --coverage coverage"
+import ./sample_files {
+  example_cables, example_coverage, example_tickets, main_cable, mid_cable, off_cable, on_cable,
+  one_sheet, two_cables,
+}
+import ./command/tool { all_files, no_cable_on_maps, no_ticket, refusal }
 
 fn with_tool(scene: fn()) {
   scenarios.run(main, autostart: false, () => {
@@ -17,10 +17,6 @@ fn with_tool(scene: fn()) {
     write_file("coverage", example_coverage)
     scene()
   })
-}
-
-fn refusal(message: Str) -> CommandResult {
-  CommandResult { exit_code: 2, stderr: "digscreen: {message}\n" }
 }
 
 test "the example has each verdict" with scenarios {
@@ -44,46 +40,6 @@ test "the example has each verdict" with scenarios {
     """
   with_tool(() => {
     expect run_command(all_files) == CommandResult { stdout: expected }
-  })
-}
-
-test "tickets that can't be told apart go to review, with their cables" with scenarios {
-  tickets = """
-    ticket,outline
-    A,"POLYGON ((1 1, 9 1, 1 9, 1 1))"
-    ,"POLYGON ((1 1, 9 1, 1 9, 1 1))"
-    B,"POLYGON ((1 1, 9 1, 1 9, 1 1))"
-    A ,"POLYGON ((1 1, 9 1, 1 60, 1 1))"
-    """
-  expected = """
-    REVIEW  A
-            why: the ticket on line 2 has the same id as another
-    REVIEW  (no id)
-            why: the ticket on line 3 has no id
-    CLEAR   B
-    REVIEW  A
-            why: the ticket on line 5 has the same id as another
-            cable: Main Street fiber
-    4 tickets: 1 clear, 0 locate, 3 review
-
-    """
-  with_tool(() => {
-    write_file("tickets", tickets)
-    expect run_command(all_files) == CommandResult { stdout: expected }
-  })
-}
-
-test "a no-break space neither makes an id nor tells two apart" with scenarios {
-  tickets = """
-    ticket,outline
-    A,"POLYGON ((1 1, 9 1, 1 9, 1 1))"
-    \u{a0},"POLYGON ((1 1, 9 1, 1 9, 1 1))"
-    A\u{a0},"POLYGON ((1 1, 9 1, 1 60, 1 1))"
-    """
-  with_tool(() => {
-    write_file("tickets", tickets)
-    expect run_command(all_files).stdout.lines().filter(line => not line.starts_with(" "))
-      == ["REVIEW  A", "REVIEW  (no id)", "REVIEW  A", "3 tickets: 0 clear, 0 locate, 3 review"]
   })
 }
 
@@ -122,9 +78,6 @@ test "a damaged row is reported under its own id, even if its outline comes firs
       == ["REVIEW  A", "REVIEW  A", "REVIEW  B", "3 tickets: 0 clear, 0 locate, 3 review"]
   })
 }
-
-const on_cable = `"POLYGON ((1 1, 9 1, 9 9, 1 1))"`
-const off_cable = `"POLYGON ((50 50, 60 50, 60 60, 50 50))"`
 
 // On these maps, `on_cable` needs a locate and `off_cable` is clear.
 fn write_small_job(tickets: Str) {
@@ -483,25 +436,6 @@ test "a second cable file is refused, and doesn't silently replace the first" wi
   })
 }
 
-const main_cable = """
-  cable,uncertainty,route
-  Main,1,"LINESTRING (10 20, 30 20)"
-
-  """
-
-const one_sheet = """
-  area
-  "POLYGON ((0 0, 100 0, 100 100, 0 100, 0 0))"
-
-  """
-
-const two_cables = """
-  cable,uncertainty,route
-  Main,1,"LINESTRING (10 20, 30 20)"
-  Drop,0.5,"LINESTRING (60 60, 62 60)"
-
-  """
-
 const two_pitted_sheets = """
   area
   "POLYGON ((0 0, 40 0, 40 100, 0 100, 0 0), (20 25, 20.0002 25, 20 25.0002, 20 25))"
@@ -819,8 +753,6 @@ fn expect_lookup(options: Str, expected: Str) {
   expect_report_on(main_and_branch, one_sheet, phoned_tickets, expected, options)
 }
 
-fn no_ticket(id: Str) -> CommandResult { refusal("tickets: no ticket has the id '{id}'") }
-
 test "a lookup shows just the ticket with that very id" with scenarios {
   (id, expected) = each(
     ("A1", "CLEAR   A1\n1 ticket: 1 clear, 0 locate, 0 review\n"),
@@ -947,10 +879,6 @@ const sheet_with_yard = """
 
 const one_pole = "ticket,outline,buffer\nA,POINT (5 50),1\n"
 
-fn no_cable_on_maps() -> CommandResult {
-  refusal("cables: no cable touches the mapped areas, so the file may be in other coordinates")
-}
-
 test "cables in other coordinates clear nobody" with scenarios {
   with_tool(() => {
     expect run_on(far_cable, one_sheet, one_pole, each("", "--only A")) == no_cable_on_maps()
@@ -1011,12 +939,6 @@ test "every other refusal comes before that of cables that are off the maps" wit
     expect run_on(far_cable, one_sheet, one_pole, "--only B") == no_ticket("B")
   })
 }
-
-const mid_cable = """
-  cable,uncertainty,route
-  C,1,"LINESTRING (0 50, 100 50)"
-
-  """
 
 // It's 2 short of the widened cable.
 const near_pit = `"POLYGON ((10 40, 20 40, 20 47, 10 47, 10 40))"`
@@ -1080,7 +1002,7 @@ test "a header that's only repeated is just a malformed ticket" with scenarios {
             why: malformed outline on line 3: expected POLYGON, POINT, LINESTRING or a MULTI of one
             note: no cables could be checked
     LOCATE  B
-            cable: C
+            cable: Main
     3 tickets: 1 clear, 1 locate, 1 review
 
     """
@@ -1138,12 +1060,6 @@ test "on slanted streets, no cable is dropped and no gap is missed" with scenari
   expect_report_on(cables, coverage, tickets, expected)
 }
 
-const mid_main = """
-  cable,uncertainty,route
-  Main,1,"LINESTRING (0 50, 100 50)"
-
-  """
-
 test "each row of a cable has its own uncertainty, and an outline's parts may overlap"
     with scenarios {
   cables = """
@@ -1196,7 +1112,7 @@ test "a hole in the maps is unmapped, unless it's filled or isn't dug" with scen
     3 tickets: 2 clear, 0 locate, 1 review
 
     """
-  expect_report_on(mid_main, coverage, tickets, expected)
+  expect_report_on(mid_cable, coverage, tickets, expected)
 }
 
 test "a malformed polygon is told what's wrong with it" with scenarios {
@@ -1230,7 +1146,7 @@ test "a malformed polygon is told what's wrong with it" with scenarios {
     5 tickets: 0 clear, 0 locate, 5 review
 
     """
-  expect_report_on(mid_main, one_sheet, tickets, expected)
+  expect_report_on(mid_cable, one_sheet, tickets, expected)
 }
 
 test "a lookup reports the damaged line that has the id, and warns of the other" with scenarios {
@@ -1252,7 +1168,7 @@ test "a lookup reports the damaged line that has the id, and warns of the other"
 
     """
   with_tool(() => {
-    expect run_on(mid_main, one_sheet, tickets, "--only B")
+    expect run_on(mid_cable, one_sheet, tickets, "--only B")
       == CommandResult { stdout: expected, stderr: damage_warning(4, "C,POINT (20 20)") }
   })
 }
@@ -1268,13 +1184,13 @@ test "a map with no last line break is refused, even if its row is whole" with s
 test "a misnamed buffer is refused before a second header or a bad map" with scenarios {
   tickets = "\nticket,outline,Buffer_ft,buffer_m\nA,POINT (5 5),3,1\nticket,outline\n"
   with_tool(() => {
-    expect run_on(mid_main, "{one_sheet}north\n", tickets) == misnamed(2, "Buffer_ft")
+    expect run_on(mid_cable, "{one_sheet}north\n", tickets) == misnamed(2, "Buffer_ft")
   })
 }
 
 test "a ticket file with no rows gets just the totals" with scenarios {
   expected = "0 tickets: 0 clear, 0 locate, 0 review\n"
-  expect_report_on(mid_main, one_sheet, "ticket,outline\n", expected)
+  expect_report_on(mid_cable, one_sheet, "ticket,outline\n", expected)
 }
 
 test "a name can't redraw its verdict" with scenarios {
@@ -1413,7 +1329,7 @@ fn damaged(file: [u8], position: u16, new_byte: u8?) -> Text {
 }
 
 test "damaged input doesn't hang or crash the program" (position: u16, new_byte: u8?) {
-  var texts = [example_tickets, example_cables, example_coverage].map(file => file.utf8_lossy())
+  var texts = [example_tickets, example_cables, example_coverage].map(file => copy file)
   victim = each(0..3)
   texts[victim] = damaged(texts[victim].bytes, position, new_byte)
   tasks.isolated(limits: tasks.Limits { cpu: :total(1s), memory: 1 << 28 }, () => {
