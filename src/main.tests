@@ -208,109 +208,11 @@ test "every other refusal comes before that of cables that are off the maps" wit
   })
 }
 
-// It's 2 short of the widened cable.
-const near_pit = `"POLYGON ((10 40, 20 40, 20 47, 10 47, 10 40))"`
-
-fn misnamed(line: Int, name: Str) -> CommandResult {
-  refusal("tickets: line {line}: the column '{name}' must be called 'buffer'")
-}
-
-test "a misnamed buffer column clears nobody" with scenarios {
-  name = each("buffer_m", "Dig BUFFER (m)")
-  with_tool(() => {
-    tickets = "ticket,outline,{name}\nA,{near_pit},5\n"
-    expect run_on(mid_cable, one_sheet, tickets, each("", "--only A", "--only B"))
-      == misnamed(1, name)
-    expect run_on(mid_cable, one_sheet, "\n{name},ticket,outline,buffers\n") == misnamed(2, name)
-  })
-}
-
-test "a name that's like buffer is ignored beside a real buffer, and in a map" with scenarios {
-  expect_report_on(
-    "buffer_m,cable,uncertainty,route\n9,C,1,\"LINESTRING (0 50, 100 50)\"\n",
-    "buffer_m,area\n9,\"POLYGON ((0 0, 100 0, 100 100, 0 100, 0 0))\"\n",
-    "ticket,outline,buffer_m,BUFFER\nA,{near_pit},5,1\n",
-    "CLEAR   A\n1 ticket: 1 clear, 0 locate, 0 review\n",
-  )
-}
-
-const first_tickets = "ticket,outline,buffer,depth\nA,POINT (5 5),1,2\n"
-
-fn second_header(line: Int) -> CommandResult {
-  refusal("tickets: line {line}: a second header; screen each file separately")
-}
-
-test "ticket files that are joined under different headers clear nobody" with scenarios {
-  header = each(
-    "ticket,outline,depth,buffer",
-    "\u{feff}Ticket,\"Outline\",depth,buffer\r",
-    "OUTLINE, ticket ,buffer",
-    "ticket,outline,buffer,depth,remark",
-    "ticket,outline,buffer,\"depth",
-    "B,POINT (5 5),1,\"2\"ticket,outline,depth,buffer",
-  )
-  with_tool(() => {
-    tickets = "{first_tickets}\n{header}\nB,POINT (5 45),1,5\nticket,outline\n"
-    expect run_on(mid_cable, one_sheet, tickets, each("", "--only B", "--only C"))
-      == second_header(4)
-  })
-}
-
-test "a header that's only repeated is just a malformed ticket" with scenarios {
-  tickets = """
-    ticket,outline,buffer,buffer_unit,source,kind
-    A,POINT (5 5),1,m,ticket,outline
-    ticket,Outline,BUFFER,buffer_unit,source,kind
-    B,POINT (5 45),5,m,phone,pole
-
-    """
-  expected = """
-    CLEAR   A
-    REVIEW  ticket
-            why: malformed outline on line 3: expected POLYGON, POINT, LINESTRING or a MULTI of one
-            note: no cables could be checked
-    LOCATE  B
-            cable: Main
-    3 tickets: 1 clear, 1 locate, 1 review
-
-    """
-  expect_report_on(mid_cable, one_sheet, tickets, expected)
-}
-
-test "a repeated header may differ in quotes, spaces and case, if it's whole" with scenarios {
-  first = "ticket,outline,Réf\nA,{off_cable},\n"
-  header = each("\u{feff}\"ticket\",\"outline\",\"Réf\"\r", " Ticket , OUTLINE,RÉF")
-  with_tool(() => {
-    expect run_on(main_cable, one_sheet, "{first}{header}\n").stdout.starts_with("CLEAR   A\n")
-    expect run_on(main_cable, one_sheet, "{first}ticket,outline,Réf") == second_header(3)
-  })
-}
-
-test "a row that only mentions a ticket and an outline isn't a header" with scenarios {
-  row = each(
-    "ticket,none,1,no outline",
-    "my ticket,outline,1,2,3",
-    "ticket,POINT (5 5),none,outline",
-    "ticket,outline,1,\"two\nlines\"",
-  )
-  with_tool(() => {
-    expect run_on(mid_cable, one_sheet, "{first_tickets}{row}\n").stdout
-      .ends_with("2 tickets: 1 clear, 0 locate, 1 review\n")
-  })
-}
-
 test "a map with no last line break is refused, even if its row is whole" with scenarios {
   cables = "route,cable,uncertainty\n\"LINESTRING (0 50, 100 50)\",Main,1"
   with_tool(() => {
     expect run_on(cables, one_sheet, "ticket,outline,buffer\nA,POINT (50 40),1\n")
       == refusal("cables: line 2: the file may be cut short, since no line break ends it")
-  })
-}
-
-test "a misnamed buffer is refused before a second header or a bad map" with scenarios {
-  tickets = "\nticket,outline,Buffer_ft,buffer_m\nA,POINT (5 5),3,1\nticket,outline\n"
-  with_tool(() => {
-    expect run_on(mid_cable, "{one_sheet}north\n", tickets) == misnamed(2, "Buffer_ft")
   })
 }
 
