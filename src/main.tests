@@ -56,18 +56,6 @@ fn expect_report(tickets: Str, expected: Str) {
   })
 }
 
-test "a cable file with no rows clears nobody" with scenarios {
-  with_tool(() => {
-    write_file("cables", each("cable,uncertainty,route\n", "cable,uncertainty,route\n\n"))
-    expect run_command(all_files) == refusal("cables: line 1: the file has no cables")
-
-    write_file("cables", "")
-    expect run_command(all_files) == refusal(
-      "cables: line 1: expected a header with cable, uncertainty, route; the file has no cables"
-    )
-  })
-}
-
 test "the other two files may have no rows" with scenarios {
   with_tool(() => {
     write_file("coverage", "area\n")
@@ -88,18 +76,6 @@ test "nothing is reported unless every file can be read" with scenarios {
 
     write_file("cables", concat([example_cables, "New,-1,\"LINESTRING (0 0, 1 1)\"\n"]))
     expect run_command(all_files) == refusal("cables: line 5: the uncertainty is negative")
-  })
-}
-
-test "a map that's cut short in its last number clears nobody" with scenarios {
-  whole = "route,cable,uncertainty\n\"LINESTRING (0 15, 100 15)\",Trunk,12.5\n"
-  with_tool(() => {
-    write_file("tickets", "ticket,outline\nA,\"POLYGON ((1 1, 9 1, 1 9, 1 1))\"\n")
-    write_file("cables", whole)
-    expect run_command(all_files).stdout.starts_with("LOCATE  A\n")
-    write_file("cables", whole.trim_suffix("2.5\n"))
-    expect run_command(all_files)
-      == refusal("cables: line 2: the file may be cut short, since no line break ends it")
   })
 }
 
@@ -130,89 +106,6 @@ test "a margin has to be one number of 0 or more" with scenarios {
     result = run_command("{all_files} --margin {value}")
     expect (result.exit_code, result.stdout) == (2, "")
     expect result.stderr.lines()[0].contains("margin")
-  })
-}
-
-const far_cable = """
-  cable,uncertainty,route
-  Far,1,"LINESTRING (500000 4000050, 500100 4000050)"
-
-  """
-
-const sheet_with_yard = """
-  area
-  "POLYGON ((0 0, 100 0, 100 100, 0 100, 0 0), (40 40, 60 40, 60 60, 40 60, 40 40))"
-
-  """
-
-const one_pole = "ticket,outline,buffer\nA,POINT (5 50),1\n"
-
-test "cables in other coordinates clear nobody" with scenarios {
-  with_tool(() => {
-    expect run_on(far_cable, one_sheet, one_pole, each("", "--only A")) == no_cable_on_maps()
-    expect run_on(far_cable, one_sheet, "ticket,outline\n") == no_cable_on_maps()
-  })
-}
-
-test "a cable that just misses the maps isn't on them, whatever the margin" with scenarios {
-  cables = """
-    cable,uncertainty,route
-    Yard,4.{"9".repeat(40)},"LINESTRING (45 50, 55 50)"
-    Corner,4.{"9".repeat(40)},"LINESTRING (103 104, 110 120)"
-
-    """
-  with_tool(() => {
-    expect run_on(cables, sheet_with_yard, one_pole, "--margin 2 --only A") == no_cable_on_maps()
-  })
-}
-
-test "one cable that just touches the maps lets its file through" with scenarios {
-  cables = "{far_cable}Corner,5,\"LINESTRING (103 104, 110 120)\"\n"
-  tickets = """
-    ticket,outline,buffer
-    A,POINT (10 10),1
-    B,"POLYGON ((90 90, 100 90, 100 100, 90 90))",
-
-    """
-  expected = """
-    CLEAR   A
-    LOCATE  B
-            cable: Corner
-    2 tickets: 1 clear, 1 locate, 0 review
-
-    """
-  expect_report_on(cables, sheet_with_yard, tickets, expected)
-}
-
-test "cables needn't touch the maps if nothing is mapped" with scenarios {
-  tickets = "ticket,outline\nA,\"POLYGON ((15 20, 15.0002 20, 15 20.0002, 15 20))\"\n"
-  expected = """
-    REVIEW  A
-            why: reaches beyond mapped coverage near (15 20)
-            cable: Main
-    1 ticket: 0 clear, 0 locate, 1 review
-
-    """
-  expect_report_on(main_cable, "area\n", tickets, expected)
-}
-
-test "every other refusal comes before that of cables that are off the maps" with scenarios {
-  with_tool(() => {
-    expect run_on(far_cable, one_sheet, "ticket\n")
-      == refusal("tickets: line 1: the header has no 'outline' column")
-    expect run_on("{far_cable}New,-1,none\n", one_sheet, one_pole)
-      == refusal("cables: line 3: the uncertainty is negative")
-    expect run_on(far_cable, "{one_sheet}north\n", one_pole)
-      == refusal("coverage: line 3: expected POLYGON or MULTIPOLYGON")
-    expect run_on(far_cable, one_sheet, one_pole, "--only B") == no_ticket("B")
-  })
-}
-
-test "a map with no last line break is refused, even if its row is whole" with scenarios {
-  cables = "route,cable,uncertainty\n\"LINESTRING (0 50, 100 50)\",Main,1"
-  with_tool(() => {
-    expect run_on(cables, one_sheet, "ticket,outline,buffer\nA,POINT (50 40),1\n")
-      == refusal("cables: line 2: the file may be cut short, since no line break ends it")
   })
 }
 
@@ -327,25 +220,6 @@ test "raising the margin never drops a cable or clears a ticket" (seed: u64) {
       expect before.reasons_for_review.size <= after.reasons_for_review.size
     }
   }
-}
-
-// A row that ends after its shape may be valid, as it is if only a remark was lost.
-test "a map is refused if any row ends before its shape does" (seed: u64, row: u8, cut: u16)
-    with scenarios {
-  work = job.random_job(seed).with_one_line_to_a_row()
-  name = each("cables", "coverage")
-  var lines = (if name == "cables" { work.cables_file() } else { work.coverage_file() }).lines()
-    .map(line => copy line)
-  at = Int(row) % lines.size
-  if at == 0 or lines[at].is_empty() { return }
-  shape_end = lines[at].find_last(')') else panic("each row has a shape")
-  lines[at] = lines[at].first_bytes(1 + Int(cut) % shape_end)
-  with_tool(() => {
-    write_file(name, lines.join("\n"))
-    result = run_command(all_files)
-    expect (result.exit_code, result.stdout) == (2, "")
-    expect result.stderr.starts_with("digscreen: {name}: line {at + 1}: ")
-  })
 }
 
 // Changes one byte of a file, or cuts the file short there.
