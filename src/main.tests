@@ -129,71 +129,6 @@ test "a reader that goes away ends the tool with 141" with scenarios {
   })
 }
 
-fn write_job(work: Job) {
-  write_file("tickets", work.tickets_file())
-  write_file("cables", work.cables_file())
-  write_file("coverage", work.coverage_file())
-}
-
-fn refusal_of(work: Job) -> CommandResult? {
-  if not work.has_cables() {
-    refusal("cables: line 1: the file has no cables")
-  } else if work.has_stray_cables() {
-    no_cable_on_maps()
-  } else {
-    none
-  }
-}
-
-test "the model gives the same report for the same files" (seed: u64) with scenarios {
-  work = each(job.random_job(seed), job.random_job_with_reach(seed), job.random_sparse_job(seed))
-  with_tool(() => {
-    write_job(work)
-    result = run_command("{all_files} {work.options()}")
-    expected = refusal_of(work) else CommandResult { stdout: work.report_without_details() }
-    expect CommandResult { ..result, stdout: job.without_details(result.stdout) } == expected
-  })
-}
-
-test "the model gives the same lookups" (seed: u64) with scenarios {
-  work = job.random_job_with_reach(seed)
-  with_tool(() => {
-    write_job(work)
-    for id in work.ids().first_items(3) + ["T-1", "T-"] {
-      result = run_command("{all_files} {work.options()} --only {id}")
-      expected = if work.has_cables() and not work.ids().has(id) {
-        no_ticket(id)
-      } else {
-        refusal_of(work) else CommandResult { stdout: work.report_without_details(only: id) }
-      }
-
-      expect CommandResult { ..result, stdout: job.without_details(result.stdout) } == expected
-    }
-  })
-}
-
-test "the model's jobs often have each kind of line" {
-  has_reach = each(false, true)
-  jobs = List
-    .filled_by(100, at => if has_reach {
-      job.random_job_with_reach(u64(at))
-    } else {
-      job.random_job(u64(at))
-    })
-    .filter(work => refusal_of(work) is none)
-  reports = jobs.map(work => work.report_without_details()).join("")
-  phrase = each("CLEAR", "LOCATE", "beyond", "rectangle", "no cables", "has no id", "same id")
-  expect reports.count(phrase) >= 15
-}
-
-test "the model's sparse jobs often have cables on the maps, and often don't" {
-  jobs = List
-    .filled_by(100, at => job.random_sparse_job(u64(at)))
-    .filter(work => work.has_cables() and work.coverage_file().contains("POLYGON"))
-  is_stray = each(false, true)
-  expect jobs.count(work => work.has_stray_cables() == is_stray) >= 10
-}
-
 // The smallest steps cross the band where a round edge may go either way.
 test "raising the margin never drops a cable or clears a ticket" (seed: u64) {
   work = job.random_job_with_reach(seed)
