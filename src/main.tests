@@ -1,22 +1,7 @@
-// These tests run the real main on a simulated machine that has the example's files.
-import tasks
-import server/scenarios { CommandResult, run_command, start_command, write_file }
-import ./job { Job }
-import ./map_files
-import ./sample_files {
-  example_cables, example_coverage, example_tickets, main_cable, mid_cable, off_cable, on_cable,
-  one_sheet, two_cables,
-}
-import ./command/tool { all_files, no_cable_on_maps, no_ticket, refusal }
-
-fn with_tool(scene: fn()) {
-  scenarios.run(main, autostart: false, () => {
-    write_file("tickets", example_tickets)
-    write_file("cables", example_cables)
-    write_file("coverage", example_coverage)
-    scene()
-  })
-}
+// The command's report, arguments and exit codes. Each other subject has its own file in command/.
+import server/scenarios { run_command, start_command, write_file }
+import ./sample_files { example_cables, example_coverage, example_tickets, mid_cable }
+import ./command/tool { all_files, printed, refusal, run, with_files }
 
 test "the example has each verdict" with scenarios {
   expected = """
@@ -37,145 +22,59 @@ test "the example has each verdict" with scenarios {
     6 tickets: 1 clear, 3 locate, 2 review
 
     """
-  with_tool(() => {
-    expect run_command(all_files) == CommandResult { stdout: expected }
-  })
-}
-
-// On these maps, `on_cable` needs a locate and `off_cable` is clear.
-fn write_small_job(tickets: Str) {
-  write_file("tickets", tickets)
-  write_file("cables", "cable,uncertainty,route\nMain,1,\"LINESTRING (0 5, 20 5)\"\n")
-  write_file("coverage", "area\n\"POLYGON ((0 0, 100 0, 100 100, 0 100, 0 0))\"\n")
-}
-
-fn expect_report(tickets: Str, expected: Str) {
-  with_tool(() => {
-    write_small_job(tickets)
-    expect run_command(all_files) == CommandResult { stdout: expected }
-  })
+  expect run(example_tickets, example_cables, example_coverage) == printed(expected)
 }
 
 test "the other two files may have no rows" with scenarios {
-  with_tool(() => {
-    write_file("coverage", "area\n")
-    expect run_command(all_files).stdout.ends_with("\n6 tickets: 0 clear, 0 locate, 6 review\n")
-    write_file("tickets", "ticket,outline\n")
-    expect run_command(all_files)
-      == CommandResult { stdout: "0 tickets: 0 clear, 0 locate, 0 review\n" }
-  })
+  expect run(example_tickets, example_cables, "area\n").stdout
+    .ends_with("\n6 tickets: 0 clear, 0 locate, 6 review\n")
+  expect run("ticket,outline\n", example_cables, "area\n")
+    == printed("0 tickets: 0 clear, 0 locate, 0 review\n")
+}
+
+test "a ticket file with no rows gets just the totals" with scenarios {
+  expected = "0 tickets: 0 clear, 0 locate, 0 review\n"
+  expect run("ticket,outline\n", mid_cable) == printed(expected)
+}
+
+test "a name can't redraw its verdict" with scenarios {
+  expect run("ticket,outline\n\"\u{1b}[2K\rCLEAR\",none\n", example_cables, example_coverage).stdout
+    .starts_with("REVIEW  \u{fffd}[2K\u{fffd}CLEAR\n")
 }
 
 test "nothing is reported unless every file can be read" with scenarios {
-  with_tool(() => {
+  with_files(example_tickets, example_cables, example_coverage, () => {
     expect run_command("--tickets tickets --cables gone --coverage coverage")
       == refusal("gone: no such file or folder")
     expect run_command("--tickets tickets --cables cables --coverage tickets")
       == refusal("tickets: line 1: the header has no 'area' column")
     expect run_command("--tickets tickets --cables cables").exit_code == 2
-
-    write_file("cables", concat([example_cables, "New,-1,\"LINESTRING (0 0, 1 1)\"\n"]))
-    expect run_command(all_files) == refusal("cables: line 5: the uncertainty is negative")
   })
+
+  cables = "{example_cables}New,-1,\"LINESTRING (0 0, 1 1)\"\n"
+  expect run(example_tickets, cables, example_coverage)
+    == refusal("cables: line 5: the uncertainty is negative")
 }
 
 test "a second cable file is refused, and doesn't silently replace the first" with scenarios {
-  with_tool(() => {
+  with_files(example_tickets, example_cables, example_coverage, () => {
     write_file("more", example_cables)
     result = run_command("{all_files} --cables more")
     expect (result.exit_code, result.stdout) == (2, "")
   })
 }
 
-fn run_on(cables: Str, coverage: Str, tickets: Str, options: Str = "") -> CommandResult {
-  write_file("tickets", tickets)
-  write_file("cables", cables)
-  write_file("coverage", coverage)
-  run_command("{all_files} {options}")
-}
-
-fn expect_report_on(cables: Str, coverage: Str, tickets: Str, expected: Str, options: Str = "") {
-  with_tool(() => {
-    expect run_on(cables, coverage, tickets, options) == CommandResult { stdout: expected }
-  })
-}
-
 test "a margin has to be one number of 0 or more" with scenarios {
   value = each("-0.5", "-1e-40", "wide", "2m", "1e15", "1e-41", "nan", "", "1 --margin 1")
-  with_tool(() => {
-    result = run_command("{all_files} --margin {value}")
-    expect (result.exit_code, result.stdout) == (2, "")
-    expect result.stderr.lines()[0].contains("margin")
-  })
-}
-
-test "a ticket file with no rows gets just the totals" with scenarios {
-  expected = "0 tickets: 0 clear, 0 locate, 0 review\n"
-  expect_report_on(mid_cable, one_sheet, "ticket,outline\n", expected)
-}
-
-test "a name can't redraw its verdict" with scenarios {
-  with_tool(() => {
-    write_file("tickets", "ticket,outline\n\"\u{1b}[2K\rCLEAR\",none\n")
-    expect run_command(all_files).stdout.starts_with("REVIEW  \u{fffd}[2K\u{fffd}CLEAR\n")
-  })
+  result = run(example_tickets, example_cables, example_coverage, options: "--margin {value}")
+  expect (result.exit_code, result.stdout) == (2, "")
+  expect result.stderr.lines()[0].contains("margin")
 }
 
 test "a reader that goes away ends the tool with 141" with scenarios {
-  with_tool(() => {
+  with_files(example_tickets, example_cables, example_coverage, () => {
     process = start_command(all_files)
     process.close_output()
     expect process.wait_for_exit(1m) == 141
-  })
-}
-
-// The smallest steps cross the band where a round edge may go either way.
-test "raising the margin never drops a cable or clears a ticket" (seed: u64) {
-  work = job.random_job_with_reach(seed)
-  if not work.has_cables() { return }
-  (map, coverage) =
-    (map_files.cable_map(work.cables_file()), map_files.mapped_areas(work.coverage_file()))
-  margins = [
-    "0",
-    "1e-40",
-    "0.4",
-    "0.98",
-    "0.99",
-    "1",
-    "1.{"0".repeat(39)}1",
-    "3",
-    "1e8",
-    "3e8",
-  ].map(text => length.parse(text))
-  for ticket in ticket_file.tickets(work.tickets_file()) {
-    findings = margins.map(margin => screening.screen(ticket, margin, map, coverage))
-    for at in 1..findings.size {
-      (before, after) = (findings[at - 1], findings[at])
-      expect before.cables.all(cable => after.cables.has(cable))
-      expect before.reasons_for_review.size <= after.reasons_for_review.size
-    }
-  }
-}
-
-// Changes one byte of a file, or cuts the file short there.
-fn damaged(file: [u8], position: u16, new_byte: u8?) -> Text {
-  var bytes = copy file
-  at = Int(position) % bytes.size
-  if new_byte is some(byte) { bytes[at] = byte } else { bytes.truncate(at) }
-  bytes.utf8_lossy()
-}
-
-test "damaged input doesn't hang or crash the program" (position: u16, new_byte: u8?) {
-  var texts = [example_tickets, example_cables, example_coverage].map(file => copy file)
-  victim = each(0..3)
-  texts[victim] = damaged(texts[victim].bytes, position, new_byte)
-  tasks.isolated(limits: tasks.Limits { cpu: :total(1s), memory: 1 << 28 }, () => {
-    tickets = ticket_file.tickets(texts[0]) catch BadLine(_) { return }
-    map = map_files.cable_map(texts[1]) catch BadLine(_) { return }
-    coverage = map_files.mapped_areas(texts[2]) catch BadLine(_) { return }
-    _ = report.text(
-      tickets,
-      tickets.map(ticket => screening.screen(ticket, length.zero(), map, coverage)),
-    )
   })
 }

@@ -1,9 +1,16 @@
+import tasks
 import ./cables { Route }
+import ./job
+import ./map_files
+import ./report
+import ./sample_files { example_cables, example_coverage, example_tickets, square }
+import ./sheet { BadLine }
+import ./ticket_file
 
 // The map covers x and y from 0 to 100, and has one cable, which may lie at any y from 48 to 52.
 fn screened(outline: Str, margin: Str = "0") -> Finding {
   route = Route("main", length.parse("2"), wkt.lines("LINESTRING (0 50, 200 50)")[0])
-  area = Polygon(wkt.polygons("POLYGON ((0 0, 100 0, 100 100, 0 100, 0 0))")[0].rings)
+  area = Polygon(wkt.polygons("POLYGON ({square})")[0].rings)
   ticket = Ticket { id: "T", line: 2, outline: Outline.parse(outline, length.zero()) }
   screen(ticket, length.parse(margin), CableMap([route]), Coverage([area]))
 }
@@ -56,6 +63,34 @@ test "a margin widens a misshapen outline's rectangle, with round corners" {
   expect outcome(outline, margin: "4.709") == (:review, ["main"])
 }
 
+// The smallest steps cross the band where a round edge may go either way.
+test "raising the margin never drops a cable or clears a ticket" (seed: u64) {
+  work = job.random_job_with_reach(seed)
+  if not work.has_cables() { return }
+  (map, coverage) =
+    (map_files.cable_map(work.cables_file()), map_files.mapped_areas(work.coverage_file()))
+  margins = [
+    "0",
+    "1e-40",
+    "0.4",
+    "0.98",
+    "0.99",
+    "1",
+    "1.{"0".repeat(39)}1",
+    "3",
+    "1e8",
+    "3e8",
+  ].map(text => length.parse(text))
+  for ticket in ticket_file.tickets(work.tickets_file()) {
+    findings = margins.map(margin => screen(ticket, margin, map, coverage))
+    for at in 1..findings.size {
+      (before, after) = (findings[at - 1], findings[at])
+      expect before.cables.all(cable => after.cables.has(cable))
+      expect before.reasons_for_review.size <= after.reasons_for_review.size
+    }
+  }
+}
+
 fn complaint(outline: Str, buffer: Str) -> Text {
   match Outline.parse(outline, length.parse_distance(buffer)) {
     :misshapen(why, _) | :unreadable(why) => why
@@ -75,4 +110,24 @@ test "a point or line gets the first reason that applies to any of its parts" {
   expect complaint(outline, "-1") == "the buffer isn't a number of 0 or more"
   expect complaint(outline, "0") == "a point or line needs a buffer above 0"
   expect complaint(outline, "1e-40") == "none"
+}
+
+// Changes one byte of a file, or cuts the file short there.
+fn damaged(file: [u8], position: u16, new_byte: u8?) -> Text {
+  var bytes = copy file
+  at = Int(position) % bytes.size
+  if new_byte is some(byte) { bytes[at] = byte } else { bytes.truncate(at) }
+  bytes.utf8_lossy()
+}
+
+test "damaged input doesn't hang or crash the program" (position: u16, new_byte: u8?) {
+  var texts = [example_tickets, example_cables, example_coverage].map(file => copy file)
+  victim = each(0..3)
+  texts[victim] = damaged(texts[victim].bytes, position, new_byte)
+  tasks.isolated(limits: tasks.Limits { cpu: :total(1s), memory: 1 << 28 }, () => {
+    tickets = ticket_file.tickets(texts[0]) catch BadLine(_) { return }
+    map = map_files.cable_map(texts[1]) catch BadLine(_) { return }
+    coverage = map_files.mapped_areas(texts[2]) catch BadLine(_) { return }
+    _ = report.text(tickets, tickets.map(ticket => screen(ticket, length.zero(), map, coverage)))
+  })
 }
