@@ -2,13 +2,14 @@ import random
 import ./length
 import ./model
 import ./polygon { Polygon }
+import ./sample_shapes { path_of }
 import ./shapes { Line }
 import ./wkt
 
 const square = "POLYGON ((0 0, 10 0, 10 10, 0 10, 0 0))"
 
 fn route(cable: Str, uncertainty: Str, points: Str) -> Route {
-  Route(cable, length.parse(uncertainty), wkt.lines("LINESTRING {points}")[0])
+  Route(cable, length.parse(uncertainty), path_of(points))
 }
 
 fn listed(outline: Str, routes: List<Route>, reach: Str = "0") -> List<Text> {
@@ -17,7 +18,7 @@ fn listed(outline: Str, routes: List<Route>, reach: Str = "0") -> List<Text> {
 }
 
 fn listed_along(points: Str, routes: List<Route>, reach: Str) -> List<Text> {
-  line = Line(wkt.lines("LINESTRING {points}")[0])
+  line = Line(path_of(points))
   CableMap(routes).cables_touching([:line(line)], length.parse(reach))
 }
 

@@ -2,10 +2,8 @@ import big { Integer }
 import random
 import ./length
 import ./model { Corner, Shape }
+import ./sample_shapes { grid_point, path_of, polygon_of }
 import ./shapes { Line }
-import ./wkt
-
-fn parse(text: Str) -> Polygon { Polygon(wkt.polygons(text)[0].rings) }
 
 fn box(left: Str, bottom: Str, right: Str, top: Str) -> Text {
   "({left} {bottom}, {right} {bottom}, {right} {top}, {left} {top}, {left} {bottom})"
@@ -15,8 +13,8 @@ fn longest(digit: Str) -> Text { "{digit.repeat(15)}.{digit.repeat(39)}1" }
 
 // Returns the unmapped spot, or "covered".
 fn check(dig: Str, areas: [Text]) -> Text {
-  coverage = Coverage(areas.map(rings => parse("POLYGON ({rings})")))
-  coverage.spot_in_polygon(parse("POLYGON ({dig})")).map(spot => spot.text()) else "covered"
+  coverage = Coverage(areas.map(rings => polygon_of(rings)))
+  coverage.spot_in_polygon(polygon_of(dig)).map(spot => spot.text()) else "covered"
 }
 
 test "an area covers what's inside it, up to its border" {
@@ -80,10 +78,7 @@ fn placed(rings: Shape, exponent: Int) -> Polygon {
 }
 
 fn placed_points(corners: [Corner], exponent: Int) -> List<Point> {
-  corners.map(corner => Point {
-    x: length.parse("{corner.x - 4}e{exponent}"),
-    y: length.parse("{corner.y - 4}e{exponent}"),
-  })
+  corners.map(corner => grid_point(corner, shift: -4, exponent: exponent))
 }
 
 fn whole_grid_with_a_hole(edit rng: random.Rng) -> Shape {
@@ -167,28 +162,28 @@ test "the thinnest gap is found anywhere along a ragged trench" {
   dig = "({corners.join(", ")}, {corners[0]})"
   y = each(1, 100, 200, 399)
   south = box("0", "0", "9", "{y}")
-  outline = parse("POLYGON ({dig})")
+  outline = polygon_of(dig)
   expect Coverage([]).survey(outline, outline.index.extent).level_to_halve_at() is not none
   expect check(dig, [south, box("0", "{y}", "9", "400")]) == "covered"
   expect check(dig, [south, box("0", "{y}.{"0".repeat(39)}1", "9", "400")]).ends_with(" {y})")
 }
 
 test "a dig isn't halved for areas that would be in both halves" {
-  diamond = parse("POLYGON ((0 5, 3 1, 5 0, 7 1, 10 5, 7 9, 5 10, 3 9, 0 5))")
+  diamond = polygon_of("(0 5, 3 1, 5 0, 7 1, 10 5, 7 9, 5 10, 3 9, 0 5)")
   expect not Coverage(List.filled(100, diamond)).survey(diamond, diamond.index.extent).is_crowded()
 }
 
-fn line_through(points: Str) -> Part { :line(Line(wkt.lines("LINESTRING {points}")[0])) }
+fn line_through(points: Str) -> Part { :line(Line(path_of(points))) }
 
 fn check_near(dig: Part, reach: Str, areas: [Text]) -> Text {
-  coverage = Coverage(areas.map(rings => parse("POLYGON ({rings})")))
+  coverage = Coverage(areas.map(rings => polygon_of(rings)))
   coverage.unmapped_spot_near(dig, length.parse(reach)).map(spot => spot.rough_text())
     else "covered"
 }
 
 test "a reach may end on the edge of the maps, but not the least bit beyond" {
   area = box("0", "0", "10", "10")
-  inner = parse("POLYGON ({box("2", "2", "8", "8")})")
+  inner = polygon_of(box("2", "2", "8", "8"))
   dig = each(line_through("(8 5)"), line_through("(5 5, 5 2, 4 4)"), Part.area(inner))
   expect check_near(dig, "2", [area]) == "covered"
   expect check_near(dig, "2.{"0".repeat(39)}1", [area]) != "covered"
@@ -196,18 +191,18 @@ test "a reach may end on the edge of the maps, but not the least bit beyond" {
 
 test "a reach shrinks a polygon's hole, and a line has no inside" {
   pitted = "{box("-9", "-9", "19", "19")}, (5 5, 5.0002 5, 5 5.0002, 5 5)"
-  frame = parse("POLYGON ({box("0", "0", "10", "10")}, {box("2", "2", "8", "8")})")
+  frame = polygon_of("{box("0", "0", "10", "10")}, {box("2", "2", "8", "8")}")
   dig = each(Part.area(frame), line_through("(2 2, 8 2, 8 8, 2 8, 2 3)"))
   expect check_near(dig, "2.9", [pitted]) == "covered"
   expect check_near(dig, "3", [pitted]) == "(5 5)"
-  expect check_near(:area(parse("POLYGON ({box("0", "0", "10", "10")})")), "1", [pitted]) == "(5 5)"
+  expect check_near(:area(polygon_of(box("0", "0", "10", "10"))), "1", [pitted]) == "(5 5)"
 }
 
 test "the longest reach doesn't outgrow a box or a fraction" {
   (a, b, c) = (longest("9"), longest("7"), longest("3"))
   area = "(-{b} {c}, -{c} -{a}, {a} {b}, -{b} {c})"
   dig = line_through("(-{a} -{a}, {b} -{c}, {a} {a})")
-  expect Coverage([parse("POLYGON ({area})")]).unmapped_spot_near(dig, length.parse(a).mul_int(2))
+  expect Coverage([polygon_of(area)]).unmapped_spot_near(dig, length.parse(a).mul_int(2))
     is not none
 }
 

@@ -1,18 +1,7 @@
 import ./length
 import ./model { Line }
+import ./sample_shapes { dot, grid_segment, path_of, point }
 import ./shapes
-import ./wkt
-
-fn segment(line: Line, exponent: Int) -> Segment {
-  [start, end] = [line.a, line.b].map(corner => Point {
-    x: length.parse("{corner.x - 4}e{exponent}"),
-    y: length.parse("{corner.y - 4}e{exponent}"),
-  }) else panic("there are two")
-
-  Segment { start, end }
-}
-
-fn dot(point: Point) -> Segment { Segment { start: point, end: point } }
 
 const least = "1e-40"
 
@@ -31,18 +20,16 @@ fn expect_close_fit(side: Segment, reach: Integer) {
 
 test "a halo has all that's within reach, and at most 2% or 0.001 more" (line: Line) {
   reach = each(least, "101e-40", "0.001", "0.05", "1", "7.{"3".repeat(40)}", "{"9".repeat(15)}")
-  expect_close_fit(segment(line, each(-40, 0, 14)), length.parse(reach))
+  expect_close_fit(grid_segment(line, shift: -4, exponent: each(-40, 0, 14)), length.parse(reach))
 }
 
 test "a halo fits a side on any course" {
   (x, y) = (each(-31, -26, -19, -9, 0, 1, 9, 19, 26, 31), each(-31, -26, -19, -9, 0, 9, 19, 26, 31))
-  start = Point { x: length.parse("0"), y: length.parse("0") }
-  end = Point { x: length.parse("{x}"), y: length.parse("{y}") }
-  expect_close_fit(Segment { start, end }, length.parse("2"))
+  expect_close_fit(Segment { start: point(0, 0), end: point(x, y) }, length.parse("2"))
 }
 
 test "a halo is within its box, and within any halo of a greater reach" (line: Line, steps: u16) {
-  side = segment(line, each(-40, 0))
+  side = grid_segment(line, shift: -4, exponent: each(-40, 0))
   reach = length.parse(each(least, "0.05", "3")).add_int(steps)
   halo = around(side, reach)
   box = bounds_of([side], reach)
@@ -62,6 +49,6 @@ test "a box isn't checked for a diagonal that crosses few of its areas" {
     ("(0 0, 9000 0)", 90, true),
     ("(0 0)", 100, true),
   )
-  sides = shapes.Line(wkt.lines("LINESTRING {points}")[0]).sides
+  sides = shapes.Line(path_of(points)).sides
   expect are_snug_in(bounds_of(sides, reach), sides, reach, area_count) == expected
 }

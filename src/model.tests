@@ -156,9 +156,11 @@ pub fn path_text(corners: [Corner]) -> Text {
   "({corners.map(corner => "{corner.x} {corner.y}").join(", ")})"
 }
 
-pub fn polygon_text(rings: Shape) -> Text {
-  "POLYGON ({rings.map(ring => path_text(ring + [ring[0]])).join(", ")})"
+pub fn rings_text(rings: Shape) -> Text {
+  rings.map(ring => path_text(ring + [ring[0]])).join(", ")
 }
+
+pub fn polygon_text(rings: Shape) -> Text { "POLYGON ({rings_text(rings)})" }
 
 // `distance` is the route's uncertainty plus the dig's reach.
 pub fn needs_locate(dig: Shape, route: [Corner], distance: Int) -> Bool {

@@ -1,29 +1,22 @@
 import random
-import ./length
 import ./model { Shape }
-import ./wkt
+import ./sample_shapes { grid_point, point, polygon_of }
 
 const square = "(0 0, 10 0, 10 10, 0 10, 0 0)"
 
-fn parse(text: Str) -> Polygon { Polygon(wkt.polygons(text)[0].rings) }
-
-fn from_rings(rings: Str) -> Polygon { parse("POLYGON ({rings})") }
-
-fn point(x: Int, y: Int) -> Point { Point { x: length.parse("{x}"), y: length.parse("{y}") } }
-
 fn is_accepted(rings: Shape) -> Bool {
-  _ = parse(model.polygon_text(rings)) catch Flaw(_) { return false }
+  _ = polygon_of(model.rings_text(rings)) catch Flaw(_) { return false }
   true
 }
 
 test "either direction, repeated points and straight corners are well formed" {
-  expect from_rings("(0 0, 0 10, 10 10, 10 0, 0 0)").sides.size == 4
-  expect from_rings("(0 0, 0 0, 5 0, 10 0, 10 0, 0 10, 0 0, 0.0 -0)").sides.size == 4
+  expect polygon_of("(0 0, 0 10, 10 10, 10 0, 0 0)").sides.size == 4
+  expect polygon_of("(0 0, 0 0, 5 0, 10 0, 10 0, 0 10, 0 0, 0.0 -0)").sides.size == 4
 }
 
 test "a ring has to be closed and have three corners" {
-  expect from_rings("(0 0, 10 0, 10 10, 0 {each("10", "1e-40")})") fails Flaw.not_closed(_)
-  expect from_rings(
+  expect polygon_of("(0 0, 10 0, 10 10, 0 {each("10", "1e-40")})") fails Flaw.not_closed(_)
+  expect polygon_of(
     each("(1 1)", "(1 1, 1 1, 1 1, 1 1)", "(0 0, 5 5, 0 0)")
   ) fails Flaw.too_few_corners(_)
 }
@@ -34,22 +27,22 @@ test "a ring may not meet itself" {
   spike = "(0 0, 10 0, 15 0, 10 0, 0 10, 0 0)"
   pinched = "(0 0, 10 0, 10 10, 5 0, 0 10, 0 0)"
   twice_around = "(0 0, 10 0, 0 10, 0 0, 10 0, 0 10, 0 0)"
-  expect from_rings(each(bow_tie, flat, spike, pinched, twice_around)) fails Flaw.touches_itself(
+  expect polygon_of(each(bow_tie, flat, spike, pinched, twice_around)) fails Flaw.touches_itself(
     _, _,
   )
 }
 
 test "a hole has to be strictly inside the area" {
   hole = "(2 2, 8 2, 8 8, 2 8, 2 2)"
-  expect from_rings("{square}, {hole}, (3 9, 4 9, 4 9.5, 3 9)").sides.size == 11
-  expect from_rings("{square}, (20 0, 30 0, 20 5, 20 0)") fails Flaw.misplaced_hole(_)
-  expect from_rings("{hole}, {square}") fails Flaw.misplaced_hole(_)
-  expect from_rings("{square}, {hole}, (4 4, 6 4, 4 6, 4 4)") fails Flaw.misplaced_hole(_)
-  expect from_rings("{square}, (0 5, 5 4, 5 6, 0 5)") fails Flaw.touches_itself(_, _)
+  expect polygon_of("{square}, {hole}, (3 9, 4 9, 4 9.5, 3 9)").sides.size == 11
+  expect polygon_of("{square}, (20 0, 30 0, 20 5, 20 0)") fails Flaw.misplaced_hole(_)
+  expect polygon_of("{hole}, {square}") fails Flaw.misplaced_hole(_)
+  expect polygon_of("{square}, {hole}, (4 4, 6 4, 4 6, 4 4)") fails Flaw.misplaced_hole(_)
+  expect polygon_of("{square}, (0 5, 5 4, 5 6, 0 5)") fails Flaw.touches_itself(_, _)
 }
 
 test "a hole isn't enclosed" {
-  frame = from_rings("{square}, (2 2, 8 2, 8 8, 2 8, 2 2)")
+  frame = polygon_of("{square}, (2 2, 8 2, 8 8, 2 8, 2 2)")
   expect frame.encloses(point(each(1, 2, 8), each(1, 9)))
   expect not frame.encloses(point(5, 5))
 }
@@ -84,9 +77,9 @@ test "the model agrees on every arrangement of nested rings" {
 test "the model agrees on which points are enclosed" (seed: u64) {
   var rng = random.new(seed)
   shape = model.random_shape(edit rng)
-  polygon = parse(model.polygon_text(shape))
+  polygon = polygon_of(model.rings_text(shape))
   for spot in model.random_corners(edit rng, 30) {
     if model.border(shape).any(side => model.is_point_within(spot, side, 0)) { continue }
-    expect polygon.encloses(point(spot.x, spot.y)) == model.is_inside(shape, spot.x, spot.y, 1)
+    expect polygon.encloses(grid_point(spot)) == model.is_inside(shape, spot.x, spot.y, 1)
   }
 }

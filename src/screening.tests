@@ -4,13 +4,14 @@ import ./job
 import ./map_files
 import ./report
 import ./sample_files { example_cables, example_coverage, example_tickets, square }
+import ./sample_shapes { path_of, polygon_of }
 import ./sheet { BadLine }
 import ./ticket_file
 
 // The map covers x and y from 0 to 100, and has one cable, which may lie at any y from 48 to 52.
 fn screened(outline: Str, margin: Str = "0") -> Finding {
-  route = Route("main", length.parse("2"), wkt.lines("LINESTRING (0 50, 200 50)")[0])
-  area = Polygon(wkt.polygons("POLYGON ({square})")[0].rings)
+  route = Route("main", length.parse("2"), path_of("(0 50, 200 50)"))
+  area = polygon_of(square)
   ticket = Ticket { id: "T", line: 2, outline: Outline.parse(outline, length.zero()) }
   screen(ticket, length.parse(margin), CableMap([route]), Coverage([area]))
 }

@@ -1,14 +1,9 @@
-import ./length
-import ./wkt
-
-fn parse(rings: Str) -> Polygon { Polygon(wkt.polygons("POLYGON ({rings})")[0].rings) }
-
-fn point(x: Int, y: Int) -> Point { Point { x: length.parse("{x}"), y: length.parse("{y}") } }
+import ./sample_shapes { point, polygon_of }
 
 fn box(low: Point, high: Point) -> Bounds { Bounds.of_segment(Segment { start: low, end: high }) }
 
 test "sides that are clear of the window are joined, and a ring that's clear of it is dropped" {
-  shape = parse("(0 0, 3 1, 6 0, 9 1, 9 20, 6 19, 3 20, 0 19, 0 0), (4 3, 5 3, 4 4, 4 3)")
+  shape = polygon_of("(0 0, 3 1, 6 0, 9 1, 9 20, 6 19, 3 20, 0 19, 0 0), (4 3, 5 3, 4 4, 4 3)")
   expect simplified(shape, box(point(0, 9), point(9, 11))).sides.map(side => side.text())
     == ["(0 0)-(9 1)", "(9 1)-(9 20)", "(9 20)-(0 19)", "(0 19)-(0 0)"]
   expect simplified(shape, shape.index.extent).sides == shape.sides

@@ -1,6 +1,6 @@
 // Remarks of several lines, and the stray quotes that look like them.
 import server/scenarios
-import ../sample_files { corner_cable, main_cable, off_cable, on_cable }
+import ../sample_files { corner_cable, main_cable, off_cable, on_cable, square }
 import ./tool { printed, run }
 
 test "a remark may have several lines, in any of the files" with scenarios {
@@ -24,7 +24,7 @@ test "a remark may have several lines, in any of the files" with scenarios {
     """
   coverage = """
     area,source
-    "POLYGON ((0 0, 100 0, 100 100, 0 100, 0 0))","Sheet 4,
+    "POLYGON ({square})","Sheet 4,
     revised"
 
     """

@@ -1,6 +1,6 @@
 // Which cables and which unmapped ground a dig reaches, with its buffer and the margin.
 import server/scenarios
-import ../sample_files { corner_cable, main_cable, mid_cable, off_cable, two_cables }
+import ../sample_files { corner_cable, main_cable, mid_cable, off_cable, square, two_cables }
 import ./tool { printed, run }
 
 const two_pitted_sheets = """
@@ -205,7 +205,7 @@ test "each part whose reach leaves the maps gives a reason" with scenarios {
 test "a hole in the maps is unmapped, unless it's filled or isn't dug" with scenarios {
   coverage = """
     area
-    "POLYGON ((0 0, 100 0, 100 100, 0 100, 0 0), (20 20, 30 20, 30 30, 20 30, 20 20), (70 70, 70.0002 70, 70 70.0002, 70 70))"
+    "POLYGON ({square}, (20 20, 30 20, 30 30, 20 30, 20 20), (70 70, 70.0002 70, 70 70.0002, 70 70))"
     "MULTIPOLYGON (((20 20, 30 20, 30 30, 20 20)), ((20 20, 30 30, 20 30, 20 20)))"
 
     """
