@@ -5,6 +5,7 @@ import big { Integer }
 import ./bounds { Bounds }
 import ./geometry { Point, Segment }
 import ./index { Index }
+import ./length
 import ./polygon { Polygon }
 import ./shapes { Part }
 
@@ -96,15 +97,9 @@ pub fn CableMap.touches(self, area: Polygon) -> Bool {
     if route.needs_locate(:area(area), 0) { result }
   }
 
-  (ground, zero) = (Part.area(area), Integer.from_int(0))
-  extent = area.index.extent
-  prove every route in @routes {
-    if route.needs_locate(ground, 0) { route.index.extent.overlaps(extent) }
-  } by {
-    route_within_extent(route, ground, 0, extent)
-  }
-
-  @index.find(extent).any(at => @routes[at].touches(ground, zero, extent))
+  (ground, extent) = (Part.area(area), area.index.extent)
+  zero = length.zero()
+  @routes_near(ground, zero, extent).any(at => @routes[at].touches(ground, zero, extent))
 }
 
 fn CableMap.routes_touching(self, dig: Part, reach: Integer) -> List<Size> {
@@ -115,16 +110,7 @@ fn CableMap.routes_touching(self, dig: Part, reach: Integer) -> List<Size> {
   }
 
   extent = dig.index().extent.widened(reach)
-  prove every route in @routes {
-    if route.needs_locate(dig, reach.value()) { route.index.extent.overlaps(extent) }
-  } by {
-    route_within_extent(route, dig, reach.value(), extent)
-  }
-
-  nearby = @index.find(extent)
-  prove every at, route in @routes {
-    if route.needs_locate(dig, reach.value()) { nearby.has(at) }
-  }
+  nearby = @routes_near(dig, reach, extent)
 
   // The prover can't follow `filter` here.
   var found = List<Size>()
@@ -140,4 +126,21 @@ fn CableMap.routes_touching(self, dig: Part, reach: Integer) -> List<Size> {
   }
 
   found
+}
+
+// The routes that are worth an exact test. `extent` has all that's within `reach` of the dig.
+fn CableMap.routes_near(self, dig: Part, reach: Integer, extent: Bounds) -> List<Size> {
+  proved require reach.value() >= 0 and extent.surrounds(dig.index().extent, reach.value())
+  claim every at in result { at < @routes.size }
+  claim every at, route in @routes {
+    if route.needs_locate(dig, reach.value()) { result.has(at) }
+  }
+
+  prove every route in @routes {
+    if route.needs_locate(dig, reach.value()) { route.index.extent.overlaps(extent) }
+  } by {
+    route_within_extent(route, dig, reach.value(), extent)
+  }
+
+  @index.find(extent)
 }
