@@ -95,7 +95,7 @@ pub spec fn Coverage.lacks_at(self, spot: Point, x: Fraction, y: Fraction) -> Bo
 // The answer for a point on a border may go either way.
 pub fn Coverage.encloses(self, point: Point) -> Bool {
   claim if result {
-    any area in @areas { area.encloses(point) }
+    any area in @areas { area.has_inside(point) }
   }
 
   @index.find(Bounds.of_point(point)).any(at => @areas[at].encloses(point))

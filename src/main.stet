@@ -11,6 +11,7 @@ import ./coverage { Coverage }
 import ./length { Distance }
 import ./lookup
 import ./map_files
+import ./placement
 import ./report
 import ./screening { Finding, Ticket }
 import ./sheet { BadLine }
@@ -86,28 +87,6 @@ fn look_up(id: Str, tickets: [Ticket], file: cli.File) -> List<Ticket> {
   found
 }
 
-spec fn has_cable_on_maps(map: CableMap, coverage: Coverage) -> Bool {
-  any area in coverage.areas {
-    map.touches(area) or any route in map.routes {
-      route.segments.size > 0 and area.encloses(route.segments[0].start)
-    }
-  }
-}
-
-// Cables in other coordinates than the maps would clear every dig. With no maps, none is cleared.
-fn are_off_the_maps(map: CableMap, coverage: Coverage) -> Bool {
-  claim if result {
-    coverage.areas.size > 0 and every area in coverage.areas {
-      every route in map.routes { not route.needs_locate(:area(area), 0) }
-    }
-  }
-
-  // A route's first point is much cheaper to try than the rest, and nearly always settles it.
-  not coverage.areas.is_empty()
-    and not map.routes.any(route => coverage.encloses(route.segments[0].start))
-    and not coverage.areas.any(area => map.touches(area))
-}
-
 // Each ticket is reported with its own finding.
 spec fn is_screening(
   text: Str,
@@ -139,7 +118,7 @@ fn screen_files(options: Options) -> Text {
             and map_files.cable_map(cables_text) returns map
             and map.routes.size > 0
             and map_files.mapped_areas(coverage_text) returns coverage
-            and (coverage.areas.size == 0 or has_cable_on_maps(map, coverage))
+            and (coverage.areas.size == 0 or placement.has_cable_on_maps(map, coverage))
             and is_screening(
               result,
               options.chosen_from(tickets),
@@ -156,7 +135,7 @@ fn screen_files(options: Options) -> Text {
   map = load(options.cables, text => map_files.cable_map(text))
   coverage = load(options.coverage, text => map_files.mapped_areas(text))
   if options.only is some(id) { tickets = look_up(id.text(), tickets, options.tickets) }
-  if are_off_the_maps(map, coverage) {
+  if placement.are_off_the_maps(map, coverage) {
     why = "no cable touches the mapped areas, so the file may be in other coordinates"
     fail BadFile { message: "{options.cables.path()}: {why}" }
   }

@@ -165,10 +165,10 @@ fn extremes(take values: List<Integer>) -> (Integer, Integer) {
   (values[0], values[values.size - 1])
 }
 
-// A ray from the point crosses the border an odd number of times, whether it goes down or up.
+// A ray down from the point crosses the border an odd number of times. So the point is inside, or
+// else on the border.
 pub spec fn Polygon.has_inside(self, point: Point) -> Bool {
   @sides.count(side => side.offset_from(point) < 0) % 2 == 1
-    and @sides.count(side => side.offset_from(point) > 0) % 2 == 1
 }
 
 // A ray down from (x, y) crosses the border an odd number of times. A point on the border goes with
@@ -180,8 +180,7 @@ pub spec fn Polygon.has_point(self, x: Fraction, y: Fraction) -> Bool {
 
 // The answer for a point on the border may go either way.
 pub fn Polygon.encloses(self, point: Point) -> Bool {
-  claim if @has_inside(point) { result }
-  claim result == (@sides.count(side => side.offset_from(point) < 0) % 2 == 1)
+  claim result == @has_inside(point)
 
   @sides_below(point).size % 2 == 1
 }

@@ -93,14 +93,15 @@ pub proof fn square_grows(small: Int, large: Int) {
   claim small * small <= large * large
 }
 
-// A segment that passes below a point has an end below it, and likewise above.
-pub proof fn offset_follows_an_end(segment: Segment, point: Point) {
-  claim if segment.offset_from(point) < 0 {
-    min(segment.start.y.value(), segment.end.y.value()) < point.y.value()
-  }
+pub proof fn offset_follows_height(side: Segment, point: Point) {
+  spec x = ratio.whole(point.x.value())
+  claim (side.offset_from(point) < 0)
+    == (side.reaches(x) and ratio.less(side.height(x), ratio.whole(point.y.value())))
 
-  claim if segment.offset_from(point) > 0 {
-    max(segment.start.y.value(), segment.end.y.value()) > point.y.value()
+  ratio.wholes_keep_order(point.x.value(), side.end.x.value())
+  if side.reaches(x) {
+    height = side.height(x)
+    prove side.offset_from(point) == height.top - point.y.value() * height.bottom
   }
 }
 

@@ -458,18 +458,6 @@ proof fn has_first_corner(hull: Hull) {
   claim hull.has(whole(corner.x.value()), whole(corner.y.value()))
 }
 
-proof fn offset_follows_height(side: Segment, point: Point) {
-  spec x = whole(point.x.value())
-  claim (side.offset_from(point) < 0)
-    == (side.reaches(x) and less(side.height(x), whole(point.y.value())))
-
-  ratio.wholes_keep_order(point.x.value(), side.end.x.value())
-  if side.reaches(x) {
-    height = side.height(x)
-    prove side.offset_from(point) == height.top - point.y.value() * height.bottom
-  }
-}
-
 proof fn first_corner_tells(hull: Hull, shape: Polygon) {
   require hull.corners.size > 0, hull.is_met_only_by([], shape)
 
@@ -487,7 +475,7 @@ proof fn first_corner_tells(hull: Hull, shape: Polygon) {
     side.is_under(x2, y2) == (side.offset_from(corner) < 0)
   } by {
     clear_side_changes_at_ends(hull, side, shape.index.boxes[at], x2, y2, x2, y2)
-    offset_follows_height(side, corner)
+    geometry.offset_follows_height(side, corner)
   }
 
   count_same(shape.sides, side => side.is_under(x2, y2), side => side.offset_from(corner) < 0)

@@ -5,14 +5,24 @@ pub proof fn inside_is_in_extent(polygon: Polygon, point: Point) {
   claim if polygon.has_inside(point) { polygon.index.extent.holds_point(point, 0) }
 
   if polygon.has_inside(point) {
-    if polygon.sides.find_where(side => side.offset_from(point) < 0) is some(at) {
-      geometry.offset_follows_an_end(polygon.sides[at], point)
-      prove polygon.index.extent.contains(polygon.index.boxes[at])
+    (x, y) = (ratio.whole(point.x.value()), ratio.whole(point.y.value()))
+    prove every side in polygon.sides {
+      (side.offset_from(point) < 0) == (side.reaches(x) and ratio.less(side.height(x), y))
+    } by {
+      geometry.offset_follows_height(side, point)
     }
 
-    if polygon.sides.find_where(side => side.offset_from(point) > 0) is some(at) {
-      geometry.offset_follows_an_end(polygon.sides[at], point)
-      prove polygon.index.extent.contains(polygon.index.boxes[at])
+    // An even number of sides reach x, so not all of them are below the point.
+    lines_cross_evenly(polygon, x)
+    below = polygon.sides.first_where(side => side.offset_from(point) < 0)
+    other = polygon.sides.first_where(side => side.reaches(x) and side.offset_from(point) >= 0)
+    if other is none {
+      count_same(polygon.sides, side => side.reaches(x), side => side.offset_from(point) < 0)
+    }
+
+    if below is some(low) and other is some(high) {
+      bounds.side_stays_in_box(low, polygon.index.extent, x)
+      bounds.side_stays_in_box(high, polygon.index.extent, x)
     }
   }
 }
