@@ -40,10 +40,18 @@ pub fn cell(coordinate: Integer) -> Int {
   coordinate.shr(cell_bits).to_int() else panic("length.parse limits a number's size")
 }
 
-pub fn start_of(cell_number: Int) -> Integer {
+fn start_of(cell_number: Int) -> Integer {
   claim result.value() == edge(cell_number)
 
   Integer.from_int(cell_number).shl(cell_bits)
+}
+
+// The bottom left and top right corners of the box's ground, or none if the box is inside out.
+pub fn Bounds.corners(self) -> (Point, Point)? {
+  if @right < @left or @top < @bottom { return none }
+  low = Point { x: start_of(@left), y: start_of(@bottom) }
+  high = Point { x: start_of(@right + 1), y: start_of(@top + 1) }
+  (low, high)
 }
 
 // The box around the whole vertical line at `x`.

@@ -1,4 +1,5 @@
-// Points and segments, and the one test of distance that the program uses. All of it is exact.
+// Points and segments, and whether two segments come within a distance of each other. All of it is
+// exact.
 part proofs/geometry
 
 import big { Integer }

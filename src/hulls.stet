@@ -38,12 +38,7 @@ pub fn Hull.of_box(box: Bounds) -> Hull {
     every y: Fraction { result.has(x, y) == box.has(x, y) }
   }
 
-  if box.right < box.left or box.top < box.bottom {
-    return Hull { box, corners: [], reach: length.zero() }
-  }
-
-  low = Point { x: bounds.start_of(box.left), y: bounds.start_of(box.bottom) }
-  high = Point { x: bounds.start_of(box.right + 1), y: bounds.start_of(box.top + 1) }
+  (low, high) = box.corners() else return Hull { box, corners: [], reach: length.zero() }
   corners: List<Point> = [low, high, Point { x: high.x, y: low.y }, Point { x: low.x, y: high.y }]
   hull = Hull { box, corners, reach: length.zero() }
   proof corners_have_their_box(hull)

@@ -22,7 +22,7 @@ pub fn parse(text: Str) -> Integer {
   if digits.is_empty() or not digits.bytes.all(byte => byte.is_digit()) { fail Misfit.not_a_number }
 
   significant = digits.trim_chars("0")
-  if significant.is_empty() { return Integer.from_int(0) }
+  if significant.is_empty() { return zero() }
 
   // The number is 0.SIGNIFICANT times ten to this power.
   power = i128(exponent) + whole.size - digits.skip(0, "0")

@@ -1,10 +1,13 @@
-// Well-formed polygons, which serve both as outlines and as mapped areas.
+// Polygons, which serve as outlines, as mapped areas and as the program's own working shapes. Their
+// sides always make closed rings. Only `Polygon.new`, which makes those that are read from a file,
+// checks that they're well formed. The sides of any other may cross and touch.
 part proofs/polygon
 
 import big { Integer }
 import ./bounds { Bounds }
 import ./geometry { Point, Segment }
 import ./index { Index }
+import ./length
 import ./ratio { Fraction }
 
 // Includes its border. `sides` has those of the outer ring and of every hole.
@@ -221,7 +224,7 @@ fn Polygon.check_contacts(self, links: [Link]) {
   proved require are_linked(@sides, links)
   claim if succeeds { @never_meets_itself() }
 
-  zero = Integer.from_int(0)
+  zero = length.zero()
   for at, side in @sides {
     invariant every done in 0..at { leads_to(@sides[done], @sides[links[done].next]) }
     invariant every done in 0..at { meets_only_neighbors(@sides, links, done) }

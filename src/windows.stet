@@ -77,9 +77,7 @@ pub fn filling(box: Bounds) -> List<Polygon> {
     }
   }
 
-  if box.right < box.left or box.top < box.bottom { return [] }
-  low = Point { x: bounds.start_of(box.left), y: bounds.start_of(box.bottom) }
-  high = Point { x: bounds.start_of(box.right + 1), y: bounds.start_of(box.top + 1) }
+  (low, high) = box.corners() else return []
   rectangle = Polygon.rectangle(low, high)
   proof rectangle_has_its_points(rectangle, low, high)
   [rectangle]

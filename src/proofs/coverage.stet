@@ -69,7 +69,7 @@ proof fn point_is_mapped(
     strips.point_slides(sides, floor, x, y, middle, left, right)
     count_same(dig.sides, side => side.is_under(x, y), side => side.is_under(middle, level))
     prove every side in sides {
-      not hulls.is_between(side.start, x, middle) and not hulls.is_between(side.end, x, middle)
+      not hulls.is_straddled(side.start, x, middle) and not hulls.is_straddled(side.end, x, middle)
     } by {
       prove strips.has_no_end_between(side, left, right)
     }

@@ -258,7 +258,8 @@ pub proof fn nearby_points_lie_among(sides: [Segment], reach: Int, outer_reach: 
   }
 }
 
-pub spec fn is_between(corner: Point, x: Fraction, other: Fraction) -> Bool {
+// The corner has `x` on one side of it and `other` on the other, whichever way round.
+pub spec fn is_straddled(corner: Point, x: Fraction, other: Fraction) -> Bool {
   less(x, whole(corner.x.value())) != less(other, whole(corner.x.value()))
 }
 
@@ -270,7 +271,7 @@ spec fn is_passed_over(
   x2: Fraction,
   y2: Fraction,
 ) -> Bool {
-  is_between(corner, x, x2) and is_beneath_line(corner, x, y, x2, y2)
+  is_straddled(corner, x, x2) and is_beneath_line(corner, x, y, x2, y2)
 }
 
 spec fn is_beneath_line(
@@ -296,7 +297,7 @@ proof fn way_stays_in_half(
   y2: Fraction,
 ) {
   require half.has(x, y), half.has(x2, y2), half.depth(corner) <= 0
-  claim is_passed_over(corner, x, y, x2, y2) == (is_between(corner, x, x2) and half.b > 0)
+  claim is_passed_over(corner, x, y, x2, y2) == (is_straddled(corner, x, x2) and half.b > 0)
 
   depth_from_corner(half, corner, x, y)
   depth_from_corner(half, corner, x2, y2)
@@ -428,8 +429,8 @@ pub proof fn shape_keeps_point(
   require hull.is_met_only_by(sides, shape), hull.has(x, y), hull.has(x2, y2)
   require every side in sides {
     side.is_under(x, y) == side.is_under(x2, y2)
-      and not is_between(side.start, x, x2)
-      and not is_between(side.end, x, x2)
+      and not is_straddled(side.start, x, x2)
+      and not is_straddled(side.end, x, x2)
   }
 
   claim shape.has_point(x, y) == shape.has_point(x2, y2)
