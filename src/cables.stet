@@ -115,8 +115,6 @@ fn CableMap.routes_touching(self, dig: Part, reach: Integer) -> List<Size> {
   // The prover can't follow `filter` here.
   var found = List<Size>()
   for done, at in nearby {
-    invariant every seen in found { seen < @routes.size }
-
     // No route so far has been missed.
     invariant every seen in nearby[..done] {
       if @routes[seen].needs_locate(dig, reach.value()) { found.has(seen) }

@@ -185,6 +185,7 @@ fn first_lines_of_pieces(rows: [Row]) -> Map<Text, Int> {
 
   var lines = Map<Text, Int>()
   for done, row in rows {
+    // The claim holds of the rows so far.
     invariant every id: Text { is_first_to_hide(lines.get(id), id, rows[..done]) }
 
     fault = row.fault else continue

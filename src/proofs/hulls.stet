@@ -377,7 +377,7 @@ proof fn far_side_changes_at_ends(
       HalfPlane { a: 0, b: -1, level: -bounds.edge(window.top + 1) }
     }
 
-    level_half_has_point(half, window, x, y)
+    level_half_has_point(half, window, x, y)    // The half has the whole window.
     level_half_has_point(half, window, x2, y2)  // The same goes for the other point.
     left_out_side_changes_at_ends(half, side, x, y, x2, y2)
   } else {

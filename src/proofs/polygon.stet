@@ -103,6 +103,8 @@ proof fn loop_keeps_closed(sides: [Segment], ring: [Segment]) {
   starts = ring.map(side => side.start)
   ends = ring.map(side => side.end)
   prove ends == starts[1..] + starts[..1]
+
+  // The ring's starts come after the others.
   prove (sides + ring).map(side => side.start) == sides.map(side => side.start) + starts
 
   // The same goes for the ends.

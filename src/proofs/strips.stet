@@ -118,12 +118,12 @@ proof fn order_is_kept(
 
     // To change places, their lines would have to meet inside the strip.
     meeting = meeting_x(a, b)
-    prove is_between(meeting, left, right)
+    prove is_between(meeting, left, right)  // That's between `x` and `middle`.
 
     // Both sides span the whole strip, so they would cross there, and that would have been a cut.
     ends_flank_the_strip(a, x, meeting, left, right)
     ends_flank_the_strip(b, x, meeting, left, right)  // The same goes for `b`.
-    meeting_splits(a, b)
+    meeting_splits(a, b)  // Each has an end on either side of the other.
     meeting_splits(b, a)
     prove do_cross(a, b)  // This contradicts the third `require`.
   }

@@ -42,6 +42,7 @@ proof fn counts_add(a: [Segment], b: [Segment]) {
     }
   }
 
+  // The starts of both are those of one and then the other.
   prove (a + b).map(side => side.start) == a.map(side => side.start) + b.map(side => side.start)
 
   // The same goes for the ends.
